@@ -1,0 +1,53 @@
+// Points, planes and axis-aligned boxes.
+
+import vectors { Vec3, vec3 }
+import ../problem { Problem }
+
+// A position or a direction.
+pub type Point = Vec3<F64>
+
+// How far apart two things may be and still count as touching. The range keeps the squares of
+// areas from overflowing or vanishing.
+pub type Tolerance = F64 where 1e-30 <= it <= 1e30
+
+// An F64 has about 16 digits, so farther out than this many tolerances, rounding would start to
+// use up the tolerance.
+const max_tolerances = 1e12
+
+pub fn check_range(point: Point, tolerance: Tolerance) fails Problem {
+  if not point.is_finite() or point.max_abs_component() > tolerance * max_tolerances {
+    fail :out_of_range
+  }
+}
+
+// The normal has length 1. Keeping a point, and not an offset from the origin, keeps depths
+// accurate in a building that's far from the origin.
+pub data Plane { point: Point, normal: Point }
+
+// The distance from the plane, which is positive on the side that the normal points to.
+pub fn Plane.depth(self, point: Point) -> F64 { @normal.dot(point - @point) }
+
+pub fn Plane.flipped(self) -> Plane { Plane { point: @point, normal: -@normal } }
+
+pub data Bounds { low: Point, high: Point }
+
+pub fn Bounds.around(points: [Point], margin: F64) -> Bounds {
+  require not points.is_empty()
+
+  var low = points[0], high = points[0]
+  for point in points {
+    low = low.min(point)
+    high = high.max(point)
+  }
+
+  padding = vec3(margin, margin, margin)
+  Bounds { low: low - padding, high: high + padding }
+}
+
+pub fn Bounds.holds(self, point: Point) -> Bool {
+  @low.x <= point.x <= @high.x and @low.y <= point.y <= @high.y and @low.z <= point.z <= @high.z
+}
+
+pub fn farthest(points: [Point], distance: fn(Point) -> F64) -> Point {
+  points.max_by(distance) else panic("a shape has corners")
+}

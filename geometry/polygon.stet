@@ -1,0 +1,100 @@
+// Flat convex polygons, which portals and the faces of rooms are made of.
+
+import vectors { Vec2, vec2 }
+import ./basics { Bounds, Plane, Point, Tolerance, check_range, farthest }
+import ../problem { Problem }
+
+pub type Polygon {
+  pub readonly plane: Plane,
+
+  // In order around the outline.
+  pub readonly corners: List<Point>,
+
+  // Edge i runs from corner i to the next. Its plane is at right angles to the polygon's, and faces
+  // inward.
+  pub readonly edges: List<Plane>,
+}
+
+// The corners may come in any order. Those that are off the plane, by no more than the tolerance,
+// are moved onto it.
+pub fn Polygon.new(given: [Point], tolerance: Tolerance) -> Polygon fails Problem {
+  for corner in given { check_range(corner, tolerance) }
+  if given.size < 3 { fail :too_thin }
+
+  // The plane goes through three corners that are far apart, since those tilt it least.
+  start = farthest(given, corner => (corner - given[0]).length())
+  end = farthest(given, corner => (corner - start).length())
+  along = (end - start).normalize() else fail :too_thin
+  apex = farthest(given, corner => along.cross(corner - start).length())
+  if along.cross(apex - start).length() <= tolerance { fail :too_thin }
+
+  plane = Plane { point: start, normal: unit(along.cross(apex - start)) }
+  if given.any(corner => plane.depth(corner).abs() > tolerance) { fail :not_flat }
+
+  polygon = convex_hull(given, plane)
+  if given.any(corner => polygon.edges.all(edge => edge.depth(corner) > tolerance)) {
+    fail :not_convex
+  }
+
+  polygon
+}
+
+// Whether the point is within the margin of the polygon's plane, and of its outline.
+pub fn Polygon.is_near(self, point: Point, margin: F64) -> Bool {
+  @plane.depth(point).abs() <= margin
+    and @distance_outside(point) <= margin
+    // At a sharp corner, the edges' margins meet far beyond the tip.
+    and Bounds.around(@corners, margin).holds(point)
+}
+
+// How far the point is beyond the edge that it's farthest beyond, or 0 if it's within them all.
+pub fn Polygon.distance_outside(self, point: Point) -> F64 {
+  var distance = 0.0
+  for edge in @edges { distance = max(distance, -edge.depth(point)) }
+  distance
+}
+
+fn unit(direction: Point) -> Point {
+  direction.normalize() else panic("the corners that gave this direction are apart")
+}
+
+// A corner, and where it is in the plane's own two dimensions.
+data Plotted { corner: Point, at: Vec2<F64> }
+
+// This is Andrew's monotone chain. The order, the turns and the edges all come from the same 2D
+// numbers, so they agree even about corners that only rounding tells apart.
+fn convex_hull(points: [Point], plane: Plane) -> Polygon {
+  x_axis = plane.normal.unit_perpendicular() else panic("a normal has length 1")
+  y_axis = plane.normal.cross(x_axis)
+  var plotted = points.map(point => Plotted {
+    corner: point - plane.normal * plane.depth(point),
+    at: vec2(x_axis.dot(point - plane.point), y_axis.dot(point - plane.point)),
+  })
+
+  plotted.sort_with((a, b) => a.at.x < b.at.x or (a.at.x == b.at.x and a.at.y < b.at.y))
+  outline = left_turns(plotted) + left_turns(plotted.reversed())
+  edges = List.filled_by(outline.size, i => {
+    step = outline[(i + 1) % outline.size].at - outline[i].at
+    scaled = step / step.max_abs_component()  // A tiny step's length would round to 0.
+    Plane { point: outline[i].corner, normal: unit(y_axis * scaled.x - x_axis * scaled.y) }
+  })
+
+  Polygon { plane, corners: outline.map(each => each.corner), edges }
+}
+
+// Returns half of the outline: the first point, and those where a path to the last one turns left.
+fn left_turns(points: [Plotted]) -> List<Plotted> {
+  var kept = List<Plotted>()
+  for point in points {
+    while kept.size >= 2 {
+      turn = kept[kept.size - 1].at
+      if (turn - kept[kept.size - 2].at).cross(point.at - turn) > 0.0 { break }
+      _ = kept.pop()
+    }
+
+    kept.push(point)
+  }
+
+  _ = kept.pop()
+  kept
+}
