@@ -1,6 +1,6 @@
 // Why a shape, a position or a view was refused.
 
-pub type Problem = out_of_range | too_thin | not_flat | not_convex
+pub type Problem = out_of_range | too_thin | not_flat | not_convex | not_closed
 
 pub Problem is Shown {
   fn text(self) -> Text {
@@ -9,6 +9,7 @@ pub Problem is Shown {
       :too_thin => "the shape is no thicker than the tolerance"
       :not_flat => "a corner is farther than the tolerance from the plane of the others"
       :not_convex => "the shape isn't convex"
+      :not_closed => "the faces leave a gap"
     }
   }
 }

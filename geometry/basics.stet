@@ -51,3 +51,7 @@ pub fn Bounds.holds(self, point: Point) -> Bool {
 pub fn farthest(points: [Point], distance: fn(Point) -> F64) -> Point {
   points.max_by(distance) else panic("a shape has corners")
 }
+
+pub fn unit(direction: Point) -> Point {
+  direction.normalize() else panic("the direction is known to have a length")
+}

@@ -1,7 +1,7 @@
 // Flat convex polygons, which portals and the faces of rooms are made of.
 
 import vectors { Vec2, vec2 }
-import ./basics { Bounds, Plane, Point, Tolerance, check_range, farthest }
+import ./basics { Bounds, Plane, Point, Tolerance, check_range, farthest, unit }
 import ../problem { Problem }
 
 pub type Polygon {
@@ -52,10 +52,6 @@ pub fn Polygon.distance_outside(self, point: Point) -> F64 {
   var distance = 0.0
   for edge in @edges { distance = max(distance, -edge.depth(point)) }
   distance
-}
-
-fn unit(direction: Point) -> Point {
-  direction.normalize() else panic("the corners that gave this direction are apart")
 }
 
 // A corner, and where it is in the plane's own two dimensions.
