@@ -2,3 +2,76 @@
 // and follows a viewer from room to room.
 
 pub module
+
+import vectors { vec3 }
+import ./geometry/basics
+import ./geometry/polyhedron { Polyhedron }
+import ./layout { Layout }
+import ./problem
+
+// A position or a direction. It's std's `vectors.Vec3<F64>`.
+pub type Point = basics.Point
+
+// How far apart two things may be and still count as touching.
+pub type Tolerance = basics.Tolerance
+
+// A space numbers its rooms, and its portals, from 0 in the order they were added. `Int(id)` gives
+// the number. Use an id only with the space that it came from.
+pub type RoomId = layout.RoomId
+pub type PortalId = layout.PortalId
+
+pub type Problem = problem.Problem
+
+pub fn point(x: F64, y: F64, z: F64) -> Point { vec3(x, y, z) }
+
+// Convex rooms, and the portals that join them. Walls have no thickness, and any axis may be up.
+pub type Space { layout: Layout, shut: Set<PortalId> }
+
+// The default tolerance suits a building that's measured in meters, even if it was saved as F32s.
+pub fn Space.new(tolerance: Tolerance = 1e-4) -> Space {
+  Space { layout: Layout(tolerance), shut: Set() }
+}
+
+// Adds a room whose walls line up with the axes, given any two opposite corners.
+pub fn Space.add_box(edit self, corner: Point, opposite: Point) -> RoomId fails Problem {
+  @layout.add_room(Polyhedron.box(corner, opposite, @layout.tolerance))
+}
+
+// Adds a room with a flat convex floor, whose ceiling is that floor moved by `rise`.
+pub fn Space.add_prism(edit self, floor: [Point], rise: Point) -> RoomId fails Problem {
+  @layout.add_room(Polyhedron.prism(floor, rise, @layout.tolerance))
+}
+
+// Adds any convex room, given the corners of each of its faces.
+pub fn Space.add_room(edit self, faces: [List<Point>]) -> RoomId fails Problem {
+  @layout.add_room(Polyhedron.from_faces(faces, @layout.tolerance))
+}
+
+// Adds an open portal, which is a flat convex opening in the wall between two rooms. Its corners
+// may come in any order.
+pub fn Space.add_portal(edit self, one: RoomId, other: RoomId, corners: [Point]) -> PortalId
+    fails Problem {
+  @layout.add_portal(one, other, corners)
+}
+
+// Opens or shuts a portal. A shut one is as solid as the wall around it.
+pub fn Space.set_open(edit self, portal: PortalId, is_open: Bool) {
+  require Int(portal) < @layout.portals.size
+
+  claim @is_open(portal) == is_open
+  claim every other: PortalId {
+    other == portal or @is_open(other) == (old self).is_open(other)
+  }
+
+  claim identical(@layout, old @layout)
+
+  if is_open { @shut.swap_remove(portal) } else { @shut.add(portal) }
+}
+
+pub fn Space.is_open(self, portal: PortalId) -> Bool { not @shut.has(portal) }
+
+// Returns the room that a position is deepest inside, or none if it's in no room. This tries every
+// room.
+pub fn Space.room_at(self, position: Point) -> RoomId? {
+  @layout.best_room(@layout.room_ids(), position)
+}

@@ -1,6 +1,13 @@
 // Why a shape, a position or a view was refused.
 
-pub type Problem = out_of_range | too_thin | not_flat | not_convex | not_closed
+pub type Problem =
+  | out_of_range
+  | too_thin
+  | not_flat
+  | not_convex
+  | not_closed
+  | not_on_wall
+  | not_between_rooms
 
 pub Problem is Shown {
   fn text(self) -> Text {
@@ -10,6 +17,8 @@ pub Problem is Shown {
       :not_flat => "a corner is farther than the tolerance from the plane of the others"
       :not_convex => "the shape isn't convex"
       :not_closed => "the faces leave a gap"
+      :not_on_wall => "the portal isn't within the tolerance of a wall of each room"
+      :not_between_rooms => "both rooms are on the same side of the portal"
     }
   }
 }

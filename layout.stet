@@ -1,0 +1,68 @@
+// Where the rooms and portals are. It doesn't know which portals are shut, so nothing that's worked
+// out from it alone can depend on that.
+
+import ./geometry/basics { Plane, Point, Tolerance }
+import ./geometry/polygon { Polygon }
+import ./geometry/polyhedron { Polyhedron }
+import ./problem { Problem }
+
+pub type RoomId = index of Layout.rooms
+pub type PortalId = index of Layout.portals
+
+pub type Layout {
+  pub readonly tolerance: Tolerance,
+  pub readonly rooms: List<Room>,
+  pub readonly portals: List<Portal>,
+}
+
+pub data Room { shape: Frozen<Polyhedron>, portals: List<PortalId> }
+
+// The outline's plane faces the front room.
+pub data Portal { outline: Polygon, front: RoomId, back: RoomId }
+
+pub fn Layout.new(tolerance: Tolerance) -> Layout { Layout { tolerance, rooms: [], portals: [] } }
+
+pub fn Layout.add_room(edit self, take shape: Polyhedron) -> RoomId {
+  @rooms.push(Room { shape: Frozen.of(shape), portals: [] })
+  RoomId(@rooms.size - 1)
+}
+
+pub fn Layout.add_portal(edit self, one: RoomId, other: RoomId, corners: [Point]) -> PortalId {
+  claim if fails { identical(self, old self) }
+
+  outline = Polygon(corners, @tolerance)
+  is_one_in_front = @wall_under(one, corners).normal.dot(outline.plane.normal) > 0.0
+  is_other_in_front = @wall_under(other, corners).normal.dot(outline.plane.normal) > 0.0
+  if is_one_in_front == is_other_in_front { fail Problem.not_between_rooms }
+
+  (front, back) = if is_one_in_front { (one, other) } else { (other, one) }
+  id = PortalId(@portals.size)
+  @portals.push(Portal { outline, front, back })
+  @rooms[front].portals.push(id)
+  @rooms[back].portals.push(id)
+  id
+}
+
+// The wall of the room that all the corners are on.
+fn Layout.wall_under(self, room: RoomId, corners: [Point]) -> Plane fails Problem {
+  if not corners.all(corner => @holds(room, corner)) { fail :not_on_wall }
+
+  walls = @rooms[room].shape.walls
+  walls.first_where(wall => corners.all(corner => wall.depth(corner) <= @tolerance))
+    else fail :not_on_wall
+}
+
+pub fn Layout.holds(self, room: RoomId, point: Point) -> Bool {
+  @rooms[room].shape.holds(point, @tolerance)
+}
+
+// Of the rooms that hold the point, returns the one that it's deepest inside, or the first of
+// those.
+pub fn Layout.best_room(self, rooms: [RoomId], point: Point) -> RoomId? {
+  claim if result is some(room) { @holds(room, point) and rooms.has(room) }
+
+  holders = rooms.filter(room => @holds(room, point))
+  holders.max_by(room => @rooms[room].shape.depth(point))
+}
+
+pub fn Layout.room_ids(self) -> List<RoomId> { List.filled_by(@rooms.size, i => RoomId(i)) }

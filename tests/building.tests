@@ -1,0 +1,45 @@
+import doorways { Space, point }
+import ./scenes { add_cell, corridor, x_door, y_door }
+
+test "a position is in the room that it's deepest inside" {
+  scene = corridor([(1.0, 3.0)])
+  expect scene.space.room_at(point(3.99999, 2.0, 1.0)) == scene.rooms[0]
+  expect scene.space.room_at(point(4.0, 2.0, 1.0)) == scene.rooms[0]
+  expect scene.space.room_at(point(4.00001, 2.0, 1.0)) == scene.rooms[1]
+  expect scene.space.room_at(point(each(-0.001, 8.001, F64.nan()), 2.0, 1.0)) is none
+  expect Space().room_at(point(0.0, 0.0, 0.0)) is none
+}
+
+test "a portal starts open, and can be shut and opened again" {
+  var scene = corridor([(1.0, 3.0), (1.0, 3.0)])
+  expect scene.space.is_open(scene.doors[0])
+  scene.space.set_open(scene.doors[0], false)
+  expect not scene.space.is_open(scene.doors[0]) and scene.space.is_open(scene.doors[1])
+  scene.space.set_open(scene.doors[0], true)
+  expect scene.space.is_open(scene.doors[0])
+}
+
+test "a portal has to be in the wall between its rooms" {
+  var space = Space()
+  west = add_cell(edit space, 0, 0)
+  east = add_cell(edit space, 1, 0)
+  far = add_cell(edit space, 2, 0)
+  twin = add_cell(edit space, 0, 0)
+  expect space.add_portal(west, east, x_door(3.9, 1.0, 3.0)) fails :not_on_wall
+  expect space.add_portal(west, twin, x_door(3.9, 1.0, 3.0)) fails :not_on_wall
+  expect space.add_portal(west, east, x_door(4.0, 1.0, 4.1)) fails :not_on_wall
+  expect space.add_portal(west, east, y_door(0.0, 3.0, 5.0)) fails :not_on_wall
+  expect space.add_portal(west, far, x_door(4.0, 1.0, 3.0)) fails :not_on_wall
+  expect space.add_portal(west, each(west, twin), x_door(4.0, 1.0, 3.0)) fails :not_between_rooms
+  expect space.add_portal(west, east, x_door(4.0, 1.0, 1.0)) fails :too_thin
+
+  // None of those took a number.
+  expect Int(space.add_portal(east, west, x_door(4.00005, 0.0, 4.00005))) == 0
+}
+
+test "a wider tolerance accepts a rougher model" {
+  var space = Space(tolerance: 0.2)
+  west = add_cell(edit space, 0, 0)
+  east = add_cell(edit space, 1, 0)
+  expect space.add_portal(west, east, x_door(3.9, 1.0, 4.1)) succeeds
+}

@@ -1,0 +1,31 @@
+// Small spaces that the tests share. In all of them, z is up.
+
+import doorways { Point, PortalId, RoomId, Space, point }
+
+// An opening in a wall that x is constant along.
+pub fn x_door(x: F64, from_y: F64, to_y: F64, low: F64 = 0.0, high: F64 = 2.0) -> List<Point> {
+  [point(x, from_y, low), point(x, to_y, low), point(x, to_y, high), point(x, from_y, high)]
+}
+
+pub fn y_door(y: F64, from_x: F64, to_x: F64, low: F64 = 0.0, high: F64 = 2.0) -> List<Point> {
+  x_door(y, from_x, to_x, low, high).map(corner => point(corner.y, corner.x, corner.z))
+}
+
+// Adds a room that's 4 by 4 and 3 high, in a column and a row of a grid.
+pub fn add_cell(edit space: Space, column: Int, row: Int) -> RoomId {
+  corner = point(4.0 * F64(column), 4.0 * F64(row), 0.0)
+  space.add_box(corner, corner + point(4.0, 4.0, 3.0))
+}
+
+pub data Scene { space: Space, rooms: List<RoomId>, doors: List<PortalId> }
+
+// A row of cells along x. Each door is 2 high, and is given by its range of y.
+pub fn corridor(spans: [(F64, F64)]) -> Scene {
+  var space = Space(), rooms = List<RoomId>(), doors = List<PortalId>()
+  for column in 0..=spans.size { rooms.push(add_cell(edit space, column, 0)) }
+  for i, (from_y, to_y) in spans {
+    doors.push(space.add_portal(rooms[i], rooms[i + 1], x_door(4.0 * F64(i + 1), from_y, to_y)))
+  }
+
+  Scene { space, rooms, doors }
+}
