@@ -8,6 +8,8 @@ pub type Problem =
   | not_closed
   | not_on_wall
   | not_between_rooms
+  | bad_direction
+  | bad_field_of_view
 
 pub Problem is Shown {
   fn text(self) -> Text {
@@ -19,6 +21,9 @@ pub Problem is Shown {
       :not_closed => "the faces leave a gap"
       :not_on_wall => "the portal isn't within the tolerance of a wall of each room"
       :not_between_rooms => "both rooms are on the same side of the portal"
+      :bad_direction => "forward and up have to be finite, and neither zero nor parallel"
+      :bad_field_of_view =>
+        "the angle has to be between 0 and pi, and the aspect positive and finite"
     }
   }
 }

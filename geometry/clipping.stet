@@ -1,0 +1,58 @@
+// Clips a polygon to a pyramid. Every position here is relative to the eye, so a side of the
+// pyramid is just a normal.
+
+import ./basics { Plane, Point }
+
+// The angle, in radians, below which a gap is taken for rounding error. Without it, a view that
+// only touches a frame would show the room behind, or not, by chance.
+pub const grazing = 1e-12
+
+// `side` names the edge that runs from this corner to the next.
+pub data Corner<Name: Plain> { at: Point, side: Name }
+
+// Returns the unit normal of the side of a pyramid that goes through the eye and one edge of a
+// polygon. The eye mustn't be in the polygon's plane.
+//
+// This blends the polygon's two planes that meet at that edge. A cross product of the edge's ends
+// would lose its accuracy when they're close together, or the eye is nearly in line with them.
+pub fn side_through(eye: Point, plane: Plane, edge: Plane) -> Point {
+  depth = plane.depth(eye)
+  normal = edge.normal * depth.abs() - plane.normal * (edge.depth(eye) * depth.sign())
+  (normal / normal.max_abs_component()).normalize() else panic("the eye is off the plane")
+}
+
+// Keeps the part of a convex polygon that's inside one side of a pyramid, and gives any new edge
+// that side's name. It leaves no corners if the polygon is outside, or only grazes the side.
+pub fn clip<Name: Plain>(edit corners: List<Corner<Name>>, normal: Point, name: Name) {
+  if corners.all(corner => depth(corner.at, normal) <= 0.0) { corners.clear() }
+  if corners.all(corner => depth(corner.at, normal) >= 0.0) { return }
+
+  var kept = List<Corner<Name>>()
+  for i, corner in corners {
+    next = corners[(i + 1) % corners.size].at
+    (here, there) = (depth(corner.at, normal), depth(next, normal))
+    if here > 0.0 {
+      kept.push(corner)
+      if there < 0.0 {
+        kept.push(Corner { at: crossing(corner.at, here, next, there), side: name })
+      }
+    } else if here == 0.0 {
+      kept.push(Corner { at: corner.at, side: if there < 0.0 { name } else { corner.side } })
+    } else if there > 0.0 {
+      kept.push(Corner { at: crossing(next, there, corner.at, here), side: corner.side })
+    }
+  }
+
+  corners = kept
+}
+
+// How far a point is inside a side, or 0 if it grazes the side.
+fn depth(point: Point, normal: Point) -> F64 {
+  distance = normal.dot(point)
+  if distance.abs() <= grazing * point.max_abs_component() { 0.0 } else { distance }
+}
+
+// Where the edge between two points, at these depths, meets the side.
+fn crossing(inside: Point, inside_depth: F64, outside: Point, outside_depth: F64) -> Point {
+  inside + (outside - inside) * (inside_depth / (inside_depth - outside_depth))
+}
