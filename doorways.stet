@@ -4,10 +4,15 @@
 pub module
 
 import vectors { vec3 }
+import ./beam { Camera }
 import ./geometry/basics
 import ./geometry/polyhedron { Polyhedron }
 import ./layout { Layout }
 import ./problem
+import ./search { search }
+import ./sight
+import ./view as views
+import ./viewer as viewers
 
 // A position or a direction. It's std's `vectors.Vec3<F64>`.
 pub type Point = basics.Point
@@ -20,7 +25,11 @@ pub type Tolerance = basics.Tolerance
 pub type RoomId = layout.RoomId
 pub type PortalId = layout.PortalId
 
+pub type Opening = beam.Opening
 pub type Problem = problem.Problem
+pub type Sight = sight.Sight
+pub type View = views.View
+pub type Viewer = viewers.Viewer
 
 pub fn point(x: F64, y: F64, z: F64) -> Point { vec3(x, y, z) }
 
@@ -74,4 +83,20 @@ pub fn Space.is_open(self, portal: PortalId) -> Bool { not @shut.has(portal) }
 // room.
 pub fn Space.room_at(self, position: Point) -> RoomId? {
   @layout.best_room(@layout.room_ids(), position)
+}
+
+// Places a viewer in the room that `room_at` finds.
+pub fn Space.viewer_at(self, position: Point) -> Viewer? {
+  Viewer.place(@layout, @layout.room_ids(), position)
+}
+
+// Places a viewer in a room that you name, or returns none if the position isn't in it. This needs
+// no search, and settles which side of a wall a viewer who touches it is on.
+pub fn Space.viewer_in(self, room: RoomId, position: Point) -> Viewer? {
+  Viewer.place(@layout, [room], position)
+}
+
+// Works out what the viewer may see.
+pub fn Space.look(self, viewer: Viewer, view: View) -> Sight {
+  Sight(search(@layout, Camera { eye: viewer.position, view }, viewer.room, @shut))
 }

@@ -20,6 +20,15 @@ pub data Room { shape: Frozen<Polyhedron>, portals: List<PortalId> }
 // The outline's plane faces the front room.
 pub data Portal { outline: Polygon, front: RoomId, back: RoomId }
 
+// The portal's plane, turned toward one of its two rooms.
+pub fn Portal.plane_facing(self, room: RoomId) -> Plane {
+  if room == @front { @outline.plane } else { @outline.plane.flipped() }
+}
+
+pub fn Portal.room_beyond(self, room: RoomId) -> RoomId {
+  if room == @front { @back } else { @front }
+}
+
 pub fn Layout.new(tolerance: Tolerance) -> Layout { Layout { tolerance, rooms: [], portals: [] } }
 
 pub fn Layout.add_room(edit self, take shape: Polyhedron) -> RoomId {

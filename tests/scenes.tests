@@ -1,6 +1,6 @@
 // Small spaces that the tests share. In all of them, z is up.
 
-import doorways { Point, PortalId, RoomId, Space, point }
+import doorways { Point, PortalId, RoomId, Sight, Space, View, point }
 
 // An opening in a wall that x is constant along.
 pub fn x_door(x: F64, from_y: F64, to_y: F64, low: F64 = 0.0, high: F64 = 2.0) -> List<Point> {
@@ -29,3 +29,38 @@ pub fn corridor(spans: [(F64, F64)]) -> Scene {
 
   Scene { space, rooms, doors }
 }
+
+// A square of cells with no walls between them. Each portal is too large by `overlap`.
+pub fn open_grid(size: Int, overlap: F64 = 0.0) -> Scene {
+  var space = Space(), rooms = List<RoomId>(), doors = List<PortalId>()
+  for row in 0..size {
+    for column in 0..size {
+      room = add_cell(edit space, column, row)
+      (x, y) = (4.0 * F64(column), 4.0 * F64(row))
+      if column > 0 {
+        corners = x_door(x, y - overlap, y + 4.0 + overlap, high: 3.0)
+        doors.push(space.add_portal(rooms[rooms.size - 1], room, corners))
+      }
+
+      if row > 0 {
+        corners = y_door(y, x - overlap, x + 4.0 + overlap, high: 3.0)
+        doors.push(space.add_portal(rooms[rooms.size - size], room, corners))
+      }
+
+      rooms.push(room)
+    }
+  }
+
+  Scene { space, rooms, doors }
+}
+
+// Looks level, toward this x and y, with a square view.
+pub fn facing(x: F64, y: F64, degrees: F64 = 90.0) -> View {
+  View(point(x, y, 0.0), point(0.0, 0.0, 1.0), degrees.to_radians(), 1.0)
+}
+
+pub fn Scene.look(self, eye: Point, view: View) -> Sight {
+  @space.look(@space.viewer_at(eye) else panic("the eye is in a room"), view)
+}
+
+pub fn numbers(sight: Sight) -> List<Int> { sight.rooms().map(room => Int(room)) }

@@ -1,0 +1,72 @@
+// One step of looking: what's left of the view after it passes through a portal.
+
+import ./geometry/basics { Point }
+import ./geometry/clipping { Corner, clip, grazing, side_through }
+import ./layout { Layout, PortalId, RoomId }
+import ./view { View }
+
+pub data Camera { eye: Point, view: View }
+
+// A side of a pyramid: one of the view's own, or the plane through the eye and an edge of a portal.
+// A side is named, and not stored as numbers, so rounding doesn't build up from room to room, and
+// two routes that end in the same pyramid can be seen to.
+pub type Side = of_view(Size) | of_portal(PortalId, Size)
+
+// A pyramid of sight lines that reaches a room.
+pub data Beam { room: RoomId, sides: List<Side> }
+
+// The whole view, in the viewer's own room.
+pub fn Beam.first(room: RoomId) -> Beam {
+  Beam { room, sides: List.filled_by(4, i => Side.of_view(i)) }
+}
+
+// The sides' unit normals, which face inward.
+pub fn Beam.normals(self, layout: Layout, camera: Camera) -> List<Point> {
+  @sides.map(side => match side {
+    :of_view(i) => camera.view.sides[i]
+    :of_portal(id, i) => {
+      outline = layout.portals[id].outline
+      side_through(camera.eye, outline.plane, outline.edges[i])
+    }
+  })
+}
+
+// The part of a portal that the view passes through, on its way from one room into another.
+pub data Opening {
+  portal: PortalId,
+  from: RoomId,
+  into: RoomId,
+
+  // A convex polygon in the portal's plane, in order around its outline.
+  corners: List<Point>,
+}
+
+pub data Crossing { opening: Opening, beam: Beam }
+
+// Returns each way that a beam leaves its room, if every portal is open.
+pub fn crossings(layout: Layout, camera: Camera, beam: Beam) -> List<Crossing> {
+  normals = beam.normals(layout, camera)
+  layout.rooms[beam.room].portals.filter_map(id => cross(layout, camera, beam, normals, id))
+}
+
+fn cross(layout: Layout, camera: Camera, beam: Beam, normals: [Point], id: PortalId) -> Crossing? {
+  portal = layout.portals[id]
+  depth = portal.plane_facing(beam.room).depth(camera.eye)
+
+  // A sight line can only leave by a portal that faces the eye, and isn't seen edge-on.
+  if depth <= 0.0 or depth <= grazing * portal.outline.distance_outside(camera.eye) { return none }
+
+  var corners = List.filled_by(portal.outline.corners.size, i => {
+    Corner { at: portal.outline.corners[i] - camera.eye, side: Side.of_portal(id, i) }
+  })
+
+  for i, normal in normals { clip(edit corners, normal, beam.sides[i]) }
+  if corners.is_empty() { return none }
+
+  into = portal.room_beyond(beam.room)
+  outline = corners.map(corner => camera.eye + corner.at)
+  Crossing {
+    opening: Opening { portal: id, from: beam.room, into, corners: outline },
+    beam: Beam { room: into, sides: corners.map(corner => corner.side) },
+  }
+}

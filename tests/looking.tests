@@ -1,0 +1,82 @@
+import doorways { Point, Space, point }
+import ./scenes { add_cell, corridor, facing, numbers, open_grid, x_door, y_door }
+
+const eye = point(0.0, 2.0, 1.0)
+
+fn are_same_corners(found: [Point], expected: [Point]) -> Bool {
+  found.size == expected.size and expected.all(a => found.any(b => (a - b).length() < 1e-12))
+}
+
+test "doors in line show every room, nearest first, but only ahead" {
+  scene = corridor([(1.0, 3.0), (1.0, 3.0), (1.0, 3.0)])
+  expect numbers(scene.look(eye, facing(1.0, 0.0))) == [0, 1, 2, 3]
+  expect numbers(scene.look(eye, facing(-1.0, 0.0))) == [0]
+  expect numbers(scene.look(point(10.0, 2.0, 1.0), facing(-1.0, 0.0))) == [2, 1, 0]
+}
+
+test "a shut door hides all that's behind it" {
+  var scene = corridor([(1.0, 3.0), (1.0, 3.0), (1.0, 3.0)])
+  scene.space.set_open(scene.doors[1], false)
+  sight = scene.look(eye, facing(1.0, 0.0))
+  expect numbers(sight) == [0, 1]
+  expect sight.reaches(scene.rooms[1]) and not sight.reaches(scene.rooms[2])
+  expect sight.openings_into(scene.rooms[2]).is_empty()
+}
+
+test "an opening is the part of a portal that shows through the ones before it" {
+  scene = corridor([(1.5, 2.5), (2.0, 4.0)])
+  sight = scene.look(eye, facing(1.0, 0.0))
+  expect sight.openings_into(scene.rooms[0]).is_empty()
+
+  [opening] = sight.openings_into(scene.rooms[2]) else panic("there's one route")
+  expect (opening.portal, opening.from, opening.into)
+    == (scene.doors[1], scene.rooms[1], scene.rooms[2])
+  expect are_same_corners(opening.corners, x_door(8.0, 2.0, 3.0))
+}
+
+test "the view itself clips an opening" {
+  scene = corridor([(1.0, 3.0)])
+  sight = scene.look(point(3.5, 2.0, 1.0), facing(1.0, 0.0))
+  [opening] = sight.openings_into(scene.rooms[1]) else panic("there's one route")
+  expect are_same_corners(opening.corners, x_door(4.0, 1.5, 2.5, 0.5, 1.5))
+}
+
+test "the thinnest gap shows a room, and grazing its frame doesn't" {
+  view = facing(1.0, 0.0)
+  expect numbers(corridor([(1.5, 2.5), (3.0 - 1e-10, 4.0)]).look(eye, view)) == [0, 1, 2]
+  expect numbers(corridor([(1.5, 2.5), (3.0, 4.0)]).look(eye, view)) == [0, 1]
+  expect numbers(corridor([(1.5, 2.5), (3.1, 4.0)]).look(eye, view)) == [0, 1]
+}
+
+test "a room that's seen through two windows has an opening for each" {
+  var scene = corridor([(0.5, 1.5), (0.0, 4.0)])
+  _ = scene.space.add_portal(scene.rooms[0], scene.rooms[1], x_door(4.0, 2.5, 3.5))
+  openings = scene.look(eye, facing(1.0, 0.0)).openings_into(scene.rooms[2])
+  expect openings.size == 2
+  expect are_same_corners(openings[0].corners, x_door(8.0, 0.0, 1.0))
+  expect are_same_corners(openings[1].corners, x_door(8.0, 3.0, 4.0))
+}
+
+test "a ring of rooms is seen both ways round, and once" {
+  scene = open_grid(2)
+  sight = scene.look(point(1.0, 2.0, 1.0), facing(1.0, 1.0, 170.0))
+  expect numbers(sight) == [0, 1, 2, 3]
+  expect scene.rooms.map(room => sight.openings_into(room).size) == [0, 1, 1, 2]
+}
+
+test "doubled doors don't double the work in every room" {
+  var scene = corridor(List.filled(80, (1.0, 3.0)))
+  for i in 0..80 {
+    corners = x_door(4.0 * F64(i + 1), 1.0, 3.0)
+    _ = scene.space.add_portal(scene.rooms[i], scene.rooms[i + 1], corners)
+  }
+
+  sight = scene.look(eye, facing(1.0, 0.0))
+  expect sight.rooms().size == 81 and sight.openings_into(scene.rooms[80]).size == 2
+}
+
+test "a line through many corners doesn't double the work at each one" {
+  scene = open_grid(30, overlap: each(0.0, 1e-5))
+  sight = scene.look(point(2.0, 2.0, 1.0), facing(1.0, 1.0, 0.1))
+  expect 1 <= sight.openings_into(scene.rooms[899]).size <= 100
+}
