@@ -32,14 +32,13 @@ pub fn Beam.normals(self, layout: Layout, camera: Camera) -> List<Point> {
 }
 
 // The part of a portal that the view passes through, on its way from one room into another.
-pub data Opening {
-  portal: PortalId,
-  from: RoomId,
-  into: RoomId,
+pub data Opening { portal: PortalId, from: RoomId, into: RoomId, outline: Outline }
 
-  // A convex polygon in the portal's plane, in order around its outline.
-  corners: List<Point>,
-}
+pub type Outline =
+  // A convex polygon in the portal's plane. Its corners go in order, one way round or the other.
+  | clipped(List<Point>)
+  // The eye is in the portal, whose frame then narrows nothing, and has no outline on the screen.
+  | around_eye
 
 pub data Crossing { opening: Opening, beam: Beam }
 
@@ -51,9 +50,22 @@ pub fn crossings(layout: Layout, camera: Camera, beam: Beam) -> List<Crossing> {
 
 fn cross(layout: Layout, camera: Camera, beam: Beam, normals: [Point], id: PortalId) -> Crossing? {
   portal = layout.portals[id]
-  depth = portal.plane_facing(beam.room).depth(camera.eye)
+  plane = portal.plane_facing(beam.room)
+  depth = plane.depth(camera.eye)
+  into = portal.room_beyond(beam.room)
 
-  // A sight line can only leave by a portal that faces the eye, and isn't seen edge-on.
+  // From inside a doorway, its frame is edge-on, so clipping would leave nothing.
+  if layout.is_in_doorway(id, camera.eye) {
+    is_ahead = camera.view.rays.any(ray => plane.normal.dot(ray) < -grazing)
+    if depth >= 0.0 and not is_ahead { return none }
+
+    return Crossing {
+      opening: Opening { portal: id, from: beam.room, into, outline: :around_eye },
+      beam: Beam { room: into, sides: beam.sides },
+    }
+  }
+
+  // Otherwise a sight line can only leave by a portal that faces the eye, and isn't edge-on.
   if depth <= 0.0 or depth <= grazing * portal.outline.distance_outside(camera.eye) { return none }
 
   var corners = List.filled_by(portal.outline.corners.size, i => {
@@ -63,10 +75,9 @@ fn cross(layout: Layout, camera: Camera, beam: Beam, normals: [Point], id: Porta
   for i, normal in normals { clip(edit corners, normal, beam.sides[i]) }
   if corners.is_empty() { return none }
 
-  into = portal.room_beyond(beam.room)
-  outline = corners.map(corner => camera.eye + corner.at)
+  outline = Outline.clipped(corners.map(corner => camera.eye + corner.at))
   Crossing {
-    opening: Opening { portal: id, from: beam.room, into, corners: outline },
+    opening: Opening { portal: id, from: beam.room, into, outline },
     beam: Beam { room: into, sides: corners.map(corner => corner.side) },
   }
 }

@@ -26,6 +26,7 @@ pub type RoomId = layout.RoomId
 pub type PortalId = layout.PortalId
 
 pub type Opening = beam.Opening
+pub type Outline = beam.Outline
 pub type Problem = problem.Problem
 pub type Sight = sight.Sight
 pub type View = views.View

@@ -65,6 +65,12 @@ pub fn Layout.holds(self, room: RoomId, point: Point) -> Bool {
   @rooms[room].shape.holds(point, @tolerance)
 }
 
+// A position may be outside a room by the tolerance, and so may a portal, so the margin is twice
+// that.
+pub fn Layout.is_in_doorway(self, portal: PortalId, point: Point) -> Bool {
+  @portals[portal].outline.is_near(point, 2.0 * @tolerance)
+}
+
 // Of the rooms that hold the point, returns the one that it's deepest inside, or the first of
 // those.
 pub fn Layout.best_room(self, rooms: [RoomId], point: Point) -> RoomId? {

@@ -1,9 +1,10 @@
-import doorways { Point, Space, point }
-import ./scenes { add_cell, corridor, facing, numbers, open_grid, x_door, y_door }
+import doorways { Opening, Point, point }
+import ./scenes { corridor, facing, numbers, open_grid, x_door }
 
 const eye = point(0.0, 2.0, 1.0)
 
-fn are_same_corners(found: [Point], expected: [Point]) -> Bool {
+fn has_corners(opening: Opening, expected: [Point]) -> Bool {
+  :clipped(found) = opening.outline else return false
   found.size == expected.size and expected.all(a => found.any(b => (a - b).length() < 1e-12))
 }
 
@@ -31,14 +32,14 @@ test "an opening is the part of a portal that shows through the ones before it" 
   [opening] = sight.openings_into(scene.rooms[2]) else panic("there's one route")
   expect (opening.portal, opening.from, opening.into)
     == (scene.doors[1], scene.rooms[1], scene.rooms[2])
-  expect are_same_corners(opening.corners, x_door(8.0, 2.0, 3.0))
+  expect has_corners(opening, x_door(8.0, 2.0, 3.0))
 }
 
 test "the view itself clips an opening" {
   scene = corridor([(1.0, 3.0)])
   sight = scene.look(point(3.5, 2.0, 1.0), facing(1.0, 0.0))
   [opening] = sight.openings_into(scene.rooms[1]) else panic("there's one route")
-  expect are_same_corners(opening.corners, x_door(4.0, 1.5, 2.5, 0.5, 1.5))
+  expect has_corners(opening, x_door(4.0, 1.5, 2.5, 0.5, 1.5))
 }
 
 test "the thinnest gap shows a room, and grazing its frame doesn't" {
@@ -53,8 +54,8 @@ test "a room that's seen through two windows has an opening for each" {
   _ = scene.space.add_portal(scene.rooms[0], scene.rooms[1], x_door(4.0, 2.5, 3.5))
   openings = scene.look(eye, facing(1.0, 0.0)).openings_into(scene.rooms[2])
   expect openings.size == 2
-  expect are_same_corners(openings[0].corners, x_door(8.0, 0.0, 1.0))
-  expect are_same_corners(openings[1].corners, x_door(8.0, 3.0, 4.0))
+  expect has_corners(openings[0], x_door(8.0, 0.0, 1.0))
+  expect has_corners(openings[1], x_door(8.0, 3.0, 4.0))
 }
 
 test "a ring of rooms is seen both ways round, and once" {
