@@ -99,5 +99,6 @@ pub fn Space.viewer_in(self, room: RoomId, position: Point) -> Viewer? {
 
 // Works out what the viewer may see.
 pub fn Space.look(self, viewer: Viewer, view: View) -> Sight {
-  Sight(search(@layout, Camera { eye: viewer.position, view }, viewer.room, @shut))
+  camera = Camera { eye: viewer.position, view }
+  Sight(@layout, camera, search(@layout, camera, viewer.room, @shut))
 }

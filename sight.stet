@@ -1,20 +1,33 @@
 // What may be visible from one place.
 
-import ./beam { Opening }
-import ./layout { RoomId }
+import ./beam { Camera, Opening }
+import ./geometry/basics { Bounds, Plane, Point, Tolerance }
+import ./geometry/polyhedron { Polyhedron }
+import ./layout { Layout, RoomId }
 import ./search { Found }
 
 // It doesn't change when the space does, so look again after a portal opens or shuts.
-pub type Sight { glimpses: Map<RoomId, Glimpse> }
+pub type Sight { eye: Point, tolerance: Tolerance, glimpses: Map<RoomId, Glimpse> }
 
 // What's seen of one room.
-type Glimpse { openings: List<Opening> = [] }
+type Glimpse {
+  shape: Frozen<Polyhedron>,
+  openings: List<Opening> = [],
 
-internal fn Sight.new(take found: Found) -> Sight {
+  // The normals of each beam that reaches the room.
+  pyramids: List<List<Point>> = [],
+}
+
+internal fn Sight.new(layout: Layout, camera: Camera, take found: Found) -> Sight {
   var glimpses = Map<RoomId, Glimpse>()
-  for beam in found.beams { _ = glimpses.get_or_insert(beam.room, Glimpse {}) }
+  for beam in found.beams {
+    shape = layout.rooms[beam.room].shape
+    edit glimpse = glimpses.get_or_insert_by(beam.room, () => Glimpse { shape })
+    glimpse.pyramids.push(beam.normals(layout, camera))
+  }
+
   for opening in take found.openings { glimpses[opening.into].openings.push(opening) }
-  Sight { glimpses }
+  Sight { eye: camera.eye, tolerance: layout.tolerance, glimpses }
 }
 
 // The rooms that may be visible. The viewer's own comes first, and the rest are in order of how few
@@ -28,4 +41,39 @@ pub fn Sight.reaches(self, room: RoomId) -> Bool { @glimpses.has(room) }
 pub fn Sight.openings_into(self, room: RoomId) -> [Opening] {
   glimpse = @glimpses.get(room) else return []
   glimpse.openings
+}
+
+// Whether any of an axis-aligned box might show, given two of its opposite corners. It may be in
+// several rooms, and may be flat, a point or infinite. False means that it's certainly hidden.
+pub fn Sight.might_show(self, corner: Point, opposite: Point) -> Bool {
+  box = box_between(corner, opposite)
+  @glimpses.any((_, glimpse) => @might_show_through(glimpse, box))
+}
+
+// The same, for just the part of the box that's in one room. This is quicker, if you know which
+// room an object is in.
+pub fn Sight.might_show_in(self, room: RoomId, corner: Point, opposite: Point) -> Bool {
+  @glimpses.get(room) is some(glimpse)
+    and @might_show_through(glimpse, box_between(corner, opposite))
+}
+
+// A box is hidden if it's all behind one of the room's walls, or behind a side of every beam.
+fn Sight.might_show_through(self, glimpse: Glimpse, box: Bounds) -> Bool {
+  part = glimpse.shape.bounds.overlap(box) else return false
+  if glimpse.shape.walls.any(wall => @is_behind(part, wall)) { return false }
+
+  glimpse.pyramids.any(normals => {
+    not normals.any(normal => @is_behind(part, Plane { point: @eye, normal }))
+  })
+}
+
+fn Sight.is_behind(self, box: Bounds, plane: Plane) -> Bool {
+  plane.depth(box.corner_toward(plane.normal)) < -@tolerance
+}
+
+// A NaN leaves the box unbounded along its axis, so that it can't hide anything.
+fn box_between(corner: Point, opposite: Point) -> Bounds {
+  low = corner.min(opposite).map(x => if x.is_nan() { -F64.infinity() } else { x })
+  high = corner.max(opposite).map(x => if x.is_nan() { F64.infinity() } else { x })
+  Bounds { low, high }
 }

@@ -48,6 +48,20 @@ pub fn Bounds.holds(self, point: Point) -> Bool {
   @low.x <= point.x <= @high.x and @low.y <= point.y <= @high.y and @low.z <= point.z <= @high.z
 }
 
+pub fn Bounds.overlap(self, other: Bounds) -> Bounds? {
+  (low, high) = (@low.max(other.low), @high.min(other.high))
+  if low.x <= high.x and low.y <= high.y and low.z <= high.z { Bounds { low, high } } else { none }
+}
+
+// The corner that's farthest in a direction.
+pub fn Bounds.corner_toward(self, direction: Point) -> Point {
+  vec3(
+    if direction.x > 0.0 { @high.x } else { @low.x },
+    if direction.y > 0.0 { @high.y } else { @low.y },
+    if direction.z > 0.0 { @high.z } else { @low.z },
+  )
+}
+
 pub fn farthest(points: [Point], distance: fn(Point) -> F64) -> Point {
   points.max_by(distance) else panic("a shape has corners")
 }
