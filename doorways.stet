@@ -5,7 +5,7 @@ pub module
 
 import vectors { vec3 }
 import ./beam { Camera }
-import ./geometry/basics
+import ./geometry/basics { check_range }
 import ./geometry/polyhedron { Polyhedron }
 import ./layout { Layout }
 import ./problem
@@ -25,6 +25,7 @@ pub type Tolerance = basics.Tolerance
 pub type RoomId = layout.RoomId
 pub type PortalId = layout.PortalId
 
+pub type Move = viewers.Move
 pub type Opening = beam.Opening
 pub type Outline = beam.Outline
 pub type Problem = problem.Problem
@@ -95,6 +96,13 @@ pub fn Space.viewer_at(self, position: Point) -> Viewer? {
 // no search, and settles which side of a wall a viewer who touches it is on.
 pub fn Space.viewer_in(self, room: RoomId, position: Point) -> Viewer? {
   Viewer.place(@layout, [room], position)
+}
+
+// Moves a viewer straight toward a position, through any open portals on the way. A wall or a shut
+// portal stops them where they touch it.
+pub fn Space.move(self, edit viewer: Viewer, to: Point) -> Move fails Problem {
+  check_range(to, @layout.tolerance)
+  viewer.move(@layout, @shut, to)
 }
 
 // Works out what the viewer may see.

@@ -1,7 +1,7 @@
 // Someone in a space, and the room that they're in.
 
-import ./geometry/basics { Point }
-import ./layout { Layout, RoomId }
+import ./geometry/basics { Plane, Point }
+import ./layout { Layout, PortalId, RoomId }
 
 // Use a viewer only with the space that it came from.
 pub type Viewer { pub readonly room: RoomId, pub readonly position: Point }
@@ -9,4 +9,88 @@ pub type Viewer { pub readonly room: RoomId, pub readonly position: Point }
 // Places a viewer in whichever of these rooms the position is deepest inside.
 internal fn Viewer.place(layout: Layout, rooms: [RoomId], position: Point) -> Viewer? {
   Viewer { room: try layout.best_room(rooms, position), position }
+}
+
+// How a move ended.
+pub type Move = arrived | stopped_by_wall | stopped_by_portal(PortalId)
+
+// A move from one position straight toward another.
+data Segment { from: Point, to: Point }
+
+// Moves straight toward a position, as far as walls and shut portals allow.
+internal fn Viewer.move(edit self, layout: Layout, shut: Set<PortalId>, to: Point) -> Move {
+  segment = Segment { from: @position, to }
+  rooms = rooms_along(layout, shut, @room, segment)
+  if Viewer.place(layout, rooms, to) is some(arrived) {
+    self = arrived
+    return :arrived
+  }
+
+  // The move ends at the farthest wall that it reaches.
+  var farthest = 0.0
+  for room in rooms {
+    fraction = segment.fraction_within(layout, room)
+    if fraction >= farthest
+        and Viewer.place(layout, [room], segment.at(fraction)) is some(stopped) {
+      self = stopped
+      farthest = fraction
+    }
+  }
+
+  portals = layout.rooms[@room].portals
+  match portals.first_where(id => shut.has(id) and segment.leaves_by(layout, @room, id)) {
+    some(id) => :stopped_by_portal(id)
+    none => :stopped_by_wall
+  }
+}
+
+// The rooms that a segment passes through. Where it touches the frames of several portals at once,
+// as it does at a corner, each is followed, since some may lead nowhere.
+fn rooms_along(
+  layout: Layout,
+  shut: Set<PortalId>,
+  start: RoomId,
+  segment: Segment,
+) -> List<RoomId> {
+  var rooms = Set.of([start])
+  for at in 0..layout.rooms.size {
+    if at >= rooms.size { break }
+
+    room = rooms.key_at(at)
+    for id in layout.rooms[room].portals {
+      if segment.leaves_by(layout, room, id) and not shut.has(id) {
+        rooms.add(layout.portals[id].room_beyond(room))
+      }
+    }
+  }
+
+  rooms.into_list()
+}
+
+fn Segment.at(self, fraction: F64) -> Point { @from + (@to - @from) * fraction }
+
+// How much of the segment comes before it passes behind a plane, if it does. One that starts behind
+// the plane, and goes farther, passes it at once.
+fn Segment.fraction_before(self, plane: Plane) -> F64? {
+  (start, end) = (plane.depth(@from), plane.depth(@to))
+  if end >= 0.0 or end >= start { return none }
+  if start <= 0.0 { 0.0 } else { start / (start - end) }
+}
+
+fn Segment.leaves_by(self, layout: Layout, room: RoomId, portal: PortalId) -> Bool {
+  @fraction_before(layout.portals[portal].plane_facing(room)) is some(fraction)
+    and layout.is_in_doorway(portal, @at(fraction))
+}
+
+// How much of the segment comes before it leaves a room. It may slide along a wall, so a wall that
+// it stays within the tolerance of doesn't count.
+fn Segment.fraction_within(self, layout: Layout, room: RoomId) -> F64 {
+  var within = 1.0
+  for wall in layout.rooms[room].shape.walls {
+    if wall.depth(@to) < -layout.tolerance and @fraction_before(wall) is some(fraction) {
+      within = min(within, fraction)
+    }
+  }
+
+  within
 }

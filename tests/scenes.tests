@@ -1,6 +1,6 @@
 // Small spaces that the tests share. In all of them, z is up.
 
-import doorways { Point, PortalId, RoomId, Sight, Space, View, point }
+import doorways { Point, PortalId, RoomId, Sight, Space, View, Viewer, point }
 
 // An opening in a wall that x is constant along.
 pub fn x_door(x: F64, from_y: F64, to_y: F64, low: F64 = 0.0, high: F64 = 2.0) -> List<Point> {
@@ -59,8 +59,10 @@ pub fn facing(x: F64, y: F64, degrees: F64 = 90.0) -> View {
   View(point(x, y, 0.0), point(0.0, 0.0, 1.0), degrees.to_radians(), 1.0)
 }
 
-pub fn Scene.look(self, eye: Point, view: View) -> Sight {
-  @space.look(@space.viewer_at(eye) else panic("the eye is in a room"), view)
+pub fn Scene.viewer(self, position: Point) -> Viewer {
+  @space.viewer_at(position) else panic("the position is in a room")
 }
+
+pub fn Scene.look(self, eye: Point, view: View) -> Sight { @space.look(@viewer(eye), view) }
 
 pub fn numbers(sight: Sight) -> List<Int> { sight.rooms().map(room => Int(room)) }

@@ -1,0 +1,84 @@
+import doorways { point }
+import ./scenes { Scene, corridor, open_grid }
+
+const start = point(2.0, 2.0, 1.0)
+
+fn row() -> Scene { corridor([(1.0, 3.0), (1.0, 3.0), (1.0, 3.0)]) }
+
+test "one move can pass several doors, and come back" {
+  scene = row()
+  var viewer = scene.viewer(start)
+  for (x, room) in [(2.0, 0), (3.0, 0), (15.0, 3), (5.0, 1)] {
+    expect scene.space.move(edit viewer, point(x, 2.0, 1.0)) == :arrived
+    expect viewer.room == scene.rooms[room] and viewer.position == point(x, 2.0, 1.0)
+  }
+}
+
+test "a viewer who stops exactly in a doorway is still in the room that they came from" {
+  scene = row()
+  var viewer = scene.viewer(start)
+  for (x, room) in [(4.0, 0), (4.00001, 1), (4.0, 1), (3.99999, 0)] {
+    expect scene.space.move(edit viewer, point(x, 2.0, 1.0)) == :arrived
+    expect viewer.room == scene.rooms[room]
+  }
+}
+
+test "a wall stops a viewer, even with a room behind it" {
+  scene = row()
+  var viewer = scene.viewer(start)
+  expect scene.space.move(edit viewer, point(10.0, 4.0, 1.0)) == :stopped_by_wall
+  expect viewer.room == scene.rooms[1] and viewer.position == point(8.0, 3.5, 1.0)
+
+  // They can then slide along it to the door, and go through.
+  expect scene.space.move(edit viewer, point(8.0 + 1e-15, 2.0, 1.0)) == :arrived
+  expect scene.space.move(edit viewer, point(9.0, 2.0, 1.0)) == :arrived
+  expect viewer.room == scene.rooms[2]
+}
+
+test "a shut door stops a viewer until it's opened" {
+  var scene = row(), viewer = scene.viewer(start)
+  scene.space.set_open(scene.doors[1], false)
+  for _ in 0..2 {
+    expect scene.space.move(edit viewer, point(10.0, 2.0, 1.0))
+      == :stopped_by_portal(scene.doors[1])
+    expect viewer.room == scene.rooms[1] and viewer.position == point(8.0, 2.0, 1.0)
+  }
+
+  scene.space.set_open(scene.doors[1], true)
+  expect scene.space.move(edit viewer, point(10.0, 2.0, 1.0)) == :arrived
+}
+
+test "tiny steps don't creep through a shut door" {
+  var scene = row(), viewer = scene.viewer(point(3.999, 2.0, 1.0))
+  scene.space.set_open(scene.doors[0], false)
+  for _ in 0..1000 {
+    _ = scene.space.move(edit viewer, viewer.position + point(1e-5, 0.0, 0.0))
+  }
+
+  expect viewer.room == scene.rooms[0] and 4.0 <= viewer.position.x <= 4.0001
+}
+
+test "a viewer can walk on the floor, and along the line between rooms" {
+  scene = open_grid(4)
+  var viewer = scene.viewer(point(1.0, 4.0, 0.0))
+  to = point(15.0, 4.0 + each(0.0, 1e-15, -1e-15), each(0.0, -1e-15))
+  expect scene.space.move(edit viewer, to) == :arrived
+
+  // Just below the floor, they're equally far outside both rooms, so the first one keeps them.
+  expect Int(viewer.room) == if to.y > 4.0 and to.z == 0.0 { 7 } else { 3 }
+}
+
+test "a viewer can cut exactly through a corner if either way round it is open" {
+  var scene = open_grid(2), viewer = scene.viewer(start)
+  scene.space.set_open(scene.doors[each(0..4)], false)
+  expect scene.space.move(edit viewer, point(6.0, 6.0, 1.0)) == :arrived
+  expect viewer.room == scene.rooms[3]
+}
+
+test "a move to a position that's out of range is refused" {
+  scene = row()
+  var viewer = scene.viewer(start)
+  to = point(each(F64.nan(), F64.infinity(), 1e300), 2.0, 1.0)
+  expect scene.space.move(edit viewer, to) fails :out_of_range
+  expect viewer.position == start
+}
