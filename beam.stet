@@ -7,27 +7,19 @@ import ./view { View }
 
 pub data Camera { eye: Point, view: View }
 
-// A side of a pyramid: one of the view's own, or the plane through the eye and an edge of a portal.
-// A side is named, and not stored as numbers, so rounding doesn't build up from room to room, and
-// two routes that end in the same pyramid can be seen to.
-pub type Side = of_view(Size) | of_portal(PortalId, Size)
+// The plane through the eye and one edge of a portal. It's named, and not stored as numbers, so
+// that rounding doesn't build up from room to room, and two beams that are the same compare equal.
+pub data Side { portal: PortalId, edge: Size }
 
-// A pyramid of sight lines that reaches a room.
+// The sight lines that reach a room by one route: those in the view that are inside all these
+// sides.
 pub data Beam { room: RoomId, sides: List<Side> }
 
-// The whole view, in the viewer's own room.
-pub fn Beam.first(room: RoomId) -> Beam {
-  Beam { room, sides: List.filled_by(4, i => Side.of_view(i)) }
-}
-
 // The sides' unit normals, which face inward.
-pub fn Beam.normals(self, layout: Layout, camera: Camera) -> List<Point> {
-  @sides.map(side => match side {
-    :of_view(i) => camera.view.sides[i]
-    :of_portal(id, i) => {
-      outline = layout.portals[id].outline
-      side_through(camera.eye, outline.plane, outline.edges[i])
-    }
+pub fn Beam.normals(self, layout: Layout, eye: Point) -> List<Point> {
+  @sides.map(side => {
+    outline = layout.portals[side.portal].outline
+    side_through(eye, outline.plane, outline.edges[side.edge])
   })
 }
 
@@ -44,7 +36,7 @@ pub data Crossing { opening: Opening, beam: Beam }
 
 // Returns each way that a beam leaves its room, if every portal is open.
 pub fn crossings(layout: Layout, camera: Camera, beam: Beam) -> List<Crossing> {
-  normals = beam.normals(layout, camera)
+  normals = beam.normals(layout, camera.eye)
   layout.rooms[beam.room].portals.filter_map(id => cross(layout, camera, beam, normals, id))
 }
 
@@ -69,15 +61,19 @@ fn cross(layout: Layout, camera: Camera, beam: Beam, normals: [Point], id: Porta
   if depth <= 0.0 or depth <= grazing * portal.outline.distance_outside(camera.eye) { return none }
 
   var corners = List.filled_by(portal.outline.corners.size, i => {
-    Corner { at: portal.outline.corners[i] - camera.eye, side: Side.of_portal(id, i) }
+    Corner { at: portal.outline.corners[i] - camera.eye, side: some(Side { portal: id, edge: i }) }
   })
 
-  for i, normal in normals { clip(edit corners, normal, beam.sides[i]) }
+  for i, normal in normals { clip(edit corners, normal, some(beam.sides[i])) }
+
+  // The view clips every opening, even after it has stopped being an edge of the beam. The tip of a
+  // sliver is ill defined, and could otherwise slide out of the picture.
+  for normal in camera.view.sides { clip(edit corners, normal, none) }
   if corners.is_empty() { return none }
 
   outline = Outline.clipped(corners.map(corner => camera.eye + corner.at))
   Crossing {
     opening: Opening { portal: id, from: beam.room, into, outline },
-    beam: Beam { room: into, sides: corners.map(corner => corner.side) },
+    beam: Beam { room: into, sides: corners.filter_map(corner => corner.side) },
   }
 }

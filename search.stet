@@ -15,7 +15,7 @@ pub data Found {
 // beam. It's followed once, or the work could double in every room.
 pub fn search(layout: Layout, camera: Camera, start: RoomId, shut: Set<PortalId>) -> Found {
   var beams = Set<Beam>(), openings = List<Opening>(), done = 0
-  beams.put(Beam.first(start))
+  beams.put(Beam { room: start, sides: [] })
 
   // Each round passes one more portal. A straight line can't come back to a convex room, so no
   // sight line needs more rounds than there are rooms.

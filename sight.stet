@@ -7,7 +7,7 @@ import ./layout { Layout, RoomId }
 import ./search { Found }
 
 // It doesn't change when the space does, so look again after a portal opens or shuts.
-pub type Sight { eye: Point, tolerance: Tolerance, glimpses: Map<RoomId, Glimpse> }
+pub type Sight { camera: Camera, tolerance: Tolerance, glimpses: Map<RoomId, Glimpse> }
 
 // What's seen of one room.
 type Glimpse {
@@ -23,11 +23,11 @@ internal fn Sight.new(layout: Layout, camera: Camera, take found: Found) -> Sigh
   for beam in found.beams {
     shape = layout.rooms[beam.room].shape
     edit glimpse = glimpses.get_or_insert_by(beam.room, () => Glimpse { shape })
-    glimpse.pyramids.push(beam.normals(layout, camera))
+    glimpse.pyramids.push(beam.normals(layout, camera.eye))
   }
 
   for opening in take found.openings { glimpses[opening.into].openings.push(opening) }
-  Sight { eye: camera.eye, tolerance: layout.tolerance, glimpses }
+  Sight { camera, tolerance: layout.tolerance, glimpses }
 }
 
 // The rooms that may be visible. The viewer's own comes first, and the rest are in order of how few
@@ -57,14 +57,17 @@ pub fn Sight.might_show_in(self, room: RoomId, corner: Point, opposite: Point) -
     and @might_show_through(glimpse, box_between(corner, opposite))
 }
 
-// A box is hidden if it's all behind one of the room's walls, or behind a side of every beam.
+// A box is hidden if it's all behind a wall of the room, a side of the view, or a side of every
+// beam.
 fn Sight.might_show_through(self, glimpse: Glimpse, box: Bounds) -> Bool {
   part = glimpse.shape.bounds.overlap(box) else return false
-  if glimpse.shape.walls.any(wall => @is_behind(part, wall)) { return false }
+  not glimpse.shape.walls.any(wall => @is_behind(part, wall))
+    and @might_meet(part, @camera.view.sides)
+    and glimpse.pyramids.any(normals => @might_meet(part, normals))
+}
 
-  glimpse.pyramids.any(normals => {
-    not normals.any(normal => @is_behind(part, Plane { point: @eye, normal }))
-  })
+fn Sight.might_meet(self, box: Bounds, pyramid: [Point]) -> Bool {
+  not pyramid.any(normal => @is_behind(box, Plane { point: @camera.eye, normal }))
 }
 
 fn Sight.is_behind(self, box: Bounds, plane: Plane) -> Bool {
