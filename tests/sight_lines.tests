@@ -1,0 +1,168 @@
+// Compares the package with the model, in random buildings.
+
+import doorways { Point, Sight, View }
+import random { Rng }
+import ./model { Built, Plan, any_direction, any_plan, any_point_within, hit, middle }
+
+// Rounding moves a building that's far from the origin by about 1e-11.
+const margin = 1e-7
+
+data Shot { room: Int, eye: Point, forward: Point, up: Point, angle: F64, aspect: F64 }
+
+// The middle of a room lines up with many corners of the others, so the eye is often put there.
+fn any_shot(edit rng: Rng, plan: Plan) -> Shot {
+  room = rng.below(plan.rooms.size)
+  corners = plan.corners_of(room)
+  eye = if rng.chance(0.3) { middle(corners) } else { any_point_within(edit rng, corners) }
+  aimed_from(edit rng, room, eye)
+}
+
+fn aimed_from(edit rng: Rng, room: Int, eye: Point) -> Shot {
+  forward = any_direction(edit rng)
+  up = forward.cross(any_direction(edit rng)).normalize()
+    else panic("they're almost never parallel")
+  Shot { room, eye, forward, up, angle: 0.1 + 2.9 * rng.float(), aspect: 0.5 + 2.0 * rng.float() }
+}
+
+fn Shot.look(self, built: Built) -> Sight {
+  viewer = built.space.viewer_in(built.rooms[@room], @eye) else panic("the eye is in its room")
+  built.space.look(viewer, View(@forward, @up, @angle, @aspect))
+}
+
+// How far a direction is from the middle of the picture, where its edge is 1.
+fn Shot.offset(self, direction: Point) -> F64 {
+  height = direction.dot(@forward) * (@angle / 2.0).tan()
+  if height <= 0.0 { return F64.infinity() }
+
+  max(direction.dot(@up).abs(), direction.dot(@forward.cross(@up)).abs() / @aspect) / height
+}
+
+// Lines toward points that are just inside a door's corner find the narrowest gaps.
+fn any_line(edit rng: Rng, plan: Plan, eye: Point) -> Point {
+  if rng.chance(0.5) { return any_direction(edit rng) }
+
+  corners = plan.doors[rng.below(plan.doors.size)].corners
+  corners[rng.below(corners.size)].mix(any_point_within(edit rng, corners), 1e-4) - eye
+}
+
+// Expects the sight to have each room that a line passes, an opening around the line where it
+// enters, and a point on the line inside.
+fn expect_seen(sight: Sight, built: Built, eye: Point, line: Point, legs: [model.Leg]) {
+  for leg in legs {
+    room = built.rooms[leg.room]
+    expect sight.reaches(room)
+    expect leg.door is none or sight.openings_into(room).any(opening => match opening.outline {
+      :clipped(corners) => hit(corners, eye, line).clearance > -margin
+      :around_eye => true
+    })
+
+    for distance in [leg.start, (leg.start + leg.end) / 2.0, leg.end] {
+      speck = eye + line * distance
+      expect sight.might_show(speck, speck) and sight.might_show_in(room, speck, speck + 0.5)
+    }
+  }
+}
+
+test "nothing on a clear sight line is left out" (seed: u64) {
+  var rng = random.new(seed)
+  plan = any_plan(edit rng)
+  built = plan.build()
+  for _ in 0..4 {
+    shot = any_shot(edit rng, plan)
+    sight = shot.look(built)
+    for _ in 0..100 {
+      line = any_line(edit rng, plan, shot.eye)
+      if shot.offset(line) < 1.0 {
+        expect_seen(sight, built, shot.eye, line, plan.follow(shot.room, shot.eye, line, margin))
+      }
+    }
+  }
+}
+
+test "from a doorway, nothing on a clear sight line into either room is left out" (seed: u64) {
+  var rng = random.new(seed)
+  plan = any_plan(edit rng)
+  built = plan.build()
+  for door in rng.sample(plan.doors.filter(door => door.is_open), 4) {
+    eye = any_point_within(edit rng, door.corners)
+    (own, other) = if rng.chance(0.5) { door.rooms } else { (door.rooms.1, door.rooms.0) }
+    shot = aimed_from(edit rng, own, eye)
+    sight = shot.look(built)
+    for _ in 0..100 {
+      line = any_direction(edit rng)
+      leaves_own_room = hit(door.corners, middle(plan.corners_of(own)), line).distance > 0.0
+      if shot.offset(line) < 1.0 {
+        legs = plan.follow(if leaves_own_room { other } else { own }, eye, line, margin)
+        expect_seen(sight, built, eye, line, legs)
+      }
+    }
+  }
+}
+
+test "every opening is in view, and a sight line leads through it" (seed: u64) {
+  expect_tight_openings(seed)
+}
+
+test "a sliver that rounding leaves between two portals stays in view" {
+  expect_tight_openings(8323327131972906942)
+}
+
+fn expect_tight_openings(seed: u64) {
+  var rng = random.new(seed)
+  plan = any_plan(edit rng)
+  built = plan.build()
+  for _ in 0..4 {
+    shot = any_shot(edit rng, plan)
+    sight = shot.look(built)
+    for room in sight.rooms() {
+      openings = sight.openings_into(room)
+      expect openings.is_empty() == (Int(room) == shot.room)
+      for opening in openings {
+        :clipped(corners) = opening.outline else continue
+        door = plan.doors[Int(opening.portal)]
+        line = any_point_within(edit rng, corners) - shot.eye
+        expect door.is_open and (hit(door.corners, shot.eye, line).distance - 1.0).abs() < margin
+        expect shot.offset(line) < 1.0 + margin
+        expect plan.grazed(shot.room, shot.eye, line, margin).has(Int(room))
+      }
+    }
+  }
+}
+
+test "shutting doors one at a time never adds a room" (seed: u64) {
+  var rng = random.new(seed)
+  plan = any_plan(edit rng)
+  var built = plan.build()
+  shot = any_shot(edit rng, plan)
+  var before = shot.look(built)
+  while rng.choice(before.rooms()[1..]) is some(room) {
+    built.space.set_open(before.openings_into(room)[0].portal, false)
+    after = shot.look(built)
+    expect after.rooms().all(seen => before.reaches(seen))
+    before = after
+  }
+
+  expect before.rooms() == [built.rooms[shot.room]]
+}
+
+test "a viewer gets as far as a sight line would" (seed: u64) {
+  var rng = random.new(seed)
+  plan = any_plan(edit rng)
+  built = plan.build()
+  for _ in 0..40 {
+    shot = any_shot(edit rng, plan)
+    line = shot.forward * (8.0 * rng.float())
+
+    // A viewer may or may not pass a frame that they come within the tolerance of.
+    legs = plan.follow(shot.room, shot.eye, line, 1e-3)
+    if legs != plan.follow(shot.room, shot.eye, line, -1e-3) { continue }
+
+    var viewer = built.space.viewer_in(built.rooms[shot.room], shot.eye) else panic("it's inside")
+    moved = built.space.move(edit viewer, shot.eye + line)
+    last = legs.first_where(leg => leg.end >= 1.0) else legs[legs.size - 1]
+    if (last.end - 1.0).abs() < 1e-3 { continue }
+
+    expect Int(viewer.room) == last.room and (moved is :arrived) == (last.end > 1.0)
+    expect (viewer.position - shot.eye - line * min(last.end, 1.0)).length() < margin
+  }
+}
