@@ -7,6 +7,10 @@ import ./basics { Plane, Point }
 // only touches a frame would show the room behind, or not, by chance.
 pub const grazing = 1e-12
 
+// A corner that's within this angle of a side counts as on it, so an edge that lies along the side
+// isn't split. It's far smaller than any gap that's kept, since it blurs where a thin one ends.
+const blur = 4e-15
+
 // `side` names the edge that runs from this corner to the next.
 pub data Corner<Name: Plain> { at: Point, side: Name }
 
@@ -24,7 +28,10 @@ pub fn side_through(eye: Point, plane: Plane, edge: Plane) -> Point {
 // Keeps the part of a convex polygon that's inside one side of a pyramid, and gives any new edge
 // that side's name. It leaves no corners if the polygon is outside, or only grazes the side.
 pub fn clip<Name: Plain>(edit corners: List<Corner<Name>>, normal: Point, name: Name) {
-  if corners.all(corner => depth(corner.at, normal) <= 0.0) { corners.clear() }
+  if corners.all(corner => normal.dot(corner.at) <= grazing * corner.at.max_abs_component()) {
+    corners.clear()
+  }
+
   if corners.all(corner => depth(corner.at, normal) >= 0.0) { return }
 
   var kept = List<Corner<Name>>()
@@ -46,10 +53,10 @@ pub fn clip<Name: Plain>(edit corners: List<Corner<Name>>, normal: Point, name: 
   corners = kept
 }
 
-// How far a point is inside a side, or 0 if it grazes the side.
+// How far a point is inside a side, or 0 if it's on the side.
 fn depth(point: Point, normal: Point) -> F64 {
   distance = normal.dot(point)
-  if distance.abs() <= grazing * point.max_abs_component() { 0.0 } else { distance }
+  if distance.abs() <= blur * point.max_abs_component() { 0.0 } else { distance }
 }
 
 // Where the edge between two points, at these depths, meets the side.

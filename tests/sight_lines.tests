@@ -103,8 +103,8 @@ test "every opening is in view, and a sight line leads through it" (seed: u64) {
   expect_tight_openings(seed)
 }
 
-test "a sliver that rounding leaves between two portals stays in view" {
-  expect_tight_openings(8323327131972906942)
+test "a sliver between two portals doesn't slide out of view, or past a frame" {
+  expect_tight_openings(each(8323327131972906942, 6424372166107370713))
 }
 
 fn expect_tight_openings(seed: u64) {
