@@ -1,7 +1,7 @@
 // One step of looking: what's left of the view after it passes through a portal.
 
 import ./geometry/basics { Point }
-import ./geometry/clipping { Corner, clip, grazing, side_through }
+import ./geometry/clipping { Corner, clip, grazing, positions, side_through }
 import ./layout { Layout, PortalId, RoomId }
 import ./view { View }
 
@@ -28,6 +28,7 @@ pub data Opening { portal: PortalId, from: RoomId, into: RoomId, outline: Outlin
 
 pub type Outline =
   // A convex polygon in the portal's plane. Its corners go in order, one way round or the other.
+  // It has fewer than three if it's thinner than its coordinates can show.
   | clipped(List<Point>)
   // The eye is in the portal, whose frame then narrows nothing, and has no outline on the screen.
   | around_eye
@@ -71,7 +72,7 @@ fn cross(layout: Layout, camera: Camera, beam: Beam, normals: [Point], id: Porta
   for normal in camera.view.sides { clip(edit corners, normal, none) }
   if corners.is_empty() { return none }
 
-  outline = Outline.clipped(corners.map(corner => camera.eye + corner.at))
+  outline = Outline.clipped(positions(corners, camera.eye))
   Crossing {
     opening: Opening { portal: id, from: beam.room, into, outline },
     beam: Beam { room: into, sides: corners.filter_map(corner => corner.side) },

@@ -1,4 +1,4 @@
-// Clips a polygon to a pyramid. Every position here is relative to the eye, so a side of the
+// Clips a polygon to a pyramid. Corners here are relative to the eye, so a side of the
 // pyramid is just a normal.
 
 import ./basics { Plane, Point }
@@ -51,6 +51,19 @@ pub fn clip<Name: Plain>(edit corners: List<Corner<Name>>, normal: Point, name: 
   }
 
   corners = kept
+}
+
+// Puts the corners back in the space's own coordinates. It merges those that only rounding would
+// tell apart there, since the edge between them would have no direction.
+pub fn positions<Name: Plain>(corners: [Corner<Name>], eye: Point) -> List<Point> {
+  var kept = List<Point>()
+  for corner in corners {
+    position = eye + corner.at
+    rounding = blur * max(eye.max_abs_component(), corner.at.max_abs_component())
+    if kept.all(other => (other - position).max_abs_component() > rounding) { kept.push(position) }
+  }
+
+  kept
 }
 
 // How far a point is inside a side, or 0 if it's on the side.

@@ -80,6 +80,12 @@ test "nothing on a clear sight line is left out" (seed: u64) {
 }
 
 test "from a doorway, nothing on a clear sight line into either room is left out" (seed: u64) {
+  expect_seen_from_doorways(seed)
+}
+
+test "an opening doesn't repeat a corner" { expect_seen_from_doorways(11347200604633722166) }
+
+fn expect_seen_from_doorways(seed: u64) {
   var rng = random.new(seed)
   plan = any_plan(edit rng)
   built = plan.build()
