@@ -4,12 +4,12 @@
 pub module
 
 import vectors { vec3 }
-import ./beam { Camera }
+import ./beam as beams { Beam, Camera }
 import ./geometry/basics { check_range }
 import ./geometry/polyhedron { Polyhedron }
 import ./layout { Layout }
 import ./problem
-import ./search { search }
+import ./search as searches { Search }
 import ./sight
 import ./view as views
 import ./viewer as viewers
@@ -26,8 +26,8 @@ pub type RoomId = layout.RoomId
 pub type PortalId = layout.PortalId
 
 pub type Move = viewers.Move
-pub type Opening = beam.Opening
-pub type Outline = beam.Outline
+pub type Opening = beams.Opening
+pub type Outline = beams.Outline
 pub type Problem = problem.Problem
 pub type Sight = sight.Sight
 pub type View = views.View
@@ -107,6 +107,19 @@ pub fn Space.move(self, edit viewer: Viewer, to: Point) -> Move fails Problem {
 
 // Works out what the viewer may see.
 pub fn Space.look(self, viewer: Viewer, view: View) -> Sight {
+  claim terminates
+  claim result.reaches(viewer.room)
+  claim every room: RoomId {
+    result.reaches(room) == any beam: Beam {
+      @search(viewer, view).reaches(@layout.rooms.size, beam) and beam.room == room
+    }
+  }
+
+  search = @search(viewer, view)
+  Sight(@layout, search.camera, search.run())
+}
+
+internal fn Space.search(self, viewer: Viewer, view: View) -> Search {
   camera = Camera { eye: viewer.position, view }
-  Sight(@layout, camera, search(@layout, camera, viewer.room, @shut))
+  Search { layout: @layout, shut: @shut, camera, start: viewer.room }
 }

@@ -3,6 +3,8 @@
 import ./beam { Beam, Camera, Opening, crossings }
 import ./layout { Layout, PortalId, RoomId }
 
+pub data Search { layout: read Layout, shut: read Set<PortalId>, camera: Camera, start: RoomId }
+
 pub data Found {
   // In order of how many portals they've passed.
   beams: Set<Beam>,
@@ -11,28 +13,128 @@ pub data Found {
   openings: List<Opening>,
 }
 
+// Whether one beam gives rise to another, by passing an open portal.
+pub spec fn Search.leads_to(self, from: Beam, to: Beam) -> Bool {
+  any crossing in crossings(@layout, @camera, from) {
+    not @shut.has(crossing.opening.portal) and crossing.beam == to
+  }
+}
+
+// Whether the view gives rise to a beam, by passing at most this many open portals.
+pub spec fn Search.reaches(self, portals: Int, beam: Beam) -> Bool {
+  claim if beam.room == @start and beam.sides.size == 0 { result }
+
+  if portals <= 0 { return beam.room == @start and beam.sides.size == 0 }
+
+  @reaches(portals - 1, beam)
+    or any from: Beam { @reaches(portals - 1, from) and @leads_to(from, beam) }
+}
+
 // Where portals overlap, or rounding leaves a sliver between them, many routes end in the same
 // beam. It's followed once, or the work could double in every room.
-pub fn search(layout: Layout, camera: Camera, start: RoomId, shut: Set<PortalId>) -> Found {
-  var beams = Set<Beam>(), openings = List<Opening>(), done = 0
-  beams.put(Beam { room: start, sides: [] })
+pub fn Search.run(self) -> Found {
+  claim terminates
+  claim every beam: Beam { result.beams.has(beam) == @reaches(@layout.rooms.size, beam) }
+
+  var found = Found { beams: Set(), openings: [] }, done = 0
+  found.beams.put(Beam { room: @start, sides: [] })
 
   // Each round passes one more portal. A straight line can't come back to a convex room, so no
   // sight line needs more rounds than there are rooms.
-  for _ in 0..layout.rooms.size {
-    round_end = beams.size
-    if done == round_end { break }
+  for round in 0..@layout.rooms.size {
+    invariant 0 <= done <= found.beams.size
+    invariant every beam: Beam { found.beams.has(beam) == @reaches(round, beam) }
+    invariant @has_followed(found.beams, done)
 
-    for at in done..round_end {
-      for crossing in take crossings(layout, camera, beams.key_at(at)) {
-        if not shut.has(crossing.opening.portal) and beams.put(take crossing.beam) {
-          openings.push(take crossing.opening)
-        }
-      }
+    if done == found.beams.size {
+      proof nothing_more_is_reached(self, found.beams, round, @layout.rooms.size)
+      break
     }
 
+    round_end = found.beams.size
+    @follow_from(edit found, done)
     done = round_end
   }
 
-  Found { beams, openings }
+  found
+}
+
+// Whether the beams include all that the first `count` of them lead to.
+spec fn Search.has_followed(self, beams: Set<Beam>, count: Int) -> Bool {
+  every from: Beam, to: Beam {
+    if beams.position(from) is some(i) and i < count and @leads_to(from, to) { beams.has(to) }
+  }
+}
+
+// Follows each beam from this position on, but not the ones that this adds.
+fn Search.follow_from(self, edit found: Found, first: Size) {
+  proved require first <= found.beams.size, @has_followed(found.beams, first)
+
+  claim found.beams.size >= old found.beams.size
+  claim @has_followed(found.beams, old found.beams.size)
+  claim every beam: Beam {
+    found.beams.has(beam)
+      == ((old found.beams).has(beam)
+        or any from: Beam { (old found.beams).has(from) and @leads_to(from, beam) })
+  }
+
+  spec before = found.beams
+  end = found.beams.size
+  for at in first..end {
+    invariant found.beams.size >= end
+    invariant every i in 0..end { found.beams.key_at(i) == before.key_at(i) }
+    invariant every beam: Beam {
+      if before.has(beam) { found.beams.has(beam) }
+    }
+
+    invariant every i in 0..at {
+      every to: Beam {
+        if @leads_to(before.key_at(i), to) { found.beams.has(to) }
+      }
+    }
+
+    invariant every beam: Beam {
+      if found.beams.has(beam) {
+        before.has(beam) or any i in 0..at { @leads_to(before.key_at(i), beam) }
+      }
+    }
+
+    @follow(edit found, at)
+  }
+}
+
+fn Search.follow(self, edit found: Found, at: Size) {
+  proved require at < found.beams.size
+
+  spec before = old found.beams
+  claim found.beams.size >= before.size
+  claim every i in 0..before.size { found.beams.key_at(i) == before.key_at(i) }
+  claim every beam: Beam {
+    found.beams.has(beam) == (before.has(beam) or @leads_to(before.key_at(at), beam))
+  }
+
+  ways = crossings(@layout, @camera, found.beams.key_at(at))
+  spec all = ways
+  for k, crossing in take ways {
+    invariant found.beams.size >= before.size
+    invariant every i in 0..before.size { found.beams.key_at(i) == before.key_at(i) }
+    invariant every beam: Beam {
+      found.beams.has(beam)
+        == (before.has(beam)
+          or any c in all[..k] { not @shut.has(c.opening.portal) and c.beam == beam })
+    }
+
+    if not @shut.has(crossing.opening.portal) and found.beams.put(take crossing.beam) {
+      found.openings.push(take crossing.opening)
+    }
+  }
+}
+
+proof fn nothing_more_is_reached(search: Search, beams: Set<Beam>, round: Int, later: Int) {
+  require 0 <= round <= later, search.has_followed(beams, beams.size)
+  require every beam: Beam { beams.has(beam) == search.reaches(round, beam) }
+
+  claim every beam: Beam { beams.has(beam) == search.reaches(later, beam) }
+
+  if round < later { nothing_more_is_reached(search, beams, round, later - 1) }
 }

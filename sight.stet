@@ -1,6 +1,6 @@
 // What may be visible from one place.
 
-import ./beam { Camera, Opening }
+import ./beam { Beam, Camera, Opening }
 import ./geometry/basics { Bounds, Plane, Point, Tolerance }
 import ./geometry/polyhedron { Polyhedron }
 import ./layout { Layout, RoomId }
@@ -19,6 +19,10 @@ type Glimpse {
 }
 
 internal fn Sight.new(layout: Layout, camera: Camera, take found: Found) -> Sight {
+  claim every room: RoomId {
+    result.reaches(room) == any beam: Beam { (old found).beams.has(beam) and beam.room == room }
+  }
+
   var glimpses = Map<RoomId, Glimpse>()
   for beam in found.beams {
     shape = layout.rooms[beam.room].shape
@@ -32,7 +36,11 @@ internal fn Sight.new(layout: Layout, camera: Camera, take found: Found) -> Sigh
 
 // The rooms that may be visible. The viewer's own comes first, and the rest are in order of how few
 // portals lead to them.
-pub fn Sight.rooms(self) -> List<RoomId> { @glimpses.keys() }
+pub fn Sight.rooms(self) -> List<RoomId> {
+  claim every room: RoomId { result.has(room) == @reaches(room) }
+
+  @glimpses.keys()
+}
 
 pub fn Sight.reaches(self, room: RoomId) -> Bool { @glimpses.has(room) }
 
