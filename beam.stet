@@ -37,11 +37,22 @@ pub data Crossing { opening: Opening, beam: Beam }
 
 // Returns each way that a beam leaves its room, if every portal is open.
 pub fn crossings(layout: Layout, camera: Camera, beam: Beam) -> List<Crossing> {
+  claim every crossing in result {
+    id = crossing.opening.portal
+    layout.rooms[beam.room].portals.has(id)
+      and crossing.beam.room == layout.portals[id].room_beyond(beam.room)
+  }
+
   normals = beam.normals(layout, camera.eye)
   layout.rooms[beam.room].portals.filter_map(id => cross(layout, camera, beam, normals, id))
 }
 
 fn cross(layout: Layout, camera: Camera, beam: Beam, normals: [Point], id: PortalId) -> Crossing? {
+  claim if result is some(crossing) {
+    crossing.opening.portal == id
+      and crossing.beam.room == layout.portals[id].room_beyond(beam.room)
+  }
+
   portal = layout.portals[id]
   plane = portal.plane_facing(beam.room)
   depth = plane.depth(camera.eye)

@@ -89,18 +89,30 @@ pub fn Space.room_at(self, position: Point) -> RoomId? {
 
 // Places a viewer in the room that `room_at` finds.
 pub fn Space.viewer_at(self, position: Point) -> Viewer? {
+  claim if result is some(viewer) { @holds(viewer) and identical(viewer.position, position) }
+
   Viewer.place(@layout, @layout.room_ids(), position)
 }
 
 // Places a viewer in a room that you name, or returns none if the position isn't in it. This needs
 // no search, and settles which side of a wall a viewer who touches it is on.
 pub fn Space.viewer_in(self, room: RoomId, position: Point) -> Viewer? {
+  claim if result is some(viewer) { @holds(viewer) and identical(viewer.position, position) }
+
   Viewer.place(@layout, [room], position)
 }
 
 // Moves a viewer straight toward a position, through any open portals on the way. A wall or a shut
 // portal stops them where they touch it.
 pub fn Space.move(self, edit viewer: Viewer, to: Point) -> Move fails Problem {
+  claim terminates
+  claim if @holds(old viewer) { @holds(viewer) }
+  claim if fails { identical(viewer, old viewer) }
+  claim if succeeds and result is :arrived { identical(viewer.position, to) }
+  claim every group: Set<RoomId> {
+    if @is_sealed(group) and group.has(old viewer.room) { group.has(viewer.room) }
+  }
+
   check_range(to, @layout.tolerance)
   viewer.move(@layout, @shut, to)
 }
@@ -122,4 +134,12 @@ pub fn Space.look(self, viewer: Viewer, view: View) -> Sight {
 internal fn Space.search(self, viewer: Viewer, view: View) -> Search {
   camera = Camera { eye: viewer.position, view }
   Search { layout: @layout, shut: @shut, camera, start: viewer.room }
+}
+
+// Whether a viewer is in the room that they're said to be in, to within the tolerance.
+spec fn Space.holds(self, viewer: Viewer) -> Bool { @layout.holds(viewer.room, viewer.position) }
+
+// Whether every portal that leads out of a group of rooms is shut.
+internal spec fn Space.is_sealed(self, group: Set<RoomId>) -> Bool {
+  @layout.is_sealed(@shut, group)
 }

@@ -14,6 +14,12 @@ pub type Layout {
   pub readonly rooms: List<Room>,
   pub readonly portals: List<Portal>,
 }
+  // A room lists only its own portals.
+  claim every i, room in @rooms {
+    every id in room.portals {
+      Int(id) < @portals.size and (Int(@portals[id].front) == i or Int(@portals[id].back) == i)
+    }
+  }
 
 pub data Room { shape: Frozen<Polyhedron>, portals: List<PortalId> }
 
@@ -81,3 +87,12 @@ pub fn Layout.best_room(self, rooms: [RoomId], point: Point) -> RoomId? {
 }
 
 pub fn Layout.room_ids(self) -> List<RoomId> { List.filled_by(@rooms.size, i => RoomId(i)) }
+
+// Whether every portal that leads out of a group of rooms is shut.
+pub spec fn Layout.is_sealed(self, shut: Set<PortalId>, group: Set<RoomId>) -> Bool {
+  every id: PortalId {
+    if Int(id) < @portals.size and group.has(@portals[id].front) != group.has(@portals[id].back) {
+      shut.has(id)
+    }
+  }
+}

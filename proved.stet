@@ -1,7 +1,7 @@
 // Laws about several calls. This file is only here for its proofs, and users can't import it.
 
 import ./beam { Beam }
-import ./doorways { PortalId, Space, View, Viewer }
+import ./doorways { PortalId, RoomId, Space, View, Viewer }
 import ./search { Search }
 
 // Shutting a portal never adds a room.
@@ -29,4 +29,30 @@ proof fn shutting_adds_no_beam(open: Search, closed: Search, portals: Int) {
   }
 
   if portals > 0 { shutting_adds_no_beam(open, closed, portals - 1) }
+}
+
+// From inside a group of rooms whose every way out is shut, no other room is seen.
+pub fn nothing_outside_is_seen(
+  space: Space,
+  group: Set<RoomId>,
+  viewer: Viewer,
+  view: View,
+) -> Bool {
+  claim if space.is_sealed(group) and group.has(viewer.room) { result }
+
+  seen = space.look(viewer, view).rooms()
+
+  spec search = space.search(viewer, view)
+  proof no_beam_gets_out(search, group, search.layout.rooms.size)
+  seen.all(room => group.has(room))
+}
+
+proof fn no_beam_gets_out(search: Search, group: Set<RoomId>, portals: Int) {
+  claim if search.layout.is_sealed(search.shut, group) and group.has(search.start) {
+    every beam: Beam {
+      if search.reaches(portals, beam) { group.has(beam.room) }
+    }
+  }
+
+  if portals > 0 { no_beam_gets_out(search, group, portals - 1) }
 }

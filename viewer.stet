@@ -8,6 +8,12 @@ pub type Viewer { pub readonly room: RoomId, pub readonly position: Point }
 
 // Places a viewer in whichever of these rooms the position is deepest inside.
 internal fn Viewer.place(layout: Layout, rooms: [RoomId], position: Point) -> Viewer? {
+  claim if result is some(viewer) {
+    rooms.has(viewer.room)
+      and layout.holds(viewer.room, position)
+      and identical(viewer.position, position)
+  }
+
   Viewer { room: try layout.best_room(rooms, position), position }
 }
 
@@ -19,6 +25,12 @@ data Segment { from: Point, to: Point }
 
 // Moves straight toward a position, as far as walls and shut portals allow.
 internal fn Viewer.move(edit self, layout: Layout, shut: Set<PortalId>, to: Point) -> Move {
+  claim identical(self, old self) or layout.holds(@room, @position)
+  claim if result is :arrived { identical(@position, to) }
+  claim every group: Set<RoomId> {
+    if layout.is_sealed(shut, group) and group.has(old @room) { group.has(@room) }
+  }
+
   segment = Segment { from: @position, to }
   rooms = rooms_along(layout, shut, @room, segment)
   if Viewer.place(layout, rooms, to) is some(arrived) {
@@ -29,6 +41,8 @@ internal fn Viewer.move(edit self, layout: Layout, shut: Set<PortalId>, to: Poin
   // The move ends at the farthest wall that it reaches.
   var farthest = 0.0
   for room in rooms {
+    invariant identical(self, old self) or (layout.holds(@room, @position) and rooms.has(@room))
+
     fraction = segment.fraction_within(layout, room)
     if fraction >= farthest
         and Viewer.place(layout, [room], segment.at(fraction)) is some(stopped) {
@@ -52,12 +66,30 @@ fn rooms_along(
   start: RoomId,
   segment: Segment,
 ) -> List<RoomId> {
+  claim every group: Set<RoomId> {
+    if layout.is_sealed(shut, group) and group.has(start) {
+      every room in result { group.has(room) }
+    }
+  }
+
   var rooms = Set.of([start])
   for at in 0..layout.rooms.size {
+    invariant every group: Set<RoomId> {
+      if layout.is_sealed(shut, group) and group.has(start) {
+        every each_room in rooms { group.has(each_room) }
+      }
+    }
+
     if at >= rooms.size { break }
 
     room = rooms.key_at(at)
     for id in layout.rooms[room].portals {
+      invariant every group: Set<RoomId> {
+        if layout.is_sealed(shut, group) and group.has(start) {
+          every each_room in rooms { group.has(each_room) }
+        }
+      }
+
       if segment.leaves_by(layout, room, id) and not shut.has(id) {
         rooms.add(layout.portals[id].room_beyond(room))
       }
