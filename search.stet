@@ -81,11 +81,7 @@ fn Search.follow_from(self, edit found: Found, first: Size) {
   spec before = found.beams
   end = found.beams.size
   for at in first..end {
-    invariant found.beams.size >= end
     invariant every i in 0..end { found.beams.key_at(i) == before.key_at(i) }
-    invariant every beam: Beam {
-      if before.has(beam) { found.beams.has(beam) }
-    }
 
     invariant every i in 0..at {
       every to: Beam {
@@ -116,8 +112,6 @@ fn Search.follow(self, edit found: Found, at: Size) {
   ways = crossings(@layout, @camera, found.beams.key_at(at))
   spec all = ways
   for k, crossing in take ways {
-    invariant found.beams.size >= before.size
-    invariant every i in 0..before.size { found.beams.key_at(i) == before.key_at(i) }
     invariant every beam: Beam {
       found.beams.has(beam)
         == (before.has(beam)

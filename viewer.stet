@@ -41,8 +41,6 @@ internal fn Viewer.move(edit self, layout: Layout, shut: Set<PortalId>, to: Poin
   // The move ends at the farthest wall that it reaches.
   var farthest = 0.0
   for room in rooms {
-    invariant identical(self, old self) or (layout.holds(@room, @position) and rooms.has(@room))
-
     fraction = segment.fraction_within(layout, room)
     if fraction >= farthest
         and Viewer.place(layout, [room], segment.at(fraction)) is some(stopped) {
@@ -84,12 +82,6 @@ fn rooms_along(
 
     room = rooms.key_at(at)
     for id in layout.rooms[room].portals {
-      invariant every group: Set<RoomId> {
-        if layout.is_sealed(shut, group) and group.has(start) {
-          every each_room in rooms { group.has(each_room) }
-        }
-      }
-
       if segment.leaves_by(layout, room, id) and not shut.has(id) {
         rooms.add(layout.portals[id].room_beyond(room))
       }
