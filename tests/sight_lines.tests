@@ -172,3 +172,77 @@ test "a viewer gets as far as a sight line would" (seed: u64) {
     expect (viewer.position - shot.eye - line * min(last.end, 1.0)).length() < margin
   }
 }
+
+// Expects the lines that lead into a room from an eye that may be on its boundary to be seen.
+fn expect_seen_inward(edit rng: Rng, plan: Plan, built: Built, shot: Shot, room: Int) {
+  sight = shot.look(built)
+  corners = plan.corners_of(room)
+  for _ in 0..20 {
+    line = any_point_within(edit rng, corners) - shot.eye
+    if shot.offset(line) < 1.0 {
+      expect_seen(sight, built, shot.eye, line, plan.follow(room, shot.eye, line, margin))
+    }
+  }
+}
+
+test "an eye on a doorway's edge or corner sees into both rooms" (seed: u64) {
+  var rng = random.new(seed)
+  plan = any_plan(edit rng)
+  built = plan.build()
+  for door in rng.sample(plan.doors.filter(door => door.is_open), 4) {
+    for eye in [door.corners[0], door.corners[0].mix(door.corners[1], rng.float())] {
+      for own in [door.rooms.0, door.rooms.1] {
+        shot = aimed_from(edit rng, own, eye)
+        expect_seen_inward(edit rng, plan, built, shot, door.rooms.0)
+        expect_seen_inward(edit rng, plan, built, shot, door.rooms.1)
+      }
+    }
+  }
+}
+
+test "a viewer who keeps bumping into walls still sees, and can step back" (seed: u64) {
+  var rng = random.new(seed)
+  plan = any_plan(edit rng)
+  built = plan.build()
+  var viewer = built.space.viewer_at(middle(plan.corners_of(0))) else panic("it's in room 0")
+  for _ in 0..20 {
+    _ = built.space.move(edit viewer, viewer.position + any_direction(edit rng) * 6.0)
+    room = Int(viewer.room)
+    shot = aimed_from(edit rng, room, viewer.position)
+    expect_seen_inward(edit rng, plan, built, shot, room)
+
+    var back = copy viewer
+    expect built.space.move(edit back, middle(plan.corners_of(room))) == :arrived
+    expect back.room == viewer.room
+  }
+}
+
+test "a building that was saved as F32s is accepted, and can be seen and walked through" (
+  seed: u64,
+) {
+  var rng = random.new(seed), plan = any_plan(edit rng)
+  shift = any_direction(edit rng) * 50.0 - plan.rooms[0][0][0]
+  for edit room in plan.rooms {
+    for edit face in room {
+      face = face.map(corner => (corner + shift).to_f32().to_f64())
+    }
+  }
+
+  for edit door in plan.doors {
+    door.corners = door.corners.map(corner => (corner + shift).to_f32().to_f64())
+  }
+
+  built = plan.build()
+  shot = any_shot(edit rng, plan)
+  sight = shot.look(built)
+  for _ in 0..100 {
+    line = any_direction(edit rng)
+    legs = plan.follow(shot.room, shot.eye, line, 1e-3)
+    if shot.offset(line) < 1.0 { expect legs.all(leg => sight.reaches(built.rooms[leg.room])) }
+
+    last = legs[legs.size - 1]
+    var viewer = built.space.viewer_in(built.rooms[shot.room], shot.eye) else panic("it's inside")
+    to = shot.eye + line * ((last.start + last.end) / 2.0)
+    expect built.space.move(edit viewer, to) == :arrived and Int(viewer.room) == last.room
+  }
+}
