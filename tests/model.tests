@@ -111,13 +111,18 @@ pub fn Plan.corners_of(self, room: Int) -> List<Point> { @rooms[room].flat_map(f
 // far inside the outline that is, and is negative for a miss.
 pub data Hit { distance: F64, clearance: F64 }
 
-pub fn hit(corners: [Point], from: Point, direction: Point) -> Hit {
-  // The polygon is a fan of triangles, whose areas add up to a normal.
+// The polygon is a fan of triangles, whose areas add up to a normal.
+pub fn normal_of(corners: [Point]) -> Point {
   var normal = vec3(0.0, 0.0, 0.0)
   for i in 2..corners.size {
     normal += (corners[i - 1] - corners[0]).cross(corners[i] - corners[0])
   }
 
+  normal / normal.length()
+}
+
+pub fn hit(corners: [Point], from: Point, direction: Point) -> Hit {
+  normal = normal_of(corners)
   distance = normal.dot(corners[0] - from) / normal.dot(direction)
 
   var clearance = F64.infinity()

@@ -48,6 +48,13 @@ test "a shut door stops a viewer until it's opened" {
   expect scene.space.move(edit viewer, point(10.0, 2.0, 1.0)) == :arrived
 }
 
+test "a move that ends within the tolerance of a wall arrives, however shallow its angle" {
+  scene = row()
+  var viewer = scene.viewer(point(1.0, 3.9999, 1.0))
+  expect scene.space.move(edit viewer, point(3.0, 4.00009, 1.0)) == :arrived
+  expect scene.space.move(edit viewer, point(1.0, 4.00011, 1.0)) == :stopped_by_wall
+}
+
 test "tiny steps don't creep through a shut door" {
   var scene = row(), viewer = scene.viewer(point(3.999, 2.0, 1.0))
   scene.space.set_open(scene.doors[0], false)

@@ -2,7 +2,7 @@
 
 import doorways { Point, Sight, View }
 import random { Rng }
-import ./model { Built, Plan, any_direction, any_plan, any_point_within, hit, middle }
+import ./model { Built, Plan, any_direction, any_plan, any_point_within, hit, middle, normal_of }
 
 // Rounding moves a building that's far from the origin by about 1e-11.
 const margin = 1e-7
@@ -166,7 +166,10 @@ test "a viewer gets as far as a sight line would" (seed: u64) {
     var viewer = built.space.viewer_in(built.rooms[shot.room], shot.eye) else panic("it's inside")
     moved = built.space.move(edit viewer, shot.eye + line)
     last = legs.first_where(leg => leg.end >= 1.0) else legs[legs.size - 1]
-    if (last.end - 1.0).abs() < 1e-3 { continue }
+
+    // They may also end up as far past a wall as the tolerance.
+    gaps = plan.rooms[last.room].map(face => normal_of(face).dot(shot.eye + line - face[0]).abs())
+    if gaps.any(gap => gap <= 1e-4 + margin) { continue }
 
     expect Int(viewer.room) == last.room and (moved is :arrived) == (last.end > 1.0)
     expect (viewer.position - shot.eye - line * min(last.end, 1.0)).length() < margin
