@@ -2,11 +2,13 @@
 
 ## Open questions
 - **Is a line that only grazes a frame a clear sight line?** We say no. A line is clear if it misses
-  every frame, and the sides of the view, by more than rounding can blur.
+  every frame, and the sides of the view, by more than 1e-12 times the distance from the eye to the
+  portals' corners. It also takes the portals as the space stores them, flat and rounded to F64.
 - **What does "when its view allows" leave out?** We say that the viewer's own room is always listed,
-  and that the room across the doorway is listed if any part of the view points into it.
+  and that the room across the doorway is listed if any part of the view points across, or the eye is
+  already past the portal's plane.
 - **How does a viewer get from room to room?** We say in a straight line, and that a wall or a shut
-  portal stops them.
+  portal stops them where they touch it. They're a point, and don't slide.
 
 ## Rules that must always hold
 1. A room that I have a clear sight line into is never left out.
@@ -16,3 +18,17 @@
 5. An object that I can see any part of is never said to be hidden.
 6. I can't see or walk through a solid wall or a shut portal.
 7. I'm always in the room that I'm said to be in.
+
+## Other rules
+- A position within twice the tolerance of a portal is in its doorway, for looking and for moving.
+- A viewer may be as far outside their room as the tolerance.
+- A viewer who stops exactly in a doorway stays in the room that they came from.
+- A position that several rooms hold belongs to the one that it's deepest inside, or the first of those.
+- The tolerance is from 1e-30 to 1e30. A corner, or a move's target, is refused if a coordinate is
+  over 1e12 times the tolerance, since an F64 couldn't then keep to it.
+- A portal's corners may be off its plane by the tolerance, and are moved onto it.
+- Rooms may overlap, and so may portals. An open portal lets the view through even where a shut one
+  covers it. Routes that reach a room with the very same pyramid give only one opening.
+- The pyramid has no near or far plane.
+- A box that's outside every room is hidden. One with a NaN has no bounds along that axis.
+- A `Sight` doesn't change when its space does.

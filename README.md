@@ -1,4 +1,97 @@
 # doorways
 
-A Stet package that works out which rooms of a 3D space may be visible, by narrowing the view
-through each opening, and follows a viewer from room to room.
+A Stet package that works out which rooms of a 3D space may be visible, so that a building viewer or
+an indoor game can skip the rest, and that follows a viewer from room to room. You describe convex
+rooms, joined by portals: flat convex openings that can be shut. From the eye, it clips each portal
+against the viewing pyramid, and goes on through whatever remains.
+
+Add it to your project with `stet add PATH/TO/doorways local/doorways`.
+
+```stet
+import local/doorways { Space, View, point }
+
+fn main() {
+  var space = Space()
+  hall = space.add_box(point(0.0, 0.0, 0.0), point(4.0, 4.0, 3.0))
+  study = space.add_box(point(4.0, 0.0, 0.0), point(8.0, 4.0, 3.0))
+  door = space.add_portal(hall, study, [
+    point(4.0, 1.5, 0.0), point(4.0, 2.5, 0.0), point(4.0, 2.5, 2.0), point(4.0, 1.5, 2.0),
+  ])
+
+  var viewer = space.viewer_at(point(1.0, 2.0, 1.6)) else panic("that's in the hall")
+  view = View(forward: point(1.0, 0.0, 0.0), up: point(0.0, 0.0, 1.0), angle: 1.2, aspect: 1.5)
+
+  sight = space.look(viewer, view)
+  Console.print("{sight.rooms().size} rooms to draw")  // 2 rooms to draw
+
+  // A desk in the study's corner is behind the wall.
+  Console.print("{sight.might_show(point(5.0, 3.2, 0.0), point(6.0, 4.0, 0.8))}")  // false
+
+  _ = space.move(edit viewer, point(6.0, 2.0, 1.6))
+  Console.print("{viewer.room == study}")  // true
+
+  space.set_open(door, false)
+  Console.print("{space.move(edit viewer, point(1.0, 2.0, 1.6)) is :arrived}")  // false
+}
+```
+
+demo/main.stet is a longer walk, which prints the openings too. `stet run demo/main.stet` runs it.
+
+## Calls
+
+| Call | What it does |
+|-|-|
+| `Space(tolerance: 1e-4)` | Makes an empty space. Things that are within the tolerance count as touching. |
+| `space.add_box(corner, opposite)` | Adds a room that lines up with the axes. |
+| `space.add_prism(floor, rise)` | Adds a room with any convex floor. |
+| `space.add_room(faces)` | Adds any convex room, from the corners of its faces. |
+| `space.add_portal(one, other, corners)` | Adds an open portal in the wall between two rooms. |
+| `space.set_open(portal, is_open)`, `is_open(portal)` | Opens or shuts a portal, and says which it is. |
+| `space.viewer_at(position)`, `room_at(position)` | Places a viewer, or finds a room, by trying every room. |
+| `space.viewer_in(room, position)` | Places a viewer in a room that you name. |
+| `space.move(edit viewer, to)` | Moves in a straight line. It returns `:arrived`, `:stopped_by_wall` or `:stopped_by_portal(id)`. |
+| `View(forward, up, angle, aspect)` | Makes a pyramid. The angle is vertical and in radians, and the aspect is width over height. |
+| `space.look(viewer, view)` | Returns a `Sight`. |
+| `sight.rooms()`, `reaches(room)` | The rooms that may be visible, starting with the viewer's own. |
+| `sight.openings_into(room)` | The clipped openings into a room. Each has its `portal`, `from`, `into` and `outline`, which is `:clipped(corners)`, or `:around_eye` if the eye is in that doorway. |
+| `sight.might_show(corner, opposite)` | Tests an axis-aligned box. False means that it's hidden, and true that it may not be. |
+| `sight.might_show_in(room, corner, opposite)` | The same, and quicker, for the part of the box that's in one room. |
+
+Corners may come in any order, and any axis may be up. A bad shape, position or view fails with a
+`Problem` that says why. `Int(id)` numbers rooms, and portals, from 0 in the order they were added.
+Use an id or a viewer only with its own space: with another it may panic, or name the wrong room.
+
+Walls have no thickness. For a thick wall, make the doorway a small room, with a portal at each end.
+Split a room that isn't convex into parts that are, and join them by portals that fill the cuts.
+
+## Speed
+
+`look` and `move` only visit the rooms that they reach. `look` takes about 2 to 4 µs for each opening
+that it returns. In 100,000 rooms with doors, a view of 35 rooms took 0.07 ms. Open space that's cut
+into many small rooms is the worst case, since every cut splits the view: 100 by 100 rooms with no
+walls gave 490,000 openings in a second. So keep rooms as large as they can be. bench/main.stet
+measures these.
+
+## What's proved
+
+- Shutting a portal never adds a room.
+- `look` and `move` always end, whatever rings the rooms form.
+- The viewer's own room is always listed.
+- If every portal out of a group of rooms is shut, a viewer inside it neither sees another room nor
+  moves into one.
+- A viewer is always in the room that they're said to be in, to within the tolerance, and a move that
+  says `:arrived` ends exactly where it was asked to. That the room holds them is checked on every
+  call, and the check's arithmetic is only tested.
+
+Apart from ending, these are about calls that return. That nothing panics is only tested.
+
+## What's only tested
+
+The geometry is tested by examples, and against a plain model that follows single sight lines through
+random buildings of cubes and tetrahedra, which may be sheared, far from the origin or rounded to F32.
+
+- A room with a clear sight line into it is never omitted, and one of its openings surrounds the line.
+- An eye in an open doorway, even on its edge or corner, sees into both rooms when its view allows.
+- Every opening is in view, and a sight line leads through it, or all but does.
+- A box with a visible point is never called hidden.
+- A viewer passes through open portals, and is stopped by the wall around them.
