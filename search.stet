@@ -3,6 +3,7 @@
 import ./beam { Beam, Camera, Opening, crossings }
 import ./layout { Layout, PortalId, RoomId }
 
+// One look: from where, and with which portals shut.
 pub data Search { layout: read Layout, shut: read Set<PortalId>, camera: Camera, start: RoomId }
 
 pub data Found {
@@ -99,6 +100,7 @@ fn Search.follow_from(self, edit found: Found, first: Size) {
   }
 }
 
+// Adds the new beams that one beam leads to, and their openings.
 fn Search.follow(self, edit found: Found, at: Size) {
   proved require at < found.beams.size
 
@@ -124,6 +126,7 @@ fn Search.follow(self, edit found: Found, at: Size) {
   }
 }
 
+// Once a round adds no beam, no later one would.
 proof fn nothing_more_is_reached(search: Search, beams: Set<Beam>, round: Int, later: Int) {
   require 0 <= round <= later, search.has_followed(beams, beams.size)
   require every beam: Beam { beams.has(beam) == search.reaches(round, beam) }
