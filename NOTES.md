@@ -23,6 +23,8 @@
 - A position within twice the tolerance of a portal is in its doorway, for looking and for moving.
 - A viewer may be as far outside their room as the tolerance.
 - A viewer who stops exactly in a doorway stays in the room that they came from.
+- A move is stopped by a shut portal if it ends in that doorway, and its target is behind the wall
+  that the portal is in. Any other stop is by a wall, even if they slid past a shut portal on the way.
 - A position that several rooms hold belongs to the one that it's deepest inside, or the first of those.
 - The tolerance is from 1e-30 to 1e30. A corner, or a move's target, is refused if a coordinate is
   over 1e12 times the tolerance, since an F64 couldn't then keep to it.

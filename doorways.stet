@@ -109,6 +109,10 @@ pub fn Space.move(self, edit viewer: Viewer, to: Point) -> Move fails Problem {
   claim if @holds(old viewer) { @holds(viewer) }
   claim if fails { identical(viewer, old viewer) }
   claim if succeeds and result is :arrived { identical(viewer.position, to) }
+  claim if succeeds and result is :stopped_by_portal(portal) {
+    not @is_open(portal) and @has_in_doorway(viewer, portal)
+  }
+
   claim every group: Set<RoomId> {
     if @is_sealed(group) and group.has(old viewer.room) { group.has(viewer.room) }
   }
@@ -138,6 +142,11 @@ internal fn Space.search(self, viewer: Viewer, view: View) -> Search {
 
 // Whether a viewer is in the room that they're said to be in, to within the tolerance.
 spec fn Space.holds(self, viewer: Viewer) -> Bool { @layout.holds(viewer.room, viewer.position) }
+
+// Whether a portal is one of those of the viewer's room, and they're standing in it.
+internal spec fn Space.has_in_doorway(self, viewer: Viewer, portal: PortalId) -> Bool {
+  @layout.rooms[viewer.room].portals.has(portal) and @layout.is_in_doorway(portal, viewer.position)
+}
 
 // Whether every portal that leads out of a group of rooms is shut.
 internal spec fn Space.is_sealed(self, group: Set<RoomId>) -> Bool {

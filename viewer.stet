@@ -27,6 +27,10 @@ data Segment { from: Point, to: Point }
 internal fn Viewer.move(edit self, layout: Layout, shut: Set<PortalId>, to: Point) -> Move {
   claim identical(self, old self) or layout.holds(@room, @position)
   claim if result is :arrived { identical(@position, to) }
+  claim if result is :stopped_by_portal(id) {
+    shut.has(id) and layout.rooms[@room].portals.has(id) and layout.is_in_doorway(id, @position)
+  }
+
   claim every group: Set<RoomId> {
     if layout.is_sealed(shut, group) and group.has(old @room) { group.has(@room) }
   }
@@ -50,10 +54,21 @@ internal fn Viewer.move(edit self, layout: Layout, shut: Set<PortalId>, to: Poin
   }
 
   portals = layout.rooms[@room].portals
-  match portals.first_where(id => shut.has(id) and segment.leaves_by(layout, @room, id)) {
+  match portals.first_where(id => shut.has(id) and @is_up_against(layout, id, to)) {
     some(id) => :stopped_by_portal(id)
     none => :stopped_by_wall
   }
+}
+
+// Whether the viewer touches a portal, and the target is behind the wall that it's in. Where their
+// path crosses the portal's plane says little, since they may be sliding along it.
+fn Viewer.is_up_against(self, layout: Layout, portal: PortalId, to: Point) -> Bool {
+  // A corner may have been off the wall by the tolerance, and been moved as far again.
+  corners = layout.portals[portal].outline.corners
+  layout.is_in_doorway(portal, @position) and layout.rooms[@room].shape.walls.any(wall => {
+    wall.depth(to) < -layout.tolerance
+      and corners.all(corner => wall.depth(corner) <= 2.0 * layout.tolerance)
+  })
 }
 
 // The rooms that a segment passes through. Where it touches the frames of several portals at once,

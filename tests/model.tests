@@ -148,7 +148,7 @@ pub fn Plan.follow(self, room: Int, from: Point, direction: Point, margin: F64) 
     leg.end = exits.map(face => hit(face, from, direction).distance).min() else panic("it's closed")
     legs.push(leg)
 
-    door = @doors.find_where(door => door.lets_out(leg.room, center, from, direction, margin))
+    door = @doors_ahead(leg.room, from, direction, margin).first_where(door => @doors[door].is_open)
       else return legs
 
     leg = Leg { room: @doors[door].beyond(leg.room), door, start: leg.end, end: 0.0 }
@@ -160,11 +160,8 @@ pub fn Plan.follow(self, room: Int, from: Point, direction: Point, margin: F64) 
 pub fn Plan.grazed(self, room: Int, from: Point, direction: Point, margin: F64) -> List<Int> {
   var rooms: List<Int> = [room], at = 0
   while at < rooms.size {
-    center = middle(@corners_of(rooms[at]))
-    for door in @doors {
-      if door.lets_out(rooms[at], center, from, direction, -margin) {
-        rooms.push_unique(door.beyond(rooms[at]))
-      }
+    for door in @doors_ahead(rooms[at], from, direction, -margin) {
+      if @doors[door].is_open { rooms.push_unique(@doors[door].beyond(rooms[at])) }
     }
 
     at += 1
@@ -173,18 +170,16 @@ pub fn Plan.grazed(self, room: Int, from: Point, direction: Point, margin: F64) 
   rooms
 }
 
-fn Door.lets_out(
-  self,
-  room: Int,
-  center: Point,
-  from: Point,
-  direction: Point,
-  margin: F64,
-) -> Bool {
-  @is_open
-    and (room == @rooms.0 or room == @rooms.1)
-    and hit(@corners, center, direction).distance > 0.0
-    and hit(@corners, from, direction).clearance > margin
+// The doors, open or shut, that a line leaves a room by, clearing the frame by more than the
+// margin.
+pub fn Plan.doors_ahead(self, room: Int, from: Point, direction: Point, margin: F64) -> List<Int> {
+  center = middle(@corners_of(room))
+  List.filled_by(@doors.size, i => i).filter(i => {
+    door = @doors[i]
+    (room == door.rooms.0 or room == door.rooms.1)
+      and hit(door.corners, center, direction).distance > 0.0
+      and hit(door.corners, from, direction).clearance > margin
+  })
 }
 
 fn Door.beyond(self, room: Int) -> Int {

@@ -1,5 +1,5 @@
-import doorways { point }
-import ./scenes { Scene, corridor, open_grid }
+import doorways { Move, Space, point }
+import ./scenes { Scene, add_cell, corridor, open_grid, x_door }
 
 const start = point(2.0, 2.0, 1.0)
 
@@ -46,6 +46,45 @@ test "a shut door stops a viewer until it's opened" {
 
   scene.space.set_open(scene.doors[1], true)
   expect scene.space.move(edit viewer, point(10.0, 2.0, 1.0)) == :arrived
+}
+
+test "a shut door is only blamed if it's what stopped the viewer" {
+  var scene = row(), viewer = scene.viewer(point(6.0, 2.0, 1.0))
+  for door in scene.doors { scene.space.set_open(door, false) }
+  for (x, y, expected) in [
+    (0.0, 2.0, Move.stopped_by_portal(scene.doors[0])),
+    (15.0, 2.0, :stopped_by_portal(scene.doors[1])),
+    (6.0, 9.0, :stopped_by_wall),
+    (10.0, 4.002, :stopped_by_wall),  // This just misses the door.
+  ] {
+    var walker = copy viewer
+    expect scene.space.move(edit walker, point(x, y, 1.0)) == expected
+  }
+}
+
+test "a viewer who slides along a shut door is stopped by the wall at the end" {
+  // The door may reach into the corner.
+  var scene = corridor([(1.0, each(3.0, 4.0))]), viewer = scene.viewer(point(4.0, 2.0, 1.0))
+  scene.space.set_open(scene.doors[0], false)
+  to = point(4.0 + each(0.0, 1e-15, 5e-5), 6.0, 1.0)
+  expect scene.space.move(edit viewer, to) == :stopped_by_wall
+  expect viewer.position.y == 4.0
+}
+
+test "a shut door is blamed even if it's a little off its wall" {
+  var space = Space()
+  (west, east) = (add_cell(edit space, 0, 0), add_cell(edit space, 1, 0))
+  door = space.add_portal(west, east, x_door(4.0 + each(9e-5, -9e-5), 1.0, 3.0))
+  space.set_open(door, false)
+
+  // One is a tiny step, and the other meets the wall at y = 2, and the door's plane far from there.
+  (from, to) = each(
+    (point(4.0, 2.0, 1.0), point(4.00011, 2.0, 1.0)),
+    (point(3.9999, 0.1, 1.0), point(4.0002, 5.8, 1.0)),
+  )
+
+  var viewer = space.viewer_in(west, from) else panic("it's in the room")
+  expect space.move(edit viewer, to) == :stopped_by_portal(door)
 }
 
 test "a move that ends within the tolerance of a wall arrives, however shallow its angle" {

@@ -151,7 +151,7 @@ test "shutting doors one at a time never adds a room" (seed: u64) {
   expect before.rooms() == [built.rooms[shot.room]]
 }
 
-test "a viewer gets as far as a sight line would" (seed: u64) {
+test "a viewer gets as far as a sight line would, and is told what stopped them" (seed: u64) {
   var rng = random.new(seed)
   plan = any_plan(edit rng)
   built = plan.build()
@@ -173,6 +173,12 @@ test "a viewer gets as far as a sight line would" (seed: u64) {
 
     expect Int(viewer.room) == last.room and (moved is :arrived) == (last.end > 1.0)
     expect (viewer.position - shot.eye - line * min(last.end, 1.0)).length() < margin
+    match moved {
+      :arrived => {}
+      :stopped_by_wall => expect plan.doors_ahead(last.room, shot.eye, line, 1e-3).is_empty()
+      :stopped_by_portal(door) =>
+        expect plan.doors_ahead(last.room, shot.eye, line, -1e-3).has(Int(door))
+    }
   }
 }
 
