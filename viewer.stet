@@ -124,9 +124,19 @@ fn Segment.leaves_by(self, layout: Layout, room: RoomId, portal: PortalId) -> Bo
 // How much of the segment comes before it leaves a room. It may slide along a wall, so a wall that
 // it stays within the tolerance of doesn't count.
 fn Segment.fraction_within(self, layout: Layout, room: RoomId) -> F64 {
+  shape = layout.rooms[room].shape
   var within = 1.0
-  for wall in layout.rooms[room].shape.walls {
+  for wall in shape.walls {
     if wall.depth(@to) < -layout.tolerance and @fraction_before(wall) is some(fraction) {
+      within = min(within, fraction)
+    }
+  }
+
+  // Past a sharp corner, it can be near every wall and yet outside the room's bounds. It stops a
+  // little short of those, so that rounding leaves it inside.
+  for side in shape.bounds.sides() {
+    short = Plane { ..side, point: side.point + side.normal * (layout.tolerance / 2.0) }
+    if side.depth(@to) < 0.0 and @fraction_before(short) is some(fraction) {
       within = min(within, fraction)
     }
   }

@@ -53,6 +53,13 @@ pub fn Bounds.overlap(self, other: Bounds) -> Bounds? {
   if low.x <= high.x and low.y <= high.y and low.z <= high.z { Bounds { low, high } } else { none }
 }
 
+// They face inward.
+pub fn Bounds.sides(self) -> List<Plane> {
+  axes = [vec3(1.0, 0.0, 0.0), vec3(0.0, 1.0, 0.0), vec3(0.0, 0.0, 1.0)]
+  axes.map(axis => Plane { point: @low, normal: axis })
+    + axes.map(axis => Plane { point: @high, normal: -axis })
+}
+
 // The corner that's farthest in a direction.
 pub fn Bounds.corner_toward(self, direction: Point) -> Point {
   vec3(

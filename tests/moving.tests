@@ -94,6 +94,19 @@ test "a move that ends within the tolerance of a wall arrives, however shallow i
   expect scene.space.move(edit viewer, point(1.0, 4.00011, 1.0)) == :stopped_by_wall
 }
 
+test "a viewer who aims just past a sharp corner gets as far as its tip" {
+  var space = Space()
+  ahead = each(point(1.0, 0.0, 0.0), point(-1.0, 0.0, 0.0), point(0.0, 0.8, 0.6))
+  across = ahead.unit_perpendicular() else panic("it has a length")
+  up = ahead.cross(across)
+  _ = space.add_prism([across - up, -across - up, ahead * 10.0 - up], up * 2.0)
+  var viewer = space.viewer_at(ahead + across * each(0.0, 0.9)) else panic("it's in the room")
+  to = ahead * 10.0005 - up * each(0.0, 1.0)
+  moved = space.move(edit viewer, to)
+  expect (viewer.position - to).length() < 1e-3
+  expect (moved is :arrived) == (space.room_at(to) is not none)
+}
+
 test "tiny steps don't creep through a shut door" {
   var scene = row(), viewer = scene.viewer(point(3.999, 2.0, 1.0))
   scene.space.set_open(scene.doors[0], false)
