@@ -82,6 +82,10 @@ measures these.
 - A viewer is always in the room that they're said to be in, to within the tolerance, and a move that
   says `:arrived` ends exactly where it was asked to. That the room holds them is checked on every
   call, and the check's arithmetic is only tested.
+- A position that a room holds always gets a viewer, and a move within the viewer's own room always
+  arrives, unless the target is out of range.
+- A new portal is open, joins the two rooms that you named, is known to both, and leaves the other
+  portals as they were. One that's refused changes nothing.
 - A move only blames a portal that's shut, is one of the viewer's room's, and has them in its doorway.
 
 Apart from ending, these are about calls that return. That nothing panics is only tested.

@@ -37,6 +37,7 @@ pub fn point(x: F64, y: F64, z: F64) -> Point { vec3(x, y, z) }
 
 // Convex rooms, and the portals that join them. Walls have no thickness, and any axis may be up.
 pub type Space { layout: Layout, shut: Set<PortalId> }
+  claim every portal in @shut { Int(portal) < @layout.portals.size }
 
 // The default tolerance suits a building that's measured in meters, even if it was saved as F32s.
 pub fn Space.new(tolerance: Tolerance = 1e-4) -> Space {
@@ -62,6 +63,15 @@ pub fn Space.add_room(edit self, faces: [List<Point>]) -> RoomId fails Problem {
 // may come in any order.
 pub fn Space.add_portal(edit self, one: RoomId, other: RoomId, corners: [Point]) -> PortalId
     fails Problem {
+  claim if succeeds { @is_open(result) and @joins(result, one, other) }
+  claim if fails { identical(self, old self) }
+  claim identical(@shut, old @shut)
+  claim every earlier: PortalId {
+    if Int(earlier) < (old @layout).portals.size {
+      identical(@layout.portals[earlier], (old @layout).portals[earlier])
+    }
+  }
+
   @layout.add_portal(one, other, corners)
 }
 
@@ -90,6 +100,7 @@ pub fn Space.room_at(self, position: Point) -> RoomId? {
 // Places a viewer in the room that `room_at` finds.
 pub fn Space.viewer_at(self, position: Point) -> Viewer? {
   claim if result is some(viewer) { @holds(viewer) and identical(viewer.position, position) }
+  claim (result is none) == every room: RoomId { not @room_holds(room, position) }
 
   Viewer.place(@layout, @layout.room_ids(), position)
 }
@@ -98,6 +109,7 @@ pub fn Space.viewer_at(self, position: Point) -> Viewer? {
 // no search, and settles which side of a wall a viewer who touches it is on.
 pub fn Space.viewer_in(self, room: RoomId, position: Point) -> Viewer? {
   claim if result is some(viewer) { @holds(viewer) and identical(viewer.position, position) }
+  claim if result is some(viewer) { viewer.room == room } else { not @room_holds(room, position) }
 
   Viewer.place(@layout, [room], position)
 }
@@ -107,8 +119,10 @@ pub fn Space.viewer_in(self, room: RoomId, position: Point) -> Viewer? {
 pub fn Space.move(self, edit viewer: Viewer, to: Point) -> Move fails Problem {
   claim terminates
   claim if @holds(old viewer) { @holds(viewer) }
+  claim succeeds == (to.is_finite() and not (to.max_abs_component() > @layout.tolerance * 1e12))
   claim if fails { identical(viewer, old viewer) }
   claim if succeeds and result is :arrived { identical(viewer.position, to) }
+  claim if succeeds and @room_holds(old viewer.room, to) { result is :arrived }
   claim if succeeds and result is :stopped_by_portal(portal) {
     not @is_open(portal) and @has_in_doorway(viewer, portal)
   }
@@ -141,11 +155,20 @@ internal fn Space.search(self, viewer: Viewer, view: View) -> Search {
 }
 
 // Whether a viewer is in the room that they're said to be in, to within the tolerance.
-spec fn Space.holds(self, viewer: Viewer) -> Bool { @layout.holds(viewer.room, viewer.position) }
+spec fn Space.holds(self, viewer: Viewer) -> Bool { @room_holds(viewer.room, viewer.position) }
+
+spec fn Space.room_holds(self, room: RoomId, position: Point) -> Bool {
+  Int(room) < @layout.rooms.size and @layout.holds(room, position)
+}
+
+internal spec fn Space.joins(self, portal: PortalId, one: RoomId, other: RoomId) -> Bool {
+  @layout.joins(portal, one, other)
+}
 
 // Whether a portal is one of those of the viewer's room, and they're standing in it.
 internal spec fn Space.has_in_doorway(self, viewer: Viewer, portal: PortalId) -> Bool {
-  @layout.rooms[viewer.room].portals.has(portal) and @layout.is_in_doorway(portal, viewer.position)
+  layout.lists(@layout.rooms, viewer.room, portal)
+    and @layout.is_in_doorway(portal, viewer.position)
 }
 
 // Whether every portal that leads out of a group of rooms is shut.

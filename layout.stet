@@ -21,6 +21,14 @@ pub type Layout {
     }
   }
 
+  // A portal is between two different rooms, and both of them list it.
+  claim every id: PortalId {
+    if Int(id) < @portals.size {
+      (front, back) = (@portals[id].front, @portals[id].back)
+      front != back and lists(@rooms, front, id) and lists(@rooms, back, id)
+    }
+  }
+
 pub data Room { shape: Frozen<Polyhedron>, portals: List<PortalId> }
 
 // The outline's plane faces the front room.
@@ -68,6 +76,10 @@ fn Layout.wall_under(self, room: RoomId, corners: [Point]) -> Plane fails Proble
 }
 
 pub fn Layout.holds(self, room: RoomId, point: Point) -> Bool {
+  claim if result {
+    every wall in @rooms[room].shape.walls { wall.depth(point) >= -@tolerance }
+  }
+
   @rooms[room].shape.holds(point, @tolerance)
 }
 
@@ -81,12 +93,25 @@ pub fn Layout.is_in_doorway(self, portal: PortalId, point: Point) -> Bool {
 // those.
 pub fn Layout.best_room(self, rooms: [RoomId], point: Point) -> RoomId? {
   claim if result is some(room) { @holds(room, point) and rooms.has(room) }
+  claim (result is none) == every room in rooms { not @holds(room, point) }
 
   holders = rooms.filter(room => @holds(room, point))
   holders.max_by(room => @rooms[room].shape.depth(point))
 }
 
 pub fn Layout.room_ids(self) -> List<RoomId> { List.filled_by(@rooms.size, i => RoomId(i)) }
+
+// Whether a portal is one of a room's own.
+pub spec fn lists(rooms: [Room], room: RoomId, id: PortalId) -> Bool {
+  Int(room) < rooms.size and rooms[Int(room)].portals.has(id)
+}
+
+// Whether a portal is between these two rooms, in either order.
+pub spec fn Layout.joins(self, id: PortalId, one: RoomId, other: RoomId) -> Bool {
+  Int(id) < @portals.size
+    and ((@portals[id].front == one and @portals[id].back == other)
+      or (@portals[id].front == other and @portals[id].back == one))
+}
 
 // Whether every portal that leads out of a group of rooms is shut.
 pub spec fn Layout.is_sealed(self, shut: Set<PortalId>, group: Set<RoomId>) -> Bool {

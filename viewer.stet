@@ -14,6 +14,8 @@ internal fn Viewer.place(layout: Layout, rooms: [RoomId], position: Point) -> Vi
       and identical(viewer.position, position)
   }
 
+  claim (result is none) == every room in rooms { not layout.holds(room, position) }
+
   Viewer { room: try layout.best_room(rooms, position), position }
 }
 
@@ -27,6 +29,7 @@ data Segment { from: Point, to: Point }
 internal fn Viewer.move(edit self, layout: Layout, shut: Set<PortalId>, to: Point) -> Move {
   claim identical(self, old self) or layout.holds(@room, @position)
   claim if result is :arrived { identical(@position, to) }
+  claim if layout.holds(old @room, to) { result is :arrived }
   claim if result is :stopped_by_portal(id) {
     shut.has(id) and layout.rooms[@room].portals.has(id) and layout.is_in_doorway(id, @position)
   }
@@ -79,6 +82,7 @@ fn rooms_along(
   start: RoomId,
   segment: Segment,
 ) -> List<RoomId> {
+  claim result.has(start)
   claim every group: Set<RoomId> {
     if layout.is_sealed(shut, group) and group.has(start) {
       every room in result { group.has(room) }
