@@ -77,6 +77,8 @@ measures these.
 - Shutting a portal never adds a room.
 - `look` and `move` always end, whatever rings the rooms form.
 - The viewer's own room is always listed.
+- Every other room that's listed has an opening into it, however many openings there are.
+- An opening's portal is open, and joins its `from` to its `into`. Both of those rooms are listed.
 - If every portal out of a group of rooms is shut, a viewer inside it neither sees another room nor
   moves into one.
 - A viewer is always in the room that they're said to be in, to within the tolerance, and a move that

@@ -43,6 +43,13 @@ pub fn crossings(layout: Layout, camera: Camera, beam: Beam) -> List<Crossing> {
       and crossing.beam.room == layout.portals[id].room_beyond(beam.room)
   }
 
+  claim every crossing in result {
+    opening = crossing.opening
+    opening.from == beam.room
+      and opening.into == crossing.beam.room
+      and layout.joins(opening.portal, opening.from, opening.into)
+  }
+
   normals = beam.normals(layout, camera.eye)
   layout.rooms[beam.room].portals.filter_map(id => cross(layout, camera, beam, normals, id))
 }
@@ -50,6 +57,8 @@ pub fn crossings(layout: Layout, camera: Camera, beam: Beam) -> List<Crossing> {
 fn cross(layout: Layout, camera: Camera, beam: Beam, normals: [Point], id: PortalId) -> Crossing? {
   claim if result is some(crossing) {
     crossing.opening.portal == id
+      and crossing.opening.from == beam.room
+      and crossing.opening.into == crossing.beam.room
       and crossing.beam.room == layout.portals[id].room_beyond(beam.room)
   }
 

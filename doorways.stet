@@ -145,6 +145,21 @@ pub fn Space.look(self, viewer: Viewer, view: View) -> Sight {
     }
   }
 
+  // Every other room that's listed has an opening into it.
+  claim every room: RoomId {
+    if result.reaches(room) and room != viewer.room { result.openings_into(room).size > 0 }
+  }
+
+  // An opening is in an open portal, which leads to its room from another that's listed.
+  claim every room: RoomId {
+    every opening in result.openings_into(room) {
+      opening.into == room
+        and @is_open(opening.portal)
+        and @joins(opening.portal, opening.from, room)
+        and result.reaches(opening.from)
+    }
+  }
+
   search = @search(viewer, view)
   Sight(@layout, search.camera, search.run())
 }

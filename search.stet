@@ -21,6 +21,24 @@ pub spec fn Search.leads_to(self, from: Beam, to: Beam) -> Bool {
   }
 }
 
+// Whether an opening is the one that a beam passes through to become another.
+spec fn Search.passes(self, from: Beam, opening: Opening, to: Beam) -> Bool {
+  not @shut.has(opening.portal) and any crossing in crossings(@layout, @camera, from) {
+    identical(crossing.opening, opening) and crossing.beam == to
+  }
+}
+
+// Whether each beam but the viewer's own has the opening that an earlier one came through.
+pub spec fn Search.has_openings(self, found: Found) -> Bool {
+  found.beams.size == found.openings.size + 1
+    and found.beams.key_at(0).room == @start
+    and every i, opening in found.openings {
+      any j in 0..=i {
+        @passes(found.beams.key_at(j), opening, found.beams.key_at(i + 1))
+      }
+    }
+}
+
 // Whether the view gives rise to a beam, by passing at most this many open portals.
 pub spec fn Search.reaches(self, portals: Int, beam: Beam) -> Bool {
   claim if beam.room == @start and beam.sides.size == 0 { result }
@@ -36,6 +54,7 @@ pub spec fn Search.reaches(self, portals: Int, beam: Beam) -> Bool {
 pub fn Search.run(self) -> Found {
   claim terminates
   claim every beam: Beam { result.beams.has(beam) == @reaches(@layout.rooms.size, beam) }
+  claim @has_openings(result)
 
   var found = Found { beams: Set(), openings: [] }, done = 0
   found.beams.put(Beam { room: @start, sides: [] })
@@ -46,6 +65,7 @@ pub fn Search.run(self) -> Found {
     invariant 0 <= done <= found.beams.size
     invariant every beam: Beam { found.beams.has(beam) == @reaches(round, beam) }
     invariant @has_followed(found.beams, done)
+    invariant @has_openings(found)
 
     if done == found.beams.size {
       proof nothing_more_is_reached(self, found.beams, round, @layout.rooms.size)
@@ -69,8 +89,9 @@ spec fn Search.has_followed(self, beams: Set<Beam>, count: Int) -> Bool {
 
 // Follows each beam from this position on, but not the ones that this adds.
 fn Search.follow_from(self, edit found: Found, first: Size) {
-  proved require first <= found.beams.size, @has_followed(found.beams, first)
+  proved require first <= found.beams.size, @has_followed(found.beams, first), @has_openings(found)
 
+  claim @has_openings(found)
   claim found.beams.size >= old found.beams.size
   claim @has_followed(found.beams, old found.beams.size)
   claim every beam: Beam {
@@ -82,6 +103,7 @@ fn Search.follow_from(self, edit found: Found, first: Size) {
   spec before = found.beams
   end = found.beams.size
   for at in first..end {
+    invariant @has_openings(found)
     invariant every i in 0..end { found.beams.key_at(i) == before.key_at(i) }
 
     invariant every i in 0..at {
@@ -102,9 +124,10 @@ fn Search.follow_from(self, edit found: Found, first: Size) {
 
 // Adds the new beams that one beam leads to, and their openings.
 fn Search.follow(self, edit found: Found, at: Size) {
-  proved require at < found.beams.size
+  proved require at < found.beams.size, @has_openings(found)
 
   spec before = old found.beams
+  claim @has_openings(found)
   claim found.beams.size >= before.size
   claim every i in 0..before.size { found.beams.key_at(i) == before.key_at(i) }
   claim every beam: Beam {
@@ -114,6 +137,7 @@ fn Search.follow(self, edit found: Found, at: Size) {
   ways = crossings(@layout, @camera, found.beams.key_at(at))
   spec all = ways
   for k, crossing in take ways {
+    invariant @has_openings(found)
     invariant every beam: Beam {
       found.beams.has(beam)
         == (before.has(beam)

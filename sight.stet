@@ -23,6 +23,13 @@ internal fn Sight.new(layout: Layout, camera: Camera, take found: Found) -> Sigh
     result.reaches(room) == any beam: Beam { (old found).beams.has(beam) and beam.room == room }
   }
 
+  claim every room: RoomId {
+    identical(
+      result.openings_into(room),
+      (old found).openings.filter(opening => opening.into == room),
+    )
+  }
+
   var glimpses = Map<RoomId, Glimpse>()
   for beam in found.beams {
     shape = layout.rooms[beam.room].shape

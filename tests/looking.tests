@@ -1,4 +1,6 @@
-import doorways { Opening, Point, point }
+import doorways { Opening, Point, Space, point }
+import random
+import ./model { hit }
 import ./scenes { corridor, facing, numbers, open_grid, x_door }
 
 const eye = point(0.0, 2.0, 1.0)
@@ -80,4 +82,42 @@ test "a line through many corners doesn't double the work at each one" {
   scene = open_grid(30, overlap: each(0.0, 1e-5))
   sight = scene.look(point(2.0, 2.0, 1.0), facing(1.0, 1.0, 0.1))
   expect 1 <= sight.openings_into(scene.rooms[899]).size <= 100
+}
+
+test "in open space, every point in view has an opening around it, among many thousands" {
+  scene = open_grid(24)
+  from = point(1.3, 2.2, 1.7)
+  sight = scene.look(from, facing(1.0, 1.0, 170.0))
+  expect scene.rooms.sum(room => sight.openings_into(room).size) > 5000
+
+  var rng = random.new(1)
+  for room in scene.rooms[1..] {
+    corner = point(F64(Int(room) % 24), F64(Int(room) / 24), 0.0) * 4.0
+    for _ in 0..10 {
+      speck = corner + point(4.0 * rng.float(), 4.0 * rng.float(), 3.0 * rng.float())
+      expect sight.might_show(speck, speck) and sight.might_show_in(room, speck, speck)
+      expect sight.openings_into(room).any(opening => {
+        opening.outline is :clipped(corners) and hit(corners, from, speck - from).clearance > 0.0
+      })
+    }
+  }
+}
+
+test "a hall with hundreds of doors shows the room behind each, and lets a viewer in" {
+  var space = Space()
+  hall = space.add_box(point(0.0, 0.0, 0.0), point(4.0, 300.0, 3.0))
+  offices = List.filled_by(300, i => {
+    y = F64(i)
+    office = space.add_box(point(4.0, y, 0.0), point(8.0, y + 1.0, 3.0))
+    _ = space.add_portal(hall, office, x_door(4.0, y + 0.1, y + 0.9))
+    office
+  })
+
+  viewer = space.viewer_in(hall, point(2.0, 0.0, 1.0)) else panic("it's in the hall")
+  expect space.look(viewer, facing(1.0, 1.0, 100.0)).rooms() == [hall] + offices
+  for i, office in offices {
+    var walker = copy viewer
+    to = point(4.001, F64(i) + 0.7, 1.0)
+    expect space.move(edit walker, to) == :arrived and walker.room == office
+  }
 }
