@@ -79,6 +79,10 @@ measures these.
 - The viewer's own room is always listed.
 - Every other room that's listed has an opening into it, however many openings there are.
 - An opening's portal is open, and joins its `from` to its `into`. Both of those rooms are listed.
+- Every portal of a room is tried with every pyramid that reaches it, and the box test is given all of
+  those pyramids. What the clipping and the box test make of them is only tested.
+- An eye in an open doorway sees both rooms, if an edge of the view points across it. Whether the eye
+  is in the doorway, and where the view's edges are, is only tested.
 - If every portal out of a group of rooms is shut, a viewer inside it neither sees another room nor
   moves into one.
 - A viewer is always in the room that they're said to be in, to within the tolerance, and a move that

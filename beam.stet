@@ -7,6 +7,13 @@ import ./view { View }
 
 pub data Camera { eye: Point, view: View }
 
+// Whether the eye is in a portal, and an edge of the view points out of this room through it, by
+// more than the angle that NOTES.md allows for rounding.
+pub spec fn Camera.looks_out_of_doorway(self, layout: Layout, room: RoomId, id: PortalId) -> Bool {
+  inward = layout.portals[id].plane_facing(room).normal
+  layout.is_in_doorway(id, @eye) and any ray in @view.rays { inward.dot(ray) < -1e-12 }
+}
+
 // The plane through the eye and one edge of a portal. It's named, and not stored as numbers, so
 // that rounding doesn't build up from room to room, and two beams that are the same compare equal.
 pub data Side { portal: PortalId, edge: Size }
@@ -50,6 +57,19 @@ pub fn crossings(layout: Layout, camera: Camera, beam: Beam) -> List<Crossing> {
       and layout.joins(opening.portal, opening.from, opening.into)
   }
 
+  // No portal is skipped.
+  claim every id in layout.rooms[beam.room].portals {
+    if cross(layout, camera, beam, beam.normals(layout, camera.eye), id) is some(way) {
+      any crossing in result { identical(crossing, way) }
+    }
+  }
+
+  claim every id in layout.rooms[beam.room].portals {
+    if camera.looks_out_of_doorway(layout, beam.room, id) {
+      any crossing in result { crossing.opening.portal == id }
+    }
+  }
+
   normals = beam.normals(layout, camera.eye)
   layout.rooms[beam.room].portals.filter_map(id => cross(layout, camera, beam, normals, id))
 }
@@ -61,6 +81,8 @@ fn cross(layout: Layout, camera: Camera, beam: Beam, normals: [Point], id: Porta
       and crossing.opening.into == crossing.beam.room
       and crossing.beam.room == layout.portals[id].room_beyond(beam.room)
   }
+
+  claim if camera.looks_out_of_doorway(layout, beam.room, id) { result is not none }
 
   portal = layout.portals[id]
   plane = portal.plane_facing(beam.room)

@@ -1,6 +1,6 @@
 // Laws about several calls. This file is only here for its proofs, and users can't import it.
 
-import ./beam { Beam }
+import ./beam { Beam, crossings }
 import ./doorways { PortalId, RoomId, Space, View, Viewer }
 import ./search { Search }
 
@@ -29,6 +29,38 @@ proof fn shutting_adds_no_beam(open: Search, closed: Search, portals: Int) {
   }
 
   if portals > 0 { shutting_adds_no_beam(open, closed, portals - 1) }
+}
+
+// From an open doorway, both rooms are seen if the view points across it.
+pub fn doorway_shows_both_rooms(
+  space: Space,
+  portal: PortalId,
+  other: RoomId,
+  viewer: Viewer,
+  view: View,
+) -> Bool {
+  spec search = space.search(viewer, view)
+  spec own = Beam { room: viewer.room, sides: [] }
+  spec looks_across = space.joins(portal, viewer.room, other)
+    and space.is_open(portal)
+    and search.camera.looks_out_of_doorway(search.layout, viewer.room, portal)
+
+  // `look` begins with this same call of `crossings`, so only a look that panics is left out.
+  claim if crossings(search.layout, search.camera, own) returns _ { not looks_across or result }
+
+  seen = space.look(viewer, view).rooms()
+  proof {
+    if looks_across and crossings(search.layout, search.camera, own) returns ways {
+      if ways.first_where(way => way.opening.portal == portal) is some(way) {
+        prove way.beam.room == other
+        prove search.reaches(search.layout.rooms.size - 1, own)
+        prove search.leads_to(own, way.beam)
+        prove search.reaches(search.layout.rooms.size, way.beam)
+      }
+    }
+  }
+
+  seen.has(viewer.room) and seen.has(other)
 }
 
 // From inside a group of rooms whose every way out is shut, no other room is seen.

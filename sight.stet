@@ -30,6 +30,11 @@ internal fn Sight.new(layout: Layout, camera: Camera, take found: Found) -> Sigh
     )
   }
 
+  // The box test is given every beam.
+  claim every beam in (old found).beams {
+    result.has_pyramid(beam.room, beam.normals(layout, camera.eye))
+  }
+
   var glimpses = Map<RoomId, Glimpse>()
   for beam in found.beams {
     shape = layout.rooms[beam.room].shape
@@ -39,6 +44,11 @@ internal fn Sight.new(layout: Layout, camera: Camera, take found: Found) -> Sigh
 
   for opening in take found.openings { glimpses[opening.into].openings.push(opening) }
   Sight { camera, tolerance: layout.tolerance, glimpses }
+}
+
+spec fn Sight.has_pyramid(self, room: RoomId, normals: [Point]) -> Bool {
+  @glimpses.get(room) is some(glimpse)
+    and any pyramid in glimpse.pyramids { identical(pyramid[..], normals) }
 }
 
 // The rooms that may be visible. The viewer's own comes first, and the rest are in order of how few
