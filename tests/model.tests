@@ -7,8 +7,21 @@ import vectors { vec3 }
 
 pub data Door { rooms: (Int, Int), corners: List<Point>, is_open: Bool }
 
-// Each room is its faces. Rooms and doors are numbered as they are in the space that's built.
-pub data Plan { rooms: List<List<List<Point>>>, doors: List<Door> }
+// The kind says which call builds it. The first two faces of a box or a prism are its floor and its
+// ceiling, with their corners in the same order.
+pub data Room { faces: List<List<Point>>, kind: Kind }
+pub type Kind = box | prism | faces
+
+// Rooms and doors are numbered as they are in the space that's built.
+pub data Plan { rooms: List<Room>, doors: List<Door> }
+
+// Moves every corner.
+pub fn Plan.map(self, moved: fn(Point) -> Point) -> Plan {
+  Plan {
+    rooms: @rooms.map(room => Room { ..room, faces: room.faces.map(face => face.map(moved)) }),
+    doors: @doors.map(door => Door { ..door, corners: door.corners.map(moved) }),
+  }
+}
 
 pub fn any_direction(edit rng: Rng) -> Point {
   vec3(rng.normal(), rng.normal(), rng.normal()).normalize() else panic("it's almost never zero")
@@ -49,7 +62,7 @@ const tetrahedra = [(1, 3), (1, 5), (2, 3), (2, 6), (4, 5), (4, 6)].map(((a, b))
 
 // A block of cubes or tetrahedra, which may be turned, sheared and far from the origin. Between two
 // rooms there's a solid wall, an opening that fills it, or smaller ones that may overlap.
-pub fn any_plan(edit rng: Rng) -> Plan {
+pub fn any_grid(edit rng: Rng) -> Plan {
   shapes = if rng.chance(0.5) { List.filled(1, cube) } else { tetrahedra }
   size = if shapes.size == 1 { 3 } else { 2 }
   origin = any_direction(edit rng) * if rng.chance(0.3) { 1e5 } else { 0.0 }
@@ -75,14 +88,14 @@ pub fn any_plan(edit rng: Rng) -> Plan {
         faces.push(face)
       }
 
-      plan.rooms.push(faces)
+      plan.rooms.push(Room { faces, kind: :faces })
     }
   }
 
   plan
 }
 
-fn any_doors(edit rng: Rng, rooms: (Int, Int), face: [Point]) -> List<Door> {
+pub fn any_doors(edit rng: Rng, rooms: (Int, Int), face: [Point]) -> List<Door> {
   if rng.chance(0.5) {
     return [Door { rooms, corners: copy face, is_open: rng.chance(0.9) }]
   }
@@ -98,14 +111,22 @@ pub data Built { space: Space, rooms: List<doorways.RoomId>, doors: List<doorway
 
 pub fn Plan.build(self) -> Built {
   var space = Space()
-  rooms = @rooms.map(faces => space.add_room(faces))
+  rooms = @rooms.map(room => {
+    (floor, ceiling) = (room.faces[0], room.faces[1])
+    match room.kind {
+      :box => space.add_box(floor[0], ceiling[2])
+      :prism => space.add_prism(floor, ceiling[0] - floor[0])
+      :faces => space.add_room(room.faces)
+    }
+  })
+
   doors =
     @doors.map(door => space.add_portal(rooms[door.rooms.0], rooms[door.rooms.1], door.corners))
   for i, door in @doors { space.set_open(doors[i], door.is_open) }
   Built { space, rooms, doors }
 }
 
-pub fn Plan.corners_of(self, room: Int) -> List<Point> { @rooms[room].flat_map(face => face) }
+pub fn Plan.corners_of(self, room: Int) -> List<Point> { @rooms[room].faces.flat_map(face => face) }
 
 // Where a line meets a polygon. `distance` is in units of the line's direction. `clearance` is how
 // far inside the outline that is, and is negative for a miss.
@@ -144,7 +165,7 @@ pub fn Plan.follow(self, room: Int, from: Point, direction: Point, margin: F64) 
   loop {
     // A line leaves a convex room at the first face that it's heading out through.
     center = middle(@corners_of(leg.room))
-    exits = @rooms[leg.room].filter(face => hit(face, center, direction).distance > 0.0)
+    exits = @rooms[leg.room].faces.filter(face => hit(face, center, direction).distance > 0.0)
     leg.end = exits.map(face => hit(face, from, direction).distance).min() else panic("it's closed")
     legs.push(leg)
 

@@ -2,7 +2,8 @@
 
 import doorways { Point, Sight, View }
 import random { Rng }
-import ./model { Built, Plan, any_direction, any_plan, any_point_within, hit, middle, normal_of }
+import ./houses { Style, any_plan }
+import ./model { Built, Plan, any_direction, any_point_within, hit, middle, normal_of }
 
 // Rounding moves a building that's far from the origin by about 1e-11.
 const margin = 1e-7
@@ -65,7 +66,7 @@ fn expect_seen(sight: Sight, built: Built, eye: Point, line: Point, legs: [model
 
 test "nothing on a clear sight line is left out" (seed: u64) {
   var rng = random.new(seed)
-  plan = any_plan(edit rng)
+  plan = any_plan(edit rng, each(Style.all))
   built = plan.build()
   for _ in 0..4 {
     shot = any_shot(edit rng, plan)
@@ -80,14 +81,14 @@ test "nothing on a clear sight line is left out" (seed: u64) {
 }
 
 test "from a doorway, nothing on a clear sight line into either room is left out" (seed: u64) {
-  expect_seen_from_doorways(seed)
+  expect_seen_from_doorways(seed, each(Style.all))
 }
 
-test "an opening doesn't repeat a corner" { expect_seen_from_doorways(11347200604633722166) }
+test "an opening doesn't repeat a corner" { expect_seen_from_doorways(11347200604633722166, :grid) }
 
-fn expect_seen_from_doorways(seed: u64) {
+fn expect_seen_from_doorways(seed: u64, style: Style) {
   var rng = random.new(seed)
-  plan = any_plan(edit rng)
+  plan = any_plan(edit rng, style)
   built = plan.build()
   for door in rng.sample(plan.doors.filter(door => door.is_open), 4) {
     eye = any_point_within(edit rng, door.corners)
@@ -106,16 +107,16 @@ fn expect_seen_from_doorways(seed: u64) {
 }
 
 test "every opening is in view, and a sight line leads through it" (seed: u64) {
-  expect_tight_openings(seed)
+  expect_tight_openings(seed, each(Style.all))
 }
 
 test "a sliver between two portals doesn't slide out of view, or past a frame" {
-  expect_tight_openings(each(8323327131972906942, 6424372166107370713))
+  expect_tight_openings(each(8323327131972906942, 6424372166107370713), :grid)
 }
 
-fn expect_tight_openings(seed: u64) {
+fn expect_tight_openings(seed: u64, style: Style) {
   var rng = random.new(seed)
-  plan = any_plan(edit rng)
+  plan = any_plan(edit rng, style)
   built = plan.build()
   for _ in 0..4 {
     shot = any_shot(edit rng, plan)
@@ -137,7 +138,7 @@ fn expect_tight_openings(seed: u64) {
 
 test "shutting doors one at a time never adds a room" (seed: u64) {
   var rng = random.new(seed)
-  plan = any_plan(edit rng)
+  plan = any_plan(edit rng, each(Style.all))
   var built = plan.build()
   shot = any_shot(edit rng, plan)
   var before = shot.look(built)
@@ -153,7 +154,7 @@ test "shutting doors one at a time never adds a room" (seed: u64) {
 
 test "a viewer gets as far as a sight line would, and is told what stopped them" (seed: u64) {
   var rng = random.new(seed)
-  plan = any_plan(edit rng)
+  plan = any_plan(edit rng, each(Style.all))
   built = plan.build()
   for _ in 0..40 {
     shot = any_shot(edit rng, plan)
@@ -168,7 +169,8 @@ test "a viewer gets as far as a sight line would, and is told what stopped them"
     last = legs.first_where(leg => leg.end >= 1.0) else legs[legs.size - 1]
 
     // They may also end up as far past a wall as the tolerance.
-    gaps = plan.rooms[last.room].map(face => normal_of(face).dot(shot.eye + line - face[0]).abs())
+    gaps =
+      plan.rooms[last.room].faces.map(face => normal_of(face).dot(shot.eye + line - face[0]).abs())
     if gaps.any(gap => gap <= 1e-4 + margin) { continue }
 
     expect Int(viewer.room) == last.room and (moved is :arrived) == (last.end > 1.0)
@@ -196,7 +198,7 @@ fn expect_seen_inward(edit rng: Rng, plan: Plan, built: Built, shot: Shot, room:
 
 test "an eye on a doorway's edge or corner sees into both rooms" (seed: u64) {
   var rng = random.new(seed)
-  plan = any_plan(edit rng)
+  plan = any_plan(edit rng, each(Style.all))
   built = plan.build()
   for door in rng.sample(plan.doors.filter(door => door.is_open), 4) {
     for eye in [door.corners[0], door.corners[0].mix(door.corners[1], rng.float())] {
@@ -211,7 +213,7 @@ test "an eye on a doorway's edge or corner sees into both rooms" (seed: u64) {
 
 test "a viewer who keeps bumping into walls still sees, and can step back" (seed: u64) {
   var rng = random.new(seed)
-  plan = any_plan(edit rng)
+  plan = any_plan(edit rng, each(Style.all))
   built = plan.build()
   var viewer = built.space.viewer_at(middle(plan.corners_of(0))) else panic("it's in room 0")
   for _ in 0..20 {
@@ -229,18 +231,10 @@ test "a viewer who keeps bumping into walls still sees, and can step back" (seed
 test "a building that was saved as F32s is accepted, and can be seen and walked through" (
   seed: u64,
 ) {
-  var rng = random.new(seed), plan = any_plan(edit rng)
-  shift = any_direction(edit rng) * 50.0 - plan.rooms[0][0][0]
-  for edit room in plan.rooms {
-    for edit face in room {
-      face = face.map(corner => (corner + shift).to_f32().to_f64())
-    }
-  }
-
-  for edit door in plan.doors {
-    door.corners = door.corners.map(corner => (corner + shift).to_f32().to_f64())
-  }
-
+  var rng = random.new(seed)
+  exact = any_plan(edit rng, each(Style.all))
+  shift = any_direction(edit rng) * 50.0 - exact.corners_of(0)[0]
+  plan = exact.map(corner => (corner + shift).to_f32().to_f64())
   built = plan.build()
   shot = any_shot(edit rng, plan)
   sight = shot.look(built)
