@@ -1,14 +1,9 @@
-import doorways { Opening, Point, Space, point }
+import doorways { Space, point }
 import random
 import ./model { hit }
-import ./scenes { corridor, facing, numbers, open_grid, x_door }
+import ./scenes { corridor, facing, has_corners, numbers, open_grid, x_door }
 
 const eye = point(0.0, 2.0, 1.0)
-
-fn has_corners(opening: Opening, expected: [Point]) -> Bool {
-  :clipped(found) = opening.outline else return false
-  found.size == expected.size and expected.all(a => found.any(b => (a - b).length() < 1e-12))
-}
 
 test "doors in line show every room, nearest first, but only ahead" {
   scene = corridor([(1.0, 3.0), (1.0, 3.0), (1.0, 3.0)])

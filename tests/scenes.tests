@@ -1,6 +1,6 @@
 // Small spaces that the tests share. In all of them, z is up.
 
-import doorways { Point, PortalId, RoomId, Sight, Space, View, Viewer, point }
+import doorways { Opening, Point, PortalId, RoomId, Sight, Space, View, Viewer, point }
 
 // An opening in a wall that x is constant along.
 pub fn x_door(x: F64, from_y: F64, to_y: F64, low: F64 = 0.0, high: F64 = 2.0) -> List<Point> {
@@ -66,3 +66,8 @@ pub fn Scene.viewer(self, position: Point) -> Viewer {
 pub fn Scene.look(self, eye: Point, view: View) -> Sight { @space.look(@viewer(eye), view) }
 
 pub fn numbers(sight: Sight) -> List<Int> { sight.rooms().map(room => Int(room)) }
+
+pub fn has_corners(opening: Opening, expected: [Point]) -> Bool {
+  :clipped(found) = opening.outline else return false
+  found.size == expected.size and expected.all(a => found.any(b => (a - b).length() < 1e-12))
+}
