@@ -1,7 +1,7 @@
 // Random buildings, and a plain model of them that follows one sight line at a time. It shares no
 // code with the package.
 
-import doorways { Point, Space }
+import doorways { Point, Space, Tolerance }
 import random { Rng }
 import vectors { vec3 }
 
@@ -109,8 +109,8 @@ pub fn any_doors(edit rng: Rng, rooms: (Int, Int), face: [Point]) -> List<Door> 
 
 pub data Built { space: Space, rooms: List<doorways.RoomId>, doors: List<doorways.PortalId> }
 
-pub fn Plan.build(self) -> Built {
-  var space = Space()
+pub fn Plan.build(self, tolerance: Tolerance = 1e-4) -> Built {
+  var space = Space(tolerance)
   rooms = @rooms.map(room => {
     (floor, ceiling) = (room.faces[0], room.faces[1])
     match room.kind {

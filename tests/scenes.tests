@@ -1,6 +1,6 @@
 // Small spaces that the tests share. In all of them, z is up.
 
-import doorways { Opening, Point, PortalId, RoomId, Sight, Space, View, Viewer, point }
+import doorways { Opening, Point, PortalId, RoomId, Sight, Space, Tolerance, View, Viewer, point }
 
 // An opening in a wall that x is constant along.
 pub fn x_door(x: F64, from_y: F64, to_y: F64, low: F64 = 0.0, high: F64 = 2.0) -> List<Point> {
@@ -20,8 +20,8 @@ pub fn add_cell(edit space: Space, column: Int, row: Int) -> RoomId {
 pub data Scene { space: Space, rooms: List<RoomId>, doors: List<PortalId> }
 
 // A row of cells along x. Each door is 2 high, and is given by its range of y.
-pub fn corridor(spans: [(F64, F64)]) -> Scene {
-  var space = Space(), rooms = List<RoomId>(), doors = List<PortalId>()
+pub fn corridor(spans: [(F64, F64)], tolerance: Tolerance = 1e-4) -> Scene {
+  var space = Space(tolerance), rooms = List<RoomId>(), doors = List<PortalId>()
   for column in 0..=spans.size { rooms.push(add_cell(edit space, column, 0)) }
   for i, (from_y, to_y) in spans {
     doors.push(space.add_portal(rooms[i], rooms[i + 1], x_door(4.0 * F64(i + 1), from_y, to_y)))

@@ -1,0 +1,138 @@
+// Looking and moving in spaces that don't have the default tolerance.
+
+import doorways { Move, Point, Space, Tolerance, View, point }
+import random
+import ./houses { Style, any_plan }
+import ./model { Plan, any_direction, any_point_within, middle }
+import ./scenes { Scene, add_cell, corridor, facing, numbers, x_door }
+
+const tolerances: List<Tolerance> = [1e-10, 1e-7, 1e-4, 0.05]
+
+// Each margin is tried from just inside it, and from just outside.
+const margins = [(0.99, true), (1.01, false)]
+
+// The door is where x is 4, and y is from 1 to 3.
+fn two_rooms(tolerance: Tolerance) -> Scene { corridor([(1.0, 3.0)], tolerance) }
+
+test "an eye is in a doorway if it's within twice the tolerance of the portal" {
+  tolerance = each(tolerances)
+  (share, is_within) = each(margins)
+  scene = two_rooms(tolerance)
+  gap = 2.0 * tolerance * share
+
+  before = scene.look(point(4.0 - gap, 2.0, 1.0), facing(1.0, 0.0))
+  expect (before.openings_into(scene.rooms[1])[0].outline is :around_eye) == is_within
+
+  beside = scene.look(point(4.0, 1.0 - gap, 1.0), facing(1.0, 0.0))
+  expect numbers(beside) == if is_within { [0, 1][..] } else { [0][..] }
+}
+
+test "a viewer meets a portal if they pass within twice the tolerance of it" {
+  tolerance = each(tolerances)
+  (share, is_within) = each(margins)
+  y = 1.0 - 2.0 * tolerance * share
+  var scene = two_rooms(tolerance), viewer = scene.viewer(point(2.0, y, 1.0))
+  is_open = each(true, false)
+  scene.space.set_open(scene.doors[0], is_open)
+  at_door = if is_open { Move.arrived } else { :stopped_by_portal(scene.doors[0]) }
+  expect scene.space.move(edit viewer, point(6.0, y, 1.0))
+    == if is_within { at_door } else { :stopped_by_wall }
+}
+
+test "a viewer, or a box that shows, may be as far outside a room as the tolerance" {
+  tolerance = each(tolerances)
+  (share, is_within) = each(margins)
+
+  // Only a slanted wall is apart from the room's bounds.
+  var space = Space(tolerance)
+  floor = [point(0.0, 0.0, 0.0), point(4.0, 0.0, 0.0), point(0.0, 3.0, 0.0)]
+  room = space.add_prism(floor, point(0.0, 0.0, 3.0))
+  (wall, outward) = each(
+    (point(2.0, 1.5, 1.0), point(0.6, 0.8, 0.0)),
+    (point(2.0, 0.0, 1.0), point(0.0, -1.0, 0.0)),
+  )
+
+  spot = wall + outward * (tolerance * share)
+  expect (space.viewer_in(room, spot) is not none) == is_within
+
+  var viewer = space.viewer_at(point(0.5, 0.5, 1.0)) else panic("it's in the room")
+  expect space.look(viewer, facing(1.0, 0.0)).might_show(spot, spot) == is_within
+  expect (space.move(edit viewer, spot) is :arrived) == is_within
+  expect is_within or outward.dot(viewer.position - wall).abs() < 1e-14
+}
+
+test "a portal may be as far off its wall as the tolerance, and is still seen and walked through" {
+  tolerance = each(tolerances)
+  var space = Space(tolerance)
+  (west, east) = (add_cell(edit space, 0, 0), add_cell(edit space, 1, 0))
+  offset = tolerance * each(1.0, -1.0)
+  expect space.add_portal(west, east, x_door(4.0 + 1.01 * offset, 1.0, 3.0)) fails :not_on_wall
+  _ = space.add_portal(west, east, x_door(4.0 + 0.99 * offset, 1.0, 3.0))
+
+  // Small steps land on each side of the wall and of the portal, and between them.
+  var viewer = space.viewer_at(point(3.0, 2.0, 1.0)) else panic("it's in the room")
+  for step in -12..=12 {
+    to = point(4.0 + F64(step) * offset / 4.0, 2.0, 1.0)
+    expect space.move(edit viewer, to) == :arrived
+    expect space.look(viewer, facing(1.0, 0.0, 1.0)).reaches(east)
+    expect space.look(viewer, facing(-1.0, 0.0, 1.0)).reaches(west)
+  }
+
+  expect viewer.room == if offset > 0.0 { east } else { west }
+}
+
+test "a target is out of range beyond 1e12 times the tolerance" {
+  tolerance = each(tolerances)
+  scene = two_rooms(tolerance)
+  var viewer = scene.viewer(point(2.0, 2.0, 1.0))
+  expect scene.space.move(edit viewer, point(1.01e12 * tolerance, 2.0, 1.0)) fails :out_of_range
+  expect scene.space.move(edit viewer, point(0.99e12 * tolerance, 2.0, 1.0)) == :stopped_by_wall
+  expect (viewer.position - point(8.0, 2.0, 1.0)).length() < 1e-14
+}
+
+// All that a viewer is told after one move. Its lengths are in the plan's own units.
+data Report {
+  moved: Move,
+  room: Int,
+  position: Point,
+  openings: List<(Int, Int, List<Point>)>,
+  shown: List<Bool>,
+}
+
+// Builds the plan at another size, and walks from door to door. Each stop is a few tolerances from
+// a corner of the door, or from its middle, since that's where a margin decides.
+fn walk(plan: Plan, scale: F64, seed: u64) -> List<Report> {
+  var rng = random.new(seed)
+  space = plan.map(corner => corner * scale).build(1e-4 * scale).space
+  var viewer = space.viewer_at(middle(plan.corners_of(0)) * scale) else panic("it's in room 0")
+  List.filled_by(12, _ => {
+    doors = plan.doors.filter(door => [door.rooms.0, door.rooms.1].has(Int(viewer.room)))
+    corners = if rng.choice(doors) is some(door) { door.corners } else { plan.corners_of(0) }
+    near = if rng.chance(0.5) { corners[0] } else { any_point_within(edit rng, corners) }
+    to = near + any_direction(edit rng) * if rng.chance(0.3) { 3.0 } else { 4e-4 * rng.float() }
+    moved = space.move(edit viewer, to * scale)
+    sight = space.look(viewer, View(any_direction(edit rng), any_direction(edit rng), 2.0, 1.0))
+    openings = sight.rooms().flat_map(room => {
+      sight.openings_into(room).map(opening => {
+        outline = if opening.outline is :clipped(found) { found } else { List<Point>() }
+        (Int(room), Int(opening.portal), outline.map(corner => corner / scale))
+      })
+    })
+
+    shown = List.filled_by(20, i => {
+      speck = (near + any_direction(edit rng) * (1e-4 * 1.8.powi(i))) * scale
+      sight.might_show(speck, speck)
+    })
+
+    Report { moved, room: Int(viewer.room), position: viewer.position / scale, openings, shown }
+  })
+}
+
+// Multiplying by a power of two doesn't round, so any difference comes from a length that's fixed
+// in the code. The first and last scales are near the ends of the tolerance's range.
+test "a building and its tolerance can be scaled together, and no answer changes" (seed: u64) {
+  var rng = random.new(seed)
+  plan = any_plan(edit rng, each(Style.all))
+  expected = walk(plan, 1.0, seed)
+  for power in [-86, -10, 10, 112] { expect walk(plan, 2.0.powi(power), seed) == expected }
+}
