@@ -21,7 +21,11 @@
 
 ## Other rules
 - A position within twice the tolerance of a portal is in its doorway, for looking and for moving.
+- A doorway that the eye is in doesn't narrow the view. So if it's just behind a wall, and the room
+  before it is seen by some other way, the room beyond it may be listed too.
 - A viewer may be as far outside their room as the tolerance.
+- Past a sharp corner, a room only reaches as far as the tolerance along each axis. A viewer who aims
+  beyond that stops at the tip.
 - A viewer who stops exactly in a doorway stays in the room that they came from.
 - A move is stopped by a shut portal if it ends in that doorway, and its target is behind the wall
   that the portal is in. Any other stop is by a wall, even if they slid past a shut portal on the way.

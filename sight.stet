@@ -99,9 +99,16 @@ fn Sight.is_behind(self, box: Bounds, plane: Plane) -> Bool {
   plane.depth(box.corner_toward(plane.normal)) < -@tolerance
 }
 
-// A NaN leaves the box unbounded along its axis, so that it can't hide anything.
+// A NaN leaves the box unbounded along its axis, so that it can't hide anything. It's replaced
+// first, since `min` and `max` would pass over it.
 fn box_between(corner: Point, opposite: Point) -> Bounds {
-  low = corner.min(opposite).map(x => if x.is_nan() { -F64.infinity() } else { x })
-  high = corner.max(opposite).map(x => if x.is_nan() { F64.infinity() } else { x })
-  Bounds { low, high }
+  far = F64.infinity()
+  Bounds {
+    low: replace_nans(corner, -far).min(replace_nans(opposite, -far)),
+    high: replace_nans(corner, far).max(replace_nans(opposite, far)),
+  }
+}
+
+fn replace_nans(point: Point, value: F64) -> Point {
+  point.map(x => if x.is_nan() { value } else { x })
 }

@@ -19,6 +19,15 @@ test "the angle is vertical, and the aspect widens it" {
   }
 }
 
+test "a view keeps its shape when it's very narrow or nearly flat" {
+  (height, width) = (each(1e-9, 1.0, 1e9), each(1e-9, 1.0, 1e9))
+  view = View(east, sky, 2.0 * height.atan(), width / height)
+  sign = each(1.0, -1.0)
+  (y, z) = (width * sign, height * sign)
+  expect view.takes_in(1.0, 0.999 * y, 0.999 * z)
+  expect not view.takes_in(1.0, 1.001 * y, 0.0) and not view.takes_in(1.0, 0.0, 1.001 * z)
+}
+
 test "a view with no direction is refused" {
   bad = east * each(0.0, F64.nan(), F64.infinity())
   expect View(bad, sky, 1.0, 1.0) fails :bad_direction

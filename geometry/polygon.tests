@@ -38,6 +38,8 @@ test "a point is near a polygon only within the margin" {
 
   needle = Polygon(flat([(0.0, 0.01), (0.0, -0.01), (10.0, 0.0)]), tolerance)
   expect not needle.is_near(vec3(11.0, 0.0, 0.0), 0.1)
+  expect needle.is_near(vec3(10.09, 0.0, 0.0), 0.1)
+    and not needle.is_near(vec3(10.11, 0.0, 0.0), 0.1)
 }
 
 test "a tilted polygon's edges hold its corners tightly, even if some nearly coincide" (seed: u64) {

@@ -53,3 +53,18 @@ test "a box around the eye, or with no bounds, might show" {
   far = point(1.0, 1.0, 1.0) * each(1.0, F64.max_value(), F64.infinity(), F64.nan())
   expect sight.might_show(eye - far, eye + far) and sight.might_show(eye, far + eye)
 }
+
+test "a NaN takes away a box's bounds along its own axis, and no other" {
+  // Only the x of this corner keeps it out of view.
+  var space = Space()
+  middle = each(50.0, -50.0)
+  _ = space.add_box(point(middle - 9.0, 0.0, 0.0), point(middle + 9.0, 4.0, 3.0))
+  viewer = space.viewer_at(point(middle, 0.0, 1.0)) else panic("it's in the room")
+  sight = space.look(viewer, facing(0.0, 1.0, 10.0))
+  corner = point(middle + each(8.0, -8.0), 3.0, 1.0)
+  expect not sight.might_show(corner, corner)
+
+  (open_x, open_y) = (point(F64.nan(), 3.0, 1.0), point(corner.x, F64.nan(), 1.0))
+  expect sight.might_show(corner, open_x) and sight.might_show(open_x, corner)
+  expect not sight.might_show(corner, open_y)
+}

@@ -1,5 +1,5 @@
-import doorways { point }
-import ./scenes { Scene, corridor, facing, numbers, open_grid }
+import doorways { Space, point }
+import ./scenes { Scene, add_cell, corridor, facing, numbers, open_grid, x_door, y_door }
 
 // Four rooms in a row. The door between rooms 1 and 2 is where x is 8.
 fn row() -> Scene { corridor([(1.0, 3.0), (1.0, 3.0), (1.0, 3.0)]) }
@@ -63,4 +63,17 @@ test "an eye where four rooms meet sees the one that's diagonally across" {
   (own, x, y) = each((0, 1.0, 1.0), (1, -1.0, 1.0), (2, 1.0, -1.0), (3, -1.0, -1.0))
   viewer = scene.space.viewer_in(scene.rooms[own], point(4.0, 4.0, 1.0)) else panic("it's in all")
   expect scene.space.look(viewer, facing(x, y, 10.0)).reaches(scene.rooms[3 - own])
+}
+
+test "a doorway that's just behind a solid wall doesn't widen the view" {
+  // The eye is in a corner of room 0, and all but touches the arch between rooms 1 and 2. It only
+  // sees room 1 through a window that's far along the wall.
+  var space = Space()
+  rooms = [add_cell(edit space, 0, 0), add_cell(edit space, 1, 0), add_cell(edit space, 1, 1)]
+  _ = space.add_portal(rooms[0], rooms[1], x_door(4.0, 1.0, 2.0))
+  _ = space.add_portal(rooms[1], rooms[2], y_door(4.0, 4.0, 8.0))
+  viewer = space.viewer_in(rooms[0], point(3.99995, 3.99995, 1.0)) else panic("it's in the room")
+  sight = space.look(viewer, facing(1.0, -0.5, 170.0))
+  behind_wall = point(7.0, 4.5, 1.0)
+  expect sight.reaches(rooms[1]) and not sight.might_show(behind_wall, behind_wall)
 }

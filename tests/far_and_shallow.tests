@@ -4,7 +4,7 @@
 import doorways { Point, RoomId, Space, View, point }
 import random { Rng }
 import ./model { any_direction }
-import ./scenes { facing, numbers, x_door, y_door }
+import ./scenes { corridor, facing, numbers, x_door, y_door }
 
 test "a door is seen, and walked through, from as far away as the space allows" {
   far = each(1e1, 1e3, 1e5, 1e7, 9.9e7)
@@ -22,6 +22,14 @@ test "a door is seen, and walked through, from as far away as the space allows" 
   (shown, hidden) = (point(far + 6.0, 1.05, 1.0), point(far + 6.0, 1.2, 1.0))
   expect sight.might_show(shown, shown) and not sight.might_show(hidden, hidden)
   expect space.move(edit viewer, shown) == :arrived and viewer.room == rooms[2]
+}
+
+test "the view, and a viewer, go through thousands of doors in a row" {
+  scene = corridor(List.filled(5000, (1.0, 3.0)))
+  var viewer = scene.viewer(point(2.0, 2.0, 1.0))
+  expect scene.space.look(viewer, facing(1.0, 0.0)).rooms() == scene.rooms
+  expect scene.space.move(edit viewer, point(1e5, 2.0, 1.0)) == :stopped_by_wall
+  expect viewer.room == scene.rooms[5000]
 }
 
 test "a window is seen however nearly edge-on it is, and still narrows the view" {
