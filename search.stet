@@ -62,6 +62,7 @@ pub fn Search.run(self) -> Found {
   // Each round passes one more portal. A straight line can't come back to a convex room, so no
   // sight line needs more rounds than there are rooms.
   for round in 0..@layout.rooms.size {
+    // The beams so far are those of this many rounds, and only the last round's are left to follow.
     invariant 0 <= done <= found.beams.size
     invariant every beam: Beam { found.beams.has(beam) == @reaches(round, beam) }
     invariant @has_followed(found.beams, done)
@@ -144,10 +145,30 @@ fn Search.follow(self, edit found: Found, at: Size) {
           or any c in all[..k] { not @shut.has(c.opening.portal) and c.beam == beam })
     }
 
+    spec earlier = found
     if not @shut.has(crossing.opening.portal) and found.beams.put(take crossing.beam) {
       found.openings.push(take crossing.opening)
+
+      // The new opening and the new beam are each the last in their list.
+      proof one_more_opening(self, earlier, found, at)
     }
   }
+}
+
+proof fn one_more_opening(search: Search, earlier: Found, later: Found, from: Int) {
+  count = earlier.openings.size
+
+  require search.has_openings(earlier), 0 <= from <= count
+  require later.openings.size == count + 1, later.beams.size == count + 2
+  require every i in 0..count { identical(later.openings[i], earlier.openings[i]) }
+  require every i in 0..=count { later.beams.key_at(i) == earlier.beams.key_at(i) }
+  require search.passes(
+    later.beams.key_at(from),
+    later.openings[count],
+    later.beams.key_at(count + 1),
+  )
+
+  claim search.has_openings(later)
 }
 
 // Once a round adds no beam, no later one would.

@@ -42,7 +42,18 @@ internal fn Sight.new(layout: Layout, camera: Camera, take found: Found) -> Sigh
     glimpse.pyramids.push(beam.normals(layout, camera.eye))
   }
 
-  for opening in take found.openings { glimpses[opening.into].openings.push(opening) }
+  spec all = found.openings
+  for at, opening in take found.openings {
+    // Each room has its share of the openings so far.
+    invariant every room, glimpse in glimpses {
+      identical(glimpse.openings, all[..at].filter(each => each.into == room))
+    }
+
+    invariant every each in all[..at] { glimpses.has(each.into) }
+
+    glimpses[opening.into].openings.push(opening)
+  }
+
   Sight { camera, tolerance: layout.tolerance, glimpses }
 }
 
