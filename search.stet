@@ -62,11 +62,11 @@ pub fn Search.run(self) -> Found {
   // Each round passes one more portal. A straight line can't come back to a convex room, so no
   // sight line needs more rounds than there are rooms.
   for round in 0..@layout.rooms.size {
-    // The beams so far are those of this many rounds, and only the last round's are left to follow.
-    invariant 0 <= done <= found.beams.size
+    // The beams so far are those of this many rounds.
     invariant every beam: Beam { found.beams.has(beam) == @reaches(round, beam) }
-    invariant @has_followed(found.beams, done)
-    invariant @has_openings(found)
+
+    // Only those from `done` on are left to follow.
+    invariant 0 <= done <= found.beams.size and @has_followed(found.beams, done)
 
     if done == found.beams.size {
       proof nothing_more_is_reached(self, found.beams, round, @layout.rooms.size)
