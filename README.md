@@ -74,35 +74,49 @@ measures these.
 
 ## What's proved
 
+The proofs cover how the view and the viewer are followed from room to room, in a space of any size.
+They stop at the geometry: what clipping leaves of a portal, where a room's walls are, and whether a
+position is in a doorway are only tested.
+
+Looking:
 - Shutting a portal never adds a room.
 - `look` and `move` always end, whatever rings the rooms form.
-- The viewer's own room is always listed.
-- Every other room that's listed has an opening into it, however many openings there are.
+- The viewer's own room is always listed. Every other room that's listed has an opening into it.
 - An opening's portal is open, and joins its `from` to its `into`. Both of those rooms are listed.
-- Every portal of a room is tried with every pyramid that reaches it, and the box test is given all of
-  those pyramids. What the clipping and the box test make of them is only tested.
-- An eye in an open doorway sees both rooms, if an edge of the view points across it. Whether the eye
-  is in the doorway, and where the view's edges are, is only tested.
+- The search skips nothing. It tries every portal of a room with every pyramid that gets there, through
+  as many portals in a row as there are rooms, and lists just the rooms that those reach. The `Sight`
+  keeps each pyramid for its box test.
+- An eye in an open doorway sees both rooms, if an edge of the view points across it by more than
+  1e-12 radians.
 - If every portal out of a group of rooms is shut, a viewer inside it neither sees another room nor
   moves into one.
-- A viewer is always in the room that they're said to be in, to within the tolerance, and a move that
-  says `:arrived` ends exactly where it was asked to. That the room holds them is checked on every
-  call, and the check's arithmetic is only tested.
-- A position that a room holds always gets a viewer, and a move within the viewer's own room always
-  arrives, unless the target is out of range.
-- A new portal is open, joins the two rooms that you named, is known to both, and leaves the other
-  portals as they were. One that's refused changes nothing.
+
+Building and moving:
+- A new portal is open, joins the two rooms that you named, and leaves the other portals as they were.
+  One that's refused changes nothing.
+- A viewer is always in the room that they're said to be in: no more than the tolerance behind any of
+  its walls. This holds because it's checked at run time, whenever a viewer is placed or moved.
+- A position that passes that check always gets a viewer. A move to one in the viewer's own room always
+  arrives, unless it's out of range, which is the only reason that a move fails.
+- A move that says `:arrived` ends exactly where it was asked to.
 - A move only blames a portal that's shut, is one of the viewer's room's, and has them in its doorway.
 
 Apart from ending, these are about calls that return. That nothing panics is only tested.
 
 ## What's only tested
 
-The geometry is tested by examples, and against a plain model that follows single sight lines through
-random buildings of cubes and tetrahedra, which may be sheared, far from the origin or rounded to F32.
-
 - A room with a clear sight line into it is never omitted, and one of its openings surrounds the line.
-- An eye in an open doorway, even on its edge or corner, sees into both rooms when its view allows.
-- Every opening is in view, and a sight line leads through it, or all but does.
+- That holds for an eye in an open doorway, even on its edge or corner.
+- Every opening is in view, and a sight line leads through it, or all but does. So walls hide rooms.
 - A box with a visible point is never called hidden.
-- A viewer passes through open portals, and is stopped by the wall around them.
+- A viewer passes through open portals, is stopped by the wall around them, and is told whether it was
+  a wall or a shut portal that stopped them.
+- Each margin in NOTES.md follows the space's tolerance.
+
+| In tests/ | What it tries |
+|-|-|
+| sight_lines.tests | Compares with a plain model that follows single sight lines through random buildings. Those are grids of cubes or tetrahedra, and houses of boxes or prisms with thick walls, round windows and walls that several rooms share. They may be sheared, far from the origin or rounded to F32. |
+| far_and_shallow.tests | Portals at the far end of the range, at 1e-11 radians to the line of sight, and 5,000 in a row. Gaps down to the limit in NOTES.md. |
+| round.tests | Windows with up to 300 sides, and a room with 65. |
+| tolerance.tests | Each margin from both sides, at four tolerances. Scaling a building and its tolerance together, from about 1e-30 to 1e30, changes no answer. |
+| The others | Examples, including a view with thousands of openings and a room with 300 doors. |
