@@ -1,4 +1,5 @@
-import doorways { Space, point }
+import doorways { Space, View, point }
+import math { pi }
 import ./scenes { Scene, add_cell, corridor, facing, numbers, open_grid, x_door, y_door }
 
 // Four rooms in a row. The door between rooms 1 and 2 is where x is 8.
@@ -42,6 +43,12 @@ test "nothing blinks out as the eye comes up to a doorway and passes it" {
   expect east.reaches(scene.rooms[2]) and east.reaches(scene.rooms[3])
   expect west.reaches(scene.rooms[1]) and west.reaches(scene.rooms[0])
   expect not east.reaches(scene.rooms[0]) and not west.reaches(scene.rooms[3])
+}
+
+test "the widest view still sees straight through a doorway" {
+  (angle, aspect) = each((pi - 1e-12, 1.0), (3.14159265358979, 1.5), (1.0, 1e13))
+  view = View(point(1.0, 0.0, 0.0), point(0.0, 0.0, 1.0), angle, aspect)
+  expect numbers(row().look(point(each(7.9999, 8.0), 2.0, 1.0), view)) == [1, 2, 3]
 }
 
 test "an eye that's just past the doorway sees the room that it's really in" {
