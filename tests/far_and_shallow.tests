@@ -2,6 +2,7 @@
 // a frame by little more than 1e-12 times its distance.
 
 import doorways { Point, RoomId, Space, View, point }
+import math { pi }
 import random { Rng }
 import ./model { any_direction }
 import ./scenes { corridor, facing, numbers, x_door, y_door }
@@ -137,5 +138,32 @@ test "a line that's threaded through thin gaps and edge-on portals shows every r
   for i, room in rooms {
     speck = frame.turn(line * (F64(i) + rng.float()))
     expect sight.might_show_in(room, speck, speck)
+  }
+}
+
+// The line comes first here too, and a view of any shape is put around it.
+test "from a doorway, a view of any shape shows the room that a line in it leads to" (seed: u64) {
+  var rng = random.new(seed)
+  scene = corridor([(1.0, 3.0)])
+  for _ in 0..50 {
+    // Only a view that's square to the wall can have all of its edges in the wall's plane.
+    frame = if rng.chance(0.5) {
+      any_frame(edit rng)
+    } else {
+      (x, y) = (point(1.0, 0.0, 0.0), point(0.0, 1.0, 0.0))
+      ahead = rng.choice([x, -x, y, x + y, y - x])?.normalize() else panic("each has a length")
+      Frame { x: ahead, y: point(-ahead.y, ahead.x, 0.0), z: point(0.0, 0.0, 1.0) }
+    }
+
+    (y, z) = (any_size(edit rng, -9.0, 2.0), any_size(edit rng, -9.0, 2.0))
+    line = frame.turn(point(1.0, y * rng.normal().sign(), z * rng.normal().sign()))
+    angle = min(2.0 * (z * any_size(edit rng, 0.1, 20.0)).atan(), pi - 1e-15)
+    aspect = y * any_size(edit rng, 0.1, 30.0) / (angle / 2.0).tan()
+
+    (own, other) = if line.x > 0.0 { (0, 1) } else { (1, 0) }
+    viewer =
+      scene.space.viewer_in(scene.rooms[own], point(4.0, 2.0, 1.0)) else panic("it's in both")
+    sight = scene.space.look(viewer, View(frame.x, frame.z, angle, aspect))
+    expect line.x.abs() < 2e-12 * line.length() or numbers(sight) == [own, other]
   }
 }
