@@ -86,8 +86,8 @@ Looking:
 - The search skips nothing. It tries every portal of a room with every pyramid that gets there, through
   as many portals in a row as there are rooms, and lists just the rooms that those reach. The `Sight`
   keeps each pyramid for its box test.
-- An eye in an open doorway sees both rooms, if an edge of the view points across it by more than
-  1e-12 radians.
+- An eye in an open doorway sees both rooms, if the picture's center, a corner or the middle of a side
+  points across it by more than 1e-12 radians.
 - If every portal out of a group of rooms is shut, a viewer inside it neither sees another room nor
   moves into one.
 
@@ -116,7 +116,7 @@ Apart from ending, these are about calls that return. That nothing panics is onl
 | In tests/ | What it tries |
 |-|-|
 | sight_lines.tests | Compares with a plain model that follows single sight lines through random buildings. Those are grids of cubes or tetrahedra, and houses of boxes or prisms with thick walls, round windows and walls that several rooms share. They may be sheared, far from the origin or rounded to F32. |
-| far_and_shallow.tests | Portals at the far end of the range, at 1e-11 radians to the line of sight, and 5,000 in a row. Gaps down to the limit in NOTES.md. |
+| far_and_shallow.tests | Portals at the far end of the range, at 1e-11 radians to the line of sight, and 5,000 in a row. Gaps down to the limit in NOTES.md. Views of any shape, from a doorway. |
 | round.tests | Windows with up to 300 sides, and a room with 65. |
 | tolerance.tests | Each margin from both sides, at four tolerances. Scaling a building and its tolerance together, from about 1e-30 to 1e30, changes no answer. |
 | The others | Examples, including a view with thousands of openings and a room with 300 doors. |

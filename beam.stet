@@ -7,7 +7,7 @@ import ./view { View }
 
 pub data Camera { eye: Point, view: View }
 
-// Whether the eye is in a portal, and an edge of the view points out of this room through it, by
+// Whether the eye is in a portal, and one of the view's rays points out of this room through it, by
 // more than the angle that NOTES.md allows for rounding.
 pub spec fn Camera.looks_out_of_doorway(self, layout: Layout, room: RoomId, id: PortalId) -> Bool {
   inward = layout.portals[id].plane_facing(room).normal

@@ -10,8 +10,10 @@ pub type View {
   // The unit normals of its four sides, which face inward.
   internal readonly sides: [Point; 4],
 
-  // The unit directions of the four edges where those meet.
-  internal readonly rays: [Point; 4],
+  // Unit directions toward the picture's corners, the middles of its sides, and its center. If part
+  // of the view points across a plane, one of these does by at least half as much. The corners
+  // alone wouldn't do, since a very wide view's all but lie in one plane.
+  internal readonly rays: [Point; 9],
 }
 
 // `angle` is the field of view from the bottom of the picture to its top, in radians. `aspect` is
@@ -43,6 +45,11 @@ pub fn View.new(forward: Point, up: Point, angle: F64, aspect: F64) -> View fail
       direction(ahead + x - y),
       direction(ahead - x + y),
       direction(ahead - x - y),
+      direction(ahead + x),
+      direction(ahead - x),
+      direction(ahead + y),
+      direction(ahead - y),
+      ahead,
     ],
   }
 }

@@ -14,9 +14,10 @@ test "the angle is vertical, and the aspect widens it" {
   expect view.takes_in(1.0, 1.99 * sign, 0.99 * sign)
   expect not view.takes_in(1.0, 2.01 * sign, 0.0) and not view.takes_in(1.0, 0.0, 1.01 * sign)
   expect not view.takes_in(-1.0, 0.0, 0.0)
-  for ray in view.rays {
-    expect (ray.abs() / ray.x - vec3(1.0, 2.0, 1.0)).length() < 1e-14
-  }
+
+  // There are as many rays as there are of these points.
+  in_picture = vec3(1.0, each(-2.0, 0.0, 2.0), each(-1.0, 0.0, 1.0))
+  expect view.rays.count(ray => (ray / ray.x.abs() - in_picture).length() < 1e-14) == 1
 }
 
 test "a view keeps its shape when it's very narrow or nearly flat" {
