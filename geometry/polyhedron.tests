@@ -66,3 +66,9 @@ test "a room with a gap or an inside corner is refused" {
   bent = sides([(0.0, 0.0), (2.0, 0.0), (2.0, 1.0), (1.0, 1.0), (1.0, 2.0), (0.0, 2.0)])
   expect Polyhedron.from_faces(bent, tolerance) fails :not_convex
 }
+
+test "faces that are given twice neither make a gap nor hide one" {
+  both_sides = tetrahedron + tetrahedron.map(face => face.reversed())
+  expect Polyhedron.from_faces(both_sides, tolerance) succeeds
+  expect Polyhedron.from_faces(both_sides[..3] + both_sides[4..7], tolerance) fails :not_closed
+}
