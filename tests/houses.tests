@@ -140,7 +140,7 @@ fn pierce(edit rng: Rng, edit plan: Plan, rooms: (Int, Int), face: [Point], faci
 }
 
 // The part of a polygon that's on the side of a plane that its normal points to.
-fn cut(corners: [Point], start: Point, normal: Point) -> List<Point> {
+pub fn cut(corners: [Point], start: Point, normal: Point) -> List<Point> {
   var kept = List<Point>()
   for i, corner in corners {
     next = corners[(i + 1) % corners.size]
@@ -164,7 +164,7 @@ fn has_room_for(corners: [Point], radius: F64) -> Bool {
   corners.size >= 3 and inner_radius(corners) >= radius
 }
 
-fn inner_radius(corners: [Point]) -> F64 {
+pub fn inner_radius(corners: [Point]) -> F64 {
   hit(corners, middle(corners), normal_of(corners)).clearance
 }
 
