@@ -44,13 +44,16 @@ pub fn Polyhedron.prism(floor: [Point], rise: Point, tolerance: Tolerance) -> Po
 }
 
 // Each face is the corners of a flat convex polygon. A wall may be made of several faces.
-pub fn Polyhedron.from_faces(faces: [List<Point>], tolerance: Tolerance) -> Polyhedron {
-  polygons = faces.map(face => Polygon(face, tolerance))
-  corners = faces.flat_map(face => face)
-  walls = polygons.map(polygon => wall_facing(corners, polygon.plane, tolerance))
-  if not is_closed(polygons, tolerance) { fail Problem.not_closed }
-  Polyhedron { walls, bounds: Bounds.around(corners, tolerance) }
+pub fn Polyhedron.from_faces(given: [List<Point>], tolerance: Tolerance) -> Polyhedron {
+  outlines = given.map(face => Polygon(face, tolerance))
+  corners = given.flat_map(face => face)
+  faces =
+    outlines.map(outline => Face { outline, wall: wall_facing(corners, outline.plane, tolerance) })
+  if not is_closed(faces, tolerance) { fail Problem.not_closed }
+  Polyhedron { walls: faces.map(face => face.wall), bounds: Bounds.around(corners, tolerance) }
 }
+
+data Face { outline: Polygon, wall: Plane }
 
 // The distance from the nearest wall, which is negative outside.
 pub fn Polyhedron.depth(self, point: Point) -> F64 {
@@ -77,14 +80,23 @@ fn wall_facing(corners: [Point], plane: Plane, tolerance: Tolerance) -> Plane fa
   wall
 }
 
-// Whether the middle of each face's every edge touches another face.
-fn is_closed(faces: [Polygon], tolerance: Tolerance) -> Bool {
+// Whether another face carries on from the middle of each face's every edge. One that only covers
+// the same part of the wall doesn't count.
+fn is_closed(faces: [Face], tolerance: Tolerance) -> Bool {
   for face in faces {
-    for i, corner in face.corners {
-      middle = corner.mix(face.corners[(i + 1) % face.corners.size], 0.5)
+    corners = face.outline.corners
+    for i, edge in face.outline.edges {
+      middle = corners[i].mix(corners[(i + 1) % corners.size], 0.5)
 
-      // One of them is this face. Each of the two may have been flattened by the tolerance.
-      if faces.count(other => other.is_near(middle, 2.0 * tolerance)) < 2 { return false }
+      // Each of the two may have been flattened by the tolerance. The other is wider than that, so
+      // unless it turns by over 60 degrees, it goes half as far past the edge.
+      is_joined = faces.any(other => {
+        other.outline.is_near(middle, 2.0 * tolerance)
+          and (other.wall.normal.dot(face.wall.normal) < 0.5
+            or other.outline.corners.any(corner => edge.depth(corner) < -tolerance / 2.0))
+      })
+
+      if not is_joined { return false }
     }
   }
 

@@ -72,3 +72,11 @@ test "faces that are given twice neither make a gap nor hide one" {
   expect Polyhedron.from_faces(both_sides, tolerance) succeeds
   expect Polyhedron.from_faces(both_sides[..3] + both_sides[4..7], tolerance) fails :not_closed
 }
+
+test "faces that fold back on each other at a sharp edge are joined" {
+  // A long wedge, whose faces beside its edge are less than the tolerance apart.
+  slope = 1e-3
+  plan = [(0.0, 0.0), (0.01, 0.0), (1.0, 0.0), (1.0, slope), (0.01, 0.01 * slope)]
+  ends = [0.0, 1.0].map(z => plan.map(((x, y)) => at(x, y, z)))
+  expect Polyhedron.from_faces(sides(plan) + ends, tolerance) succeeds
+}
