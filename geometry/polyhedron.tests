@@ -80,3 +80,12 @@ test "faces that fold back on each other at a sharp edge are joined" {
   ends = [0.0, 1.0].map(z => plan.map(((x, y)) => at(x, y, z)))
   expect Polyhedron.from_faces(sides(plan) + ends, tolerance) succeeds
 }
+
+test "a narrow face that rounding has tilted is still part of its wall" {
+  // The first face is 5 cm of a wall that's 10 m long. Its far edge is off by what an F32 would be.
+  plan = [(0.0, 0.0), (0.05, each(2e-6, -2e-6)), (10.0, 0.0), (10.0, 4.0), (0.0, 4.0)]
+  ends = [0.0, 1.0].map(z => plan.map(((x, y)) => at(x, y, z)))
+  room = Polyhedron.from_faces(sides(plan) + ends, tolerance)
+  expect room.holds(at(10.0, 0.0, 0.5), tolerance)
+    and not room.holds(at(9.0, -0.001, 0.5), tolerance)
+}
