@@ -3,6 +3,7 @@
 import doorways { Point, Space }
 import random { Rng }
 import ./houses { Style, any_plan, cut, inner_radius }
+import ./model { Plan, Room, any_direction, any_point_within, middle, normal_of }
 
 // Cuts a wall into strips, which may be as narrow as a door's frame, and may cut those into
 // triangles.
@@ -41,4 +42,54 @@ test "a room is closed just if it has every wall, however often each is covered"
   expect space.add_room(walls.flat_map(faces => faces)) succeeds
   _ = walls.remove(rng.below(walls.size))
   expect space.add_room(walls.flat_map(faces => faces)) fails :not_closed
+}
+
+// One of a building's doors, and the two rooms that it joins, about 50 m from the origin.
+fn any_pair(edit rng: Rng, style: Style) -> Plan {
+  plan = any_plan(edit rng, style)
+  door = plan.doors[rng.below(plan.doors.size)]
+  shift = any_direction(edit rng) * 50.0 - door.corners[0]
+  Plan {
+    rooms: [plan.rooms[door.rooms.0], plan.rooms[door.rooms.1]],
+    doors: [model.Door { ..door, rooms: (0, 1) }],
+  }.map(corner => corner + shift)
+}
+
+fn any_mesh(edit rng: Rng, room: Room) -> Room {
+  Room { faces: room.faces.flat_map(wall => any_faces(edit rng, wall)), kind: :faces }
+}
+
+fn rounded(corner: Point) -> Point { corner.to_f32().to_f64() }
+
+test "rooms of many faces that were saved as F32s are accepted, and keep their shape" (seed: u64) {
+  var rng = random.new(seed)
+  exact = any_pair(edit rng, each(Style.all))
+  built =
+    Plan { ..exact, rooms: exact.rooms.map(room => any_mesh(edit rng, room)) }.map(rounded).build()
+  for i, room in exact.rooms {
+    for wall in room.faces {
+      spot = any_point_within(edit rng, wall)
+      outward = normal_of(wall) * normal_of(wall).dot(spot - middle(exact.corners_of(i))).sign()
+      expect built.space.viewer_in(built.rooms[i], spot) is not none
+      expect built.space.viewer_in(built.rooms[i], spot + outward * 2e-4) is none
+    }
+  }
+}
+
+test "a room of many faces is refused if a wall is dented by a few times the tolerance" (
+  seed: u64,
+) {
+  var rng = random.new(seed), space = Space()
+  plan = any_pair(edit rng, each(Style.all))
+  walls = plan.rooms[0].faces
+  dent = middle(walls[0])
+    + normal_of(walls[0]) * 5e-4
+      * normal_of(walls[0]).dot(middle(plan.corners_of(0)) - walls[0][0]).sign()
+  dented = List.filled_by(walls[0].size, i => {
+    face: List<Point> = [walls[0][i], walls[0][(i + 1) % walls[0].size], dent]
+    face
+  })
+
+  faces = any_mesh(edit rng, Room { faces: dented + walls[1..], kind: :faces }).faces
+  expect space.add_room(faces.map(face => face.map(rounded))) fails :not_convex
 }
