@@ -19,24 +19,28 @@ pub type Polygon {
 // are moved onto it.
 pub fn Polygon.new(given: [Point], tolerance: Tolerance) -> Polygon fails Problem {
   for corner in given { check_range(corner, tolerance) }
-  if given.size < 3 { fail :too_thin }
 
-  // The plane goes through three corners that are far apart, since those tilt it least.
-  start = farthest(given, corner => (corner - given[0]).length())
-  end = farthest(given, corner => (corner - start).length())
-  along = (end - start).normalize() else fail :too_thin
-  apex = farthest(given, corner => along.cross(corner - start).length())
-  if along.cross(apex - start).length() <= tolerance { fail :too_thin }
-
-  plane = Plane { point: start, normal: unit(along.cross(apex - start)) }
-  if given.any(corner => plane.depth(corner).abs() > tolerance) { fail :not_flat }
-
-  polygon = convex_hull(given, plane)
+  polygon = convex_hull(given, plane_through(given, tolerance))
   if given.any(corner => polygon.edges.all(edge => edge.depth(corner) > tolerance)) {
     fail :not_convex
   }
 
   polygon
+}
+
+// The plane goes through three corners that are far apart, since those tilt it least.
+pub fn plane_through(corners: [Point], tolerance: Tolerance) -> Plane fails Problem {
+  if corners.size < 3 { fail :too_thin }
+
+  start = farthest(corners, corner => (corner - corners[0]).length())
+  end = farthest(corners, corner => (corner - start).length())
+  along = (end - start).normalize() else fail :too_thin
+  apex = farthest(corners, corner => along.cross(corner - start).length())
+  if along.cross(apex - start).length() <= tolerance { fail :too_thin }
+
+  plane = Plane { point: start, normal: unit(along.cross(apex - start)) }
+  if corners.any(corner => plane.depth(corner).abs() > tolerance) { fail :not_flat }
+  plane
 }
 
 // Whether the point is within the margin of the polygon's plane, and of its outline.

@@ -2,7 +2,7 @@
 
 import vectors { vec3 }
 import ./basics { Bounds, Plane, Point, Tolerance, check_range, farthest, unit }
-import ./polygon { Polygon }
+import ./polygon { Polygon, plane_through }
 import ../problem { Problem }
 
 pub type Polyhedron {
@@ -47,8 +47,7 @@ pub fn Polyhedron.prism(floor: [Point], rise: Point, tolerance: Tolerance) -> Po
 pub fn Polyhedron.from_faces(given: [List<Point>], tolerance: Tolerance) -> Polyhedron {
   outlines = given.map(face => Polygon(face, tolerance))
   corners = given.flat_map(face => face)
-  faces =
-    outlines.map(outline => Face { outline, wall: wall_facing(corners, outline.plane, tolerance) })
+  faces = outlines.map(outline => Face { outline, wall: wall_of(outline, corners, tolerance) })
   if not is_closed(faces, tolerance) { fail Problem.not_closed }
   Polyhedron { walls: faces.map(face => face.wall), bounds: Bounds.around(corners, tolerance) }
 }
@@ -70,14 +69,33 @@ fn toward(normal: Point, direction: Point) -> Point {
   if normal.dot(direction) > 0.0 { normal } else { -normal }
 }
 
-// Turns a face's plane toward the room's corners, which all have to be on one side of it.
-fn wall_facing(corners: [Point], plane: Plane, tolerance: Tolerance) -> Plane fails Problem {
+// The plane that a face is in, and that the room's corners are in front of. Rounding can tilt a
+// narrow face enough to cut off the far end of its own wall, so the plane is also put through each
+// corner that it would cut off, for as long as the face stays in it.
+fn wall_of(face: Polygon, corners: [Point], tolerance: Tolerance) -> Plane fails Problem {
+  var wall = facing(corners, face.plane, tolerance), in_wall = copy face.corners
+  var best = wall, best_depth = -F64.infinity()
+  for _ in corners {
+    hindmost = farthest(corners, corner => -wall.depth(corner))
+    depth = wall.depth(hindmost)
+    if depth > best_depth { (best, best_depth) = (wall, depth) }
+
+    // A tilt mustn't use up the tolerance, or there'd be none left for a portal in the wall.
+    if depth >= -tolerance / 2.0 or in_wall.has(hindmost) { break }
+
+    in_wall.push(hindmost)
+    wall = facing(corners, plane_through(in_wall, tolerance), tolerance) catch _ { break }
+  }
+
+  if best_depth < -tolerance { fail :not_convex }
+  best
+}
+
+// Turns a plane toward the corner that's farthest from it.
+fn facing(corners: [Point], plane: Plane, tolerance: Tolerance) -> Plane fails Problem {
   depth = plane.depth(farthest(corners, corner => plane.depth(corner).abs()))
   if depth.abs() <= tolerance { fail :too_thin }
-
-  wall = if depth > 0.0 { plane } else { plane.flipped() }
-  if corners.any(corner => wall.depth(corner) < -tolerance) { fail :not_convex }
-  wall
+  if depth > 0.0 { plane } else { plane.flipped() }
 }
 
 // Whether another face carries on from the middle of each face's every edge. One that only covers

@@ -62,8 +62,16 @@ fn any_mesh(edit rng: Rng, room: Room) -> Room {
 fn rounded(corner: Point) -> Point { corner.to_f32().to_f64() }
 
 test "rooms of many faces that were saved as F32s are accepted, and keep their shape" (seed: u64) {
+  expect_rounded_meshes_kept(seed, each(Style.all))
+}
+
+test "a face that's tilted by almost the tolerance leaves room for a door" {
+  expect_rounded_meshes_kept(1561781064089352388, :grid)
+}
+
+fn expect_rounded_meshes_kept(seed: u64, style: Style) {
   var rng = random.new(seed)
-  exact = any_pair(edit rng, each(Style.all))
+  exact = any_pair(edit rng, style)
   built =
     Plan { ..exact, rooms: exact.rooms.map(room => any_mesh(edit rng, room)) }.map(rounded).build()
   for i, room in exact.rooms {
