@@ -2,8 +2,8 @@
 
 import doorways { Point, Space }
 import random { Rng }
-import ./houses { Style, any_plan, cut, inner_radius }
-import ./model { Plan, Room, any_direction, any_point_within, middle, normal_of }
+import ./houses { Style, any_pair, any_plan, cut, inner_radius }
+import ./model { Plan, Room, any_point_within, middle, normal_of }
 
 // Cuts a wall into strips, which may be as narrow as a door's frame, and may cut those into
 // triangles.
@@ -42,17 +42,6 @@ test "a room is closed just if it has every wall, however often each is covered"
   expect space.add_room(walls.flat_map(faces => faces)) succeeds
   _ = walls.remove(rng.below(walls.size))
   expect space.add_room(walls.flat_map(faces => faces)) fails :not_closed
-}
-
-// One of a building's doors, and the two rooms that it joins, about 50 m from the origin.
-fn any_pair(edit rng: Rng, style: Style) -> Plan {
-  plan = any_plan(edit rng, style)
-  door = plan.doors[rng.below(plan.doors.size)]
-  shift = any_direction(edit rng) * 50.0 - door.corners[0]
-  Plan {
-    rooms: [plan.rooms[door.rooms.0], plan.rooms[door.rooms.1]],
-    doors: [model.Door { ..door, rooms: (0, 1) }],
-  }.map(corner => corner + shift)
 }
 
 fn any_mesh(edit rng: Rng, room: Room) -> Room {

@@ -17,6 +17,17 @@ pub fn any_plan(edit rng: Rng, style: Style) -> Plan {
   }
 }
 
+// One of a building's doors, and the two rooms that it joins, about 50 m from the origin.
+pub fn any_pair(edit rng: Rng, style: Style) -> Plan {
+  plan = any_plan(edit rng, style)
+  door = plan.doors[rng.below(plan.doors.size)]
+  shift = any_direction(edit rng) * 50.0 - door.corners[0]
+  Plan {
+    rooms: [plan.rooms[door.rooms.0], plan.rooms[door.rooms.1]],
+    doors: [Door { ..door, rooms: (0, 1) }],
+  }.map(corner => corner + shift)
+}
+
 const height = 3.0
 const thick = 0.3
 

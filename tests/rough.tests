@@ -1,6 +1,9 @@
 // Buildings whose tolerance isn't small beside their parts, and whose corners use it up.
 
-import doorways { Space, point }
+import doorways { Point, Space, View, point }
+import random
+import ./houses { Style, any_pair, inner_radius }
+import ./model { Built, any_direction, middle }
 import ./scenes { add_cell, facing, x_door }
 
 const tolerance = 0.05
@@ -42,4 +45,55 @@ test "a narrow shut portal isn't blamed for the wall beside it" {
   space.set_open(space.add_portal(west, east, x_door(4.0, 0.0, 0.09)), false)
   var viewer = space.viewer_in(west, point(3.95, 2.0, 1.0)) else panic("it's in the room")
   expect space.move(edit viewer, point(3.95, -2.0, 1.0)) == :stopped_by_wall
+}
+
+// Expects a viewer in each of the first two rooms to see the other through a spot, and walk into
+// it.
+fn expect_open_both_ways(built: Built, positions: [Point], spot: Point) {
+  for own, position in positions {
+    var viewer = built.space.viewer_in(built.rooms[own], position) else panic("it's in the room")
+    ahead = spot - position
+    view = View(ahead, ahead.unit_perpendicular() else panic("it has a length"), 1.0, 1.0)
+    expect built.space.look(viewer, view).rooms() == [built.rooms[own], built.rooms[1 - own]]
+    expect built.space.move(edit viewer, spot) == :arrived
+    expect built.space.move(edit viewer, positions[1 - own]) == :arrived
+  }
+}
+
+test "a portal leads from each of its rooms to the other, however small and wherever it is" (
+  seed: u64,
+) {
+  var rng = random.new(seed), plan = any_pair(edit rng, each(Style.all))
+
+  // It shrinks toward one of its corners, which is often a corner of the rooms.
+  corners = plan.doors[0].corners
+  corner = corners[rng.below(corners.size)]
+  share = 1e-4 * (0.6 + rng.float()) / inner_radius(corners)
+  slip = (corner - middle(corners)).normalize() else panic("a door has a size")
+  small = corners.map(other => corner.mix(other, share) + slip * 9e-5)
+  plan.doors = [model.Door { rooms: (0, 1), corners: small, is_open: true }]
+
+  positions = [0, 1].map(room => middle(plan.corners_of(room)))
+  expect_open_both_ways(plan.build(), positions, middle(small))
+}
+
+test "a portal leads into a room however thin that is, wherever in the tolerance it is" (
+  seed: u64,
+) {
+  var rng = random.new(seed), space = Space(tolerance)
+  across = any_direction(edit rng)
+  outline = houses.circle(point(0.0, 0.0, 0.0), across, 2.0, rng.between(3, 8), rng.float())
+  thickness = tolerance * (1.01 + rng.float())
+  rooms = [
+    space.add_prism(outline, across * -4.0),
+    space.add_prism(outline.map(corner => corner + across * thickness), across * -thickness),
+  ]
+  offset = across * (tolerance * (1.98 * rng.float() - 0.99))
+  door = space.add_portal(rooms[0], rooms[1], outline.map(corner => corner + offset))
+
+  var viewer = space.viewer_in(rooms[0], across * -2.0) else panic("it's in the room")
+  expect space.look(viewer, View(across, outline[0], 1.0, 1.0)).rooms() == rooms
+  expect space.move(edit viewer, across * 2.0) == :stopped_by_wall and viewer.room == rooms[1]
+  space.set_open(door, false)
+  expect space.move(edit viewer, across * -2.0) == :stopped_by_portal(door)
 }
