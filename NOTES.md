@@ -33,7 +33,10 @@
 - The tolerance is from 1e-30 to 1e30. A corner, or a move's target, is refused if a coordinate is
   over 1e12 times the tolerance, since an F64 couldn't then keep to it.
 - A portal's corners may be off its plane by the tolerance, and are moved onto it.
-- A room's faces may repeat or overlap. One that's no wider than the tolerance is refused.
+- A portal is refused if it's turned 60 degrees or more from its wall, which only a tiny one can be.
+- A room's faces may repeat or overlap.
+- A face or a portal is too thin if its corners are all within the tolerance of the line between two
+  that are far apart. One such face gets its whole room refused.
 - Rooms may overlap, and so may portals. An open portal lets the view through even where a shut one
   covers it. Routes that reach a room with the very same pyramid give only one opening.
 - The pyramid has no near or far plane.

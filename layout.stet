@@ -54,11 +54,15 @@ pub fn Layout.add_portal(edit self, one: RoomId, other: RoomId, corners: [Point]
   claim if fails { identical(self, old self) }
 
   outline = Polygon(corners, @tolerance)
-  is_one_in_front = @wall_under(one, corners).normal.dot(outline.plane.normal) > 0.0
-  is_other_in_front = @wall_under(other, corners).normal.dot(outline.plane.normal) > 0.0
-  if is_one_in_front == is_other_in_front { fail Problem.not_between_rooms }
+  (ones, others) = (@walls_under(one, corners), @walls_under(other, corners))
 
-  (front, back) = if is_one_in_front { (one, other) } else { (other, one) }
+  // Either room may be the one in front. It's whichever way round their walls fit better.
+  normal = outline.plane.normal
+  as_given = min(best_fit(ones, normal), best_fit(others, -normal))
+  swapped = min(best_fit(others, normal), best_fit(ones, -normal))
+  if one == other or max(as_given, swapped) <= least_fit { fail Problem.not_between_rooms }
+
+  (front, back) = if as_given >= swapped { (one, other) } else { (other, one) }
   id = PortalId(@portals.size)
   @portals.push(Portal { outline, front, back })
   @rooms[front].portals.push(id)
@@ -66,13 +70,35 @@ pub fn Layout.add_portal(edit self, one: RoomId, other: RoomId, corners: [Point]
   id
 }
 
-// The wall of the room that all the corners are on.
-fn Layout.wall_under(self, room: RoomId, corners: [Point]) -> Plane fails Problem {
+// The walls of the room that all the corners are on. A narrow portal beside a corner is on several,
+// and so is one in a thin room.
+fn Layout.walls_under(self, room: RoomId, corners: [Point]) -> List<Plane> fails Problem {
   if not corners.all(corner => @holds(room, corner)) { fail :not_on_wall }
 
-  walls = @rooms[room].shape.walls
-  walls.first_where(wall => corners.all(corner => wall.depth(corner) <= @tolerance))
-    else fail :not_on_wall
+  walls =
+    @rooms[room].shape.walls.filter(wall => corners.all(corner => wall.depth(corner) <= @tolerance))
+  if walls.is_empty() { fail :not_on_wall }
+  walls
+}
+
+// A fit is the cosine of the angle between a portal and a wall. At 60 degrees or more, the portal
+// only stands beside the wall, and isn't in it.
+const least_fit = 0.5
+
+fn best_fit(walls: [Plane], normal: Point) -> F64 {
+  walls.map(wall => wall.normal.dot(normal)).max() else panic("a portal is on some wall")
+}
+
+// The walls of one of its rooms that a portal is in. There are several if a wall has several faces.
+pub fn Layout.walls_around(self, portal: PortalId, room: RoomId) -> List<Plane> {
+  normal = @portals[portal].plane_facing(room).normal
+
+  // A corner may have been off the wall by the tolerance, and been moved as far again.
+  corners = @portals[portal].outline.corners
+  @rooms[room].shape.walls.filter(wall => {
+    wall.normal.dot(normal) > least_fit
+      and corners.all(corner => wall.depth(corner) <= 2.0 * @tolerance)
+  })
 }
 
 pub fn Layout.holds(self, room: RoomId, point: Point) -> Bool {

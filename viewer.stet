@@ -66,12 +66,8 @@ internal fn Viewer.move(edit self, layout: Layout, shut: Set<PortalId>, to: Poin
 // Whether the viewer touches a portal, and the target is behind the wall that it's in. Where their
 // path crosses the portal's plane says little, since they may be sliding along it.
 fn Viewer.is_up_against(self, layout: Layout, portal: PortalId, to: Point) -> Bool {
-  // A corner may have been off the wall by the tolerance, and been moved as far again.
-  corners = layout.portals[portal].outline.corners
-  layout.is_in_doorway(portal, @position) and layout.rooms[@room].shape.walls.any(wall => {
-    wall.depth(to) < -layout.tolerance
-      and corners.all(corner => wall.depth(corner) <= 2.0 * layout.tolerance)
-  })
+  layout.is_in_doorway(portal, @position)
+    and layout.walls_around(portal, @room).any(wall => wall.depth(to) < -layout.tolerance)
 }
 
 // The rooms that a segment passes through. Where it touches the frames of several portals at once,

@@ -74,7 +74,12 @@ test "a portal leads from each of its rooms to the other, however small and wher
   plan.doors = [model.Door { rooms: (0, 1), corners: small, is_open: true }]
 
   positions = [0, 1].map(room => middle(plan.corners_of(room)))
-  expect_open_both_ways(plan.build(), positions, middle(small))
+  built = plan.build() catch problem {
+    expect problem is :too_thin and inner_radius(small) <= 1e-4
+    return
+  }
+
+  expect_open_both_ways(built, positions, middle(small))
 }
 
 test "a portal leads into a room however thin that is, wherever in the tolerance it is" (
