@@ -102,3 +102,21 @@ test "a portal leads into a room however thin that is, wherever in the tolerance
   space.set_open(door, false)
   expect space.move(edit viewer, across * -2.0) == :stopped_by_portal(door)
 }
+
+test "a portal that was flattened is open all over" {
+  var space = Space(tolerance)
+  (west, east) = (add_cell(edit space, 0, 0), add_cell(edit space, 1, 0))
+
+  // Flattening moves the last corner from 3.955 to about 3.91.
+  _ = space.add_portal(west, east, [
+    point(3.955, 1.0, 0.0),
+    point(4.0, 3.0, 0.0),
+    point(3.955, 3.0, 2.0),
+    point(3.955, 1.0, 2.0),
+  ])
+
+  eye = point(4.04, each(1.2, 2.8), each(0.2, 1.8))
+  var viewer = space.viewer_in(west, eye) else panic("it's within the tolerance")
+  expect space.look(viewer, facing(1.0, 0.0)).reaches(east)
+  expect space.move(edit viewer, point(6.0, 2.0, 1.0)) == :arrived
+}
