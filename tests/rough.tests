@@ -3,7 +3,7 @@
 import doorways { Point, Space, View, point }
 import random
 import ./houses { Style, any_pair, inner_radius }
-import ./model { Built, any_direction, middle }
+import ./model { Built, any_direction, any_point_within, middle, normal_of }
 import ./scenes { add_cell, facing, x_door }
 
 const tolerance = 0.05
@@ -119,4 +119,28 @@ test "a portal that was flattened is open all over" {
   var viewer = space.viewer_in(west, eye) else panic("it's within the tolerance")
   expect space.look(viewer, facing(1.0, 0.0)).reaches(east)
   expect space.move(edit viewer, point(6.0, 2.0, 1.0)) == :arrived
+}
+
+test "wherever a room can hold a viewer in its doorway, they see and walk into the other" (
+  seed: u64,
+) {
+  var rng = random.new(seed), plan = any_pair(edit rng, each(Style.all))
+
+  // The door is well inside its wall, so that only the distance across the wall matters.
+  exact = plan.doors[0].corners.map(corner => corner.mix(middle(plan.doors[0].corners), 0.5))
+  slack = normal_of(exact) * 0.99e-4
+  corners = exact.map(corner => corner + slack * rng.normal().clamp(-1.0, 1.0))
+  plan.doors = [model.Door { rooms: (0, 1), corners, is_open: true }]
+  built = plan.build() catch :not_flat { return }
+
+  for _ in 0..20 {
+    own = rng.below(2)
+    eye = any_point_within(edit rng, exact) + slack * rng.normal().clamp(-1.0, 1.0)
+    to = middle(plan.corners_of(1 - own))
+    var viewer = built.space.viewer_in(built.rooms[own], eye) else panic("both rooms hold it")
+    ahead = slack * slack.dot(to - eye).sign()
+    view = View(ahead, exact[1] - exact[0], 1.0, 1.0)
+    expect built.space.look(viewer, view).reaches(built.rooms[1 - own])
+    expect built.space.move(edit viewer, to) == :arrived
+  }
 }
