@@ -32,7 +32,8 @@
 - A position that several rooms hold belongs to the one that it's deepest inside, or the first of those.
 - The tolerance is from 1e-30 to 1e30. A corner, or a move's target, is refused if a coordinate is
   over 1e12 times the tolerance, since an F64 couldn't then keep to it.
-- A portal's corners may be off its plane by the tolerance, and are moved onto it.
+- A portal's corners may be off its plane by the tolerance, and are moved onto it. Its doorway's
+  margin grows by as much as they moved.
 - A portal is refused if it's turned 60 degrees or more from its wall, which only a tiny one can be.
 - A room's faces may repeat or overlap.
 - A face or a portal is too thin if its corners are all within the tolerance of the line between two

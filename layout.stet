@@ -110,9 +110,10 @@ pub fn Layout.holds(self, room: RoomId, point: Point) -> Bool {
 }
 
 // A position may be outside a room by the tolerance, and so may a portal, so the margin is twice
-// that.
+// that. Flattening the portal may have moved it farther still.
 pub fn Layout.is_in_doorway(self, portal: PortalId, point: Point) -> Bool {
-  @portals[portal].outline.is_near(point, 2.0 * @tolerance)
+  outline = @portals[portal].outline
+  outline.is_near(point, 2.0 * @tolerance + outline.warp)
 }
 
 // Of the rooms that hold the point, returns the one that it's deepest inside, or the first of

@@ -13,6 +13,9 @@ pub type Polygon {
   // Edge i runs from corner i to the next. Its plane is at right angles to the polygon's, and faces
   // inward.
   pub readonly edges: List<Plane>,
+
+  // The farthest that a corner was moved to put it in the plane.
+  pub readonly warp: F64,
 }
 
 // The corners may come in any order. Those that are off the plane, by no more than the tolerance,
@@ -79,7 +82,8 @@ fn convex_hull(points: [Point], plane: Plane) -> Polygon {
     Plane { point: outline[i].corner, normal: unit(y_axis * scaled.x - x_axis * scaled.y) }
   })
 
-  Polygon { plane, corners: outline.map(each => each.corner), edges }
+  warp = plane.depth(farthest(points, point => plane.depth(point).abs())).abs()
+  Polygon { plane, corners: outline.map(each => each.corner), edges, warp }
 }
 
 // Returns half of the outline: the first point, and those where a path to the last one turns left.

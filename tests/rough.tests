@@ -136,11 +136,11 @@ test "wherever a room can hold a viewer in its doorway, they see and walk into t
   for _ in 0..20 {
     own = rng.below(2)
     eye = any_point_within(edit rng, exact) + slack * rng.normal().clamp(-1.0, 1.0)
-    to = middle(plan.corners_of(1 - own))
     var viewer = built.space.viewer_in(built.rooms[own], eye) else panic("both rooms hold it")
-    ahead = slack * slack.dot(to - eye).sign()
+    ahead = slack * slack.dot(middle(plan.corners_of(1 - own)) - eye).sign()
     view = View(ahead, exact[1] - exact[0], 1.0, 1.0)
     expect built.space.look(viewer, view).reaches(built.rooms[1 - own])
-    expect built.space.move(edit viewer, to) == :arrived
+    expect built.space.move(edit viewer, eye + ahead * 5.0) == :arrived
+    expect viewer.room == built.rooms[1 - own]
   }
 }
