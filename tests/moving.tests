@@ -35,6 +35,19 @@ test "a wall stops a viewer, even with a room behind it" {
   expect viewer.room == scene.rooms[2]
 }
 
+test "a viewer who slides along a wall, past an open door, stays on their own side" {
+  // Rounding leaves a viewer this far to either side of a wall that isn't square to the axes.
+  scene = row()
+  var viewer = scene.viewer(point(4.0, 0.5, 1.0))
+  for y in [1.5, 2.5, 3.5] {
+    x = 4.0 + each(0.0, 1e-15, -1e-15)
+    expect scene.space.move(edit viewer, point(x, y, 1.0)) == :arrived
+  }
+
+  expect viewer.room == scene.rooms[0]
+  expect scene.space.move(edit viewer, start) == :arrived
+}
+
 test "a shut door stops a viewer until it's opened" {
   var scene = row(), viewer = scene.viewer(start)
   scene.space.set_open(scene.doors[1], false)
