@@ -2,7 +2,7 @@
 
 import doorways { Point, Sight, View }
 import random { Rng }
-import ./houses { Style, any_plan }
+import ./houses { Style, any_pair, any_plan }
 import ./model { Built, Plan, any_direction, any_point_within, hit, middle, normal_of }
 
 // Rounding moves a building that's far from the origin by about 1e-11.
@@ -225,6 +225,43 @@ test "a viewer who keeps bumping into walls still sees, and can step back" (seed
     var back = copy viewer
     expect built.space.move(edit back, middle(plan.corners_of(room))) == :arrived
     expect back.room == viewer.room
+  }
+}
+
+test "a viewer who stops in a doorway stays in their room, whichever way it's turned" (seed: u64) {
+  var rng = random.new(seed)
+  plan = any_pair(edit rng, each(Style.all))
+  built = plan.build()
+  own = rng.below(2)
+  var viewer =
+    built.space.viewer_in(built.rooms[own], middle(plan.corners_of(own))) else panic("it's inside")
+  expect built.space.move(edit viewer, any_point_within(edit rng, plan.doors[0].corners))
+    == :arrived
+  expect viewer.room == built.rooms[own]
+}
+
+test "however a viewer slides about on a wall, they stay on their own side of it" (seed: u64) {
+  var rng = random.new(seed), exact = any_pair(edit rng, each(Style.all))
+  exact.doors[0].is_open = true
+  is_rounded = each(false, true)
+  built = exact.map(corner => if is_rounded { corner.to_f32().to_f64() } else { corner }).build()
+
+  own = rng.below(2)
+  door = exact.doors[0].corners
+  wall = exact.rooms[own].faces.first_where(face => {
+    door.all(corner => normal_of(face).dot(corner - face[0]).abs() < margin)
+  }) else panic("a door is in a wall")
+
+  var viewer = built.space.viewer_in(built.rooms[own], middle(wall)) else panic("it's on the wall")
+  for _ in 0..20 {
+    // Some slides run on past the end of the wall.
+    from = viewer.position
+    way = any_point_within(edit rng, if rng.chance(0.5) { door } else { wall }) - from
+    (reach, steps) = (if rng.chance(0.3) { 3.0 } else { 1.0 }, rng.between(1, 5))
+    for step in 1..=steps {
+      moved = built.space.move(edit viewer, from + way * (reach * F64(step) / F64(steps)))
+      expect viewer.room == built.rooms[own] and (moved is :arrived or reach > 1.0)
+    }
   }
 }
 
