@@ -26,7 +26,9 @@
 - A viewer may be as far outside their room as the tolerance.
 - Past a sharp corner, a room only reaches as far as the tolerance along each axis. A viewer who aims
   beyond that stops at the tip.
-- A viewer who stops exactly in a doorway stays in the room that they came from.
+- A viewer who stops in a doorway stays in the room that they came from, unless they're past its wall
+  by a twentieth of the tolerance. One who slides along the wall, at a slope under 1 in 100, has to be
+  past it by the whole tolerance.
 - A move is stopped by a shut portal if it ends in that doorway, and its target is behind the wall
   that the portal is in. Any other stop is by a wall, even if they slid past a shut portal on the way.
 - A position that several rooms hold belongs to the one that it's deepest inside, or the first of those.

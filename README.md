@@ -111,6 +111,7 @@ Apart from ending, these are about calls that return. That nothing panics is onl
 - A box with a visible point is never called hidden.
 - A viewer passes through open portals, is stopped by the wall around them, and is told whether it was
   a wall or a shut portal that stopped them.
+- A viewer who slides along a wall, past an open door, stays on their own side.
 - Each margin in NOTES.md follows the space's tolerance.
 
 | In tests/ | What it tries |

@@ -1,6 +1,6 @@
 // Someone in a space, and the room that they're in.
 
-import ./geometry/basics { Plane, Point }
+import ./geometry/basics { Plane, Point, Tolerance }
 import ./layout { Layout, PortalId, RoomId }
 
 // Use a viewer only with the space that it came from.
@@ -119,6 +119,15 @@ fn Segment.fraction_before(self, plane: Plane) -> F64? {
 fn Segment.leaves_by(self, layout: Layout, room: RoomId, portal: PortalId) -> Bool {
   @fraction_before(layout.portals[portal].plane_facing(room)) is some(fraction)
     and layout.is_in_doorway(portal, @at(fraction))
+    and layout.walls_around(portal, room).any(wall => @ends_behind(wall, layout.tolerance))
+}
+
+// Whether the segment ends behind a wall by more than rounding would explain. One that slides along
+// the wall is allowed the whole tolerance, since its error grows with its length.
+fn Segment.ends_behind(self, wall: Plane, tolerance: Tolerance) -> Bool {
+  (start, end) = (wall.depth(@from), wall.depth(@to))
+  is_sliding = start - end < (@to - @from).length() / 100.0
+  end < if is_sliding { -tolerance } else { -tolerance / 20.0 }
 }
 
 // How much of the segment comes before it leaves a room. It may slide along a wall, so a wall that

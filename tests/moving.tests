@@ -134,10 +134,7 @@ test "a viewer can walk on the floor, and along the line between rooms" {
   scene = open_grid(4)
   var viewer = scene.viewer(point(1.0, 4.0, 0.0))
   to = point(15.0, 4.0 + each(0.0, 1e-15, -1e-15), each(0.0, -1e-15))
-  expect scene.space.move(edit viewer, to) == :arrived
-
-  // Just below the floor, they're equally far outside both rooms, so the first one keeps them.
-  expect Int(viewer.room) == if to.y > 4.0 and to.z == 0.0 { 7 } else { 3 }
+  expect scene.space.move(edit viewer, to) == :arrived and viewer.room == scene.rooms[3]
 }
 
 test "a viewer can cut exactly through a corner if either way round it is open" {
