@@ -4,7 +4,7 @@ import doorways { Point, Space, View, point }
 import random
 import ./houses { Style, any_pair, inner_radius }
 import ./model { Built, any_direction, any_point_within, middle, normal_of }
-import ./scenes { add_cell, facing, x_door }
+import ./scenes { add_cell, facing, x_door, y_door }
 
 const tolerance = 0.05
 
@@ -143,4 +143,16 @@ test "wherever a room can hold a viewer in its doorway, they see and walk into t
     expect built.space.move(edit viewer, eye + ahead * 5.0) == :arrived
     expect viewer.room == built.rooms[1 - own]
   }
+}
+
+test "a viewer can cross between two portals that don't quite line up" {
+  // Four rooms have no walls between them. The line passes each portal's plane beside the other.
+  var space = Space(tolerance)
+  rooms = List.filled_by(4, i => add_cell(edit space, i % 2, i / 2))
+  _ = space.add_portal(rooms[0], rooms[1], x_door(4.0, 0.0, 4.0))
+  _ = space.add_portal(rooms[2], rooms[3], x_door(4.0, 4.0, 8.0))
+  _ = space.add_portal(rooms[0], rooms[2], y_door(4.02, 0.0, 4.0))
+  _ = space.add_portal(rooms[1], rooms[3], y_door(3.98, 4.0, 8.0))
+  var viewer = space.viewer_at(point(1.0, 3.7, 1.0)) else panic("it's in the first room")
+  expect space.move(edit viewer, point(7.0, 4.3, 1.0)) == :arrived and viewer.room == rooms[3]
 }
