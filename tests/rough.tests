@@ -1,7 +1,7 @@
 // Buildings whose tolerance isn't small beside their parts, and whose corners use it up.
 
-import doorways { Point, Space, View, point }
-import random
+import doorways { Point, RoomId, Space, View, point }
+import random { Rng }
 import ./houses { Style, any_pair, inner_radius }
 import ./model { Built, any_direction, any_point_within, middle, normal_of }
 import ./scenes { add_cell, facing, x_door, y_door }
@@ -155,4 +155,54 @@ test "a viewer can cross between two portals that don't quite line up" {
   _ = space.add_portal(rooms[1], rooms[3], y_door(3.98, 4.0, 8.0))
   var viewer = space.viewer_at(point(1.0, 3.7, 1.0)) else panic("it's in the first room")
   expect space.move(edit viewer, point(7.0, 4.3, 1.0)) == :arrived and viewer.room == rooms[3]
+}
+
+const hall_size = 6
+
+// A square hall that's cut into cells. Each corner of each cell, and each portal, is off by itself.
+fn any_rough_hall(edit rng: Rng) -> Space {
+  var space = Space(tolerance)
+  slack = tolerance * 0.45 * rng.float()
+  for cell in 0..hall_size * hall_size {
+    (x, y) = (4.0 * F64(cell % hall_size), 4.0 * F64(cell / hall_size))
+    floor = [(x, y), (x + 4.0, y), (x + 4.0, y + 4.0), (x, y + 4.0)].map(((u, v)) => {
+      point(u, v, 0.0) + any_slip(edit rng, slack)
+    })
+
+    room = space.add_prism(floor, point(0.0, 0.0, 3.0))
+    if x > 0.0 {
+      corners = x_door(x, y, y + 4.0).map(corner => corner + any_slip(edit rng, slack / 2.0))
+      _ = space.add_portal(RoomId(cell - 1), room, corners)
+    }
+
+    if y > 0.0 {
+      corners = y_door(y, x, x + 4.0).map(corner => corner + any_slip(edit rng, slack / 2.0))
+      _ = space.add_portal(RoomId(cell - hall_size), room, corners)
+    }
+  }
+
+  space
+}
+
+fn any_slip(edit rng: Rng, slack: F64) -> Point {
+  point(2.0 * rng.float() - 1.0, 2.0 * rng.float() - 1.0, 0.0) * slack
+}
+
+test "nothing stops a viewer in a roughly cut hall but its outer walls" (seed: u64) {
+  var rng = random.new(seed)
+  space = any_rough_hall(edit rng)
+  width = 4.0 * F64(hall_size)
+  for _ in 0..200 {
+    // Most lines keep close to one cut.
+    cut = 4.0 * F64(rng.between(2, hall_size - 2))
+    spread = tolerance * 100.0.pow(rng.float())
+    (from, to) = (
+      point(0.5 + (width - 1.0) * rng.float(), cut + spread * (2.0 * rng.float() - 1.0), 1.0),
+      point(width * (1.2 * rng.float() - 0.1), cut + spread * (2.0 * rng.float() - 1.0), 1.0),
+    )
+
+    var viewer = space.viewer_at(from) else panic("the cells leave no gap")
+    moved = space.move(edit viewer, to)
+    expect moved is :arrived or min(viewer.position.x, width - viewer.position.x) < tolerance
+  }
 }
