@@ -48,11 +48,12 @@ internal fn Viewer.move(edit self, layout: Layout, shut: Set<PortalId>, to: Poin
   // The move ends at the farthest wall that it reaches.
   var farthest = 0.0
   for room in rooms {
-    fraction = segment.fraction_within(layout, room)
-    if fraction >= farthest
-        and Viewer.place(layout, [room], segment.at(fraction)) is some(stopped) {
-      self = stopped
-      farthest = fraction
+    for fraction in segment.stops_in(layout, shut, room) {
+      if fraction >= farthest
+          and Viewer.place(layout, [room], segment.at(fraction)) is some(stopped) {
+        self = stopped
+        farthest = fraction
+      }
     }
   }
 
@@ -85,7 +86,8 @@ fn rooms_along(
     }
   }
 
-  var rooms = Set.of([start])
+  // Each room, and how much of the segment comes before it.
+  var rooms = Set.of([start]), entries: List<F64> = [0.0]
   for at in 0..layout.rooms.size {
     invariant every group: Set<RoomId> {
       if layout.is_sealed(shut, group) and group.has(start) {
@@ -97,8 +99,8 @@ fn rooms_along(
 
     room = rooms.key_at(at)
     for id in layout.rooms[room].portals {
-      if segment.leaves_by(layout, room, id) and not shut.has(id) {
-        rooms.add(layout.portals[id].room_beyond(room))
+      if not shut.has(id) and segment.exit_by(layout, room, entries[at], id) is some(exit) {
+        if rooms.put(layout.portals[id].room_beyond(room)) { entries.push(exit) }
       }
     }
   }
@@ -116,10 +118,20 @@ fn Segment.fraction_before(self, plane: Plane) -> F64? {
   if start <= 0.0 { 0.0 } else { start / (start - end) }
 }
 
-fn Segment.leaves_by(self, layout: Layout, room: RoomId, portal: PortalId) -> Bool {
-  @fraction_before(layout.portals[portal].plane_facing(room)) is some(fraction)
-    and layout.is_in_doorway(portal, @at(fraction))
-    and layout.walls_around(portal, room).any(wall => @ends_behind(wall, layout.tolerance))
+// How much of the segment comes before it leaves a room by a portal, if it does. Rough rooms don't
+// quite line up, so it may already be past the portal at `entry`, where it comes into the room.
+fn Segment.exit_by(self, layout: Layout, room: RoomId, entry: F64, portal: PortalId) -> F64? {
+  crossing = @fraction_before(layout.portals[portal].plane_facing(room))
+  exit = max(entry, crossing else 0.0)
+  spot = @at(exit)
+  if not layout.is_in_doorway(portal, spot) { return none }
+
+  is_through = layout.walls_around(portal, room).any(wall => {
+    is_crossing = crossing is not none or wall.depth(spot) <= 0.0
+    wall.depth(spot) < -layout.tolerance or (is_crossing and @ends_behind(wall, layout.tolerance))
+  })
+
+  if is_through { exit } else { none }
 }
 
 // Whether the segment ends behind a wall by more than rounding would explain. One that slides along
@@ -130,16 +142,40 @@ fn Segment.ends_behind(self, wall: Plane, tolerance: Tolerance) -> Bool {
   end < if is_sliding { -tolerance } else { -tolerance / 20.0 }
 }
 
-// How much of the segment comes before it leaves a room. It may slide along a wall, so a wall that
-// it stays within the tolerance of doesn't count.
-fn Segment.fraction_within(self, layout: Layout, room: RoomId) -> F64 {
-  shape = layout.rooms[room].shape
-  var within = 1.0
-  for wall in shape.walls {
-    if wall.depth(@to) < -layout.tolerance and @fraction_before(wall) is some(fraction) {
-      within = min(within, fraction)
+// The fractions at which a room might stop the segment. At a shallow angle, it can come into an
+// open doorway and meet another wall before it's through, so the doorway's own wall mustn't stop
+// it.
+fn Segment.stops_in(self, layout: Layout, shut: Set<PortalId>, room: RoomId) -> List<F64> {
+  var stops: List<F64> = [@fraction_within(layout, room)]
+  for id in layout.rooms[room].portals {
+    if shut.has(id) { continue }
+
+    around = layout.walls_around(id, room)
+    others = layout.rooms[room].shape.walls.filter(wall => not around.has(wall))
+    fraction = @fraction_before_walls(others, layout.tolerance)
+    if layout.is_in_doorway(id, @at(fraction)) { stops.push(fraction) }
+  }
+
+  stops
+}
+
+// How much of the segment comes before it passes one of these walls. It may slide along a wall, so
+// one that it stays within the tolerance of doesn't count.
+fn Segment.fraction_before_walls(self, walls: [Plane], tolerance: Tolerance) -> F64 {
+  var before = 1.0
+  for wall in walls {
+    if wall.depth(@to) < -tolerance and @fraction_before(wall) is some(fraction) {
+      before = min(before, fraction)
     }
   }
+
+  before
+}
+
+// How much of the segment comes before it leaves a room.
+fn Segment.fraction_within(self, layout: Layout, room: RoomId) -> F64 {
+  shape = layout.rooms[room].shape
+  var within = @fraction_before_walls(shape.walls, layout.tolerance)
 
   // Past a sharp corner, it can be near every wall and yet outside the room's bounds. It stops a
   // little short of those, so that rounding leaves it inside.

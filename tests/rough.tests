@@ -157,6 +157,17 @@ test "a viewer can cross between two portals that don't quite line up" {
   expect space.move(edit viewer, point(7.0, 4.3, 1.0)) == :arrived and viewer.room == rooms[3]
 }
 
+test "a viewer who starts beside a crooked door is still stopped by the wall past it" {
+  var space = Space(tolerance)
+  west = space.add_box(point(0.0, 0.0, 0.0), point(4.0, 9.0, 3.0))
+  east = space.add_box(point(4.0, 0.0, 0.0), point(8.0, 9.0, 3.0))
+  _ = space.add_portal(west, east, x_door(3.96, 1.0, 1.0) + x_door(4.04, 2.0, 2.0))
+
+  // The line never meets the door's plane.
+  var viewer = space.viewer_in(west, point(3.92, 1.5, 1.0)) else panic("it's in the room")
+  expect space.move(edit viewer, point(4.2, 8.5, 1.0)) == :stopped_by_wall and viewer.room == west
+}
+
 const hall_size = 6
 
 // A square hall that's cut into cells. Each corner of each cell, and each portal, is off by itself.
@@ -189,6 +200,14 @@ fn any_slip(edit rng: Rng, slack: F64) -> Point {
 }
 
 test "nothing stops a viewer in a roughly cut hall but its outer walls" (seed: u64) {
+  expect_open_hall(seed)
+}
+
+test "a viewer who's partly through a cut goes on to the outer wall" {
+  expect_open_hall(14453123869294385623)
+}
+
+fn expect_open_hall(seed: u64) {
   var rng = random.new(seed)
   space = any_rough_hall(edit rng)
   width = 4.0 * F64(hall_size)
