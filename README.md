@@ -119,7 +119,7 @@ Apart from ending, these are about calls that return. That nothing panics is onl
 | sight_lines.tests | Compares with a plain model that follows single sight lines through random buildings. Those are grids of cubes or tetrahedra, and houses of boxes or prisms with thick walls, round windows and walls that several rooms share. They may be sheared, far from the origin or rounded to F32. |
 | far_and_shallow.tests | Portals at the far end of the range, at 1e-11 radians to the line of sight, and 5,000 in a row. Gaps down to the limit in NOTES.md. Views of any shape, from a doorway. |
 | faces.tests | Rooms whose walls are cut into strips and triangles. The faces may overlap or be rounded to F32, and a wall may be missing or dented. |
-| rough.tests | Portals and rooms that are barely wider than the tolerance, and bent portals. |
+| rough.tests | Portals and rooms that are barely wider than the tolerance, bent portals, and open halls whose cuts don't line up. |
 | round.tests | Windows with up to 300 sides, and a room with 65. |
 | tolerance.tests | Each margin from both sides, at four tolerances. Scaling a building and its tolerance together, from about 1e-30 to 1e30, changes no answer. |
 | The others | Examples, including a view with thousands of openings and a room with 300 doors. |

@@ -268,8 +268,16 @@ test "however a viewer slides about on a wall, they stay on their own side of it
 test "a building that was saved as F32s is accepted, and can be seen and walked through" (
   seed: u64,
 ) {
+  expect_rounded_plan_works(seed, each(Style.all))
+}
+
+test "a viewer who slides a little way through a portal stays in the room before it" {
+  expect_rounded_plan_works(1561527659239287821, :grid)
+}
+
+fn expect_rounded_plan_works(seed: u64, style: Style) {
   var rng = random.new(seed)
-  exact = any_plan(edit rng, each(Style.all))
+  exact = any_plan(edit rng, style)
   shift = any_direction(edit rng) * 50.0 - exact.corners_of(0)[0]
   plan = exact.map(corner => (corner + shift).to_f32().to_f64())
   built = plan.build()
@@ -283,6 +291,15 @@ test "a building that was saved as F32s is accepted, and can be seen and walked 
     last = legs[legs.size - 1]
     var viewer = built.space.viewer_in(built.rooms[shot.room], shot.eye) else panic("it's inside")
     to = shot.eye + line * ((last.start + last.end) / 2.0)
-    expect built.space.move(edit viewer, to) == :arrived and Int(viewer.room) == last.room
+    expect built.space.move(edit viewer, to) == :arrived
+
+    // They may have stayed in an earlier room, if they're barely through its door.
+    if legs.find_where(leg => leg.room == Int(viewer.room)) is some(at) and at < legs.size - 1 {
+      door = plan.doors[legs[at + 1].door else panic("it's not the first leg")].corners
+      is_sliding = normal_of(door).dot(line).abs() < 0.011
+      expect normal_of(door).dot(to - door[0]).abs() < if is_sliding { 1.1e-4 } else { 1.5e-5 }
+    } else {
+      expect Int(viewer.room) == last.room
+    }
   }
 }
