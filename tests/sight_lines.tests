@@ -153,8 +153,16 @@ test "shutting doors one at a time never adds a room" (seed: u64) {
 }
 
 test "a viewer gets as far as a sight line would, and is told what stopped them" (seed: u64) {
+  expect_moves_like_lines(seed, each(Style.all))
+}
+
+test "a viewer who's stopped in a corner may be in a shut doorway there" {
+  expect_moves_like_lines(17624868966644535230, :house)
+}
+
+fn expect_moves_like_lines(seed: u64, style: Style) {
   var rng = random.new(seed)
-  plan = any_plan(edit rng, each(Style.all))
+  plan = any_plan(edit rng, style)
   built = plan.build()
   for _ in 0..40 {
     shot = any_shot(edit rng, plan)
@@ -178,8 +186,14 @@ test "a viewer gets as far as a sight line would, and is told what stopped them"
     match moved {
       :arrived => {}
       :stopped_by_wall => expect plan.doors_ahead(last.room, shot.eye, line, 1e-3).is_empty()
-      :stopped_by_portal(door) =>
+      :stopped_by_portal(door) => {
+        // A line that would miss the door may still end in its doorway, if it's in a corner.
+        corners = plan.doors[Int(door)].corners
+        beside = hit(corners, viewer.position, normal_of(corners))
         expect plan.doors_ahead(last.room, shot.eye, line, -1e-3).has(Int(door))
+          or (max(beside.distance.abs(), -beside.clearance) <= 2e-4 + margin
+            and 0.0 < hit(corners, shot.eye, line).distance < 1.0)
+      }
     }
   }
 }
