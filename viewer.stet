@@ -138,7 +138,7 @@ fn Segment.exit_by(self, layout: Layout, room: RoomId, entry: F64, portal: Porta
 // the wall is allowed the whole tolerance, since its error grows with its length.
 fn Segment.ends_behind(self, wall: Plane, tolerance: Tolerance) -> Bool {
   (start, end) = (wall.depth(@from), wall.depth(@to))
-  is_sliding = start - end < (@to - @from).length() / 100.0
+  is_sliding = start - end <= (@to - @from).length() / 100.0
   end < if is_sliding { -tolerance } else { -tolerance / 20.0 }
 }
 

@@ -48,6 +48,14 @@ test "a viewer who slides along a wall, past an open door, stays on their own si
   expect scene.space.move(edit viewer, start) == :arrived
 }
 
+test "standing still in a doorway doesn't change a viewer's room" {
+  scene = row()
+  position = point(4.0 + each(0.0, 5e-5, -5e-5), 2.0, 1.0)
+  room = scene.rooms[each(0, 1)]
+  var viewer = scene.space.viewer_in(room, position) else panic("it's in both")
+  expect scene.space.move(edit viewer, position) == :arrived and viewer.room == room
+}
+
 test "a shut door stops a viewer until it's opened" {
   var scene = row(), viewer = scene.viewer(start)
   scene.space.set_open(scene.doors[1], false)
