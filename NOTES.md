@@ -9,6 +9,18 @@
   already past the portal's plane.
 - **How does a viewer get from room to room?** We say in a straight line, and that a wall or a shut
   portal stops them where they touch it. They're a point, and don't slide.
+- **May a room be listed that's behind a solid wall?** We say yes, in one case. A doorway that the eye
+  is in doesn't narrow the view. So if it's just behind a wall, and the room before it is seen by some
+  other way, the room beyond it may be listed too. Clipping it would hide that room, but in a rough
+  building it could also hide one that's in sight.
+- **Which room is a position in, if it's on the wall or floor between two?** We say the first that was
+  added. So `viewer_at` can put an eye that's exactly on an upstairs threshold in the room below, from
+  where it sees neither side of that doorway. `viewer_in` settles it. We could prefer the doorway's rooms.
+- **How far may a room reach past a sharp edge?** We say as far as is within the tolerance of both
+  walls, and of the room's axis-aligned bounds. Where a roof meets a floor at 5 degrees, along a diagonal,
+  that's about 25 times the tolerance. Extra planes across such edges would cut it to one.
+- **Should `look` limit its work?** We say no, since it would have to give up exact openings. Open space
+  that's cut into 25 by 25 by 25 rooms gives 5 million openings, in 8 seconds.
 
 ## Rules that must always hold
 1. A room that I have a clear sight line into is never left out.
@@ -21,11 +33,8 @@
 
 ## Other rules
 - A position within twice the tolerance of a portal is in its doorway, for looking and for moving.
-- A doorway that the eye is in doesn't narrow the view. So if it's just behind a wall, and the room
-  before it is seen by some other way, the room beyond it may be listed too.
-- A viewer may be as far outside their room as the tolerance.
-- Past a sharp corner, a room only reaches as far as the tolerance along each axis. A viewer who aims
-  beyond that stops at the tip.
+- A viewer may be as far behind each wall of their room as the tolerance.
+- A viewer who aims past a sharp corner stops at its tip.
 - A viewer who stops in a doorway stays in the room that they came from, unless they're past its wall
   by a twentieth of the tolerance. One who slides along the wall, at a slope under 1 in 100, has to be
   past it by the whole tolerance.

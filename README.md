@@ -48,7 +48,7 @@ demo/main.stet is a longer walk, which prints the openings too. `stet run demo/m
 | `space.add_portal(one, other, corners)` | Adds an open portal in the wall between two rooms. |
 | `space.set_open(portal, is_open)`, `is_open(portal)` | Opens or shuts a portal, and says which it is. |
 | `space.viewer_at(position)`, `room_at(position)` | Places a viewer, or finds a room, by trying every room. |
-| `space.viewer_in(room, position)` | Places a viewer in a room that you name. |
+| `space.viewer_in(room, position)` | Places a viewer in a room that you name. Use this for a position that's on a wall or a floor. |
 | `space.move(edit viewer, to)` | Moves in a straight line. It returns `:arrived`, `:stopped_by_wall` or `:stopped_by_portal(id)`. |
 | `View(forward, up, angle, aspect)` | Makes a pyramid. The angle is vertical and in radians, and the aspect is width over height. |
 | `space.look(viewer, view)` | Returns a `Sight`. |
@@ -75,8 +75,8 @@ measures these.
 ## What's proved
 
 The proofs cover how the view and the viewer are followed from room to room, in a space of any size.
-They stop at the geometry: what clipping leaves of a portal, where a room's walls are, and whether a
-position is in a doorway are only tested.
+They stop at the geometry: what clipping leaves of a portal, where a room's walls are, which way a portal
+faces, and whether a position is in a doorway are only tested.
 
 Looking:
 - Shutting a portal never adds a room.
@@ -97,7 +97,8 @@ Building and moving:
 - A viewer is always in the room that they're said to be in: no more than the tolerance behind any of
   its walls. This holds because it's checked at run time, whenever a viewer is placed or moved.
 - A position that passes that check always gets a viewer. A move to one in the viewer's own room always
-  arrives, unless it's out of range, which is the only reason that a move fails.
+  arrives, unless it's out of range, which is the only reason that a move fails. That a move gets into
+  another room is only tested.
 - A move that says `:arrived` ends exactly where it was asked to.
 - A move only blames a portal that's shut, is one of the viewer's room's, and has them in its doorway.
 
@@ -105,9 +106,11 @@ Apart from ending, these are about calls that return. That nothing panics is onl
 
 ## What's only tested
 
+- Good rooms and portals are accepted, and bad ones are refused.
 - A room with a clear sight line into it is never omitted, and one of its openings surrounds the line.
 - That holds for an eye in an open doorway, even on its edge or corner.
-- Every opening is in view, and a sight line leads through it, or all but does. So walls hide rooms.
+- Every opening is in view, and a sight line leads through it, or all but does. So walls hide rooms,
+  apart from the one case in NOTES.md.
 - A box with a visible point is never called hidden.
 - A viewer passes through open portals, is stopped by the wall around them, and is told whether it was
   a wall or a shut portal that stopped them.
