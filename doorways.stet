@@ -172,7 +172,7 @@ internal fn Space.search(self, viewer: Viewer, view: View) -> Search {
 // Whether a viewer is in the room that they're said to be in, to within the tolerance.
 spec fn Space.holds(self, viewer: Viewer) -> Bool { @room_holds(viewer.room, viewer.position) }
 
-spec fn Space.room_holds(self, room: RoomId, position: Point) -> Bool {
+internal spec fn Space.room_holds(self, room: RoomId, position: Point) -> Bool {
   Int(room) < @layout.rooms.size and @layout.holds(room, position)
 }
 
@@ -184,6 +184,13 @@ internal spec fn Space.joins(self, portal: PortalId, one: RoomId, other: RoomId)
 internal spec fn Space.has_in_doorway(self, viewer: Viewer, portal: PortalId) -> Bool {
   layout.lists(@layout.rooms, viewer.room, portal)
     and @layout.is_in_doorway(portal, viewer.position)
+}
+
+// Whether a position is in this portal's doorway, and in no other.
+internal spec fn Space.is_only_doorway(self, portal: PortalId, position: Point) -> Bool {
+  every id: PortalId {
+    if Int(id) < @layout.portals.size { @layout.is_in_doorway(id, position) == (id == portal) }
+  }
 }
 
 // Whether every portal that leads out of a group of rooms is shut.

@@ -1,7 +1,7 @@
 // Laws about several calls. This file is only here for its proofs, and users can't import it.
 
 import ./beam { Beam, crossings }
-import ./doorways { PortalId, RoomId, Space, View, Viewer }
+import ./doorways { Point, PortalId, RoomId, Space, View, Viewer }
 import ./search { Search }
 
 // Shutting a portal never adds a room.
@@ -61,6 +61,39 @@ pub fn doorway_shows_both_rooms(
   }
 
   seen.has(viewer.room) and seen.has(other)
+}
+
+// A viewer who's placed in a doorway, and in no other, is in one of its two rooms, so long as
+// either holds the position. That's where `doorway_shows_both_rooms` starts from.
+pub fn doorway_places_in_own_room(
+  space: Space,
+  portal: PortalId,
+  one: RoomId,
+  other: RoomId,
+  position: Point,
+) -> Bool {
+  claim if space.joins(portal, one, other)
+      and space.room_holds(one, position)
+      and space.is_only_doorway(portal, position) {
+    result
+  }
+
+  viewer = space.viewer_at(position) else return false
+  viewer.room == one or viewer.room == other
+}
+
+// Opening or shutting a portal never changes which room a position is in.
+pub fn doors_change_no_room(
+  space: Space,
+  portal: PortalId,
+  is_open: Bool,
+  position: Point,
+) -> Bool {
+  claim result
+
+  var changed = copy space
+  changed.set_open(portal, is_open)
+  changed.room_at(position) == space.room_at(position)
 }
 
 // From inside a group of rooms whose every way out is shut, no other room is seen.

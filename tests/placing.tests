@@ -1,6 +1,9 @@
 // Which room a position is in, where several rooms meet.
 
-import doorways { Space, View, point }
+import doorways { Point, Space, View, point }
+import random { Rng }
+import ./houses { Style, any_plan }
+import ./model { Door, Plan, any_point_within, hit, middle, normal_of }
 import ./scenes { Scene, numbers, x_door }
 
 // A lounge, with a landing and a bedroom above it. The threshold of the door between those two is
@@ -51,4 +54,47 @@ test "an eye on the jamb of a door that's in a corner sees both of its rooms" {
   viewer = space.viewer_at(point(4.0, 0.0, 1.6)) else panic("all three rooms hold it")
   expect viewer.room == hall
   expect space.look(viewer, along_wall(0.0)).rooms() == [hall, study]
+}
+
+// A building whose rooms are added in any order.
+fn any_shuffled_plan(edit rng: Rng, style: Style) -> Plan {
+  plan = any_plan(edit rng, style)
+  order = rng.sample(List.filled_by(plan.rooms.size, i => i), plan.rooms.size)
+  renumbered = List.filled_by(order.size, room => order.find(room) else panic("none is left out"))
+  Plan {
+    rooms: order.map(room => plan.rooms[room]),
+    doors: plan.doors.map(door => {
+      Door { ..door, rooms: (renumbered[door.rooms.0], renumbered[door.rooms.1]) }
+    }),
+  }
+}
+
+// A corner of a door, a point on one of its edges, and one inside it.
+fn any_spots(edit rng: Rng, door: Door) -> [Point; 3] {
+  at = rng.below(door.corners.size)
+  (corner, next) = (door.corners[at], door.corners[(at + 1) % door.corners.size])
+  [corner, corner.mix(next, rng.float()), any_point_within(edit rng, door.corners)]
+}
+
+// How far a position is off a door's plane, or outside its frame, whichever is more.
+fn gap_to(door: Door, position: Point) -> F64 {
+  nearest = hit(door.corners, position, normal_of(door.corners))
+  max(nearest.distance.abs(), -nearest.clearance)
+}
+
+test "a viewer who's placed in just one open doorway sees both of its rooms" (seed: u64) {
+  var rng = random.new(seed)
+  plan = any_shuffled_plan(edit rng, each(Style.all))
+  built = plan.build()
+  for door in rng.sample(plan.doors.filter(door => door.is_open), 12) {
+    for eye in any_spots(edit rng, door) {
+      if plan.doors.count(near => gap_to(near, eye) < 2.01e-4) > 1 { continue }
+
+      // A view along the door's plane points into both rooms.
+      view = View(middle(door.corners) - eye, normal_of(door.corners), 1.2, 1.5)
+      viewer = built.space.viewer_at(eye) else panic("the door's rooms hold it")
+      sight = built.space.look(viewer, view)
+      expect sight.reaches(built.rooms[door.rooms.0]) and sight.reaches(built.rooms[door.rooms.1])
+    }
+  }
 }
