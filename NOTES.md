@@ -13,9 +13,6 @@
   is in doesn't narrow the view. So if it's just behind a wall, and the room before it is seen by some
   other way, the room beyond it may be listed too. Clipping it would hide that room, but in a rough
   building it could also hide one that's in sight.
-- **Which room is a position in, if it's on the wall or floor between two?** We say the first that was
-  added. So `viewer_at` can put an eye that's exactly on an upstairs threshold in the room below, from
-  where it sees neither side of that doorway. `viewer_in` settles it. We could prefer the doorway's rooms.
 - **How far may a room reach past a sharp edge?** We say as far as is within the tolerance of both
   walls, and of the room's axis-aligned bounds. Where a roof meets a floor at 5 degrees, along a diagonal,
   that's about 25 times the tolerance. Extra planes across such edges would cut it to one.
@@ -26,13 +23,18 @@
 1. A room that I have a clear sight line into is never left out.
 2. Shutting a portal never shows me a room that I couldn't see before.
 3. Looking and moving always end, even where rooms form a ring.
-4. Standing exactly in an open doorway, I see into both rooms if my view points into both.
+4. Standing exactly in an open doorway of my room, I see into both rooms if my view points into both.
 5. An object that I can see any part of is never said to be hidden.
 6. I can't see or walk through a solid wall or a shut portal.
 7. I'm always in the room that I'm said to be in.
+8. Placed in an open doorway, even on its threshold or jamb, I see both of its rooms if my view points
+   into both, whichever order the rooms were added in, unless I'm in another doorway too.
+9. Opening or shutting a portal never changes which room a position is in.
+10. Placing and moving stay apart. If I move up against a ceiling or a wall, I never come out in a
+    doorway on its far side.
 
 ## Other rules
-- A position within twice the tolerance of a portal is in its doorway, for looking and for moving.
+- A position within twice the tolerance of a portal is in its doorway, for placing, looking and moving.
 - A viewer may be as far behind each wall of their room as the tolerance.
 - A viewer who aims past a sharp corner stops at its tip.
 - A viewer who stops in a doorway stays in the room that they came from, unless they're past its wall
@@ -40,7 +42,10 @@
   past it by the whole tolerance.
 - A move is stopped by a shut portal if it ends in that doorway, and its target is behind the wall
   that the portal is in. Any other stop is by a wall, even if they slid past a shut portal on the way.
-- A position that several rooms hold belongs to the one that it's deepest inside, or the first of those.
+- A doorway's margin is wider than a room's. A position in it that neither of the portal's rooms holds
+  isn't placed in that doorway, so one that's 1.5 tolerances under a threshold is in the room below.
+- A move that ends where several of the rooms on its way hold the viewer leaves them in the one that
+  they're deepest inside, or the first of those that it reached. Doorways aren't preferred.
 - The tolerance is from 1e-30 to 1e30. A corner, or a move's target, is refused if a coordinate is
   over 1e12 times the tolerance, since an F64 couldn't then keep to it.
 - A portal's corners may be off its plane by the tolerance, and are moved onto it. Its doorway's

@@ -48,7 +48,7 @@ demo/main.stet is a longer walk, which prints the openings too. `stet run demo/m
 | `space.add_portal(one, other, corners)` | Adds an open portal in the wall between two rooms. |
 | `space.set_open(portal, is_open)`, `is_open(portal)` | Opens or shuts a portal, and says which it is. |
 | `space.viewer_at(position)`, `room_at(position)` | Places a viewer, or finds a room, by trying every room. |
-| `space.viewer_in(room, position)` | Places a viewer in a room that you name. Use this for a position that's on a wall or a floor. |
+| `space.viewer_in(room, position)` | Places a viewer in a room that you name. Use this for a position that's on a wall or a floor between two rooms. |
 | `space.move(edit viewer, to)` | Moves in a straight line. It returns `:arrived`, `:stopped_by_wall` or `:stopped_by_portal(id)`. |
 | `View(forward, up, angle, aspect)` | Makes a pyramid. The angle is vertical and in radians, and the aspect is width over height. |
 | `space.look(viewer, view)` | Returns a `Sight`. |
@@ -60,6 +60,12 @@ demo/main.stet is a longer walk, which prints the openings too. `stet run demo/m
 Corners may come in any order, and any axis may be up. A bad shape, position or view fails with a
 `Problem` that says why. `Int(id)` numbers rooms, and portals, from 0 in the order they were added.
 Use an id or a viewer only with its own space: with another it may panic, or name the wrong room.
+
+Several rooms may hold a position that's on a wall or a floor. If it's in the doorway of a portal of any
+of them, open or shut, `room_at` and `viewer_at` keep only the rooms that have such a portal. Of those
+that are left, they choose the one that it's deepest inside, and then the first that was added. That
+can't settle a position on a plain floor between two storeys, or one where a doorway above meets a
+doorway below: either may be put in the storey that you didn't mean. Name the room with `viewer_in`.
 
 Walls have no thickness. For a thick wall, make the doorway a small room, with a portal at each end.
 Split a room that isn't convex into parts that are, and join them by portals that fill the cuts.
@@ -91,7 +97,7 @@ Looking:
 - If every portal out of a group of rooms is shut, a viewer inside it neither sees another room nor
   moves into one.
 
-Building and moving:
+Building, placing and moving:
 - A new portal is open, joins the two rooms that you named, and leaves the other portals as they were.
   One that's refused changes nothing.
 - A viewer is always in the room that they're said to be in: no more than the tolerance behind any of
@@ -99,6 +105,9 @@ Building and moving:
 - A position that passes that check always gets a viewer. A move to one in the viewer's own room always
   arrives, unless it's out of range, which is the only reason that a move fails. That a move gets into
   another room is only tested.
+- `viewer_at` puts a viewer in the room that `room_at` gives. If the position is in just one doorway, and
+  either of that portal's rooms holds it, the room is one of those two.
+- Opening or shutting a portal never changes which room a position is in.
 - A move that says `:arrived` ends exactly where it was asked to.
 - A move only blames a portal that's shut, is one of the viewer's room's, and has them in its doorway.
 
@@ -109,6 +118,7 @@ Apart from ending, these are about calls that return. That nothing panics is onl
 - Good rooms and portals are accepted, and bad ones are refused.
 - A room with a clear sight line into it is never omitted, and one of its openings surrounds the line.
 - That holds for an eye in an open doorway, even on its edge or corner.
+- Of the rooms that are left to choose from, a position is in the deepest, and then the first.
 - Every opening is in view, and a sight line leads through it, or all but does. So walls hide rooms,
   apart from the one case in NOTES.md.
 - A box with a visible point is never called hidden.
@@ -123,6 +133,7 @@ Apart from ending, these are about calls that return. That nothing panics is onl
 | far_and_shallow.tests | Portals at the far end of the range, at 1e-11 radians to the line of sight, and 5,000 in a row. Gaps down to the limit in NOTES.md. Views of any shape, from a doorway. |
 | faces.tests | Rooms whose walls are cut into strips and triangles. The faces may overlap or be rounded to F32, and a wall may be missing or dented. |
 | rough.tests | Portals and rooms that are barely wider than the tolerance, bent portals, and open halls whose cuts don't line up. |
+| placing.tests | Eyes on the corners and edges of doors, in random buildings whose rooms are added in any order. |
 | round.tests | Windows with up to 300 sides, and a room with 65. |
 | tolerance.tests | Each margin from both sides, at four tolerances. Scaling a building and its tolerance together, from about 1e-30 to 1e30, changes no answer. |
 | The others | Examples, including a view with thousands of openings and a room with 300 doors. |

@@ -91,18 +91,18 @@ pub fn Space.set_open(edit self, portal: PortalId, is_open: Bool) {
 
 pub fn Space.is_open(self, portal: PortalId) -> Bool { not @shut.has(portal) }
 
-// Returns the room that a position is deepest inside, or none if it's in no room. This tries every
-// room.
-pub fn Space.room_at(self, position: Point) -> RoomId? {
-  @layout.best_room(@layout.room_ids(), position)
-}
+// Returns the room that a position is in, or none if it's in no room. If several hold it, those
+// that have it in a doorway, open or shut, come first, then the one that it's deepest inside, and
+// then the first that was added. This tries every room.
+pub fn Space.room_at(self, position: Point) -> RoomId? { @layout.room_at(position) }
 
 // Places a viewer in the room that `room_at` finds.
 pub fn Space.viewer_at(self, position: Point) -> Viewer? {
   claim if result is some(viewer) { @holds(viewer) and identical(viewer.position, position) }
   claim (result is none) == every room: RoomId { not @room_holds(room, position) }
+  claim result?.room == @room_at(position)
 
-  Viewer.place(@layout, @layout.room_ids(), position)
+  @viewer_in(try @room_at(position), position)
 }
 
 // Places a viewer in a room that you name, or returns none if the position isn't in it. This needs

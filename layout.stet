@@ -126,7 +126,25 @@ pub fn Layout.best_room(self, rooms: [RoomId], point: Point) -> RoomId? {
   holders.max_by(room => @rooms[room].shape.depth(point))
 }
 
-pub fn Layout.room_ids(self) -> List<RoomId> { List.filled_by(@rooms.size, i => RoomId(i)) }
+// Chooses among all the rooms that hold the point, and prefers those that have it in a doorway. A
+// threshold is also on the ceiling of the room below, from where the door can't be seen.
+pub fn Layout.room_at(self, point: Point) -> RoomId? {
+  claim every room: RoomId, id: PortalId {
+    if lists(@rooms, room, id) and @holds(room, point) and @is_in_doorway(id, point) {
+      result is some(chosen) and any own in @rooms[chosen].portals { @is_in_doorway(own, point) }
+    }
+  }
+
+  holders = @room_ids().filter(room => @holds(room, point))
+  with_doorway = holders.filter(room => @has_doorway_at(room, point))
+  @best_room(if with_doorway.is_empty() { holders } else { with_doorway }, point)
+}
+
+fn Layout.has_doorway_at(self, room: RoomId, point: Point) -> Bool {
+  @rooms[room].portals.any(id => @is_in_doorway(id, point))
+}
+
+fn Layout.room_ids(self) -> List<RoomId> { List.filled_by(@rooms.size, i => RoomId(i)) }
 
 // Whether a portal is one of a room's own.
 pub spec fn lists(rooms: [Room], room: RoomId, id: PortalId) -> Bool {

@@ -56,6 +56,19 @@ test "an eye on the jamb of a door that's in a corner sees both of its rooms" {
   expect space.look(viewer, along_wall(0.0)).rooms() == [hall, study]
 }
 
+test "where a doorway above meets one below, a position is in the first room that was added" {
+  var space = Space()
+  first_z = each(0.0, 3.0)
+  rooms = [first_z, 3.0 - first_z].flat_map(z => {
+    [0.0, 4.0].map(x => space.add_box(point(x, 0.0, z), point(x + 4.0, 4.0, z + 3.0)))
+  })
+
+  (downstairs, upstairs) = if first_z == 0.0 { (0, 2) } else { (2, 0) }
+  _ = space.add_portal(rooms[upstairs], rooms[upstairs + 1], x_door(4.0, 1.5, 2.5, 3.0, 5.0))
+  _ = space.add_portal(rooms[downstairs], rooms[downstairs + 1], x_door(4.0, 0.0, 4.0, 0.0, 3.0))
+  expect space.room_at(threshold) == rooms[0]
+}
+
 // A building whose rooms are added in any order.
 fn any_shuffled_plan(edit rng: Rng, style: Style) -> Plan {
   plan = any_plan(edit rng, style)
