@@ -125,6 +125,7 @@ Apart from ending, these are about calls that return. That nothing panics is onl
 - A viewer passes through open portals, is stopped by the wall around them, and is told whether it was
   a wall or a shut portal that stopped them.
 - A viewer who slides along a wall, past an open door, stays on their own side.
+- A viewer who moves up against a wall or a ceiling doesn't come out in a doorway on its far side.
 - Each margin in NOTES.md follows the space's tolerance.
 
 | In tests/ | What it tries |
@@ -133,7 +134,7 @@ Apart from ending, these are about calls that return. That nothing panics is onl
 | far_and_shallow.tests | Portals at the far end of the range, at 1e-11 radians to the line of sight, and 5,000 in a row. Gaps down to the limit in NOTES.md. Views of any shape, from a doorway. |
 | faces.tests | Rooms whose walls are cut into strips and triangles. The faces may overlap or be rounded to F32, and a wall may be missing or dented. |
 | rough.tests | Portals and rooms that are barely wider than the tolerance, bent portals, and open halls whose cuts don't line up. |
-| placing.tests | Eyes on the corners and edges of doors, in random buildings whose rooms are added in any order. |
+| placing.tests | Eyes on the corners and edges of doors, in random buildings whose rooms are added in any order, and moves up to those doors from behind. |
 | round.tests | Windows with up to 300 sides, and a room with 65. |
 | tolerance.tests | Each margin from both sides, at four tolerances. Scaling a building and its tolerance together, from about 1e-30 to 1e30, changes no answer. |
 | The others | Examples, including a view with thousands of openings and a room with 300 doors. |

@@ -4,7 +4,7 @@ import doorways { Point, Space, View, point }
 import random { Rng }
 import ./houses { Style, any_plan }
 import ./model { Door, Plan, any_point_within, hit, middle, normal_of }
-import ./scenes { Scene, numbers, x_door }
+import ./scenes { Scene, numbers, x_door, y_door }
 
 // A lounge, with a landing and a bedroom above it. The threshold of the door between those two is
 // on the lounge's ceiling.
@@ -69,6 +69,32 @@ test "where a doorway above meets one below, a position is in the first room tha
   expect space.room_at(threshold) == rooms[0]
 }
 
+test "a viewer who rises to the ceiling under a threshold stays below it" {
+  scene = house()
+  lounge = scene.rooms[0]
+  var viewer = scene.viewer(point(4.0, 2.0, 1.0))
+  expect scene.space.move(edit viewer, threshold) == :arrived and viewer.room == lounge
+  expect scene.space.look(viewer, along_wall(0.5)).rooms() == [lounge]
+  expect scene.space.move(edit viewer, point(4.0, 2.0, 4.0)) == :stopped_by_wall
+  expect viewer.room == lounge and viewer.position == threshold
+  expect scene.space.viewer_in(lounge, threshold)?.room == lounge
+}
+
+test "a move doesn't prefer a doorway, even among the rooms on its way" {
+  var space = Space()
+  hall = space.add_box(point(0.0, 0.0, 0.0), point(4.0, 2.501, 3.0))
+  study = space.add_box(point(4.0, 0.0, 0.0), point(8.0, 4.0, 3.0))
+  porch = space.add_box(point(0.0, 2.501, 0.0), point(4.0, 4.0, 3.0))
+  _ = space.add_portal(hall, study, x_door(4.0, 1.5, 2.5))
+  _ = space.add_portal(hall, porch, y_door(2.501, 3.0, 4.0))
+
+  // It goes through the study's door, and ends just behind the jamb of the porch's.
+  to = point(4.00005, 2.501, 1.0)
+  var viewer = space.viewer_in(hall, point(3.98, 1.6, 1.0)) else panic("it's in the room")
+  expect space.move(edit viewer, to) == :arrived and viewer.room == study
+  expect space.room_at(to) == hall
+}
+
 // A building whose rooms are added in any order.
 fn any_shuffled_plan(edit rng: Rng, style: Style) -> Plan {
   plan = any_plan(edit rng, style)
@@ -108,6 +134,28 @@ test "a viewer who's placed in just one open doorway sees both of its rooms" (se
       viewer = built.space.viewer_at(eye) else panic("the door's rooms hold it")
       sight = built.space.look(viewer, view)
       expect sight.reaches(built.rooms[door.rooms.0]) and sight.reaches(built.rooms[door.rooms.1])
+    }
+  }
+}
+
+test "a viewer who walks up to another room's doorway from behind stays in their own" (seed: u64) {
+  var rng = random.new(seed)
+  plan = any_shuffled_plan(edit rng, each(Style.all))
+  built = plan.build()
+  for door in rng.sample(plan.doors, 12) {
+    for spot in any_spots(edit rng, door) {
+      for own, room in built.rooms {
+        if built.space.viewer_in(room, spot) is none { continue }
+
+        own_doors = plan.doors.filter(near => near.rooms.0 == own or near.rooms.1 == own)
+        if own_doors.any(near => gap_to(near, spot) < 1e-3) { continue }
+
+        start = middle(plan.corners_of(own))
+        var viewer = built.space.viewer_in(room, start) else panic("it's in the room")
+        expect built.space.move(edit viewer, spot) == :arrived and viewer.room == room
+        expect built.space.move(edit viewer, start.mix(spot, 2.0)) == :stopped_by_wall
+        expect viewer.room == room
+      }
     }
   }
 }
