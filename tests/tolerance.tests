@@ -39,6 +39,44 @@ test "a viewer meets a portal if they pass within twice the tolerance of it" {
     == if is_within { at_door } else { :stopped_by_wall }
 }
 
+// Two rooms whose door is where x is 4, and y is from 1.5 to 2.5. One corner is off by `bend`.
+fn with_bent_door(tolerance: Tolerance, bend: F64) -> Scene {
+  var space = Space(tolerance), corners = x_door(4.0, 1.5, 2.5)
+  (hall, study) = (add_cell(edit space, 0, 0), add_cell(edit space, 1, 0))
+  corners[2].x += bend
+  door = space.add_portal(hall, study, corners)
+  Scene { space, rooms: [hall, study], doors: [door] }
+}
+
+test "the wall a millimeter from a bent door is solid" {
+  scene = with_bent_door(1e-4, 9e-5)
+  var viewer = scene.viewer(point(2.0, 2.501, 1.0))
+  expect scene.space.move(edit viewer, point(6.0, 2.501, 1.0)) == :stopped_by_wall
+  expect viewer.room == scene.rooms[0] and viewer.position == point(4.0, 2.501, 1.0)
+  view = View(point(1.0, 0.0, 0.0), point(0.0, 0.0, 1.0), 1.2, 1.5)
+  expect numbers(scene.space.look(viewer, view)) == [0]
+
+  viewer = scene.viewer(point(2.0, 2.499, 1.0))
+  expect scene.space.move(edit viewer, point(6.0, 2.499, 1.0)) == :arrived
+  expect viewer.room == scene.rooms[1]
+}
+
+test "a bent door's margin grows by as much as its corners moved, and no more" {
+  tolerance = each(tolerances)
+  (share, is_within) = each(margins)
+  bend = tolerance * each(0.3, 0.9, -0.9)
+  scene = with_bent_door(tolerance, bend)
+  gap = (2.0 * tolerance + bend.abs()) * share
+  y = each(1.5 - gap, 2.5 + gap)
+
+  beside = scene.look(point(4.0, y, 1.0), facing(1.0, 0.0))
+  expect beside.reaches(scene.rooms[1]) == is_within
+
+  var viewer = scene.viewer(point(2.0, y, 1.0))
+  expect scene.space.move(edit viewer, point(6.0, y, 1.0))
+    == if is_within { Move.arrived } else { :stopped_by_wall }
+}
+
 test "a viewer, or a box that shows, may be as far outside a room as the tolerance" {
   tolerance = each(tolerances)
   (share, is_within) = each(margins)
