@@ -48,6 +48,16 @@ test "a viewer who slides along a wall, past an open door, stays on their own si
   expect scene.space.move(edit viewer, start) == :arrived
 }
 
+test "a step just through a door changes a viewer's room, unless its slope is under 1 in 100" {
+  scene = corridor([(1.5, 2.5)])
+
+  // The slopes are about 1 in 40, 99, 101 and 200.
+  (x, room) = each((3.98, 1), (3.99197, 1), (3.99213, 0), (3.996, 0))
+  var viewer = scene.viewer(point(x, 1.6, 1.0))
+  expect scene.space.move(edit viewer, point(4.00005, 2.4, 1.0)) == :arrived
+  expect viewer.room == scene.rooms[room]
+}
+
 test "standing still in a doorway doesn't change a viewer's room" {
   scene = row()
   position = point(4.0 + each(0.0, 5e-5, -5e-5), 2.0, 1.0)
