@@ -37,6 +37,36 @@ test "a portal has to be in the wall between its rooms" {
   expect Int(space.add_portal(east, west, x_door(4.00005, 0.0, 4.00005))) == 0
 }
 
+test "a tiny portal that stands across its wall is refused" {
+  var space = Space()
+  (hall, study) = (add_cell(edit space, 0, 0), add_cell(edit space, 1, 0))
+
+  // It's turned 69 degrees from the wall.
+  corners = [
+    point(3.99991, 3.0, 0.0),
+    point(4.00009, 3.00007, 0.0),
+    point(4.00009, 3.00007, 2.0),
+    point(3.99991, 3.0, 2.0),
+  ]
+
+  expect space.add_portal(hall, study, corners) fails :not_between_rooms
+}
+
+test "a portal may be turned less than 60 degrees from its wall, either way" {
+  var space = Space()
+  rooms = [add_cell(edit space, 0, 0), add_cell(edit space, 1, 0)]
+  degrees = each(0.0, 45.0, 59.9, 60.1, 75.0, 90.0)
+  turn = (degrees * each(1.0, -1.0)).to_radians()
+  (x, y) = (9e-5 * turn.sin(), 9e-5 * turn.cos())
+  corners = x_door(4.0 - x, 3.0 - y, 3.0 - y) + x_door(4.0 + x, 3.0 + y, 3.0 + y)
+  (one, other) = each((rooms[0], rooms[1]), (rooms[1], rooms[0]))
+  if degrees < 60.0 {
+    expect space.add_portal(one, other, corners) succeeds
+  } else {
+    expect space.add_portal(one, other, corners) fails :not_between_rooms
+  }
+}
+
 test "a wider tolerance accepts a rougher model" {
   var space = Space(tolerance: 0.2)
   west = add_cell(edit space, 0, 0)
