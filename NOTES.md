@@ -1,23 +1,7 @@
 # Notes
 
 ## Open questions
-- **Is a line that only grazes a frame a clear sight line?** We say no. A line is clear if it misses
-  every frame, and the sides of the view, by more than 1e-12 times the distance from the eye to the
-  portals' corners. It also takes the portals as the space stores them, flat and rounded to F64.
-- **What does "when its view allows" leave out?** We say that the viewer's own room is always listed,
-  and that the room across the doorway is listed if any part of the view points across, or the eye is
-  already past the portal's plane.
-- **How does a viewer get from room to room?** We say in a straight line, and that a wall or a shut
-  portal stops them where they touch it. They're a point, and don't slide.
-- **May a room be listed that's behind a solid wall?** We say yes, in one case. A doorway that the eye
-  is in doesn't narrow the view. So if it's just behind a wall, and the room before it is seen by some
-  other way, the room beyond it may be listed too. Clipping it would hide that room, but in a rough
-  building it could also hide one that's in sight.
-- **How far may a room reach past a sharp edge?** We say as far as is within the tolerance of both
-  walls, and of the room's axis-aligned bounds. Where a roof meets a floor at 5 degrees, along a diagonal,
-  that's about 25 times the tolerance. Extra planes across such edges would cut it to one.
-- **Should `look` limit its work?** We say no, since it would have to give up exact openings. Open space
-  that's cut into 25 by 25 by 25 rooms gives 5 million openings, in 8 seconds.
+None.
 
 ## Rules that must always hold
 1. A room that I have a clear sight line into is never left out.
@@ -34,6 +18,21 @@
     doorway on its far side.
 
 ## Other rules
+- A line that only grazes a frame isn't a clear sight line. A line is clear if it misses every frame,
+  and the sides of the view, by more than 1e-12 times the distance from the eye to the portals' corners.
+  That takes the portals as the space stores them, flat and rounded to F64.
+- "When its view allows" means that the viewer's own room is always listed, and that the room across the
+  doorway is listed if any part of the view points across, or the eye is already past the portal's plane.
+- A viewer moves in a straight line, and a wall or a shut portal stops them where they touch it. They're
+  a point, and don't slide.
+- A room that's behind a solid wall may be listed, in one case. A doorway that the eye is in doesn't
+  narrow the view. So if it's just behind a wall, and the room before it is seen by some other way, the
+  room beyond it may be listed too. Clipping it could hide a room that's in sight, in a rough building.
+- A room reaches past a sharp edge as far as is within the tolerance of both walls, and of the room's
+  axis-aligned bounds. Where a roof meets a floor at 5 degrees, along a diagonal, that's about 25 times
+  the tolerance.
+- `look` has no limit on its work, since it would have to give up exact openings. Open space that's cut
+  into 25 by 25 by 25 rooms gives 5 million openings, in 8 seconds.
 - A position within twice the tolerance of a portal is in its doorway, for placing, looking and moving.
 - A viewer may be as far behind each wall of their room as the tolerance.
 - A viewer who aims past a sharp corner stops at its tip.
