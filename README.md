@@ -92,8 +92,8 @@ Looking:
 - The search skips nothing. It tries every portal of a room with every pyramid that gets there, through
   as many portals in a row as there are rooms, and lists just the rooms that those reach. The `Sight`
   keeps each pyramid for its box test.
-- An eye in an open doorway sees both rooms, if the picture's center, a corner or the middle of a side
-  points across it by more than 1e-12 radians.
+- An eye in an open doorway of the viewer's room sees both rooms, if the picture's center, a corner or
+  the middle of a side points across it by more than 1e-12 radians.
 - If every portal out of a group of rooms is shut, a viewer inside it neither sees another room nor
   moves into one.
 
