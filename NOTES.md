@@ -1,7 +1,11 @@
 # Notes
 
 ## Open questions
-None.
+- Should a doorway be refused if its recess runs through a third room, or through another wing of the
+  first? It's accepted, since rooms may overlap, and only the second room ends it.
+- A floor plan may have a solid part that's only just thicker than the tolerance. A viewer who could be
+  the whole tolerance behind each side of it could creep through. Rule 6 wins, so the margin is less
+  there (see "Floor plans"). Should such a plan be refused instead?
 
 ## Rules that must always hold
 1. A room that I have a clear sight line into is never left out.
@@ -16,6 +20,12 @@ None.
 9. Opening or shutting a portal never changes which room a position is in.
 10. Placing and moving stay apart. If I move up against a ceiling or a wall, I never come out in a
     doorway on its far side.
+11. A room is one room in every answer. I never get a room or a portal that I didn't add.
+12. Beyond the tolerance, which rooms are listed and where a move ends don't depend on where an outline
+    starts or which way it runs.
+13. A space that has no floor plan and no recess is no slower for them, and its answers are the same.
+
+Rules 1 to 10 hold for floor plans and recesses too.
 
 ## Other rules
 - A line that only grazes a frame isn't a clear sight line. A line is clear if it misses every frame,
@@ -58,3 +68,26 @@ None.
 - The pyramid has no near or far plane.
 - A box that's outside every room is hidden. One with a NaN has no bounds along that axis.
 - A `Sight` doesn't change when its space does.
+
+### Floor plans
+- A corner that's within the tolerance of the one before, or of a straight run, is dropped. The run is
+  then one wall, and a portal may span it. Touching is judged after that, in the floor's plane.
+- A hole's corners have to be within the tolerance of the outline's plane. A hole that's too thin, or
+  that crosses or touches itself, gets its room refused, and so does one inside another hole.
+- A convex outline with no holes gives the same room as `add_prism`. Any other reaches only about the
+  tolerance past the tip of a sharp corner.
+- A move may cut an inner corner, or slide along a pillar, so long as the room holds it all the way.
+- Where two walls that face opposite ways are under three tolerances apart, a viewer may be only a third
+  of that gap behind either, all along it. Near the tip of a sharp inner corner, they may be a third of
+  the way through it.
+- A portal in a floor or a ceiling is refused if a hole is inside it.
+- An inner corner's edge counts as a frame, for what's a clear sight line.
+
+### Doorways through thick walls
+- The thickness is measured from each corner of the opening, square to the first room's surface, and may
+  be over the limit by the tolerance. The limit may be 0 or infinite, but not negative or NaN.
+- A recess may taper to nothing at one edge. The doorway is refused if the second room reaches past the
+  opening, or into the recess, by more than the tolerance.
+- A recess may lie along another wall of its room, which stays solid.
+- A recess's open end isn't a wall, for how deep a position is, and the end that has the portal is.
+- Only recesses keep each other away. One may open where a portal already is, and the other way round.
