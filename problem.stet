@@ -6,6 +6,9 @@ pub type Problem =
   | not_flat
   | not_convex
   | not_closed
+  | touches_itself
+  | hole_not_inside
+  | holes_touch
   | not_on_wall
   | not_between_rooms
   | bad_direction
@@ -19,6 +22,9 @@ pub Problem is Shown {
       :not_flat => "a corner is farther than the tolerance from the plane of the others"
       :not_convex => "the shape isn't convex"
       :not_closed => "the faces leave a gap"
+      :touches_itself => "an outline or a hole crosses or touches itself"
+      :hole_not_inside => "a hole touches the outline, or isn't wholly inside it"
+      :holes_touch => "two holes overlap or touch"
       :not_on_wall => "the portal isn't within the tolerance of a wall of each room"
       :not_between_rooms => "both rooms are on the same side of the portal"
       :bad_direction => "forward and up have to be finite, and neither zero nor parallel"

@@ -1,6 +1,6 @@
 // Points, planes and axis-aligned boxes.
 
-import vectors { Vec3, vec3 }
+import vectors { Vec2, Vec3, vec2, vec3 }
 import ../problem { Problem }
 
 // A position or a direction.
@@ -28,6 +28,17 @@ pub data Plane { point: Point, normal: Point }
 pub fn Plane.depth(self, point: Point) -> F64 { @normal.dot(point - @point) }
 
 pub fn Plane.flipped(self) -> Plane { Plane { point: @point, normal: -@normal } }
+
+// Two directions of length 1, at right angles.
+pub data Axes { x: Point, y: Point }
+
+// Seen from the side that this unit direction points to, y is counterclockwise from x.
+pub fn Axes.across(direction: Point) -> Axes {
+  x = direction.unit_perpendicular() else panic("the direction has length 1")
+  Axes { x, y: direction.cross(x) }
+}
+
+pub fn Axes.plot(self, offset: Point) -> Vec2<F64> { vec2(@x.dot(offset), @y.dot(offset)) }
 
 pub data Bounds { low: Point, high: Point }
 

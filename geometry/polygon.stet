@@ -1,7 +1,7 @@
 // Flat convex polygons, which portals and the faces of rooms are made of.
 
-import vectors { Vec2, vec2 }
-import ./basics { Bounds, Plane, Point, Tolerance, check_range, farthest, unit }
+import vectors { Vec2 }
+import ./basics { Axes, Bounds, Plane, Point, Tolerance, check_range, farthest, unit }
 import ../problem { Problem }
 
 pub type Polygon {
@@ -67,11 +67,10 @@ data Plotted { corner: Point, at: Vec2<F64> }
 // This is Andrew's monotone chain. The order, the turns and the edges all come from the same 2D
 // numbers, so they agree even about corners that only rounding tells apart.
 fn convex_hull(points: [Point], plane: Plane) -> Polygon {
-  x_axis = plane.normal.unit_perpendicular() else panic("a normal has length 1")
-  y_axis = plane.normal.cross(x_axis)
+  axes = Axes.across(plane.normal)
   var plotted = points.map(point => Plotted {
     corner: point - plane.normal * plane.depth(point),
-    at: vec2(x_axis.dot(point - plane.point), y_axis.dot(point - plane.point)),
+    at: axes.plot(point - plane.point),
   })
 
   plotted.sort_with((a, b) => a.at.x < b.at.x or (a.at.x == b.at.x and a.at.y < b.at.y))
@@ -79,7 +78,7 @@ fn convex_hull(points: [Point], plane: Plane) -> Polygon {
   edges = List.filled_by(outline.size, i => {
     step = outline[(i + 1) % outline.size].at - outline[i].at
     scaled = step / step.max_abs_component()  // A tiny step's length would round to 0.
-    Plane { point: outline[i].corner, normal: unit(y_axis * scaled.x - x_axis * scaled.y) }
+    Plane { point: outline[i].corner, normal: unit(axes.y * scaled.x - axes.x * scaled.y) }
   })
 
   warp = plane.depth(farthest(points, point => plane.depth(point).abs())).abs()
