@@ -1,6 +1,7 @@
 // Someone in a space, and the room that they're in.
 
 import ./geometry/basics { Plane, Point, Tolerance }
+import ./geometry/segment { Segment }
 import ./layout { Layout, PortalId, RoomId }
 
 // Use a viewer only with the space that it came from.
@@ -21,9 +22,6 @@ internal fn Viewer.place(layout: Layout, rooms: [RoomId], position: Point) -> Vi
 
 // How a move ended.
 pub type Move = arrived | stopped_by_wall | stopped_by_portal(PortalId)
-
-// A move from one position straight toward another.
-data Segment { from: Point, to: Point }
 
 // Moves straight toward a position, as far as walls and shut portals allow.
 internal fn Viewer.move(edit self, layout: Layout, shut: Set<PortalId>, to: Point) -> Move {
@@ -48,7 +46,7 @@ internal fn Viewer.move(edit self, layout: Layout, shut: Set<PortalId>, to: Poin
   // The move ends at the farthest wall that it reaches.
   var farthest = 0.0
   for room in rooms {
-    for fraction in segment.stops_in(layout, shut, room) {
+    for fraction in stops_in(segment, layout, shut, room) {
       if fraction >= farthest
           and Viewer.place(layout, [room], segment.at(fraction)) is some(stopped) {
         self = stopped
@@ -99,7 +97,7 @@ fn rooms_along(
 
     room = rooms.key_at(at)
     for id in layout.rooms[room].portals {
-      if not shut.has(id) and segment.exit_by(layout, room, entries[at], id) is some(exit) {
+      if not shut.has(id) and exit_by(segment, layout, room, entries[at], id) is some(exit) {
         if rooms.put(layout.portals[id].room_beyond(room)) { entries.push(exit) }
       }
     }
@@ -108,27 +106,18 @@ fn rooms_along(
   rooms.into_list()
 }
 
-fn Segment.at(self, fraction: F64) -> Point { @from + (@to - @from) * fraction }
-
-// How much of the segment comes before it passes behind a plane, if it does. One that starts behind
-// the plane, and goes farther, passes it at once.
-fn Segment.fraction_before(self, plane: Plane) -> F64? {
-  (start, end) = (plane.depth(@from), plane.depth(@to))
-  if end >= 0.0 or end >= start { return none }
-  if start <= 0.0 { 0.0 } else { start / (start - end) }
-}
-
 // How much of the segment comes before it leaves a room by a portal, if it does. Rough rooms don't
 // quite line up, so it may already be past the portal at `entry`, where it comes into the room.
-fn Segment.exit_by(self, layout: Layout, room: RoomId, entry: F64, portal: PortalId) -> F64? {
-  crossing = @fraction_before(layout.portals[portal].plane_facing(room))
+fn exit_by(segment: Segment, layout: Layout, room: RoomId, entry: F64, portal: PortalId) -> F64? {
+  crossing = segment.fraction_before(layout.portals[portal].plane_facing(room))
   exit = max(entry, crossing else 0.0)
-  spot = @at(exit)
+  spot = segment.at(exit)
   if not layout.is_in_doorway(portal, spot) { return none }
 
   is_through = layout.walls_around(portal, room).any(wall => {
     is_crossing = crossing is not none or wall.depth(spot) <= 0.0
-    wall.depth(spot) < -layout.tolerance or (is_crossing and @ends_behind(wall, layout.tolerance))
+    wall.depth(spot) < -layout.tolerance
+      or (is_crossing and ends_behind(segment, wall, layout.tolerance))
   })
 
   if is_through { exit } else { none }
@@ -136,24 +125,24 @@ fn Segment.exit_by(self, layout: Layout, room: RoomId, entry: F64, portal: Porta
 
 // Whether the segment ends behind a wall by more than rounding would explain. One that slides along
 // the wall is allowed the whole tolerance, since its error grows with its length.
-fn Segment.ends_behind(self, wall: Plane, tolerance: Tolerance) -> Bool {
-  (start, end) = (wall.depth(@from), wall.depth(@to))
-  is_sliding = start - end <= (@to - @from).length() / 100.0
+fn ends_behind(segment: Segment, wall: Plane, tolerance: Tolerance) -> Bool {
+  (start, end) = (wall.depth(segment.from), wall.depth(segment.to))
+  is_sliding = start - end <= (segment.to - segment.from).length() / 100.0
   end < if is_sliding { -tolerance } else { -tolerance / 20.0 }
 }
 
 // The fractions at which a room might stop the segment. At a shallow angle, it can come into an
 // open doorway and meet another wall before it's through, so the doorway's own wall mustn't stop
 // it.
-fn Segment.stops_in(self, layout: Layout, shut: Set<PortalId>, room: RoomId) -> List<F64> {
-  var stops: List<F64> = [@fraction_within(layout, room)]
+fn stops_in(segment: Segment, layout: Layout, shut: Set<PortalId>, room: RoomId) -> List<F64> {
+  var stops: List<F64> = [fraction_within(segment, layout, room)]
   for id in layout.rooms[room].portals {
     if shut.has(id) { continue }
 
     around = layout.walls_around(id, room)
     others = layout.rooms[room].shape.walls.filter(wall => not around.has(wall))
-    fraction = @fraction_before_walls(others, layout.tolerance)
-    if layout.is_in_doorway(id, @at(fraction)) { stops.push(fraction) }
+    fraction = fraction_before_walls(segment, others, layout.tolerance)
+    if layout.is_in_doorway(id, segment.at(fraction)) { stops.push(fraction) }
   }
 
   stops
@@ -161,10 +150,10 @@ fn Segment.stops_in(self, layout: Layout, shut: Set<PortalId>, room: RoomId) -> 
 
 // How much of the segment comes before it passes one of these walls. It may slide along a wall, so
 // one that it stays within the tolerance of doesn't count.
-fn Segment.fraction_before_walls(self, walls: [Plane], tolerance: Tolerance) -> F64 {
+fn fraction_before_walls(segment: Segment, walls: [Plane], tolerance: Tolerance) -> F64 {
   var before = 1.0
   for wall in walls {
-    if wall.depth(@to) < -tolerance and @fraction_before(wall) is some(fraction) {
+    if wall.depth(segment.to) < -tolerance and segment.fraction_before(wall) is some(fraction) {
       before = min(before, fraction)
     }
   }
@@ -173,15 +162,15 @@ fn Segment.fraction_before_walls(self, walls: [Plane], tolerance: Tolerance) -> 
 }
 
 // How much of the segment comes before it leaves a room.
-fn Segment.fraction_within(self, layout: Layout, room: RoomId) -> F64 {
+fn fraction_within(segment: Segment, layout: Layout, room: RoomId) -> F64 {
   shape = layout.rooms[room].shape
-  var within = @fraction_before_walls(shape.walls, layout.tolerance)
+  var within = fraction_before_walls(segment, shape.walls, layout.tolerance)
 
   // Past a sharp corner, it can be near every wall and yet outside the room's bounds. It stops a
   // little short of those, so that rounding leaves it inside.
   for side in shape.bounds.sides() {
     short = Plane { ..side, point: side.point + side.normal * (layout.tolerance / 2.0) }
-    if side.depth(@to) < 0.0 and @fraction_before(short) is some(fraction) {
+    if side.depth(segment.to) < 0.0 and segment.fraction_before(short) is some(fraction) {
       within = min(within, fraction)
     }
   }

@@ -1,15 +1,5 @@
 import vectors { vec3 }
-
-const tolerance = 1e-4
-
-fn flat(points: [(F64, F64)]) -> List<Point> { points.map(((x, y)) => vec3(x, y, 0.0)) }
-
-const hall = flat([(0.0, 0.0), (8.0, 0.0), (8.0, 2.0), (2.0, 2.0), (2.0, 8.0), (0.0, 8.0)])
-const garage = flat([(0.0, 0.0), (10.0, 0.0), (10.0, 10.0), (0.0, 10.0)])
-
-fn raised(outline: [Point], holes: [List<Point>], rise: Point = vec3(0.0, 0.0, 3.0)) -> Extrusion {
-  Extrusion(Floor(outline, holes, tolerance), rise, tolerance)
-}
+import ./plans { garage, hall, needle, raised, slit, tolerance }
 
 test "depth is measured to the real walls, and not to their planes" {
   room = raised(hall, [], vec3(0.0, 0.0, 30.0))
@@ -44,8 +34,6 @@ test "a rise that's too low or out of range is refused" {
 }
 
 test "the middle of a thin wall is solid" {
-  slit = flat([(5.0, 2.0), (5.00015, 2.0), (5.00015, 8.0), (5.0, 8.0)])
-  needle = flat([(5.0, 2.0), (5.0003, 8.0), (5.0, 8.0)])
   room = raised(garage, [each(slit, needle)])
   expect room.holds(vec3(5.000045, 5.0, 1.0), tolerance)
   expect not room.holds(vec3(5.000075, 5.0, 1.0), tolerance)

@@ -1,16 +1,6 @@
 import math { tau }
 import vectors { vec3 }
-
-const tolerance = 1e-4
-
-fn flat(points: [(F64, F64)]) -> List<Point> { points.map(((x, y)) => vec3(x, y, 0.0)) }
-
-fn square(x: F64, y: F64, side: F64) -> List<Point> {
-  flat([(x, y), (x + side, y), (x + side, y + side), (x, y + side)])
-}
-
-const garage = square(0.0, 0.0, 10.0)
-const hall = flat([(0.0, 0.0), (8.0, 0.0), (8.0, 2.0), (2.0, 2.0), (2.0, 8.0), (0.0, 8.0)])
+import ./plans { flat, garage, hall, square, tolerance }
 
 test "a floor is the same wherever its outline starts, and whichever way it runs" {
   rough = hall + flat([(5e-5, 4.0), (0.0, 5e-5)])

@@ -1,6 +1,6 @@
 // Straight lines between two points: the edges of shapes, and the paths of moves.
 
-import ./basics { Bounds, Point }
+import ./basics { Bounds, Plane, Point }
 
 pub data Segment { from: Point, to: Point }
 
@@ -12,6 +12,30 @@ pub fn edges_of(corners: [Point]) -> List<Segment> {
 }
 
 pub fn Segment.at(self, fraction: F64) -> Point { @from + (@to - @from) * fraction }
+
+// How much of the segment comes before it passes behind a plane, if it does. One that starts behind
+// the plane, and goes farther, passes it at once.
+pub fn Segment.fraction_before(self, plane: Plane) -> F64? {
+  (start, end) = (plane.depth(@from), plane.depth(@to))
+  if end >= 0.0 or end >= start { return none }
+  if start <= 0.0 { 0.0 } else { start / (start - end) }
+}
+
+// Part of a segment, as fractions of its length.
+pub data Span { start: F64, end: F64 }
+
+// The part of the segment, from a fraction on, that's no more than the margin behind any plane.
+pub fn Segment.span_within(self, planes: [Plane], margin: F64, from: F64 = 0.0) -> Span? {
+  var start = from, end = 1.0
+  for plane in planes {
+    (first, last) = (plane.depth(@from) + margin, plane.depth(@to) + margin)
+    if first < 0.0 and last < 0.0 { return none }
+    if first < 0.0 { start = max(start, first / (first - last)) }
+    if last < 0.0 { end = min(end, first / (first - last)) }
+  }
+
+  if start <= end { Span { start, end } } else { none }
+}
 
 pub fn Segment.distance(self, point: Point) -> F64 {
   (step, offset) = (@to - @from, point - @from)
