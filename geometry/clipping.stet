@@ -66,6 +66,12 @@ pub fn positions<Name: Plain>(corners: [Corner<Name>], eye: Point) -> List<Point
   kept
 }
 
+pub fn middle<Name: Plain>(corners: [Corner<Name>]) -> Point {
+  var sum = Point.zero()
+  for corner in corners { sum += corner.at }
+  sum / F64(corners.size)
+}
+
 // How far a point is inside a side, or 0 if it's on the side.
 fn depth(point: Point, normal: Point) -> F64 {
   distance = normal.dot(point)

@@ -137,6 +137,8 @@ pub fn Wall.way_from(self, point: Point) -> Point {
 
 pub fn Wall.distance(self, point: Point) -> F64 { @way_from(point).length() }
 
+pub fn Extrusion.wall_numbers(self) -> List<Size> { List.filled_by(@walls.size, i => i) }
+
 pub fn Extrusion.holds(self, point: Point, tolerance: Tolerance) -> Bool {
   @bounds.holds(point)
     and @depth_between_ends(point) >= -tolerance
