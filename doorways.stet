@@ -6,6 +6,8 @@ pub module
 import vectors { vec3 }
 import ./beam as beams { Beam, Camera }
 import ./geometry/basics { check_range }
+import ./geometry/body { Body }
+import ./geometry/floor as floors { Floor }
 import ./geometry/polyhedron { Polyhedron }
 import ./layout { Layout }
 import ./problem
@@ -35,7 +37,7 @@ pub type Viewer = viewers.Viewer
 
 pub fn point(x: F64, y: F64, z: F64) -> Point { vec3(x, y, z) }
 
-// Convex rooms, and the portals that join them. Walls have no thickness, and any axis may be up.
+// Rooms, and the portals that join them. Walls have no thickness, and any axis may be up.
 pub type Space { layout: Layout, shut: Set<PortalId> }
   claim every portal in @shut { Int(portal) < @layout.portals.size }
 
@@ -46,17 +48,36 @@ pub fn Space.new(tolerance: Tolerance = 1e-4) -> Space {
 
 // Adds a room whose walls line up with the axes, given any two opposite corners.
 pub fn Space.add_box(edit self, corner: Point, opposite: Point) -> RoomId fails Problem {
-  @layout.add_room(Polyhedron.box(corner, opposite, @layout.tolerance))
+  @layout.add_room(Body.convex_of(Polyhedron.box(corner, opposite, @layout.tolerance)))
 }
 
 // Adds a room with a flat convex floor, whose ceiling is that floor moved by `rise`.
 pub fn Space.add_prism(edit self, floor: [Point], rise: Point) -> RoomId fails Problem {
-  @layout.add_room(Polyhedron.prism(floor, rise, @layout.tolerance))
+  @layout.add_room(Body.convex_of(Polyhedron.prism(floor, rise, @layout.tolerance)))
 }
 
 // Adds any convex room, given the corners of each of its faces.
 pub fn Space.add_room(edit self, faces: [List<Point>]) -> RoomId fails Problem {
-  @layout.add_room(Polyhedron.from_faces(faces, @layout.tolerance))
+  @layout.add_room(Body.convex_of(Polyhedron.from_faces(faces, @layout.tolerance)))
+}
+
+// Adds a room with any flat floor, whose ceiling is that floor moved by `rise`. The holes are
+// pillars or shafts, from floor to ceiling. Corners come in order, either way round.
+pub fn Space.add_floor_plan(
+  edit self,
+  outline: [Point],
+  holes: [List<Point>],
+  rise: Point,
+) -> RoomId fails Problem {
+  claim if succeeds {
+    Int(result) == (old @layout).rooms.size and @layout.rooms.size == Int(result) + 1
+  }
+
+  claim if fails { identical(self, old self) }
+  claim identical(@layout.portals, old @layout.portals)
+
+  base = Floor(outline, holes, @layout.tolerance)
+  @layout.add_room(Body.raised(base, rise, @layout.tolerance))
 }
 
 // Adds an open portal, which is a flat convex opening in the wall between two rooms. Its corners
@@ -122,7 +143,10 @@ pub fn Space.move(self, edit viewer: Viewer, to: Point) -> Move fails Problem {
   claim succeeds == (to.is_finite() and not (to.max_abs_component() > @layout.tolerance * 1e12))
   claim if fails { identical(viewer, old viewer) }
   claim if succeeds and result is :arrived { identical(viewer.position, to) }
-  claim if succeeds and @room_holds(old viewer.room, to) { result is :arrived }
+  claim if succeeds and @room_holds(old viewer.room, to) and @layout.is_convex(old viewer.room) {
+    result is :arrived
+  }
+
   claim if succeeds and result is :stopped_by_portal(portal) {
     not @is_open(portal) and @has_in_doorway(viewer, portal)
   }

@@ -2,8 +2,8 @@
 // out from it alone can depend on that.
 
 import ./geometry/basics { Plane, Point, Tolerance }
+import ./geometry/body { Body, least_fit }
 import ./geometry/polygon { Polygon }
-import ./geometry/polyhedron { Polyhedron }
 import ./problem { Problem }
 
 pub type RoomId = index of Layout.rooms
@@ -29,7 +29,7 @@ pub type Layout {
     }
   }
 
-pub data Room { shape: Frozen<Polyhedron>, portals: List<PortalId> }
+pub data Room { body: Body, portals: List<PortalId> }
 
 // The outline's plane faces the front room.
 pub data Portal { outline: Polygon, front: RoomId, back: RoomId }
@@ -45,8 +45,8 @@ pub fn Portal.room_beyond(self, room: RoomId) -> RoomId {
 
 pub fn Layout.new(tolerance: Tolerance) -> Layout { Layout { tolerance, rooms: [], portals: [] } }
 
-pub fn Layout.add_room(edit self, take shape: Polyhedron) -> RoomId {
-  @rooms.push(Room { shape: Frozen.of(shape), portals: [] })
+pub fn Layout.add_room(edit self, take body: Body) -> RoomId {
+  @rooms.push(Room { body, portals: [] })
   RoomId(@rooms.size - 1)
 }
 
@@ -54,7 +54,7 @@ pub fn Layout.add_portal(edit self, one: RoomId, other: RoomId, corners: [Point]
   claim if fails { identical(self, old self) }
 
   outline = Polygon(corners, @tolerance)
-  (ones, others) = (@walls_under(one, corners), @walls_under(other, corners))
+  (ones, others) = (@walls_under(one, corners, outline), @walls_under(other, corners, outline))
 
   // Either room may be the one in front. It's whichever way round their walls fit better.
   normal = outline.plane.normal
@@ -70,20 +70,12 @@ pub fn Layout.add_portal(edit self, one: RoomId, other: RoomId, corners: [Point]
   id
 }
 
-// The walls of the room that all the corners are on. A narrow portal beside a corner is on several,
-// and so is one in a thin room.
-fn Layout.walls_under(self, room: RoomId, corners: [Point]) -> List<Plane> fails Problem {
-  if not corners.all(corner => @holds(room, corner)) { fail :not_on_wall }
-
-  walls =
-    @rooms[room].shape.walls.filter(wall => corners.all(corner => wall.depth(corner) <= @tolerance))
+fn Layout.walls_under(self, room: RoomId, corners: [Point], outline: Polygon) -> List<Plane>
+    fails Problem {
+  walls = @rooms[room].body.walls_under(corners, outline, @tolerance)
   if walls.is_empty() { fail :not_on_wall }
   walls
 }
-
-// A fit is the cosine of the angle between a portal and a wall. At 60 degrees or more, the portal
-// only stands beside the wall, and isn't in it.
-const least_fit = 0.5
 
 fn best_fit(walls: [Plane], normal: Point) -> F64 {
   walls.map(wall => wall.normal.dot(normal)).max() else panic("a portal is on some wall")
@@ -91,22 +83,18 @@ fn best_fit(walls: [Plane], normal: Point) -> F64 {
 
 // The walls of one of its rooms that a portal is in. There are several if a wall has several faces.
 pub fn Layout.walls_around(self, portal: PortalId, room: RoomId) -> List<Plane> {
-  normal = @portals[portal].plane_facing(room).normal
-
-  // A corner may have been off the wall by the tolerance, and been moved as far again.
-  corners = @portals[portal].outline.corners
-  @rooms[room].shape.walls.filter(wall => {
-    wall.normal.dot(normal) > least_fit
-      and corners.all(corner => wall.depth(corner) <= 2.0 * @tolerance)
-  })
+  inward = @portals[portal].plane_facing(room).normal
+  @rooms[room].body.walls_around(@portals[portal].outline.corners, inward, @tolerance)
 }
 
+pub fn Layout.is_convex(self, room: RoomId) -> Bool { @rooms[room].body is :convex(_) }
+
 pub fn Layout.holds(self, room: RoomId, point: Point) -> Bool {
-  claim if result {
-    every wall in @rooms[room].shape.walls { wall.depth(point) >= -@tolerance }
+  claim if result and @rooms[room].body is :convex(shape) {
+    every wall in shape.walls { wall.depth(point) >= -@tolerance }
   }
 
-  @rooms[room].shape.holds(point, @tolerance)
+  @rooms[room].body.holds(point, @tolerance)
 }
 
 // A position may be outside a room by the tolerance, and so may a portal, so the margin is twice
@@ -123,7 +111,7 @@ pub fn Layout.best_room(self, rooms: [RoomId], point: Point) -> RoomId? {
   claim (result is none) == every room in rooms { not @holds(room, point) }
 
   holders = rooms.filter(room => @holds(room, point))
-  holders.max_by(room => @rooms[room].shape.depth(point))
+  holders.max_by(room => @rooms[room].body.depth(point))
 }
 
 // Chooses among all the rooms that hold the point, and prefers those that have it in a doorway. A

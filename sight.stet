@@ -2,7 +2,7 @@
 
 import ./beam { Beam, Camera, Opening }
 import ./geometry/basics { Bounds, Plane, Point, Tolerance }
-import ./geometry/polyhedron { Polyhedron }
+import ./geometry/body { Body }
 import ./layout { Layout, RoomId }
 import ./search { Found }
 
@@ -11,7 +11,7 @@ pub type Sight { camera: Camera, tolerance: Tolerance, glimpses: Map<RoomId, Gli
 
 // What's seen of one room.
 type Glimpse {
-  shape: Frozen<Polyhedron>,
+  body: Body,
   openings: List<Opening> = [],
 
   // The normals of each beam that reaches the room.
@@ -37,8 +37,8 @@ internal fn Sight.new(layout: Layout, camera: Camera, take found: Found) -> Sigh
 
   var glimpses = Map<RoomId, Glimpse>()
   for beam in found.beams {
-    shape = layout.rooms[beam.room].shape
-    edit glimpse = glimpses.get_or_insert_by(beam.room, () => Glimpse { shape })
+    body = layout.rooms[beam.room].body
+    edit glimpse = glimpses.get_or_insert_by(beam.room, () => Glimpse { body })
     glimpse.pyramids.push(beam.normals(layout, camera.eye))
   }
 
@@ -96,8 +96,9 @@ pub fn Sight.might_show_in(self, room: RoomId, corner: Point, opposite: Point) -
 // A box is hidden if it's all behind a wall of the room, a side of the view, or a side of every
 // beam.
 fn Sight.might_show_through(self, glimpse: Glimpse, box: Bounds) -> Bool {
-  part = glimpse.shape.bounds.overlap(box) else return false
-  not glimpse.shape.walls.any(wall => @is_behind(part, wall))
+  :convex(shape) = glimpse.body else return true
+  part = shape.bounds.overlap(box) else return false
+  not shape.walls.any(wall => @is_behind(part, wall))
     and @might_meet(part, @camera.view.sides)
     and glimpse.pyramids.any(normals => @might_meet(part, normals))
 }

@@ -1,6 +1,10 @@
 // Someone in a space, and the room that they're in.
 
-import ./geometry/basics { Plane, Point, Tolerance }
+import ./geometry/basics { Bounds, Plane, Point, Tolerance }
+import ./geometry/body { pierced_walls }
+import ./geometry/extrusion { Extrusion }
+import ./geometry/passage { Exit, exit_from }
+import ./geometry/polyhedron { Polyhedron }
 import ./geometry/segment { Segment }
 import ./layout { Layout, PortalId, RoomId }
 
@@ -27,7 +31,7 @@ pub type Move = arrived | stopped_by_wall | stopped_by_portal(PortalId)
 internal fn Viewer.move(edit self, layout: Layout, shut: Set<PortalId>, to: Point) -> Move {
   claim identical(self, old self) or layout.holds(@room, @position)
   claim if result is :arrived { identical(@position, to) }
-  claim if layout.holds(old @room, to) { result is :arrived }
+  claim if layout.is_convex(old @room) and layout.holds(old @room, to) { result is :arrived }
   claim if result is :stopped_by_portal(id) {
     shut.has(id) and layout.rooms[@room].portals.has(id) and layout.is_in_doorway(id, @position)
   }
@@ -37,7 +41,8 @@ internal fn Viewer.move(edit self, layout: Layout, shut: Set<PortalId>, to: Poin
   }
 
   segment = Segment { from: @position, to }
-  rooms = rooms_along(layout, shut, @room, segment)
+  legs = legs_along(layout, shut, @room, segment)
+  rooms = legs.filter(leg => leg.exit is none).map(leg => leg.room)
   if Viewer.place(layout, rooms, to) is some(arrived) {
     self = arrived
     return :arrived
@@ -45,10 +50,10 @@ internal fn Viewer.move(edit self, layout: Layout, shut: Set<PortalId>, to: Poin
 
   // The move ends at the farthest wall that it reaches.
   var farthest = 0.0
-  for room in rooms {
-    for fraction in stops_in(segment, layout, shut, room) {
+  for leg in legs {
+    for fraction in leg.stops(layout, shut, segment) {
       if fraction >= farthest
-          and Viewer.place(layout, [room], segment.at(fraction)) is some(stopped) {
+          and Viewer.place(layout, [leg.room], segment.at(fraction)) is some(stopped) {
         self = stopped
         farthest = fraction
       }
@@ -69,58 +74,94 @@ fn Viewer.is_up_against(self, layout: Layout, portal: PortalId, to: Point) -> Bo
     and layout.walls_around(portal, @room).any(wall => wall.depth(to) < -layout.tolerance)
 }
 
-// The rooms that a segment passes through. Where it touches the frames of several portals at once,
-// as it does at a corner, each is followed, since some may lead nowhere.
-fn rooms_along(
-  layout: Layout,
-  shut: Set<PortalId>,
-  start: RoomId,
-  segment: Segment,
-) -> List<RoomId> {
-  claim result.has(start)
+// One stay of a segment in a room.
+data Leg {
+  room: RoomId,
+
+  // How much of the segment comes before it.
+  entry: F64,
+
+  // Where the walls of a floor plan end it. A convex room's can't come between two of its points.
+  exit: Exit?,
+}
+
+fn Leg.new(layout: Layout, segment: Segment, room: RoomId, entry: F64) -> Leg {
+  exit = match layout.rooms[room].body {
+    :convex(_) => none
+    :plan(shape) => exit_from(shape, segment, entry, layout.tolerance)
+  }
+
+  Leg { room, entry, exit }
+}
+
+// What tells two legs apart. A segment can come back to a floor plan, so there the way in counts.
+data Visit { room: RoomId, by: PortalId? }
+
+// The legs of a segment. Where it touches the frames of several portals at once, as it does at a
+// corner, each is followed, since some may lead nowhere.
+fn legs_along(layout: Layout, shut: Set<PortalId>, start: RoomId, segment: Segment) -> List<Leg> {
+  claim result.size > 0 and result[0].room == start
+  claim if layout.is_convex(start) { result[0].exit is none }
   claim every group: Set<RoomId> {
     if layout.is_sealed(shut, group) and group.has(start) {
-      every room in result { group.has(room) }
+      every leg in result { group.has(leg.room) }
     }
   }
 
-  // Each room, and how much of the segment comes before it.
-  var rooms = Set.of([start]), entries: List<F64> = [0.0]
-  for at in 0..layout.rooms.size {
+  var legs: List<Leg> = [Leg(layout, segment, start, 0.0)]
+  var visits = Set.of([Visit { room: start, by: none }])
+  for at in 0..layout.rooms.size + 2 * layout.portals.size {
     invariant every group: Set<RoomId> {
       if layout.is_sealed(shut, group) and group.has(start) {
-        every each_room in rooms { group.has(each_room) }
+        every each_leg in legs { group.has(each_leg.room) }
       }
     }
 
-    if at >= rooms.size { break }
+    if at >= legs.size { break }
 
-    room = rooms.key_at(at)
-    for id in layout.rooms[room].portals {
-      if not shut.has(id) and exit_by(segment, layout, room, entries[at], id) is some(exit) {
-        if rooms.put(layout.portals[id].room_beyond(room)) { entries.push(exit) }
+    leg = copy legs[at]
+    for id in layout.rooms[leg.room].portals {
+      if not shut.has(id) and leg.exit_by(layout, segment, id) is some(exit) {
+        room = layout.portals[id].room_beyond(leg.room)
+        by = if layout.is_convex(room) { none } else { some(id) }
+        if visits.put(Visit { room, by }) { legs.push(Leg(layout, segment, room, exit)) }
       }
     }
   }
 
-  rooms.into_list()
+  legs
 }
 
 // How much of the segment comes before it leaves a room by a portal, if it does. Rough rooms don't
 // quite line up, so it may already be past the portal at `entry`, where it comes into the room.
-fn exit_by(segment: Segment, layout: Layout, room: RoomId, entry: F64, portal: PortalId) -> F64? {
-  crossing = segment.fraction_before(layout.portals[portal].plane_facing(room))
-  exit = max(entry, crossing else 0.0)
+fn Leg.exit_by(self, layout: Layout, segment: Segment, portal: PortalId) -> F64? {
+  crossing = segment.fraction_before(layout.portals[portal].plane_facing(@room))
+  exit = max(@entry, crossing else 0.0)
   spot = segment.at(exit)
-  if not layout.is_in_doorway(portal, spot) { return none }
+  if not layout.is_in_doorway(portal, spot) or @ends_before(layout, segment, portal, exit) {
+    return none
+  }
 
-  is_through = layout.walls_around(portal, room).any(wall => {
+  is_through = layout.walls_around(portal, @room).any(wall => {
     is_crossing = crossing is not none or wall.depth(spot) <= 0.0
     wall.depth(spot) < -layout.tolerance
       or (is_crossing and ends_behind(segment, wall, layout.tolerance))
   })
 
   if is_through { exit } else { none }
+}
+
+// Whether another wall ends the leg before it meets a portal. The portal's own doesn't count, since
+// the portal may be farther behind that than the room holds.
+fn Leg.ends_before(self, layout: Layout, segment: Segment, id: PortalId, fraction: F64) -> Bool {
+  exit = @exit else return false
+  :plan(shape) = layout.rooms[@room].body else panic("only a floor plan has an exit")
+  if fraction <= exit.fraction { return false }
+
+  (portal, end) = (layout.portals[id], segment.at(exit.fraction))
+  inward = portal.plane_facing(@room).normal
+  pierced_walls(shape, portal.outline.corners, inward, layout.tolerance)
+    .all(wall => { shape.walls[wall].distance(end) > 2.0 * layout.tolerance })
 }
 
 // Whether the segment ends behind a wall by more than rounding would explain. One that slides along
@@ -134,18 +175,45 @@ fn ends_behind(segment: Segment, wall: Plane, tolerance: Tolerance) -> Bool {
 // The fractions at which a room might stop the segment. At a shallow angle, it can come into an
 // open doorway and meet another wall before it's through, so the doorway's own wall mustn't stop
 // it.
-fn stops_in(segment: Segment, layout: Layout, shut: Set<PortalId>, room: RoomId) -> List<F64> {
-  var stops: List<F64> = [fraction_within(segment, layout, room)]
-  for id in layout.rooms[room].portals {
-    if shut.has(id) { continue }
+fn Leg.stops(self, layout: Layout, shut: Set<PortalId>, segment: Segment) -> List<F64> {
+  doors = layout.rooms[@room].portals.filter(id => not shut.has(id))
+  match layout.rooms[@room].body {
+    :convex(shape) => @stops_in_convex(layout, segment, shape, doors)
+    :plan(shape) => @stops_in_plan(layout, segment, shape, doors)
+  }
+}
 
-    around = layout.walls_around(id, room)
-    others = layout.rooms[room].shape.walls.filter(wall => not around.has(wall))
+fn Leg.stops_in_convex(
+  self,
+  layout: Layout,
+  segment: Segment,
+  shape: Polyhedron,
+  doors: [PortalId],
+) -> List<F64> {
+  var stops: List<F64> = [fraction_within(segment, shape.walls, shape.bounds, layout.tolerance)]
+  for id in doors {
+    around = layout.walls_around(id, @room)
+    others = shape.walls.filter(wall => not around.has(wall))
     fraction = fraction_before_walls(segment, others, layout.tolerance)
     if layout.is_in_doorway(id, segment.at(fraction)) { stops.push(fraction) }
   }
 
   stops
+}
+
+fn Leg.stops_in_plan(
+  self,
+  layout: Layout,
+  segment: Segment,
+  shape: Extrusion,
+  doors: [PortalId],
+) -> List<F64> {
+  within = fraction_within(segment, [shape.floor, shape.ceiling], shape.bounds, layout.tolerance)
+  exit = @exit else return [within]
+  stops = if within <= exit.fraction { exit.stops + [within] } else { copy exit.stops }
+  stops.filter(stop => {
+    stop == stops.min() or doors.any(id => layout.is_in_doorway(id, segment.at(stop)))
+  })
 }
 
 // How much of the segment comes before it passes one of these walls. It may slide along a wall, so
@@ -161,15 +229,14 @@ fn fraction_before_walls(segment: Segment, walls: [Plane], tolerance: Tolerance)
   before
 }
 
-// How much of the segment comes before it leaves a room.
-fn fraction_within(segment: Segment, layout: Layout, room: RoomId) -> F64 {
-  shape = layout.rooms[room].shape
-  var within = fraction_before_walls(segment, shape.walls, layout.tolerance)
+// How much of the segment comes before it leaves a room by one of these walls, or by its bounds.
+fn fraction_within(segment: Segment, walls: [Plane], bounds: Bounds, tolerance: Tolerance) -> F64 {
+  var within = fraction_before_walls(segment, walls, tolerance)
 
   // Past a sharp corner, it can be near every wall and yet outside the room's bounds. It stops a
   // little short of those, so that rounding leaves it inside.
-  for side in shape.bounds.sides() {
-    short = Plane { ..side, point: side.point + side.normal * (layout.tolerance / 2.0) }
+  for side in bounds.sides() {
+    short = Plane { ..side, point: side.point + side.normal * (tolerance / 2.0) }
     if side.depth(segment.to) < 0.0 and segment.fraction_before(short) is some(fraction) {
       within = min(within, fraction)
     }

@@ -140,9 +140,12 @@ pub fn Wall.distance(self, point: Point) -> F64 { @way_from(point).length() }
 pub fn Extrusion.wall_numbers(self) -> List<Size> { List.filled_by(@walls.size, i => i) }
 
 pub fn Extrusion.holds(self, point: Point, tolerance: Tolerance) -> Bool {
-  @bounds.holds(point)
-    and @depth_between_ends(point) >= -tolerance
-    and (@encloses(point) or @walls.any(wall => wall.skin_holds(point)))
+  @bounds.holds(point) and @depth_between_ends(point) >= -tolerance and @plan_holds(point)
+}
+
+// The same, however far the point is above the ceiling or below the floor.
+pub fn Extrusion.plan_holds(self, point: Point) -> Bool {
+  @encloses(point) or @walls.any(wall => wall.skin_holds(point))
 }
 
 // The distance from the nearest wall, the floor or the ceiling, which is negative outside.
@@ -152,7 +155,7 @@ pub fn Extrusion.depth(self, point: Point) -> F64 {
   min(@depth_between_ends(point), if @encloses(point) { nearest } else { -nearest })
 }
 
-fn Extrusion.depth_between_ends(self, point: Point) -> F64 {
+pub fn Extrusion.depth_between_ends(self, point: Point) -> F64 {
   min(@floor.depth(point), @ceiling.depth(point))
 }
 

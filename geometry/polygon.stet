@@ -61,6 +61,12 @@ pub fn Polygon.distance_outside(self, point: Point) -> F64 {
   distance
 }
 
+pub fn Polygon.middle(self) -> Point {
+  var sum = Point.zero()
+  for corner in @corners { sum += corner - @corners[0] }
+  @corners[0] + sum / F64(@corners.size)
+}
+
 // A corner, and where it is in the plane's own two dimensions.
 data Plotted { corner: Point, at: Vec2<F64> }
 

@@ -1,6 +1,8 @@
 // Small spaces that the tests share. In all of them, z is up.
 
-import doorways { Opening, Point, PortalId, RoomId, Sight, Space, Tolerance, View, Viewer, point }
+import doorways {
+  Move, Opening, Point, PortalId, RoomId, Sight, Space, Tolerance, View, Viewer, point,
+}
 
 // An opening in a wall that x is constant along.
 pub fn x_door(x: F64, from_y: F64, to_y: F64, low: F64 = 0.0, high: F64 = 2.0) -> List<Point> {
@@ -70,4 +72,27 @@ pub fn numbers(sight: Sight) -> List<Int> { sight.rooms().map(room => Int(room))
 pub fn has_corners(opening: Opening, expected: [Point]) -> Bool {
   :clipped(found) = opening.outline else return false
   found.size == expected.size and expected.all(a => found.any(b => (a - b).length() < 1e-12))
+}
+
+pub fn flat(points: [(F64, F64)], z: F64 = 0.0) -> List<Point> {
+  points.map(((x, y)) => point(x, y, z))
+}
+
+pub fn rectangle(x: F64, y: F64, to_x: F64, to_y: F64, z: F64 = 0.0) -> List<Point> {
+  flat([(x, y), (to_x, y), (to_x, to_y), (x, to_y)], z)
+}
+
+// Looks level, toward this x and y, with a wide picture.
+pub fn toward(x: F64, y: F64) -> View { View(point(x, y, 0.0), point(0.0, 0.0, 1.0), 1.2, 1.5) }
+
+// Whether a move ends in this way, at this position, in the room that has this number.
+pub fn Scene.moves(self, from: Point, to: Point, how: Move, end: Point, room: Int) -> Bool {
+  var viewer = @viewer(from)
+  @space.move(edit viewer, to) == how
+    and (viewer.position - end).length() < 1e-12
+    and Int(viewer.room) == room
+}
+
+pub fn Scene.arrives(self, from: Point, to: Point, room: Int) -> Bool {
+  @moves(from, to, :arrived, to, room)
 }
