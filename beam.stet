@@ -1,8 +1,11 @@
 // One step of looking: what's left of the view after it passes through a portal.
 
-import ./geometry/basics { Point }
+import ./geometry/basics { Plane, Point }
 import ./geometry/clipping { Corner, clip, grazing, positions, side_through }
+import ./geometry/polygon { Polygon }
+import ./geometry/wedges { Flank }
 import ./layout { Layout, PortalId, RoomId }
+import ./stretch { Stretch, stretches }
 import ./view { View }
 
 pub data Camera { eye: Point, view: View }
@@ -14,21 +17,41 @@ pub spec fn Camera.looks_out_of_doorway(self, layout: Layout, room: RoomId, id: 
   layout.is_in_doorway(id, @eye) and any ray in @view.rays { inward.dot(ray) < -1e-12 }
 }
 
-// The plane through the eye and one edge of a portal. It's named, and not stored as numbers, so
-// that rounding doesn't build up from room to room, and two beams that are the same compare equal.
-pub data Side { portal: PortalId, edge: Size }
+// The plane through the eye and one edge. It's named, and not stored as numbers, so that rounding
+// doesn't build up from room to room, and two beams that are the same compare equal.
+pub type Side =
+  // An edge of a portal, by its number.
+  | frame(PortalId, Size)
+  // A corner of a floor plan.
+  | flank(RoomId, Flank)
 
 // The sight lines that reach a room by one route: those in the view that are inside all these
 // sides.
-pub data Beam { room: RoomId, sides: List<Side> }
+pub data Beam {
+  room: RoomId,
+  sides: List<Side>,
+
+  // The portal that they come in by. It's none if they start at the eye, and in a convex room,
+  // where it makes no difference.
+  entry: PortalId? = none,
+}
 
 // The sides' unit normals, which face inward.
 pub fn Beam.normals(self, layout: Layout, eye: Point) -> List<Point> {
-  @sides.map(side => {
-    outline = layout.portals[side.portal].outline
-    side_through(eye, outline.plane, outline.edges[side.edge])
+  @sides.map(side => match side {
+    :frame(portal, edge) => {
+      outline = layout.portals[portal].outline
+      side_through(eye, outline.plane, outline.edges[edge])
+    }
+    :flank(room, flank) => {
+      :plan(shape) = layout.rooms[room].body else panic("only a floor plan has flanks")
+      flank.normal(shape, eye)
+    }
   })
 }
+
+// A convex polygon whose corners are relative to the eye. The view's own sides have no names.
+pub type Outlined = List<Corner<Side?>>
 
 // The part of a portal that the view passes through, on its way from one room into another.
 pub data Opening { portal: PortalId, from: RoomId, into: RoomId, outline: Outline }
@@ -58,65 +81,137 @@ pub fn crossings(layout: Layout, camera: Camera, beam: Beam) -> List<Crossing> {
   }
 
   // No portal is skipped.
-  claim every id in layout.rooms[beam.room].portals {
-    if cross(layout, camera, beam, beam.normals(layout, camera.eye), id) is some(way) {
-      any crossing in result { identical(crossing, way) }
+  claim if layout.is_convex(beam.room) {
+    every id in layout.rooms[beam.room].portals {
+      if cross(layout, camera, beam, beam.normals(layout, camera.eye), id) is some(way) {
+        any crossing in result { identical(crossing, way) }
+      }
+    }
+  } else {
+    every id in layout.rooms[beam.room].portals {
+      every way in cross_in_parts(layout, camera, beam, stretches(layout, camera, beam), id) {
+        any crossing in result { identical(crossing, way) }
+      }
     }
   }
 
   claim every id in layout.rooms[beam.room].portals {
-    if camera.looks_out_of_doorway(layout, beam.room, id) {
+    if beam.entry is none and camera.looks_out_of_doorway(layout, beam.room, id) {
       any crossing in result { crossing.opening.portal == id }
     }
   }
 
-  normals = beam.normals(layout, camera.eye)
-  layout.rooms[beam.room].portals.filter_map(id => cross(layout, camera, beam, normals, id))
+  portals = layout.rooms[beam.room].portals
+  if layout.is_convex(beam.room) {
+    normals = beam.normals(layout, camera.eye)
+    return portals.filter_map(id => cross(layout, camera, beam, normals, id))
+  }
+
+  all = stretches(layout, camera, beam)
+  portals.flat_map(id => cross_in_parts(layout, camera, beam, all, id))
+}
+
+// Whether a crossing leads out of a room by a portal.
+spec fn Crossing.leaves(self, layout: Layout, room: RoomId, id: PortalId) -> Bool {
+  @opening.portal == id
+    and @opening.from == room
+    and @opening.into == @beam.room
+    and @beam.room == layout.portals[id].room_beyond(room)
 }
 
 fn cross(layout: Layout, camera: Camera, beam: Beam, normals: [Point], id: PortalId) -> Crossing? {
-  claim if result is some(crossing) {
-    crossing.opening.portal == id
-      and crossing.opening.from == beam.room
-      and crossing.opening.into == crossing.beam.room
-      and crossing.beam.room == layout.portals[id].room_beyond(beam.room)
-  }
-
+  claim if result is some(crossing) { crossing.leaves(layout, beam.room, id) }
   claim if camera.looks_out_of_doorway(layout, beam.room, id) { result is not none }
+
+  if layout.is_in_doorway(id, camera.eye) { return cross_at_eye(layout, camera, beam, id) }
 
   portal = layout.portals[id]
   plane = portal.plane_facing(beam.room)
-  depth = plane.depth(camera.eye)
-  into = portal.room_beyond(beam.room)
+  corners = camera.clipped(portal.outline, plane, beam.sides, normals, edge => :frame(id, edge))
+  if corners.is_empty() { return none }
 
-  // From inside a doorway, its frame is edge-on, so clipping would leave nothing.
-  if layout.is_in_doorway(id, camera.eye) {
-    is_ahead = camera.view.rays.any(ray => plane.normal.dot(ray) < -grazing)
-    if depth >= 0.0 and not is_ahead { return none }
+  cross_through(layout, camera, beam.room, id, corners)
+}
 
-    return Crossing {
-      opening: Opening { portal: id, from: beam.room, into, outline: :around_eye },
-      beam: Beam { room: into, sides: beam.sides },
-    }
+// In a room that isn't convex, walls may cut what's seen of a portal into several parts.
+fn cross_in_parts(
+  layout: Layout,
+  camera: Camera,
+  beam: Beam,
+  all: [Stretch],
+  id: PortalId,
+) -> List<Crossing> {
+  claim every crossing in result { crossing.leaves(layout, beam.room, id) }
+  claim if beam.entry is none and camera.looks_out_of_doorway(layout, beam.room, id) {
+    result.size > 0
   }
 
-  // Otherwise a sight line can only leave by a portal that faces the eye, and isn't edge-on.
-  if depth <= 0.0 or depth <= grazing * portal.outline.distance_outside(camera.eye) { return none }
+  // Lines that have come in by a portal have left the eye's doorway behind.
+  if beam.entry is none and layout.is_in_doorway(id, camera.eye) {
+    crossing = cross_at_eye(layout, camera, beam, id) else return []
+    return [crossing]
+  }
 
-  var corners = List.filled_by(portal.outline.corners.size, i => {
-    Corner { at: portal.outline.corners[i] - camera.eye, side: some(Side { portal: id, edge: i }) }
+  portal = layout.portals[id]
+  plane = portal.plane_facing(beam.room)
+  parts = all.flat_map(stretch => {
+    stretch.parts_of(layout, camera, portal.outline, plane, edge => :frame(id, edge))
   })
 
-  for i, normal in normals { clip(edit corners, normal, some(beam.sides[i])) }
+  parts.map(corners => cross_through(layout, camera, beam.room, id, corners))
+}
+
+// From inside a doorway, its frame is edge-on, so clipping would leave nothing.
+fn cross_at_eye(layout: Layout, camera: Camera, beam: Beam, id: PortalId) -> Crossing? {
+  plane = layout.portals[id].plane_facing(beam.room)
+  is_ahead = camera.view.rays.any(ray => plane.normal.dot(ray) < -grazing)
+  if plane.depth(camera.eye) >= 0.0 and not is_ahead { return none }
+
+  into = layout.portals[id].room_beyond(beam.room)
+  Crossing {
+    opening: Opening { portal: id, from: beam.room, into, outline: :around_eye },
+    beam: Beam { room: into, sides: beam.sides },
+  }
+}
+
+fn cross_through(
+  layout: Layout,
+  camera: Camera,
+  from: RoomId,
+  id: PortalId,
+  corners: Outlined,
+) -> Crossing {
+  into = layout.portals[id].room_beyond(from)
+  outline = Outline.clipped(positions(corners, camera.eye))
+  entry = if layout.is_convex(into) { none } else { some(id) }
+  Crossing {
+    opening: Opening { portal: id, from, into, outline },
+    beam: Beam { room: into, sides: corners.filter_map(corner => corner.side), entry },
+  }
+}
+
+// Returns what's left of an opening inside the view and these sides, whose normals are given too.
+// `plane` is the opening's own, facing the room that's left by it, and `name` names its edges.
+pub fn Camera.clipped(
+  self,
+  outline: Polygon,
+  plane: Plane,
+  sides: [Side],
+  normals: [Point],
+  name: fn(Size) -> Side,
+) -> Outlined {
+  // A sight line can only leave by an opening that faces the eye, and isn't edge-on.
+  depth = plane.depth(@eye)
+  if depth <= 0.0 or depth <= grazing * outline.distance_outside(@eye) { return [] }
+
+  var corners = List.filled_by(outline.corners.size, i => {
+    Corner { at: outline.corners[i] - @eye, side: some(name(i)) }
+  })
+
+  for i, normal in normals { clip(edit corners, normal, some(sides[i])) }
 
   // The view clips every opening, even after it has stopped being an edge of the beam. The tip of a
   // sliver is ill defined, and could otherwise slide out of the picture.
-  for normal in camera.view.sides { clip(edit corners, normal, none) }
-  if corners.is_empty() { return none }
-
-  outline = Outline.clipped(positions(corners, camera.eye))
-  Crossing {
-    opening: Opening { portal: id, from: beam.room, into, outline },
-    beam: Beam { room: into, sides: corners.filter_map(corner => corner.side) },
-  }
+  for normal in @view.sides { clip(edit corners, normal, none) }
+  corners
 }

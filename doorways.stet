@@ -165,7 +165,7 @@ pub fn Space.look(self, viewer: Viewer, view: View) -> Sight {
   claim result.reaches(viewer.room)
   claim every room: RoomId {
     result.reaches(room) == any beam: Beam {
-      @search(viewer, view).reaches(@layout.rooms.size, beam) and beam.room == room
+      @search(viewer, view).reaches(@layout.longest_route(), beam) and beam.room == room
     }
   }
 

@@ -4,6 +4,7 @@
 import ./geometry/basics { Plane, Point, Tolerance }
 import ./geometry/body { Body, least_fit }
 import ./geometry/polygon { Polygon }
+import ./geometry/polyhedron { Polyhedron }
 import ./problem { Problem }
 
 pub type RoomId = index of Layout.rooms
@@ -13,7 +14,12 @@ pub type Layout {
   pub readonly tolerance: Tolerance,
   pub readonly rooms: List<Room>,
   pub readonly portals: List<Portal>,
+  is_all_convex: Bool,
 }
+  claim if @is_all_convex {
+    every room in @rooms { room.is_convex() }
+  }
+
   // A room lists only its own portals.
   claim every i, room in @rooms {
     every id in room.portals {
@@ -31,6 +37,8 @@ pub type Layout {
 
 pub data Room { body: Body, portals: List<PortalId> }
 
+fn Room.is_convex(self) -> Bool { @body is :convex(_) }
+
 // The outline's plane faces the front room.
 pub data Portal { outline: Polygon, front: RoomId, back: RoomId }
 
@@ -43,9 +51,12 @@ pub fn Portal.room_beyond(self, room: RoomId) -> RoomId {
   if room == @front { @back } else { @front }
 }
 
-pub fn Layout.new(tolerance: Tolerance) -> Layout { Layout { tolerance, rooms: [], portals: [] } }
+pub fn Layout.new(tolerance: Tolerance) -> Layout {
+  Layout { tolerance, rooms: [], portals: [], is_all_convex: true }
+}
 
 pub fn Layout.add_room(edit self, take body: Body) -> RoomId {
+  if body is :plan(_) { @is_all_convex = false }
   @rooms.push(Room { body, portals: [] })
   RoomId(@rooms.size - 1)
 }
@@ -87,7 +98,20 @@ pub fn Layout.walls_around(self, portal: PortalId, room: RoomId) -> List<Plane> 
   @rooms[room].body.walls_around(@portals[portal].outline.corners, inward, @tolerance)
 }
 
-pub fn Layout.is_convex(self, room: RoomId) -> Bool { @rooms[room].body is :convex(_) }
+pub fn Layout.is_convex(self, room: RoomId) -> Bool { @rooms[room].is_convex() }
+
+pub fn Layout.convex_shape(self, room: RoomId) -> Frozen<Polyhedron>? {
+  if @is_convex(room) and @rooms[room].body is :convex(shape) { shape } else { none }
+}
+
+// The most portals that a straight line can pass. It can't come back to a convex room, or to any
+// portal.
+pub fn Layout.longest_route(self) -> Int {
+  claim result >= @rooms.size
+  claim every room in @rooms { room.is_convex() or result >= @portals.size }
+
+  if @is_all_convex { @rooms.size } else { max(@rooms.size, @portals.size) }
+}
 
 pub fn Layout.holds(self, room: RoomId, point: Point) -> Bool {
   claim if result and @rooms[room].body is :convex(shape) {

@@ -13,7 +13,7 @@ pub fn shutting_adds_no_room(space: Space, portal: PortalId, viewer: Viewer, vie
   (before, after) = (space.look(viewer, view).rooms(), closed.look(viewer, view).rooms())
 
   spec open = space.search(viewer, view)
-  proof shutting_adds_no_beam(open, closed.search(viewer, view), open.layout.rooms.size)
+  proof shutting_adds_no_beam(open, closed.search(viewer, view), open.layout.longest_route())
   after.all(room => before.has(room))
 }
 
@@ -53,9 +53,9 @@ pub fn doorway_shows_both_rooms(
     if looks_across and crossings(search.layout, search.camera, own) returns ways {
       if ways.first_where(way => way.opening.portal == portal) is some(way) {
         prove way.beam.room == other
-        prove search.reaches(search.layout.rooms.size - 1, own)
+        prove search.reaches(search.layout.longest_route() - 1, own)
         prove search.leads_to(own, way.beam)
-        prove search.reaches(search.layout.rooms.size, way.beam)
+        prove search.reaches(search.layout.longest_route(), way.beam)
       }
     }
   }
@@ -108,7 +108,7 @@ pub fn nothing_outside_is_seen(
   seen = space.look(viewer, view).rooms()
 
   spec search = space.search(viewer, view)
-  proof no_beam_gets_out(search, group, search.layout.rooms.size)
+  proof no_beam_gets_out(search, group, search.layout.longest_route())
   seen.all(room => group.has(room))
 }
 

@@ -39,11 +39,15 @@ pub spec fn Search.has_openings(self, found: Found) -> Bool {
     }
 }
 
+spec fn Search.is_first(self, beam: Beam) -> Bool {
+  beam.room == @start and beam.sides.size == 0 and beam.entry is none
+}
+
 // Whether the view gives rise to a beam, by passing at most this many open portals.
 pub spec fn Search.reaches(self, portals: Int, beam: Beam) -> Bool {
-  claim if beam.room == @start and beam.sides.size == 0 { result }
+  claim if @is_first(beam) { result }
 
-  if portals <= 0 { return beam.room == @start and beam.sides.size == 0 }
+  if portals <= 0 { return @is_first(beam) }
 
   @reaches(portals - 1, beam)
     or any from: Beam { @reaches(portals - 1, from) and @leads_to(from, beam) }
@@ -53,15 +57,17 @@ pub spec fn Search.reaches(self, portals: Int, beam: Beam) -> Bool {
 // beam. It's followed once, or the work could double in every room.
 pub fn Search.run(self) -> Found {
   claim terminates
-  claim every beam: Beam { result.beams.has(beam) == @reaches(@layout.rooms.size, beam) }
+  claim every beam: Beam {
+    result.beams.has(beam) == @reaches(@layout.longest_route(), beam)
+  }
+
   claim @has_openings(result)
 
   var found = Found { beams: Set(), openings: [] }, done = 0
   found.beams.put(Beam { room: @start, sides: [] })
 
-  // Each round passes one more portal. A straight line can't come back to a convex room, so no
-  // sight line needs more rounds than there are rooms.
-  for round in 0..@layout.rooms.size {
+  // Each round passes one more portal.
+  for round in 0..@layout.longest_route() {
     // The beams so far are those of this many rounds.
     invariant every beam: Beam { found.beams.has(beam) == @reaches(round, beam) }
 
@@ -69,7 +75,7 @@ pub fn Search.run(self) -> Found {
     invariant 0 <= done <= found.beams.size and @has_followed(found.beams, done)
 
     if done == found.beams.size {
-      proof nothing_more_is_reached(self, found.beams, round, @layout.rooms.size)
+      proof nothing_more_is_reached(self, found.beams, round, @layout.longest_route())
       break
     }
 

@@ -2,20 +2,24 @@
 
 import ./beam { Beam, Camera, Opening }
 import ./geometry/basics { Bounds, Plane, Point, Tolerance }
-import ./geometry/body { Body }
+import ./geometry/polyhedron { Polyhedron }
 import ./layout { Layout, RoomId }
 import ./search { Found }
+import ./stretch { Patch, patches }
 
 // It doesn't change when the space does, so look again after a portal opens or shuts.
 pub type Sight { camera: Camera, tolerance: Tolerance, glimpses: Map<RoomId, Glimpse> }
 
 // What's seen of one room.
 type Glimpse {
-  body: Body,
   openings: List<Opening> = [],
 
-  // The normals of each beam that reaches the room.
+  // A convex room's shape, and the normals of each beam that reaches it.
+  shape: Frozen<Polyhedron>?,
   pyramids: List<List<Point>> = [],
+
+  // What those beams show of any other room.
+  patches: List<Patch> = [],
 }
 
 internal fn Sight.new(layout: Layout, camera: Camera, take found: Found) -> Sight {
@@ -32,14 +36,22 @@ internal fn Sight.new(layout: Layout, camera: Camera, take found: Found) -> Sigh
 
   // The box test is given every beam.
   claim every beam in (old found).beams {
-    result.has_pyramid(beam.room, beam.normals(layout, camera.eye))
+    if layout.is_convex(beam.room) {
+      result.has_pyramid(beam.room, beam.normals(layout, camera.eye))
+    } else {
+      every patch in patches(layout, camera, beam) { result.has_patch(beam.room, patch) }
+    }
   }
 
   var glimpses = Map<RoomId, Glimpse>()
   for beam in found.beams {
-    body = layout.rooms[beam.room].body
-    edit glimpse = glimpses.get_or_insert_by(beam.room, () => Glimpse { body })
-    glimpse.pyramids.push(beam.normals(layout, camera.eye))
+    edit glimpse =
+      glimpses.get_or_insert_by(beam.room, () => Glimpse { shape: layout.convex_shape(beam.room) })
+    if layout.is_convex(beam.room) {
+      glimpse.pyramids.push(beam.normals(layout, camera.eye))
+    } else {
+      glimpse.patches.append(patches(layout, camera, beam))
+    }
   }
 
   spec all = found.openings
@@ -62,6 +74,10 @@ spec fn Sight.has_pyramid(self, room: RoomId, normals: [Point]) -> Bool {
     and any pyramid in glimpse.pyramids { identical(pyramid[..], normals) }
 }
 
+spec fn Sight.has_patch(self, room: RoomId, patch: Patch) -> Bool {
+  @glimpses.get(room) is some(glimpse) and any kept in glimpse.patches { identical(kept, patch) }
+}
+
 // The rooms that may be visible. The viewer's own comes first, and the rest are in order of how few
 // portals lead to them.
 pub fn Sight.rooms(self) -> List<RoomId> {
@@ -73,7 +89,8 @@ pub fn Sight.rooms(self) -> List<RoomId> {
 pub fn Sight.reaches(self, room: RoomId) -> Bool { @glimpses.has(room) }
 
 // The clipped openings that a room is seen through. One portal can give several, if it's seen by
-// several routes. The viewer's own room needs none.
+// several routes, or in several parts. The viewer's own room needs none, but has those that a
+// sight line comes back by.
 pub fn Sight.openings_into(self, room: RoomId) -> [Opening] {
   glimpse = @glimpses.get(room) else return []
   glimpse.openings
@@ -96,11 +113,16 @@ pub fn Sight.might_show_in(self, room: RoomId, corner: Point, opposite: Point) -
 // A box is hidden if it's all behind a wall of the room, a side of the view, or a side of every
 // beam.
 fn Sight.might_show_through(self, glimpse: Glimpse, box: Bounds) -> Bool {
-  :convex(shape) = glimpse.body else return true
+  shape = glimpse.shape else return glimpse.patches.any(patch => @might_show_on(patch, box))
   part = shape.bounds.overlap(box) else return false
   not shape.walls.any(wall => @is_behind(part, wall))
     and @might_meet(part, @camera.view.sides)
     and glimpse.pyramids.any(normals => @might_meet(part, normals))
+}
+
+fn Sight.might_show_on(self, patch: Patch, box: Bounds) -> Bool {
+  part = patch.bounds.overlap(box) else return false
+  not patch.planes.any(plane => @is_behind(part, plane)) and @might_meet(part, @camera.view.sides)
 }
 
 fn Sight.might_meet(self, box: Bounds, pyramid: [Point]) -> Bool {

@@ -1,7 +1,7 @@
 // Rooms with inner corners and holes.
 
-import doorways { Point, Space, point }
-import ./scenes { Scene, flat, rectangle, x_door, y_door }
+import doorways { Point, Space, View, point }
+import ./scenes { Scene, area_into, flat, numbers, rectangle, toward, x_door, y_door }
 
 const rise = point(0.0, 0.0, 3.0)
 
@@ -170,4 +170,84 @@ test "a floor plan that's refused takes no number" {
   ) fails :holes_touch
   expect space.add_floor_plan(garage_floor, [pillar], Point.zero()) fails :too_thin
   expect Int(space.add_floor_plan(garage_floor, [], rise)) == 0
+}
+
+test "an inner corner hides a room and a box" {
+  scene = the_flat(each(halls))
+  sight = scene.look(point(7.0, 1.0, 1.6), toward(-1.0, 1.0))
+  expect numbers(sight) == [0] and sight.openings_into(scene.rooms[0]).is_empty()
+  expect sight.might_show(point(0.2, 2.1, 1.0), point(0.4, 2.3, 1.2))
+  expect not sight.might_show(point(0.5, 6.0, 1.0), point(0.7, 6.2, 1.2))
+
+  along = scene.look(point(1.0, 1.0, 1.6), toward(0.0, 1.0))
+  expect numbers(along) == [0, 1] and (area_into(along, scene.rooms[1]) - 2.0).abs() < 1e-12
+}
+
+test "a pillar hides a room, even from an eye that's up against it" {
+  scene = the_garage()
+  expect numbers(scene.look(point(each(1.0, 4.0, 4.00009), 5.0, 1.6), toward(1.0, 0.0))) == [0]
+  expect numbers(scene.look(point(1.0, 1.0, 1.6), toward(1.0, 0.0))) == [0, 1]
+}
+
+test "the thinnest gap past a pillar shows a room, and grazing its corner doesn't" {
+  // The line from the eye past the corner at (6, 4) meets the door's near edge.
+  scene = the_garage()
+  expect numbers(scene.look(point(2.0, 3.5 - 1e-10, 1.6), toward(1.0, 0.0))) == [0, 1]
+  expect numbers(scene.look(point(2.0, 3.5, 1.6), toward(1.0, 0.0))) == [0]
+}
+
+test "a sight line may leave a room by one portal and return by another" {
+  var scene = the_gallery()
+  (gallery, eye) = (scene.rooms[0], point(1.0, 4.5, 1.5))
+  (corner, opposite) = (point(7.9, 4.4, 1.4), point(8.1, 4.6, 1.6))
+  sight = scene.look(eye, toward(1.0, 0.0))
+  expect numbers(sight) == [0, 1] and sight.might_show(corner, opposite)
+  expect sight.openings_into(gallery).map(opening => (opening.from, opening.portal))
+    == [(scene.rooms[1], scene.doors[1])]
+  expect sight.openings_into(scene.rooms[1]).size == 1
+
+  scene.space.set_open(scene.doors[1], false)
+  shut = scene.look(eye, toward(1.0, 0.0))
+  expect shut.openings_into(gallery).is_empty() and not shut.might_show(corner, opposite)
+}
+
+test "a sight line may pass more portals than there are rooms" {
+  // The teeth of two combs lie between each other.
+  var space = Space()
+  var south = flat([(11.0, 0.0), (0.0, 0.0)])
+  var north = flat([(1.0, 5.0), (12.0, 5.0)])
+  for tooth in 0..6 {
+    x = 2.0 * F64(tooth)
+    south += flat([(x, 1.0), (x, 4.0), (x + 1.0, 4.0), (x + 1.0, 1.0)])
+    north += flat([(12.0 - x, 4.0), (12.0 - x, 1.0), (11.0 - x, 1.0), (11.0 - x, 4.0)])
+  }
+
+  rooms = [space.add_floor_plan(south, [], rise), space.add_floor_plan(north, [], rise)]
+  doors =
+    List.filled_by(11, i => space.add_portal(rooms[0], rooms[1], x_door(F64(i + 1), 2.0, 3.0)))
+  scene = Scene { space, rooms, doors }
+  (eye, end) = (point(0.5, 2.5, 1.0), point(11.5, 2.5, 1.0))
+  expect scene.look(eye, toward(1.0, 0.0)).might_show(end, end) and scene.arrives(eye, end, 1)
+}
+
+test "an eye in a pillar's doorway sees both rooms, and nothing behind the pillar" {
+  var scene = the_garage()
+  lift = scene.space.add_box(point(4.0, 4.0, 0.0), point(6.0, 6.0, 3.0))
+  _ = scene.space.add_portal(lift, scene.rooms[0], x_door(4.0, 4.0, 6.0))
+  eye = point(4.0 + each(0.0, 9e-5, -9e-5, 1.9e-4, -1.9e-4), 5.0, 1.0)
+  sight = scene.look(eye, View(point(0.0, 1.0, 0.0), rise, 3.1, 1.0))
+  expect numbers(sight).sorted() == [0, 2] and sight.openings_into(sight.rooms()[0]).is_empty()
+  expect sight.might_show(point(1.0, 6.0, 1.0), point(1.0, 6.0, 1.0))
+  expect not sight.might_show(point(7.0, 7.0, 1.0), point(7.0, 7.0, 1.0))
+}
+
+test "a portal that overhangs a corner shows nothing through the wall there" {
+  // The lines through the overhang pass behind the end wall of one wing, toward the other wing.
+  var scene = the_gallery()
+  porch = scene.space.add_box(point(-4.0, 0.0, 0.0), point(0.0, 9.0, 3.0))
+  _ = scene.space.add_portal(porch, scene.rooms[0], x_door(0.0, 5.5, 6.00009))
+  east = scene.space.add_box(point(9.0, 0.0, 0.0), point(12.0, 9.0, 3.0))
+  _ = scene.space.add_portal(east, scene.rooms[0], x_door(9.0, 5.5, 6.0))
+  sight = scene.look(point(-2.0, 6.00008, 1.0), toward(1.0, 0.0))
+  expect sight.reaches(scene.rooms[0]) and not sight.reaches(east)
 }

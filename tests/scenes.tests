@@ -96,3 +96,16 @@ pub fn Scene.moves(self, from: Point, to: Point, how: Move, end: Point, room: In
 pub fn Scene.arrives(self, from: Point, to: Point, room: Int) -> Bool {
   @moves(from, to, :arrived, to, room)
 }
+
+// The area of the openings into a room. Each has to be clipped.
+pub fn area_into(sight: Sight, room: RoomId) -> F64 {
+  var area = 0.0
+  for opening in sight.openings_into(room) {
+    :clipped(corners) = opening.outline else panic("the eye isn't in a doorway")
+    for i in 2..corners.size {
+      area += (corners[i - 1] - corners[0]).cross(corners[i] - corners[0]).length() / 2.0
+    }
+  }
+
+  area
+}
