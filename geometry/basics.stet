@@ -29,6 +29,10 @@ pub fn Plane.depth(self, point: Point) -> F64 { @normal.dot(point - @point) }
 
 pub fn Plane.flipped(self) -> Plane { Plane { point: @point, normal: -@normal } }
 
+pub fn Plane.turned_toward(self, direction: Point) -> Plane {
+  if @normal.dot(direction) > 0.0 { self } else { @flipped() }
+}
+
 // Two directions of length 1, at right angles.
 pub data Axes { x: Point, y: Point }
 

@@ -20,6 +20,14 @@ pub fn Body.raised(base: Floor, rise: Point, tolerance: Tolerance) -> Body {
   :plan(Frozen.of(Extrusion(base, rise, tolerance)))
 }
 
+// They face inward. The floor and the ceiling count as walls.
+pub fn Body.walls(self) -> List<Plane> {
+  match self {
+    :convex(shape) => shape.walls
+    :plan(shape) => shape.walls.map(wall => wall.plane) + [shape.floor, shape.ceiling]
+  }
+}
+
 pub fn Body.holds(self, point: Point, tolerance: Tolerance) -> Bool {
   match self {
     :convex(shape) => shape.holds(point, tolerance)

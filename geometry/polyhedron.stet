@@ -33,14 +33,28 @@ pub fn Polyhedron.prism(floor: [Point], rise: Point, tolerance: Tolerance) -> Po
   if base.plane.normal.dot(rise).abs() <= tolerance { fail Problem.too_thin }
 
   up = toward(base.plane.normal, rise)
-  var walls = base.edges.map(edge => {
-    along = edge.normal.cross(up)
-    Plane { point: edge.point, normal: toward(unit(along.cross(rise)), edge.normal) }
-  })
-
+  var walls = sides_of(base, rise)
   walls.push(Plane { point: base.corners[0], normal: up })
   walls.push(Plane { point: ceiling[0], normal: -up })
-  Polyhedron { walls, bounds: Bounds.around(base.corners + ceiling, tolerance) }
+  Polyhedron.within(walls, base.corners + ceiling, tolerance)
+}
+
+// The walls that a polygon's edges sweep out, as it's moved in a direction. They face inward.
+pub fn sides_of(base: Polygon, direction: Point) -> List<Plane> {
+  up = toward(base.plane.normal, direction)
+  base.edges.map(edge => {
+    along = edge.normal.cross(up)
+    Plane { point: edge.point, normal: toward(unit(along.cross(direction)), edge.normal) }
+  })
+}
+
+// The walls have to face inward, and meet at these corners.
+pub fn Polyhedron.within(
+  take walls: List<Plane>,
+  corners: [Point],
+  tolerance: Tolerance,
+) -> Polyhedron {
+  Polyhedron { walls, bounds: Bounds.around(corners, tolerance) }
 }
 
 // Each face is the corners of a flat convex polygon. A wall may be made of several faces.
