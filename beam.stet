@@ -44,7 +44,7 @@ pub fn Beam.normals(self, layout: Layout, eye: Point) -> List<Point> {
       side_through(eye, outline.plane, outline.edges[edge])
     }
     :flank(room, flank) => {
-      :plan(shape) = layout.rooms[room].body else panic("only a floor plan has flanks")
+      :plan(shape) = layout.rooms[room].shape.body else panic("only a floor plan has flanks")
       flank.normal(shape, eye)
     }
   })

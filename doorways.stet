@@ -96,6 +96,36 @@ pub fn Space.add_portal(edit self, one: RoomId, other: RoomId, corners: [Point])
   @layout.add_portal(one, other, corners)
 }
 
+// Adds an open portal in a wall, the floor or the ceiling of one room, and a recess that runs from
+// it to the other, square to that surface and no farther than `thickest`. The recess becomes part
+// of the other room. Where the rooms touch, this is the same as `add_portal`.
+pub fn Space.add_doorway(
+  edit self,
+  one: RoomId,
+  other: RoomId,
+  corners: [Point],
+  thickest: F64,
+) -> PortalId fails Problem {
+  claim if succeeds { @is_open(result) and @joins(result, one, other) }
+  claim if succeeds {
+    Int(result) == (old @layout).portals.size and @layout.portals.size == Int(result) + 1
+  }
+
+  claim if fails { identical(self, old self) }
+  claim identical(@shut, old @shut) and @layout.rooms.size == (old @layout).rooms.size
+  claim every earlier: PortalId {
+    if Int(earlier) < (old @layout).portals.size {
+      identical(@layout.portals[earlier], (old @layout).portals[earlier])
+    }
+  }
+
+  claim every viewer: Viewer {
+    if (old self).holds(viewer) { @holds(viewer) }
+  }
+
+  @layout.add_doorway(one, other, corners, thickest)
+}
+
 // Opens or shuts a portal. A shut one is as solid as the wall around it.
 pub fn Space.set_open(edit self, portal: PortalId, is_open: Bool) {
   require Int(portal) < @layout.portals.size
@@ -132,7 +162,7 @@ pub fn Space.viewer_in(self, room: RoomId, position: Point) -> Viewer? {
   claim if result is some(viewer) { @holds(viewer) and identical(viewer.position, position) }
   claim if result is some(viewer) { viewer.room == room } else { not @room_holds(room, position) }
 
-  Viewer.place(@layout, [room], position)
+  Viewer.place(@layout, room, position)
 }
 
 // Moves a viewer straight toward a position, through any open portals on the way. A wall or a shut
@@ -143,7 +173,10 @@ pub fn Space.move(self, edit viewer: Viewer, to: Point) -> Move fails Problem {
   claim succeeds == (to.is_finite() and not (to.max_abs_component() > @layout.tolerance * 1e12))
   claim if fails { identical(viewer, old viewer) }
   claim if succeeds and result is :arrived { identical(viewer.position, to) }
-  claim if succeeds and @room_holds(old viewer.room, to) and @layout.is_convex(old viewer.room) {
+  claim if succeeds
+      and @holds(old viewer)
+      and @room_holds(old viewer.room, to)
+      and @layout.is_convex(old viewer.room) {
     result is :arrived
   }
 
@@ -194,7 +227,10 @@ internal fn Space.search(self, viewer: Viewer, view: View) -> Search {
 }
 
 // Whether a viewer is in the room that they're said to be in, to within the tolerance.
-spec fn Space.holds(self, viewer: Viewer) -> Bool { @room_holds(viewer.room, viewer.position) }
+spec fn Space.holds(self, viewer: Viewer) -> Bool {
+  @room_holds(viewer.room, viewer.position)
+    and @layout.part_holds(viewer.room, viewer.part, viewer.position)
+}
 
 internal spec fn Space.room_holds(self, room: RoomId, position: Point) -> Bool {
   Int(room) < @layout.rooms.size and @layout.holds(room, position)

@@ -5,6 +5,8 @@ import ./geometry/basics { Plane, Point, Tolerance }
 import ./geometry/body { Body, least_fit }
 import ./geometry/polygon { Polygon }
 import ./geometry/polyhedron { Polyhedron }
+import ./geometry/recess { Recess }
+import ./geometry/shape { Part, Shape }
 import ./problem { Problem }
 
 pub type RoomId = index of Layout.rooms
@@ -17,7 +19,7 @@ pub type Layout {
   is_all_convex: Bool,
 }
   claim if @is_all_convex {
-    every room in @rooms { room.is_convex() }
+    every room in @rooms { room.shape.is_convex() }
   }
 
   // A room lists only its own portals.
@@ -35,12 +37,15 @@ pub type Layout {
     }
   }
 
-pub data Room { body: Body, portals: List<PortalId> }
+pub data Room { shape: Shape, portals: List<PortalId> }
 
-fn Room.is_convex(self) -> Bool { @body is :convex(_) }
+// The outline's plane faces the front room. A recess is always part of the back room.
+pub data Portal { outline: Polygon, front: RoomId, back: RoomId, back_part: Part = :body }
 
-// The outline's plane faces the front room.
-pub data Portal { outline: Polygon, front: RoomId, back: RoomId }
+// The part of one of its two rooms that the portal is in.
+pub fn Portal.part_in(self, room: RoomId) -> Part {
+  if room == @front { :body } else { @back_part }
+}
 
 // The portal's plane, turned toward one of its two rooms.
 pub fn Portal.plane_facing(self, room: RoomId) -> Plane {
@@ -57,7 +62,7 @@ pub fn Layout.new(tolerance: Tolerance) -> Layout {
 
 pub fn Layout.add_room(edit self, take body: Body) -> RoomId {
   if body is :plan(_) { @is_all_convex = false }
-  @rooms.push(Room { body, portals: [] })
+  @rooms.push(Room { shape: Shape { body }, portals: [] })
   RoomId(@rooms.size - 1)
 }
 
@@ -74,8 +79,66 @@ pub fn Layout.add_portal(edit self, one: RoomId, other: RoomId, corners: [Point]
   if one == other or max(as_given, swapped) <= least_fit { fail Problem.not_between_rooms }
 
   (front, back) = if as_given >= swapped { (one, other) } else { (other, one) }
+  @join(Portal { outline, front, back })
+}
+
+pub fn Layout.add_doorway(
+  edit self,
+  one: RoomId,
+  other: RoomId,
+  corners: [Point],
+  thickest: F64,
+) -> PortalId {
+  claim if fails { identical(self, old self) }
+
+  if not (thickest >= 0.0) { fail Problem.bad_thickness }
+
+  opening = Polygon(corners, @tolerance)
+  walls = @walls_under(one, corners, opening)
+  if one == other { fail Problem.not_between_rooms }
+  if not @rooms[other].shape.body.walls_under(corners, opening, @tolerance).is_empty() {
+    return @add_portal(one, other, corners)
+  }
+
+  (recess, inward) = @recess_behind(opening, walls, other, thickest)
+  for room in [one, other] {
+    if @rooms[room].shape.recesses.any(near => near.touches(recess, @tolerance)) {
+      fail Problem.touches_recess
+    }
+  }
+
+  back_part = Part.recess(@rooms[other].shape.recesses.size)
+  @is_all_convex = false
+  @rooms[other].shape.recesses.push(recess)
+  @join(Portal { outline: opening.turned_toward(inward), front: one, back: other, back_part })
+}
+
+// Tries each wall that an opening is in, the best fit first. Returns that wall's normal too.
+fn Layout.recess_behind(
+  self,
+  opening: Polygon,
+  walls: [Plane],
+  room: RoomId,
+  thickest: F64,
+) -> (Recess, Point) fails Problem {
+  fits = walls.map(wall => (wall.normal.dot(opening.plane.normal).abs(), wall.normal))
+  for (fit, inward) in fits.sorted_by(each => -each.0) {
+    if fit > least_fit
+        and Recess.toward(@rooms[room].shape.body, opening, -inward, thickest, @tolerance)
+          is some(recess) {
+      return (recess, inward)
+    }
+  }
+
+  fail :misses_room
+}
+
+fn Layout.join(edit self, take portal: Portal) -> PortalId {
+  proved require portal.front != portal.back
+
   id = PortalId(@portals.size)
-  @portals.push(Portal { outline, front, back })
+  (front, back) = (portal.front, portal.back)
+  @portals.push(portal)
   @rooms[front].portals.push(id)
   @rooms[back].portals.push(id)
   id
@@ -83,7 +146,7 @@ pub fn Layout.add_portal(edit self, one: RoomId, other: RoomId, corners: [Point]
 
 fn Layout.walls_under(self, room: RoomId, corners: [Point], outline: Polygon) -> List<Plane>
     fails Problem {
-  walls = @rooms[room].body.walls_under(corners, outline, @tolerance)
+  walls = @rooms[room].shape.body.walls_under(corners, outline, @tolerance)
   if walls.is_empty() { fail :not_on_wall }
   walls
 }
@@ -95,30 +158,43 @@ fn best_fit(walls: [Plane], normal: Point) -> F64 {
 // The walls of one of its rooms that a portal is in. There are several if a wall has several faces.
 pub fn Layout.walls_around(self, portal: PortalId, room: RoomId) -> List<Plane> {
   inward = @portals[portal].plane_facing(room).normal
-  @rooms[room].body.walls_around(@portals[portal].outline.corners, inward, @tolerance)
+  body = @body_of(room, @portals[portal].part_in(room))
+  body.walls_around(@portals[portal].outline.corners, inward, @tolerance)
 }
 
-pub fn Layout.is_convex(self, room: RoomId) -> Bool { @rooms[room].is_convex() }
+pub fn Layout.body_of(self, room: RoomId, part: Part) -> read Body {
+  @rooms[room].shape.body_of(part)
+}
+
+pub fn Layout.is_convex(self, room: RoomId) -> Bool { @rooms[room].shape.is_convex() }
 
 pub fn Layout.convex_shape(self, room: RoomId) -> Frozen<Polyhedron>? {
-  if @is_convex(room) and @rooms[room].body is :convex(shape) { shape } else { none }
+  if @is_convex(room) and @rooms[room].shape.body is :convex(shape) { shape } else { none }
 }
 
 // The most portals that a straight line can pass. It can't come back to a convex room, or to any
 // portal.
 pub fn Layout.longest_route(self) -> Int {
   claim result >= @rooms.size
-  claim every room in @rooms { room.is_convex() or result >= @portals.size }
+  claim every room in @rooms { room.shape.is_convex() or result >= @portals.size }
 
   if @is_all_convex { @rooms.size } else { max(@rooms.size, @portals.size) }
 }
 
 pub fn Layout.holds(self, room: RoomId, point: Point) -> Bool {
-  claim if result and @rooms[room].body is :convex(shape) {
+  claim if result and @convex_shape(room) is some(shape) {
     every wall in shape.walls { wall.depth(point) >= -@tolerance }
   }
 
-  @rooms[room].body.holds(point, @tolerance)
+  @rooms[room].shape.holds(point, @tolerance)
+}
+
+pub fn Layout.part_holds(self, room: RoomId, part: Part, point: Point) -> Bool {
+  @rooms[room].shape.part_holds(part, point, @tolerance)
+}
+
+pub fn Layout.depth(self, room: RoomId, point: Point) -> F64 {
+  @rooms[room].shape.depth(point, @tolerance)
 }
 
 // A position may be outside a room by the tolerance, and so may a portal, so the margin is twice
@@ -130,12 +206,12 @@ pub fn Layout.is_in_doorway(self, portal: PortalId, point: Point) -> Bool {
 
 // Of the rooms that hold the point, returns the one that it's deepest inside, or the first of
 // those.
-pub fn Layout.best_room(self, rooms: [RoomId], point: Point) -> RoomId? {
+fn Layout.best_room(self, rooms: [RoomId], point: Point) -> RoomId? {
   claim if result is some(room) { @holds(room, point) and rooms.has(room) }
   claim (result is none) == every room in rooms { not @holds(room, point) }
 
   holders = rooms.filter(room => @holds(room, point))
-  holders.max_by(room => @rooms[room].body.depth(point))
+  holders.max_by(room => @depth(room, point))
 }
 
 // Chooses among all the rooms that hold the point, and prefers those that have it in a doorway. A

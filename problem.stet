@@ -11,6 +11,9 @@ pub type Problem =
   | holes_touch
   | not_on_wall
   | not_between_rooms
+  | bad_thickness
+  | misses_room
+  | touches_recess
   | bad_direction
   | bad_field_of_view
 
@@ -27,6 +30,10 @@ pub Problem is Shown {
       :holes_touch => "two holes overlap or touch"
       :not_on_wall => "the portal isn't within the tolerance of a wall of each room"
       :not_between_rooms => "both rooms are on the same side of the portal"
+      :bad_thickness => "the thickest that a wall may be has to be 0 or more"
+      :misses_room =>
+        "the doorway doesn't all land on one wall of the second room, within the thickness"
+      :touches_recess => "the doorway's recess would touch another of either room"
       :bad_direction => "forward and up have to be finite, and neither zero nor parallel"
       :bad_field_of_view =>
         "the angle has to be between 0 and pi, and the aspect positive and finite"

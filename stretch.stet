@@ -23,7 +23,7 @@ pub data Stretch {
 }
 
 pub fn stretches(layout: Layout, camera: Camera, beam: Beam) -> List<Stretch> {
-  :plan(shape) = layout.rooms[beam.room].body else panic("the room isn't convex")
+  :plan(shape) = layout.rooms[beam.room].shape.body else panic("the room isn't convex")
   near = beam.entry.map(id => layout.portals[id].plane_facing(beam.room))
   found = match beam.entry {
     some(id) => {
@@ -63,7 +63,7 @@ pub fn Stretch.parts_of(
   margin = 2.0 * layout.tolerance + outline.warp
   if @near is some(near) and near.depth(camera.eye + middle(whole)) < -margin { return [] }
 
-  :plan(shape) = layout.rooms[@room].body else return [whole]
+  :plan(shape) = layout.rooms[@room].shape.body else return [whole]
   unhidden(shape, camera.eye, @wedges, whole, margin, flank => some(Side.flank(@room, flank)))
 }
 
@@ -79,7 +79,7 @@ fn Stretch.patches(self, layout: Layout, eye: Point) -> List<Patch> {
   var planes = @normals.map(normal => Plane { point: eye, normal })
   if @near is some(near) { planes.push(near) }
 
-  :plan(shape) = layout.rooms[@room].body else panic("the room isn't convex")
+  :plan(shape) = layout.rooms[@room].shape.body else panic("the room isn't convex")
   @wedges.filter_map(wedge => {
     flanks =
       [wedge.right, wedge.left].map(flank => Plane { point: eye, normal: flank.normal(shape, eye) })

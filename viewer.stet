@@ -6,22 +6,34 @@ import ./geometry/extrusion { Extrusion }
 import ./geometry/passage { Exit, exit_from }
 import ./geometry/polyhedron { Polyhedron }
 import ./geometry/segment { Segment }
+import ./geometry/shape { Part }
 import ./layout { Layout, PortalId, RoomId }
 
 // Use a viewer only with the space that it came from.
-pub type Viewer { pub readonly room: RoomId, pub readonly position: Point }
+pub type Viewer {
+  pub readonly room: RoomId,
+  pub readonly position: Point,
 
-// Places a viewer in whichever of these rooms the position is deepest inside.
-internal fn Viewer.place(layout: Layout, rooms: [RoomId], position: Point) -> Viewer? {
+  // A recess may lie along another wall of its room, and the position alone wouldn't say which side
+  // of that they're on.
+  internal readonly part: Part,
+}
+
+pub Viewer is Equal {
+  fn equals(self, other: Viewer) -> Bool { @room == other.room and @position == other.position }
+}
+
+internal fn Viewer.place(layout: Layout, room: RoomId, position: Point) -> Viewer? {
+  claim (result is not none) == layout.holds(room, position)
   claim if result is some(viewer) {
-    rooms.has(viewer.room)
-      and layout.holds(viewer.room, position)
-      and identical(viewer.position, position)
+    viewer.room == room and viewer.is_in(layout) and identical(viewer.position, position)
   }
 
-  claim (result is none) == every room in rooms { not layout.holds(room, position) }
+  Viewer { room, position, part: try layout.rooms[room].shape.part_at(position, layout.tolerance) }
+}
 
-  Viewer { room: try layout.best_room(rooms, position), position }
+internal spec fn Viewer.is_in(self, layout: Layout) -> Bool {
+  layout.holds(@room, @position) and layout.part_holds(@room, @part, @position)
 }
 
 // How a move ended.
@@ -29,9 +41,12 @@ pub type Move = arrived | stopped_by_wall | stopped_by_portal(PortalId)
 
 // Moves straight toward a position, as far as walls and shut portals allow.
 internal fn Viewer.move(edit self, layout: Layout, shut: Set<PortalId>, to: Point) -> Move {
-  claim identical(self, old self) or layout.holds(@room, @position)
+  claim identical(self, old self) or @is_in(layout)
   claim if result is :arrived { identical(@position, to) }
-  claim if layout.is_convex(old @room) and layout.holds(old @room, to) { result is :arrived }
+  claim if layout.is_convex(old @room) and layout.part_holds(old @room, old @part, to) {
+    result is :arrived
+  }
+
   claim if result is :stopped_by_portal(id) {
     shut.has(id) and layout.rooms[@room].portals.has(id) and layout.is_in_doorway(id, @position)
   }
@@ -41,10 +56,10 @@ internal fn Viewer.move(edit self, layout: Layout, shut: Set<PortalId>, to: Poin
   }
 
   segment = Segment { from: @position, to }
-  legs = legs_along(layout, shut, @room, segment)
-  rooms = legs.filter(leg => leg.exit is none).map(leg => leg.room)
-  if Viewer.place(layout, rooms, to) is some(arrived) {
-    self = arrived
+  legs = legs_along(layout, shut, @room, @part, segment)
+  arrivals = legs.filter(leg => leg.exit is none and layout.part_holds(leg.room, leg.part, to))
+  if arrivals.max_by(leg => layout.depth(leg.room, to)) is some(leg) {
+    self = Viewer { room: leg.room, position: to, part: leg.part }
     return :arrived
   }
 
@@ -52,9 +67,9 @@ internal fn Viewer.move(edit self, layout: Layout, shut: Set<PortalId>, to: Poin
   var farthest = 0.0
   for leg in legs {
     for fraction in leg.stops(layout, shut, segment) {
-      if fraction >= farthest
-          and Viewer.place(layout, [leg.room], segment.at(fraction)) is some(stopped) {
-        self = stopped
+      position = segment.at(fraction)
+      if fraction >= farthest and layout.part_holds(leg.room, leg.part, position) {
+        self = Viewer { room: leg.room, position, part: leg.part }
         farthest = fraction
       }
     }
@@ -74,9 +89,10 @@ fn Viewer.is_up_against(self, layout: Layout, portal: PortalId, to: Point) -> Bo
     and layout.walls_around(portal, @room).any(wall => wall.depth(to) < -layout.tolerance)
 }
 
-// One stay of a segment in a room.
+// One stay of a segment in one part of a room.
 data Leg {
   room: RoomId,
+  part: Part,
 
   // How much of the segment comes before it.
   entry: F64,
@@ -85,32 +101,45 @@ data Leg {
   exit: Exit?,
 }
 
-fn Leg.new(layout: Layout, segment: Segment, room: RoomId, entry: F64) -> Leg {
-  exit = match layout.rooms[room].body {
+fn Leg.new(layout: Layout, segment: Segment, room: RoomId, part: Part, entry: F64) -> Leg {
+  exit = match layout.body_of(room, part) {
     :convex(_) => none
     :plan(shape) => exit_from(shape, segment, entry, layout.tolerance)
   }
 
-  Leg { room, entry, exit }
+  Leg { room, part, entry, exit }
 }
 
 // What tells two legs apart. A segment can come back to a floor plan, so there the way in counts.
-data Visit { room: RoomId, by: PortalId? }
+data Visit { room: RoomId, part: Part, by: Gate? }
+type Gate = portal(PortalId) | mouth(Size)
+
+fn Visit.new(layout: Layout, room: RoomId, part: Part, by: Gate) -> Visit {
+  Visit { room, part, by: if layout.body_of(room, part) is :plan(_) { by } else { none } }
+}
 
 // The legs of a segment. Where it touches the frames of several portals at once, as it does at a
 // corner, each is followed, since some may lead nowhere.
-fn legs_along(layout: Layout, shut: Set<PortalId>, start: RoomId, segment: Segment) -> List<Leg> {
-  claim result.size > 0 and result[0].room == start
-  claim if layout.is_convex(start) { result[0].exit is none }
+fn legs_along(
+  layout: Layout,
+  shut: Set<PortalId>,
+  start: RoomId,
+  start_part: Part,
+  segment: Segment,
+) -> List<Leg> {
+  claim result.size > 0 and result[0].room == start and result[0].part == start_part
+  claim if layout.body_of(start, start_part) is :convex(_) { result[0].exit is none }
   claim every group: Set<RoomId> {
     if layout.is_sealed(shut, group) and group.has(start) {
       every leg in result { group.has(leg.room) }
     }
   }
 
-  var legs: List<Leg> = [Leg(layout, segment, start, 0.0)]
-  var visits = Set.of([Visit { room: start, by: none }])
-  for at in 0..layout.rooms.size + 2 * layout.portals.size {
+  var legs: List<Leg> = [Leg(layout, segment, start, start_part, 0.0)]
+  var visits = Set.of([Visit { room: start, part: start_part, by: none }])
+
+  // A portal adds at most a visit to each room, one to its recess and one from that to the body.
+  for at in 0..layout.rooms.size + 4 * layout.portals.size {
     invariant every group: Set<RoomId> {
       if layout.is_sealed(shut, group) and group.has(start) {
         every each_leg in legs { group.has(each_leg.room) }
@@ -121,15 +150,40 @@ fn legs_along(layout: Layout, shut: Set<PortalId>, start: RoomId, segment: Segme
 
     leg = copy legs[at]
     for id in layout.rooms[leg.room].portals {
-      if not shut.has(id) and leg.exit_by(layout, segment, id) is some(exit) {
+      if leg.may_use(layout, shut, id) and leg.exit_by(layout, segment, id) is some(exit) {
         room = layout.portals[id].room_beyond(leg.room)
-        by = if layout.is_convex(room) { none } else { some(id) }
-        if visits.put(Visit { room, by }) { legs.push(Leg(layout, segment, room, exit)) }
+        part = layout.portals[id].part_in(room)
+        if visits.put(Visit(layout, room, part, :portal(id))) {
+          legs.push(Leg(layout, segment, room, part, exit))
+        }
+      }
+    }
+
+    for number in 0..layout.rooms[leg.room].shape.recesses.size {
+      if leg.meets_mouth(layout, segment, number) is some(exit) {
+        part = if leg.part is :body { Part.recess(number) } else { Part.body }
+        if visits.put(Visit(layout, leg.room, part, :mouth(number))) {
+          legs.push(Leg(layout, segment, leg.room, part, exit))
+        }
       }
     }
   }
 
   legs
+}
+
+fn Leg.may_use(self, layout: Layout, shut: Set<PortalId>, portal: PortalId) -> Bool {
+  not shut.has(portal) and layout.portals[portal].part_in(@room) == @part
+}
+
+// How much of the segment comes before it's in a recess's mouth, if the leg gets there. It needn't
+// pass through, since it's in the same room either way.
+fn Leg.meets_mouth(self, layout: Layout, segment: Segment, recess: Size) -> F64? {
+  if @part != :body and @part != :recess(recess) { return none }
+
+  threshold = layout.rooms[@room].shape.recesses[recess].threshold
+  span = try segment.span_within(threshold, layout.tolerance, @entry)
+  if @exit is some(exit) and exit.fraction < span.start { none } else { span.start }
 }
 
 // How much of the segment comes before it leaves a room by a portal, if it does. Rough rooms don't
@@ -155,7 +209,7 @@ fn Leg.exit_by(self, layout: Layout, segment: Segment, portal: PortalId) -> F64?
 // the portal may be farther behind that than the room holds.
 fn Leg.ends_before(self, layout: Layout, segment: Segment, id: PortalId, fraction: F64) -> Bool {
   exit = @exit else return false
-  :plan(shape) = layout.rooms[@room].body else panic("only a floor plan has an exit")
+  :plan(shape) = layout.body_of(@room, @part) else panic("only a floor plan has an exit")
   if fraction <= exit.fraction { return false }
 
   (portal, end) = (layout.portals[id], segment.at(exit.fraction))
@@ -176,8 +230,8 @@ fn ends_behind(segment: Segment, wall: Plane, tolerance: Tolerance) -> Bool {
 // open doorway and meet another wall before it's through, so the doorway's own wall mustn't stop
 // it.
 fn Leg.stops(self, layout: Layout, shut: Set<PortalId>, segment: Segment) -> List<F64> {
-  doors = layout.rooms[@room].portals.filter(id => not shut.has(id))
-  match layout.rooms[@room].body {
+  doors = layout.rooms[@room].portals.filter(id => @may_use(layout, shut, id))
+  match layout.body_of(@room, @part) {
     :convex(shape) => @stops_in_convex(layout, segment, shape, doors)
     :plan(shape) => @stops_in_plan(layout, segment, shape, doors)
   }

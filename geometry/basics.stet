@@ -27,6 +27,8 @@ pub data Plane { point: Point, normal: Point }
 // The distance from the plane, which is positive on the side that the normal points to.
 pub fn Plane.depth(self, point: Point) -> F64 { @normal.dot(point - @point) }
 
+pub fn Plane.way_from(self, point: Point) -> Point { @normal * -@depth(point) }
+
 pub fn Plane.flipped(self) -> Plane { Plane { point: @point, normal: -@normal } }
 
 pub fn Plane.turned_toward(self, direction: Point) -> Plane {

@@ -43,6 +43,16 @@ pub fn Body.depth(self, point: Point) -> F64 {
   }
 }
 
+// The shortest way from a point to each wall. Where a wall is only known by its plane, the way may
+// end outside the room.
+pub fn Body.ways_to_walls(self, point: Point) -> List<Point> {
+  match self {
+    :convex(shape) => shape.walls.map(wall => wall.way_from(point))
+    :plan(shape) => shape.walls.map(wall => wall.way_from(point))
+      + [shape.floor.way_from(point), shape.ceiling.way_from(point)]
+  }
+}
+
 // The walls that all of a polygon is on, to within the tolerance. A narrow portal beside a corner
 // is on several, and so is one in a thin room. `corners` are those that the polygon was made from.
 pub fn Body.walls_under(

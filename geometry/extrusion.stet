@@ -132,7 +132,7 @@ pub fn Wall.skin_holds(self, point: Point) -> Bool {
 // The shortest way from a point to the wall, in the plan.
 pub fn Wall.way_from(self, point: Point) -> Point {
   ahead = @along.dot(point - @plane.point)
-  @along * (ahead.clamp(0.0, @length) - ahead) - @plane.normal * @plane.depth(point)
+  @along * (ahead.clamp(0.0, @length) - ahead) + @plane.way_from(point)
 }
 
 pub fn Wall.distance(self, point: Point) -> F64 { @way_from(point).length() }

@@ -61,6 +61,11 @@ pub fn Polygon.distance_outside(self, point: Point) -> F64 {
   distance
 }
 
+// Turns the plane to face a direction. The corners stay in the same order.
+pub fn Polygon.turned_toward(take self, direction: Point) -> Polygon {
+  Polygon { ..self, plane: @plane.turned_toward(direction) }
+}
+
 pub fn Polygon.middle(self) -> Point {
   var sum = Point.zero()
   for corner in @corners { sum += corner - @corners[0] }

@@ -112,7 +112,7 @@ pub fn Recess.distance(self, point: Point) -> F64 {
   var nearest = F64.infinity()
   for edge in @edges { nearest = min(nearest, edge.distance(point)) }
   for wall in @walls {
-    foot = point - wall.normal * wall.depth(point)
+    foot = point + wall.way_from(point)
     is_on_wall =
       @landing.depth(foot) <= 0.0 and @walls.all(other => other == wall or other.depth(foot) >= 0.0)
     if is_on_wall { nearest = min(nearest, wall.depth(point).abs()) }

@@ -1,0 +1,154 @@
+// Doorways through thick walls.
+
+import doorways { Point, PortalId, Space, point }
+import ./scenes { Scene, flat, rectangle, x_door, y_door }
+
+const rise = point(0.0, 0.0, 3.0)
+const corridor_floor = rectangle(0.0, 0.0, 20.0, 2.0)
+const opening = y_door(2.2, 1.0, 1.9, high: 2.1)
+
+// An office, and then a corridor to the south of it.
+fn offices(floor: [Point] = corridor_floor) -> Scene {
+  var space = Space()
+  office = space.add_box(point(0.0, 2.2, 0.0), point(4.0, 7.0, 3.0))
+  corridor = space.add_floor_plan(floor, [], rise)
+  Scene { space, rooms: [office, corridor], doors: [] }
+}
+
+fn Scene.add(edit self, corners: [Point], thickest: F64 = 0.5) -> PortalId {
+  @space.add_doorway(@rooms[0], @rooms[1], corners, thickest)
+}
+
+// The corridor is convex, or turns a corner far from the door.
+const corridor_floors: List<List<Point>> = [
+  corridor_floor,
+  flat([(0.0, 0.0), (22.0, 0.0), (22.0, 9.0), (20.0, 9.0), (20.0, 2.0), (0.0, 2.0)]),
+]
+
+test "a recess is part of the second room, and its sides stop a move" {
+  var scene = offices(each(corridor_floors))
+  door = scene.add(opening)
+  expect Int(door) == 0
+  expect scene.space.room_at(point(1.5, 2.1, 1.0)) == scene.rooms[1]
+  expect scene.space.room_at(point(3.0, 2.1, 1.0)) is none
+  expect scene.moves(
+    point(1.5, 2.1, 1.0),
+    point(3.0, 2.1, 1.0),
+    :stopped_by_wall,
+    point(1.9, 2.1, 1.0),
+    1,
+  )
+
+  (outside, inside, end) = (point(1.5, 1.0, 1.0), point(1.5, 4.0, 1.0), point(1.5, 2.2, 1.0))
+  expect scene.arrives(outside, inside, 0) and scene.arrives(inside, outside, 1)
+  scene.space.set_open(door, false)
+  expect scene.moves(outside, inside, :stopped_by_portal(door), end, 1)
+  expect scene.moves(inside, outside, :stopped_by_portal(door), end, 0)
+}
+
+test "a viewer can slide along the wall, past a recess or out of its mouth" {
+  var scene = offices(each(corridor_floors))
+  _ = scene.add(opening)
+  y = 2.0 + each(0.0, 9e-5, -9e-5)
+  expect scene.arrives(point(each(0.5, 1.5), y, 1.0), point(9.0, y, 1.0), 1)
+}
+
+test "a viewer from before a doorway was added can walk through it" {
+  var scene = offices(), viewer = scene.viewer(point(1.5, each(1.0, 2.0), 1.0))
+  _ = scene.add(opening)
+  expect viewer == scene.viewer(viewer.position)
+  expect scene.space.move(edit viewer, point(1.5, 4.0, 1.0)) == :arrived
+    and viewer.room == scene.rooms[0]
+}
+
+test "a doorway has to land on the second room, within the thickness" {
+  var scene = offices(), short = offices(rectangle(0.0, 0.0, 1.5, 2.0))
+  expect scene.add(opening, 0.1) fails :misses_room
+  expect scene.add(opening, each(-1.0, F64.nan())) fails :bad_thickness
+  expect short.add(opening) fails :misses_room
+  expect scene.add(y_door(2.1, 1.0, 1.9)) fails :not_on_wall
+  expect scene.add(y_door(7.0, 1.0, 1.9), 9.0) fails :misses_room
+  expect scene.space.add_doorway(
+    scene.rooms[0],
+    scene.rooms[0],
+    opening,
+    9.0,
+  ) fails :not_between_rooms
+  expect scene.space.room_at(point(1.5, 2.1, 1.0)) is none and Int(scene.add(opening, 0.2)) == 0
+}
+
+test "a recess mustn't touch another of either room" {
+  var scene = offices()
+  _ = scene.add(opening)
+  expect scene.add(y_door(2.2, 1.9, 2.8, high: 2.1)) fails :touches_recess
+  expect scene.space.add_doorway(
+    scene.rooms[1],
+    scene.rooms[0],
+    y_door(2.0, 1.9, 2.8),
+    0.5,
+  ) fails :touches_recess
+  expect scene.space.room_at(point(2.5, 2.1, 1.0)) is none
+  expect Int(scene.add(y_door(2.2, 2.0, 2.9, high: 2.1))) == 1
+}
+
+test "the second room's wall needn't be parallel" {
+  var scene = offices(flat([(0.0, 0.0), (4.0, 0.0), (4.0, 2.0), (0.0, 1.6)]))
+  expect scene.add(opening, 0.45) fails :misses_room
+  expect scene.add(opening, 0.6) succeeds
+  expect scene.space.room_at(point(1.1, 1.8, 1.0)) == scene.rooms[1]
+}
+
+test "where the rooms touch, a doorway is just a portal, which may touch another" {
+  var scene = offices(rectangle(0.0, 0.0, 20.0, 2.2 + each(0.0, 9e-5, -9e-5)))
+  expect scene.add(opening, 0.0) succeeds and scene.add(opening) succeeds
+  expect scene.arrives(point(1.5, 1.0, 1.0), point(1.5, 4.0, 1.0), 0)
+}
+
+test "a recess's sides take no portals and no doorways" {
+  var scene = offices()
+  _ = scene.add(opening)
+  (corridor, side) = (scene.rooms[1], x_door(1.9, 2.05, 2.15))
+  duct = scene.space.add_box(point(1.9, 2.0, 0.0), point(3.0, 2.2, 3.0))
+  expect scene.space.add_portal(corridor, duct, side) fails :not_on_wall
+  expect scene.space.add_doorway(corridor, duct, side, 0.5) fails :not_on_wall
+  expect scene.space.add_doorway(duct, corridor, side, 0.5) fails :misses_room
+  expect scene.space.add_portal(scene.rooms[0], corridor, opening) fails :not_on_wall
+}
+
+test "a doorway may go through a floor, either way" {
+  var scene = offices(each(corridor_floors))
+  loft = scene.space.add_box(point(0.0, 0.0, 3.3), point(9.0, 9.0, 6.0))
+  (one, other, z) = each((loft, scene.rooms[1], 3.3), (scene.rooms[1], loft, 3.0))
+  _ = scene.space.add_doorway(one, other, rectangle(5.0, 0.0, 6.0, 1.0, z), 0.5)
+  expect scene.space.room_at(point(5.5, 0.5, 3.1)) == other
+  expect scene.arrives(point(5.5, 0.5, 1.0), point(5.5, 0.5, 4.0), 2)
+}
+
+// The office stands in the crook of an L, and the doorway's side lies along the L's other wall.
+fn in_crook() -> Scene {
+  var scene =
+    offices(flat([(-2.0, 0.0), (9.0, 0.0), (9.0, 2.0), (0.0, 2.0), (0.0, 9.0), (-2.0, 9.0)]))
+  _ = scene.add(y_door(2.2, 0.0, 1.0))
+  scene
+}
+
+test "a wall that a recess lies along stays solid" {
+  scene = in_crook()
+  (from, to) = each((-1.0, 0.5), (0.5, -1.0))
+  var viewer = scene.viewer(point(from, 2.1, 1.0))
+  for _ in 0..2 {
+    expect scene.space.move(edit viewer, point(to, 2.1, 1.0)) == :stopped_by_wall
+    expect viewer.position.x.abs() < 1e-15
+  }
+}
+
+test "a recess's mouth isn't a wall, for how deep a position is" {
+  // The nearest wall is the end of the recess.
+  var scene = offices(each(corridor_floors))
+  _ = scene.add(opening)
+  (y, depth) = each((1.9, 0.3), (2.0, 0.2), (2.1, 0.1))
+  (spot, slack) = (point(1.45, y, 1.0), each(0.01, -0.01))
+  reach = point(1.0, 1.0, 1.0) * (depth + slack)
+  rival = scene.space.add_box(spot - reach, spot + reach)
+  expect scene.space.room_at(spot) == if slack > 0.0 { rival } else { scene.rooms[1] }
+}
