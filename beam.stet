@@ -3,6 +3,7 @@
 import ./geometry/basics { Plane, Point }
 import ./geometry/clipping { Corner, clip, grazing, positions, side_through }
 import ./geometry/polygon { Polygon }
+import ./geometry/shape { Part }
 import ./geometry/wedges { Flank }
 import ./layout { Layout, PortalId, RoomId }
 import ./stretch { Stretch, stretches }
@@ -22,6 +23,8 @@ pub spec fn Camera.looks_out_of_doorway(self, layout: Layout, room: RoomId, id: 
 pub type Side =
   // An edge of a portal, by its number.
   | frame(PortalId, Size)
+  // An edge of a recess's mouth, by the numbers of the recess and the edge.
+  | mouth(RoomId, Size, Size)
   // A corner of a floor plan.
   | flank(RoomId, Flank)
 
@@ -29,6 +32,7 @@ pub type Side =
 // sides.
 pub data Beam {
   room: RoomId,
+  part: Part,
   sides: List<Side>,
 
   // The portal that they come in by. It's none if they start at the eye, and in a convex room,
@@ -41,6 +45,10 @@ pub fn Beam.normals(self, layout: Layout, eye: Point) -> List<Point> {
   @sides.map(side => match side {
     :frame(portal, edge) => {
       outline = layout.portals[portal].outline
+      side_through(eye, outline.plane, outline.edges[edge])
+    }
+    :mouth(room, recess, edge) => {
+      outline = layout.rooms[room].shape.recesses[recess].mouth
       side_through(eye, outline.plane, outline.edges[edge])
     }
     :flank(room, flank) => {
@@ -155,6 +163,7 @@ fn cross_in_parts(
   portal = layout.portals[id]
   plane = portal.plane_facing(beam.room)
   parts = all.flat_map(stretch => {
+    if stretch.part != portal.part_in(beam.room) { return [] }
     stretch.parts_of(layout, camera, portal.outline, plane, edge => :frame(id, edge))
   })
 
@@ -170,7 +179,7 @@ fn cross_at_eye(layout: Layout, camera: Camera, beam: Beam, id: PortalId) -> Cro
   into = layout.portals[id].room_beyond(beam.room)
   Crossing {
     opening: Opening { portal: id, from: beam.room, into, outline: :around_eye },
-    beam: Beam { room: into, sides: beam.sides },
+    beam: Beam { room: into, part: layout.portals[id].part_in(into), sides: beam.sides },
   }
 }
 
@@ -186,7 +195,12 @@ fn cross_through(
   entry = if layout.is_convex(into) { none } else { some(id) }
   Crossing {
     opening: Opening { portal: id, from, into, outline },
-    beam: Beam { room: into, sides: corners.filter_map(corner => corner.side), entry },
+    beam: Beam {
+      room: into,
+      part: layout.portals[id].part_in(into),
+      sides: corners.filter_map(corner => corner.side),
+      entry,
+    },
   }
 }
 

@@ -223,7 +223,7 @@ pub fn Space.look(self, viewer: Viewer, view: View) -> Sight {
 
 internal fn Space.search(self, viewer: Viewer, view: View) -> Search {
   camera = Camera { eye: viewer.position, view }
-  Search { layout: @layout, shut: @shut, camera, start: viewer.room }
+  Search { layout: @layout, shut: @shut, camera, start: viewer.room, part: viewer.part }
 }
 
 // Whether a viewer is in the room that they're said to be in, to within the tolerance.

@@ -19,7 +19,7 @@ pub fn shutting_adds_no_room(space: Space, portal: PortalId, viewer: Viewer, vie
 
 proof fn shutting_adds_no_beam(open: Search, closed: Search, portals: Int) {
   require identical(open.layout, closed.layout), identical(open.camera, closed.camera)
-  require open.start == closed.start
+  require open.start == closed.start, open.part == closed.part
   require every id: PortalId {
     if open.shut.has(id) { closed.shut.has(id) }
   }
@@ -40,7 +40,7 @@ pub fn doorway_shows_both_rooms(
   view: View,
 ) -> Bool {
   spec search = space.search(viewer, view)
-  spec own = Beam { room: viewer.room, sides: [] }
+  spec own = Beam { room: viewer.room, part: viewer.part, sides: [] }
   spec looks_across = space.joins(portal, viewer.room, other)
     and space.is_open(portal)
     and search.camera.looks_out_of_doorway(search.layout, viewer.room, portal)

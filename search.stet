@@ -1,10 +1,17 @@
 // Follows the view through open portals, as far as it goes.
 
 import ./beam { Beam, Camera, Opening, crossings }
+import ./geometry/shape { Part }
 import ./layout { Layout, PortalId, RoomId }
 
 // One look: from where, and with which portals shut.
-pub data Search { layout: read Layout, shut: read Set<PortalId>, camera: Camera, start: RoomId }
+pub data Search {
+  layout: read Layout,
+  shut: read Set<PortalId>,
+  camera: Camera,
+  start: RoomId,
+  part: Part,
+}
 
 pub data Found {
   // In order of how many portals they've passed.
@@ -40,7 +47,7 @@ pub spec fn Search.has_openings(self, found: Found) -> Bool {
 }
 
 spec fn Search.is_first(self, beam: Beam) -> Bool {
-  beam.room == @start and beam.sides.size == 0 and beam.entry is none
+  beam.room == @start and beam.part == @part and beam.sides.size == 0 and beam.entry is none
 }
 
 // Whether the view gives rise to a beam, by passing at most this many open portals.
@@ -64,7 +71,7 @@ pub fn Search.run(self) -> Found {
   claim @has_openings(result)
 
   var found = Found { beams: Set(), openings: [] }, done = 0
-  found.beams.put(Beam { room: @start, sides: [] })
+  found.beams.put(Beam { room: @start, part: @part, sides: [] })
 
   // Each round passes one more portal.
   for round in 0..@layout.longest_route() {

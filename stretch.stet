@@ -1,4 +1,4 @@
-// How a beam gets across a room that isn't convex.
+// How a beam gets across a room that isn't convex, since it has inner corners, holes or recesses.
 
 import ./beam { Beam, Camera, Outlined, Side }
 import ./geometry/basics { Bounds, Plane, Point }
@@ -6,44 +6,123 @@ import ./geometry/body { pierced_walls }
 import ./geometry/clipping { middle }
 import ./geometry/extrusion { Extrusion }
 import ./geometry/polygon { Polygon }
+import ./geometry/shape { Part }
 import ./geometry/wedges { Wedge, unhidden, wedges }
 import ./layout { Layout, PortalId, RoomId }
 
-// The sight lines of a beam, while they're in one room.
+// The sight lines of a beam, while they're in one part of a room.
 pub data Stretch {
   room: RoomId,
+  part: Part,
   sides: List<Side>,
   normals: List<Point>,
 
   // The plane that they come in by, which faces the room. It's none if they start at the eye.
   near: Plane?,
 
-  // What the room's walls leave of them.
+  // What the walls leave of them, if the part is a floor plan.
   wedges: List<Wedge>,
 }
 
+// A straight line may come out of a recess, cross the body and go into another recess, but no more.
 pub fn stretches(layout: Layout, camera: Camera, beam: Beam) -> List<Stretch> {
-  :plan(shape) = layout.rooms[beam.room].shape.body else panic("the room isn't convex")
-  near = beam.entry.map(id => layout.portals[id].plane_facing(beam.room))
-  found = match beam.entry {
+  first = match beam.entry {
     some(id) => {
-      pierced = walls_pierced_by(layout, beam.room, shape, id)
-      wedges(shape, camera.eye, layout.portals[id].outline.corners, pierced, layout.tolerance)
+      portal = layout.portals[id]
+      Stretch.through(layout, camera.eye, beam, portal.outline, portal.plane_facing(beam.room))
     }
-    none => {
-      doors = layout.rooms[beam.room].portals.filter(id => layout.is_in_doorway(id, camera.eye))
-      pierced = doors.flat_map(id => walls_pierced_by(layout, beam.room, shape, id))
-      wedges(shape, camera.eye, [], pierced, layout.tolerance)
+    none => Stretch.from_eye(layout, camera.eye, beam)
+  }
+
+  var all: List<Stretch> = [first]
+  if beam.part is :recess(number) { all += first.past_mouth(layout, camera, number) }
+
+  var ends = List<Stretch>()
+  for body in all {
+    for number in 0..layout.rooms[beam.room].shape.recesses.size {
+      if body.part is :body and beam.part != :recess(number) {
+        ends += body.past_mouth(layout, camera, number)
+      }
     }
   }
 
-  normals = beam.normals(layout, camera.eye)
-  [Stretch { room: beam.room, sides: beam.sides, normals, near, wedges: found }]
+  all + ends
 }
 
-fn walls_pierced_by(layout: Layout, room: RoomId, shape: Extrusion, id: PortalId) -> List<Size> {
-  portal = layout.portals[id]
-  pierced_walls(shape, portal.outline.corners, portal.plane_facing(room).normal, layout.tolerance)
+fn Stretch.through(layout: Layout, eye: Point, beam: Beam, inlet: Polygon, near: Plane) -> Stretch {
+  found = match layout.body_of(beam.room, beam.part) {
+    :convex(_) => List<Wedge>()
+    :plan(shape) => {
+      pierced = pierced_walls(shape, inlet.corners, near.normal, layout.tolerance)
+      wedges(shape, eye, inlet.corners, pierced, layout.tolerance)
+    }
+  }
+
+  normals = beam.normals(layout, eye)
+  Stretch { room: beam.room, part: beam.part, sides: beam.sides, normals, near, wedges: found }
+}
+
+fn Stretch.from_eye(layout: Layout, eye: Point, beam: Beam) -> Stretch {
+  found = match layout.body_of(beam.room, beam.part) {
+    :convex(_) => List<Wedge>()
+    :plan(shape) =>
+      wedges(shape, eye, [], open_walls_at(layout, beam.room, shape, eye), layout.tolerance)
+  }
+
+  normals = beam.normals(layout, eye)
+  Stretch {
+    room: beam.room,
+    part: beam.part,
+    sides: beam.sides,
+    normals,
+    near: none,
+    wedges: found,
+  }
+}
+
+// The walls of the doorways and the mouths that an eye is in. It may be behind them.
+fn open_walls_at(layout: Layout, room: RoomId, shape: Extrusion, eye: Point) -> List<Size> {
+  var walls = List<Size>()
+  for id in layout.rooms[room].portals {
+    if layout.is_in_doorway(id, eye) {
+      portal = layout.portals[id]
+      walls += pierced_walls(
+        shape,
+        portal.outline.corners,
+        portal.plane_facing(room).normal,
+        layout.tolerance,
+      )
+    }
+  }
+
+  for recess in layout.rooms[room].shape.recesses {
+    if recess.has_in_mouth(eye, layout.tolerance) {
+      walls += pierced_walls(shape, recess.mouth.corners, recess.landing.normal, layout.tolerance)
+    }
+  }
+
+  walls
+}
+
+// What goes on through a recess's mouth, either into the recess or out of it.
+fn Stretch.past_mouth(self, layout: Layout, camera: Camera, number: Size) -> List<Stretch> {
+  recess = layout.rooms[@room].shape.recesses[number]
+  (part, plane) = if @part is :body {
+    (Part.recess(number), recess.landing)
+  } else {
+    (Part.body, recess.landing.flipped())
+  }
+
+  // Like a doorway, a mouth that the eye is in narrows nothing.
+  if @near is none and recess.has_in_mouth(camera.eye, layout.tolerance) {
+    return [Stretch.from_eye(layout, camera.eye, Beam { room: @room, part, sides: @sides })]
+  }
+
+  @parts_of(layout, camera, recess.mouth, plane, edge => :mouth(@room, number, edge))
+    .map(corners => {
+      beam = Beam { room: @room, part, sides: corners.filter_map(corner => corner.side) }
+      Stretch.through(layout, camera.eye, beam, recess.mouth, plane.flipped())
+    })
 }
 
 // Returns the convex parts of an opening that the stretch leaves by. `plane` is the opening's own,
@@ -63,7 +142,7 @@ pub fn Stretch.parts_of(
   margin = 2.0 * layout.tolerance + outline.warp
   if @near is some(near) and near.depth(camera.eye + middle(whole)) < -margin { return [] }
 
-  :plan(shape) = layout.rooms[@room].shape.body else return [whole]
+  :plan(shape) = layout.body_of(@room, @part) else return [whole]
   unhidden(shape, camera.eye, @wedges, whole, margin, flank => some(Side.flank(@room, flank)))
 }
 
@@ -79,11 +158,16 @@ fn Stretch.patches(self, layout: Layout, eye: Point) -> List<Patch> {
   var planes = @normals.map(normal => Plane { point: eye, normal })
   if @near is some(near) { planes.push(near) }
 
-  :plan(shape) = layout.rooms[@room].shape.body else panic("the room isn't convex")
-  @wedges.filter_map(wedge => {
-    flanks =
-      [wedge.right, wedge.left].map(flank => Plane { point: eye, normal: flank.normal(shape, eye) })
-    ends = [shape.walls[wedge.wall].plane, shape.floor, shape.ceiling]
-    Patch { bounds: try wedge.bounds.overlap(shape.bounds), planes: flanks + ends + planes }
-  })
+  match layout.body_of(@room, @part) {
+    :convex(shape) => [Patch { bounds: shape.bounds, planes: shape.walls + planes }]
+    :plan(shape) => @wedges.filter_map(wedge => {
+      flanks = [wedge.right, wedge.left].map(flank => Plane {
+        point: eye,
+        normal: flank.normal(shape, eye),
+      })
+
+      ends = [shape.walls[wedge.wall].plane, shape.floor, shape.ceiling]
+      Patch { bounds: try wedge.bounds.overlap(shape.bounds), planes: flanks + ends + planes }
+    })
+  }
 }

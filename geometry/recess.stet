@@ -126,6 +126,11 @@ pub fn Recess.surrounds(self, point: Point, tolerance: Tolerance) -> Bool {
   @landing.depth(point) <= tolerance and @walls.all(wall => wall.depth(point) >= 0.0)
 }
 
+// Whether an eye is in the mouth. It has a doorway's margin, and more where the mouth is slanted.
+pub fn Recess.has_in_mouth(self, eye: Point, tolerance: Tolerance) -> Bool {
+  @mouth.is_near(eye, 2.0 * tolerance) or @threshold.all(plane => plane.depth(eye) >= -tolerance)
+}
+
 // Whether two recesses overlap, or come within the tolerance of each other.
 pub fn Recess.touches(self, other: Recess, tolerance: Tolerance) -> Bool {
   @bounds.overlap(other.bounds) is not none
@@ -138,12 +143,12 @@ fn Recess.is_met_by(self, edges: [Segment], tolerance: Tolerance) -> Bool {
   edges.any(edge => {
     edge.span_within(faces, 0.0) is not none
       or @distance(edge.from) <= tolerance
-      or @is_mouth_at(edge.from, tolerance)
+      or @opens_at(edge.from, tolerance)
       or @edges.any(own => own.gap(edge) <= tolerance)
   })
 }
 
 // Whether a point is inside the mouth's rim, and within the tolerance of its plane.
-pub fn Recess.is_mouth_at(self, point: Point, tolerance: Tolerance) -> Bool {
+pub fn Recess.opens_at(self, point: Point, tolerance: Tolerance) -> Bool {
   @landing.depth(point).abs() <= tolerance and @mouth.distance_outside(point) == 0.0
 }

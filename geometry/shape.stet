@@ -75,6 +75,5 @@ pub fn Shape.depth(self, point: Point, tolerance: Tolerance) -> F64 {
 
 // Whether a point that's in the plane of one of the body's walls is on what's left of that wall.
 fn Shape.has_wall_at(self, point: Point, tolerance: Tolerance) -> Bool {
-  @body.holds(point, tolerance)
-    and not @recesses.any(recess => recess.is_mouth_at(point, tolerance))
+  @body.holds(point, tolerance) and not @recesses.any(recess => recess.opens_at(point, tolerance))
 }

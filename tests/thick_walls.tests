@@ -1,7 +1,7 @@
 // Doorways through thick walls.
 
 import doorways { Point, PortalId, Space, point }
-import ./scenes { Scene, flat, rectangle, x_door, y_door }
+import ./scenes { Scene, area_into, flat, numbers, rectangle, toward, x_door, y_door }
 
 const rise = point(0.0, 0.0, 3.0)
 const corridor_floor = rectangle(0.0, 0.0, 20.0, 2.0)
@@ -151,4 +151,54 @@ test "a recess's mouth isn't a wall, for how deep a position is" {
   reach = point(1.0, 1.0, 1.0) * (depth + slack)
   rival = scene.space.add_box(spot - reach, spot + reach)
   expect scene.space.room_at(spot) == if slack > 0.0 { rival } else { scene.rooms[1] }
+}
+
+test "a doorway's openings are at the corners that were given, and it shuts there" {
+  var scene = offices(each(corridor_floors))
+  door = scene.add(opening)
+  (eye, niche) = (point(1.5, 1.0, 1.6), point(1.1, 2.1, 1.6))
+  sight = scene.look(eye, toward(0.0, 1.0))
+  expect numbers(sight) == [1, 0] and sight.openings_into(scene.rooms[1]).is_empty()
+  expect area_into(sight, scene.rooms[0]) > 1.0
+  expect sight.openings_into(scene.rooms[0]).all(found => {
+    found.portal == door
+      and found.outline is :clipped(corners)
+      and corners.all(corner => (corner.y - 2.2).abs() < 1e-14)
+  })
+
+  scene.space.set_open(door, false)
+  shut = scene.look(eye, toward(0.0, 1.0))
+  expect numbers(shut) == [1] and shut.might_show_in(scene.rooms[1], niche, niche)
+  expect not shut.might_show(niche - point(0.2, 0.0, 0.0), niche - point(0.2, 0.0, 0.0))
+}
+
+test "a look along a corridor ends on the side of a recess, if that's the corridor's" {
+  var scene = offices(each(corridor_floors))
+  (office, corridor) = (scene.rooms[0], scene.rooms[1])
+  (one, other, y) = each((office, corridor, 2.2), (corridor, office, 2.0))
+  _ = scene.space.add_doorway(one, other, y_door(y, 1.0, 1.9, high: 2.1), 0.5)
+  expect scene.space.room_at(point(1.5, 2.1, 1.0)) == other
+
+  sight = scene.look(point(19.0, 1.0, 1.6), toward(-1.0, 0.0))
+  expect sight.reaches(office) == (other == office) and sight.reaches(corridor)
+  expect not sight.might_show(point(1.0, 3.0, 1.0), point(1.2, 3.2, 1.2))
+  expect sight.might_show_in(other, point(1.0, 2.01, 1.6), point(1.0, 2.01, 1.6))
+}
+
+test "nothing blinks out as the eye passes through a recess" {
+  var scene = offices(each(corridor_floors))
+  _ = scene.add(opening)
+  y = each(2.0, 2.2) + each(1.0, -1.0) * each(0.0, 1e-15, 9e-5, 1.5e-4, 2.1e-4, 1e-2)
+  eye = point(each(1.001, 1.5), y, 1.0)
+  (north, south) = (point(1.5, 6.0, 1.0), point(1.5, 0.5, 1.0))
+  expect scene.look(eye, toward(0.0, 1.0)).might_show(north, north)
+  expect scene.look(eye, toward(0.0, -1.0)).might_show(south, south)
+}
+
+test "a wall that a recess lies along hides what's behind it" {
+  scene = in_crook()
+  var viewer = scene.viewer(point(-1.0, 2.1, 1.0))
+  _ = scene.space.move(edit viewer, point(1.0, 2.1, 1.0))
+  sight = scene.space.look(viewer, toward(1.0, 0.5))
+  expect numbers(sight) == [1] and not sight.might_show(point(0.5, 2.1, 1.0), point(0.5, 2.1, 1.0))
 }
