@@ -102,7 +102,7 @@ fn any_floors(edit rng: Rng, z: F64, is_square: Bool) -> List<List<Point>> {
   floors
 }
 
-fn prism(floor: [Point], rise: Point) -> Room {
+pub fn prism(floor: [Point], rise: Point) -> Room {
   var faces: List<List<Point>> = [copy floor, floor.map(corner => corner + rise)]
   for i, corner in floor {
     next = floor[(i + 1) % floor.size]
