@@ -36,8 +36,8 @@ pub fn wedges(
 ) -> List<Wedge> {
   window = Window(entry.map(corner => room.axes.plot(corner - eye)))
   fan = Fan(room, eye, window)
-  passed = if window.corners.is_empty() { walls_at(room, eye) + pierced } else { copy pierced }
-  ends = fan.ends(room, window, passed)
+  touched = if window.corners.is_empty() { walls_at(room, eye) } else { List<Size>() }
+  ends = fan.ends(room, window, touched, pierced)
 
   // Begin where the wall changes, so that no wedge is cut in two.
   count = ends.size
@@ -66,11 +66,14 @@ pub fn wedges(
   found
 }
 
-// The walls that an eye may be just behind. From a doorway, it may be outside every skin.
+// The walls that an eye is on. From a doorway, it may be outside the room and every skin.
 fn walls_at(room: Extrusion, eye: Point) -> List<Size> {
-  distances = room.walls.map(wall => wall.distance(eye))
-  nearest = distances.min() else panic("a room has walls")
-  room.wall_numbers().filter(i => distances[i] <= 1.5 * nearest or room.walls[i].skin_holds(eye))
+  if not room.plan_holds(eye) {
+    nearest = room.walls.map(wall => wall.distance(eye)).min() else panic("a room has walls")
+    return room.wall_numbers().filter(i => room.walls[i].distance(eye) <= 1.5 * nearest)
+  }
+
+  room.wall_numbers().filter(i => room.walls[i].skin_holds(eye))
 }
 
 // The polygon that the sight lines come in by, in the plan. It has no corners if they start at the
@@ -147,8 +150,16 @@ fn Fan.ray(self, window: Window, slice: Size) -> Vec2<F64>? {
 }
 
 // The wall that each slice ends on. A slice has none if it first meets a wall from behind, or meets
-// no wall, since it isn't in the room then.
-fn Fan.ends(self, room: Extrusion, window: Window, passed: [Size]) -> List<Size?> {
+// no wall, since it isn't in the room then. A wall that the eye touches only ends the slices that
+// would otherwise have none, so that an eye on an inner corner sees round it, whichever side it's
+// on.
+fn Fan.ends(
+  self,
+  room: Extrusion,
+  window: Window,
+  touched: [Size],
+  pierced: [Size],
+) -> List<Size?> {
   count = @corners.size
   var ranks = List.filled(@spots.size, 0)
   for rank, corner in @corners { ranks[corner] = rank }
@@ -156,6 +167,7 @@ fn Fan.ends(self, room: Extrusion, window: Window, passed: [Size]) -> List<Size?
   rays = List.filled_by(count, slice => @ray(window, slice))
   starts = rays.map(ray => ray.map(each => window.start(each)))
   var ends = List<Size?>.filled(count, none), nearest = List.filled(count, F64.infinity())
+  var at_eye = copy ends
   for wall in @walls {
     next = room.walls[wall].next
     (from, to) = (@spots[wall], @spots[next])
@@ -166,12 +178,15 @@ fn Fan.ends(self, room: Extrusion, window: Window, passed: [Size]) -> List<Size?
       0.0 < turn < pi or turn < -pi
     }
 
-    if turn == 0.0 or (not faces_eye and passed.has(wall)) { continue }
+    is_touched = touched.has(wall)
+    if turn == 0.0 or (not faces_eye and (is_touched or pierced.has(wall))) { continue }
 
     (first, last) = if faces_eye { (ranks[wall], ranks[next]) } else { (ranks[next], ranks[wall]) }
     for step in first..if last > first { last } else { last + count } {
       slice = step % count
-      if rays[slice] is some(ray) and starts[slice] is some(start) {
+      if is_touched {
+        at_eye[slice] = wall
+      } else if rays[slice] is some(ray) and starts[slice] is some(start) {
         distance = distance_along(ray, from, to)
         if start < distance < nearest[slice] {
           nearest[slice] = distance
@@ -181,8 +196,9 @@ fn Fan.ends(self, room: Extrusion, window: Window, passed: [Size]) -> List<Size?
     }
   }
 
-  for slice in 1..count {
-    if @angle_after(slice) - @angles[slice] <= blur { ends[slice] = ends[slice - 1] }
+  for slice in 0..count {
+    is_blurred = slice > 0 and @angle_after(slice) - @angles[slice] <= blur
+    ends[slice] = if is_blurred { ends[slice - 1] } else { ends[slice] else at_eye[slice] }
   }
 
   ends

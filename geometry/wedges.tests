@@ -31,7 +31,8 @@ test "an eye that's on a wall, or just behind it, sees what's in front and nothi
 }
 
 test "an eye on a pillar's corner sees along both sides" {
-  eye = vec3(4.0 + each(0.0, 1e-15, 9e-5), 4.0 + each(0.0, 1e-15, 9e-5), 1.6)
+  offsets = [0.0, 1e-15, -1e-15, 9e-5, -9e-5]
+  eye = vec3(4.0 + each(offsets), 4.0 + each(offsets), 1.6)
   room = raised(garage, [pillar])
   expect is_lit(room, eye, [], 9.0, 3.9) and is_lit(room, eye, [], 3.9, 9.0)
   expect is_lit(room, eye, [], 1.0, 1.0) and not is_lit(room, eye, [], 9.0, 9.0)

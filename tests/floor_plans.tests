@@ -251,3 +251,8 @@ test "a portal that overhangs a corner shows nothing through the wall there" {
   sight = scene.look(point(-2.0, 6.00008, 1.0), toward(1.0, 0.0))
   expect sight.reaches(scene.rooms[0]) and not sight.reaches(east)
 }
+
+test "an eye that's all but on a wall still sees through a door along it" {
+  sight = the_garage().look(point(10.0 - 5e-5, 4.0, 1.0), toward(0.0, 1.0))
+  expect numbers(sight) == [0, 1]
+}
