@@ -97,15 +97,19 @@ pub fn Scene.arrives(self, from: Point, to: Point, room: Int) -> Bool {
   @moves(from, to, :arrived, to, room)
 }
 
-// The area of the openings into a room. Each has to be clipped.
-pub fn area_into(sight: Sight, room: RoomId) -> F64 {
+// An opening that's around the eye has no area.
+pub fn area_of(opening: Opening) -> F64 {
+  :clipped(corners) = opening.outline else return 0.0
   var area = 0.0
-  for opening in sight.openings_into(room) {
-    :clipped(corners) = opening.outline else panic("the eye isn't in a doorway")
-    for i in 2..corners.size {
-      area += (corners[i - 1] - corners[0]).cross(corners[i] - corners[0]).length() / 2.0
-    }
+  for i in 2..corners.size {
+    area += (corners[i - 1] - corners[0]).cross(corners[i] - corners[0]).length() / 2.0
   }
 
+  area
+}
+
+pub fn area_into(sight: Sight, room: RoomId) -> F64 {
+  var area = 0.0
+  for opening in sight.openings_into(room) { area += area_of(opening) }
   area
 }

@@ -1,0 +1,351 @@
+// Compares floor plans and recesses with the same building cut up into convex cells, both as the
+// model follows lines through it and as the package sees it.
+
+import doorways { Move, Point, RoomId, Sight, View, Viewer }
+import random { Rng }
+import ./blocks { Block, Outline, any_block }
+import ./model { Built, Leg, any_direction, any_point_within, hit, middle, normal_of }
+import ./scenes { area_into, area_of }
+
+// Rounding moves a building that's far from the origin by about 1e-11.
+const margin = 1e-7
+
+fn any_view(edit rng: Rng) -> View {
+  View(any_direction(edit rng), any_direction(edit rng), 0.5 + 2.5 * rng.float(), 1.5)
+}
+
+// This takes in every line that's within 80 degrees of its middle.
+fn wide_view(forward: Point) -> View {
+  View(forward, forward.unit_perpendicular() else panic("it has a length"), 2.9, 1.0)
+}
+
+// The middle of a cell lines up with many corners of the others.
+fn any_eye(edit rng: Rng, block: Block, cell: Int) -> Point {
+  corners = block.cells.corners_of(cell)
+  middle(corners).mix(any_point_within(edit rng, corners), if rng.chance(0.3) { 0.0 } else { 0.98 })
+}
+
+fn placed(block: Block, built: Built, cell: Int, eye: Point) -> Viewer {
+  built.space.viewer_in(built.rooms[block.owners[cell]], eye) else panic("it's in the room")
+}
+
+// Lines toward points that are just inside a door's or a cut's corner find the narrowest gaps.
+fn any_line(edit rng: Rng, block: Block, eye: Point) -> Point {
+  if rng.chance(0.5) { return any_direction(edit rng) }
+
+  corners = block.cells.doors[rng.below(block.cells.doors.size)].corners
+  target = corners[rng.below(corners.size)].mix(any_point_within(edit rng, corners), 1e-4)
+  (target - eye) / (target - eye).length()
+}
+
+// The legs of a line, if it passes no edge within ten tolerances.
+fn sure_legs(block: Block, cell: Int, eye: Point, line: Point) -> List<Leg>? {
+  legs = block.cells.follow(cell, eye, line, 1e-3)
+  if legs == block.cells.follow(cell, eye, line, -1e-3) { legs } else { none }
+}
+
+fn expect_seen(sight: Sight, block: Block, built: Built, eye: Point, line: Point, legs: [Leg]) {
+  for leg in legs {
+    room = built.rooms[block.owners[leg.room]]
+    expect sight.reaches(room)
+    if leg.door is some(door) and block.door_ways[door] is some(way) {
+      expect sight.openings_into(room).any(opening => match opening.outline {
+        :clipped(corners) =>
+          Int(opening.portal) == way and hit(corners, eye, line).clearance > -margin
+        :around_eye => true
+      })
+    }
+
+    for distance in [leg.start, (leg.start + leg.end) / 2.0, leg.end] {
+      speck = eye + line * distance
+      expect sight.might_show(speck, speck) and sight.might_show_in(room, speck, speck + 0.5)
+    }
+  }
+}
+
+// Expects a speck that's well behind the wall where a line ends to be hidden.
+fn expect_hidden_past(
+  edit rng: Rng,
+  sight: Sight,
+  block: Block,
+  eye: Point,
+  line: Point,
+  last: Leg,
+) {
+  faces = block.cells.rooms[last.room].faces
+  speck = eye + line * (last.end + 6.0 * rng.float().powi(3))
+  if faces.all(face => normal_of(face).dot(speck - face[0]).abs() > 0.01) {
+    expect not sight.might_show(speck, speck)
+  }
+}
+
+test "nothing on a clear sight line is left out, and what's behind its end is hidden" (seed: u64) {
+  var rng = random.new(seed)
+  block = any_block(edit rng)
+  built = block.build()
+  for _ in 0..4 {
+    cell = rng.below(block.owners.size)
+    (eye, forward) = (any_eye(edit rng, block, cell), any_direction(edit rng))
+    sight = built.space.look(placed(block, built, cell, eye), wide_view(forward))
+    for _ in 0..60 {
+      line = any_line(edit rng, block, eye)
+      if line.dot(forward) < 0.2 { continue }
+
+      expect_seen(sight, block, built, eye, line, block.cells.follow(cell, eye, line, margin))
+      if sure_legs(block, cell, eye, line) is some(legs) {
+        expect_hidden_past(edit rng, sight, block, eye, line, legs[legs.size - 1])
+      }
+    }
+  }
+}
+
+test "a building shows the same rooms, and as much of each portal, as it does cut up" (seed: u64) {
+  var rng = random.new(seed)
+  block = any_block(edit rng)
+  (built, cut_up) = (block.build(), block.cells.build())
+  for _ in 0..8 {
+    cell = rng.below(block.owners.size)
+    (eye, view) = (any_eye(edit rng, block, cell), any_view(edit rng))
+    sight = built.space.look(placed(block, built, cell, eye), view)
+    viewer = cut_up.space.viewer_in(cut_up.rooms[cell], eye) else panic("it's in the cell")
+    cut_sight = cut_up.space.look(viewer, view)
+
+    // The area that's seen of each portal, into each room.
+    var areas = Map<(Int, Int), F64>()
+    for seen in cut_sight.rooms() {
+      for opening in cut_sight.openings_into(seen) {
+        way = block.door_ways[Int(opening.portal)] else continue
+        areas.get_or_insert((way, block.owners[Int(seen)]), 0.0) += area_of(opening)
+      }
+    }
+
+    for room in sight.rooms() {
+      for opening in sight.openings_into(room) {
+        areas.get_or_insert((Int(opening.portal), Int(room)), 0.0) -= area_of(opening)
+      }
+    }
+
+    expect areas.all((_, area) => area.abs() < 1e-6)
+
+    // Far from the origin, rounding leaves slivers between edges that should line up.
+    if eye.length() < 1e3 {
+      expect Set.of(sight.rooms().map(room => Int(room)))
+        == Set.of(cut_sight.rooms().map(seen => block.owners[Int(seen)]))
+    }
+  }
+}
+
+// Expects a move along a line that passes no edge closely to end where the model's does.
+fn expect_move(
+  block: Block,
+  built: Built,
+  edit viewer: Viewer,
+  line: Point,
+  legs: [Leg],
+  length: F64,
+) {
+  from = viewer.position
+  moved = built.space.move(edit viewer, from + line * length)
+  last = legs.first_where(leg => leg.end >= length) else legs[legs.size - 1]
+  faces = block.cells.rooms[last.room].faces
+  if faces.any(face => normal_of(face).dot(from + line * length - face[0]).abs() <= 2e-4) { return }
+
+  expect Int(viewer.room) == block.owners[last.room] and (moved is :arrived) == (last.end > length)
+  expect (viewer.position - from - line * min(last.end, length)).length() < 1e-6
+  if moved is :stopped_by_wall {
+    expect block.cells.doors_ahead(last.room, from, line, 1e-3).is_empty()
+  } else if moved is :stopped_by_portal(way) {
+    corners = block.ways[Int(way)].corners
+    beside = hit(corners, viewer.position, normal_of(corners))
+    expect not block.ways[Int(way)].is_open
+      and max(beside.distance.abs(), -beside.clearance) <= 2e-4 + margin
+  }
+}
+
+test "a viewer gets as far as a sight line would, and is told what stopped them" (seed: u64) {
+  var rng = random.new(seed)
+  block = any_block(edit rng)
+  built = block.build()
+  for _ in 0..40 {
+    cell = rng.below(block.owners.size)
+    (eye, line) = (any_eye(edit rng, block, cell), any_direction(edit rng))
+    expect built.space.room_at(eye) == built.rooms[block.owners[cell]]
+
+    // Most go about level, and so get farther.
+    up = block.rooms[0].rise / block.rooms[0].rise.length()
+    level = line - up * (line.dot(up) * if rng.chance(0.7) { 0.95 } else { 0.0 })
+    var viewer = placed(block, built, cell, eye)
+    if sure_legs(block, cell, eye, level) is some(legs) {
+      expect_move(block, built, edit viewer, level, legs, 15.0 * rng.float())
+    }
+  }
+}
+
+// A corner of a cell or a door, or a point on one of its edges or inside a face.
+fn any_spot(edit rng: Rng, face: [Point]) -> Point {
+  at = rng.below(face.size)
+  spots = [
+    face[at],
+    face[at].mix(face[(at + 1) % face.size], 0.1 + 0.8 * rng.float()),
+    middle(face),
+  ]
+  spots[rng.below(3)]
+}
+
+// A viewer who has walked from the middle of a cell to a spot on its surface.
+fn walked(block: Block, built: Built, cell: Int, spot: Point) -> Viewer {
+  var viewer = placed(block, built, cell, middle(block.cells.corners_of(cell)))
+  expect built.space.move(edit viewer, spot) == :arrived and Int(viewer.room) == block.owners[cell]
+  viewer
+}
+
+test "a viewer on a wall, an edge or a corner sees and walks into their room" (seed: u64) {
+  var rng = random.new(seed)
+  block = any_block(edit rng)
+  built = block.build()
+  for _ in 0..8 {
+    cell = rng.below(block.owners.size)
+    faces = block.cells.rooms[cell].faces
+    eye = any_spot(edit rng, faces[rng.below(faces.size)])
+    viewer = walked(block, built, cell, eye)
+    for _ in 0..4 {
+      way = any_eye(edit rng, block, cell) - eye
+      line = way / way.length()
+      sight = built.space.look(viewer, wide_view(line))
+      expect_seen(sight, block, built, eye, line, block.cells.follow(cell, eye, line, margin))
+      if sure_legs(block, cell, eye, line) is some(legs) {
+        var walker = copy viewer
+        expect_move(block, built, edit walker, line, legs, 15.0 * rng.float())
+      }
+    }
+  }
+}
+
+test "a viewer who's up against a solid wall neither sees nor walks through it" (seed: u64) {
+  var rng = random.new(seed)
+  block = any_block(edit rng)
+  built = block.build()
+  for _ in 0..20 {
+    cell = rng.below(block.owners.size)
+    (from, line) = (any_eye(edit rng, block, cell), any_direction(edit rng))
+    legs = block.cells.follow(cell, from, line, 0.01)
+    last = legs[legs.size - 1]
+    eye = from + line * last.end
+    faces = block.cells.rooms[last.room].faces.filter(
+      face => normal_of(face).dot(eye - face[0]).abs() < 0.01
+    )
+    if legs != block.cells.follow(cell, from, line, -0.01) or faces.size > 1 { continue }
+
+    // They may be as far behind it as the tolerance.
+    outward = normal_of(faces[0]) * normal_of(faces[0]).dot(line).sign()
+    var viewer = placed(block, built, cell, from)
+    _ = built.space.move(edit viewer, eye + line)
+    _ = built.space.move(edit viewer, eye + outward * (9e-5 * rng.normal().clamp(-1.0, 1.0)))
+    sight = built.space.look(viewer, View(outward, any_direction(edit rng), 2.0, 1.0))
+    speck = eye + (outward + any_direction(edit rng) * 0.5) * (0.01 + 6.0 * rng.float())
+    expect sight.rooms() == [built.rooms[block.owners[last.room]]]
+      and not sight.might_show(speck, speck)
+    expect built.space.move(edit viewer, speck) != :arrived
+      and (viewer.position - eye).length() < 2e-4
+  }
+}
+
+test "an eye in an open doorway, even on its edge or corner, sees into both rooms" (seed: u64) {
+  var rng = random.new(seed)
+  block = any_block(edit rng)
+  built = block.build()
+  for door in rng.sample(block.cells.doors.filter(door => door.is_open), 12) {
+    eye = any_spot(edit rng, door.corners)
+    for (own, other) in [door.rooms, (door.rooms.1, door.rooms.0)] {
+      way = any_eye(edit rng, block, other) - eye
+      line = way / way.length()
+      sight = built.space.look(walked(block, built, own, eye), wide_view(line))
+      expect_seen(sight, block, built, eye, line, block.cells.follow(other, eye, line, margin))
+    }
+  }
+}
+
+test "a building that was saved as F32s is accepted, and can be seen and walked through" (
+  seed: u64,
+) {
+  var rng = random.new(seed)
+  exact = any_block(edit rng)
+  shift = any_direction(edit rng) * 50.0 - exact.cells.corners_of(0)[0]
+  block = exact.map(corner => corner + shift, rise => rise)
+  built = block.map(corner => corner.to_f32().to_f64(), rise => rise.to_f32().to_f64()).build()
+  for _ in 0..4 {
+    cell = rng.below(block.owners.size)
+    (eye, forward) = (any_eye(edit rng, block, cell), any_direction(edit rng))
+    sight = built.space.look(placed(block, built, cell, eye), wide_view(forward))
+    for _ in 0..40 {
+      line = any_direction(edit rng)
+      legs = sure_legs(block, cell, eye, line) else continue
+      last = legs[legs.size - 1]
+      end = eye + line * ((last.start + last.end) / 2.0)
+      var viewer = placed(block, built, cell, eye)
+      expect built.space.move(edit viewer, end) == :arrived
+      if line.dot(forward) > 0.2 {
+        expect sight.might_show_in(built.rooms[block.owners[last.room]], end, end)
+        expect_hidden_past(edit rng, sight, block, eye, line, last)
+      }
+    }
+  }
+}
+
+// All that a viewer is told after one move. Its lengths are in the block's own units.
+data Report {
+  moved: Move,
+  position: Point,
+  placed: RoomId?,
+  rooms: List<RoomId>,
+  areas: List<F64>,
+  shown: List<Bool>,
+}
+
+// Builds the block at some scale, and walks to spots that are a few tolerances from its corners.
+fn walk(block: Block, scale: F64, seed: u64) -> List<Report> {
+  var rng = random.new(seed)
+  space = block.map(corner => corner * scale, rise => rise * scale).build(1e-4 * scale).space
+  List.filled_by(12, _ => {
+    corners = block.cells.corners_of(rng.below(block.owners.size))
+    var viewer = space.viewer_at(middle(corners) * scale) else panic("it's in a cell")
+    near = corners[rng.below(corners.size)]
+    to = near + any_direction(edit rng) * if rng.chance(0.3) { 3.0 } else { 4e-4 * rng.float() }
+    moved = space.move(edit viewer, to * scale)
+    sight = space.look(viewer, any_view(edit rng))
+    Report {
+      moved,
+      position: viewer.position / scale,
+      placed: space.room_at(to * scale),
+      rooms: sight.rooms(),
+      areas: sight.rooms().map(room => area_into(sight, room) / scale / scale),
+      shown: List.filled_by(20, i => {
+        speck = (near + any_direction(edit rng) * (1e-4 * 1.8.powi(i))) * scale
+        sight.might_show(speck, speck)
+      }),
+    }
+  })
+}
+
+test "no answer depends on where an outline starts, or which way it runs" (seed: u64) {
+  var rng = random.new(seed)
+  block = any_block(edit rng)
+  rooms = block.rooms.map(room => {
+    rings = room.rings.map(ring => {
+      start = rng.below(ring.size)
+      closed = ring[start..] + ring[..=start]
+      if rng.chance(0.5) { closed.reversed() } else { closed }
+    })
+
+    Outline { ..room, rings }
+  })
+
+  expect walk(Block { ..block, rooms }, 1.0, seed) == walk(block, 1.0, seed)
+}
+
+test "a building and its tolerance can be scaled together, and no answer changes" (seed: u64) {
+  var rng = random.new(seed)
+  block = any_block(edit rng)
+  expected = walk(block, 1.0, seed)
+  for power in [-86, 112] { expect walk(block, 2.0.powi(power), seed) == expected }
+}
