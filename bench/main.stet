@@ -1,4 +1,4 @@
-// Times large spaces. Each is a grid of cubes, with a portal between every two that touch.
+// Times large spaces. Most are grids of cubes, with a portal between every two that touch.
 
 import doorways { Point, RoomId, Space, View, point }
 import random
@@ -60,7 +60,66 @@ fn measure(name: Str, size: Int, floors: Int, door: F64, eye: Point, repeats: In
   )
 }
 
+// A place in a car park that's turned by an angle.
+fn turned(x: F64, y: F64, z: F64, angle: F64) -> Point {
+  point(x * angle.cos() - y * angle.sin(), x * angle.sin() + y * angle.cos(), z)
+}
+
+fn square(x: F64, y: F64, side: F64, angle: F64) -> List<Point> {
+  [(x, y), (x + side, y), (x + side, y + side), (x, y + side)].map(
+    ((u, v)) => turned(u, v, 0.0, angle)
+  )
+}
+
+// One room, with `size` by `size` pillars. Each store is behind a thick wall at its far end.
+fn measure_car_park(name: Str, size: Int, angle: F64, stores: Int) {
+  started = Clock.monotonic()
+  (width, rise) = (8.0 * F64(size) + 7.4, point(0.0, 0.0, 3.0))
+  pillars = List.filled_by(
+    size * size,
+    i => square(7.4 + 8.0 * F64(i % size), 7.4 + 8.0 * F64(i / size), 0.6, angle),
+  )
+  var space = Space()
+  park = space.add_floor_plan(square(0.0, 0.0, width, angle), pillars, rise)
+  for i in 0..stores {
+    (x, y) = (width + 0.3, 2.0 * F64(i))
+    store = space.add_prism(square(x, y, 2.0, angle), rise)
+    corners = [(0.5, 0.0), (1.5, 0.0), (1.5, 2.0), (0.5, 2.0)].map(
+      ((along, z)) => turned(x, y + along, z, angle)
+    )
+    _ = space.add_doorway(store, park, corners, 0.5)
+  }
+
+  Console.print("{name}: built in {Clock.monotonic() - started}")
+
+  var viewer =
+    space.viewer_at(turned(2.3, 1.1, 1.6, angle)) else panic("the eye is in the car park")
+  view = View(turned(1.0, 0.9, 0.0, angle), rise, 1.2, 1.5)
+  var sight = space.look(viewer, view)
+  looking = Clock.monotonic()
+  for _ in 0..20 { sight = space.look(viewer, view) }
+  Console.print("  look: {sight.rooms().size} rooms in {(Clock.monotonic() - looking) / 20}")
+
+  testing = Clock.monotonic()
+  var rng = random.new(2), shown = 0
+  for _ in 0..1000 {
+    center = turned(width * rng.float(), width * rng.float(), 1.0, angle)
+    if sight.might_show(center - 0.3, center + 0.3) { shown += 1 }
+  }
+
+  Console.print("  might_show: {shown} of 1000 boxes in {Clock.monotonic() - testing}")
+
+  moving = Clock.monotonic()
+  _ = space.move(edit viewer, turned(2.0 * width, 1.1, 1.6, angle))
+  Console.print("  move: to room {Int(viewer.room)} in {Clock.monotonic() - moving}")
+}
+
 fn main() {
+  measure_car_park("a car park with 20 by 20 pillars", 20, 0.0, 0)
+  measure_car_park("the same, turned", 20, 0.5, 0)
+  measure_car_park("the same, with 80 doorways", 20, 0.5, 80)
+  measure_car_park("a turned car park with 100 by 100 pillars", 100, 0.5, 0)
+
   (anywhere, middle) = (point(1.3, 2.2, 1.7), point(2.0, 2.0, 2.0))
   measure("100,000 rooms with doors", 100, 10, 0.5, anywhere, 1000)
   measure("100,000 rooms with wide arches", 100, 10, 0.8, anywhere, 100)
