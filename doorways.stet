@@ -226,9 +226,10 @@ internal fn Space.search(self, viewer: Viewer, view: View) -> Search {
   Search { layout: @layout, shut: @shut, camera, start: viewer.room, part: viewer.part }
 }
 
-// Whether a viewer is in the room that they're said to be in, to within the tolerance.
+// Whether a viewer is in the room that they're said to be in, and in their part of it, to within
+// the tolerance.
 spec fn Space.holds(self, viewer: Viewer) -> Bool {
-  @room_holds(viewer.room, viewer.position)
+  Int(viewer.room) < @layout.rooms.size
     and @layout.part_holds(viewer.room, viewer.part, viewer.position)
 }
 

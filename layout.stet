@@ -68,6 +68,11 @@ pub fn Layout.add_room(edit self, take body: Body) -> RoomId {
 
 pub fn Layout.add_portal(edit self, one: RoomId, other: RoomId, corners: [Point]) -> PortalId {
   claim if fails { identical(self, old self) }
+  claim if succeeds {
+    @joins(result, one, other) and Int(result) == old @portals.size
+  }
+
+  claim @has_parts_of(old self)
 
   outline = Polygon(corners, @tolerance)
   (ones, others) = (@walls_under(one, corners, outline), @walls_under(other, corners, outline))
@@ -90,6 +95,11 @@ pub fn Layout.add_doorway(
   thickest: F64,
 ) -> PortalId {
   claim if fails { identical(self, old self) }
+  claim if succeeds {
+    @joins(result, one, other) and Int(result) == old @portals.size
+  }
+
+  claim @has_parts_of(old self)
 
   if not (thickest >= 0.0) { fail Problem.bad_thickness }
 
@@ -135,6 +145,10 @@ fn Layout.recess_behind(
 
 fn Layout.join(edit self, take portal: Portal) -> PortalId {
   proved require portal.front != portal.back
+
+  claim Int(result) == old @portals.size and identical(@portals, old @portals + [old portal])
+  claim @rooms.size == old @rooms.size and identical(@tolerance, old @tolerance)
+  claim every i, room in @rooms { identical(room.shape, (old @rooms)[i].shape) }
 
   id = PortalId(@portals.size)
   (front, back) = (portal.front, portal.back)
@@ -182,14 +196,16 @@ pub fn Layout.longest_route(self) -> Int {
 }
 
 pub fn Layout.holds(self, room: RoomId, point: Point) -> Bool {
-  claim if result and @convex_shape(room) is some(shape) {
-    every wall in shape.walls { wall.depth(point) >= -@tolerance }
-  }
+  claim result == any part: Part { @part_holds(room, part, point) }
 
   @rooms[room].shape.holds(point, @tolerance)
 }
 
 pub fn Layout.part_holds(self, room: RoomId, part: Part, point: Point) -> Bool {
+  claim if result and @body_of(room, part) is :convex(shape) {
+    every wall in shape.walls { wall.depth(point) >= -@tolerance }
+  }
+
   @rooms[room].shape.part_holds(part, point, @tolerance)
 }
 
@@ -244,6 +260,20 @@ pub spec fn Layout.joins(self, id: PortalId, one: RoomId, other: RoomId) -> Bool
   Int(id) < @portals.size
     and ((@portals[id].front == one and @portals[id].back == other)
       or (@portals[id].front == other and @portals[id].back == one))
+}
+
+// Whether the rooms are those of an earlier layout, with perhaps more recesses.
+pub spec fn Layout.has_parts_of(self, earlier: Layout) -> Bool {
+  identical(@tolerance, earlier.tolerance)
+    and @rooms.size == earlier.rooms.size
+    and every i, room in earlier.rooms {
+      shape = @rooms[i].shape
+      identical(shape.body, room.shape.body)
+        and shape.recesses.size >= room.shape.recesses.size
+        and every number, recess in room.shape.recesses {
+          identical(shape.recesses[number], recess)
+        }
+    }
 }
 
 // Whether every portal that leads out of a group of rooms is shut.

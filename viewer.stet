@@ -26,14 +26,12 @@ pub Viewer is Equal {
 internal fn Viewer.place(layout: Layout, room: RoomId, position: Point) -> Viewer? {
   claim (result is not none) == layout.holds(room, position)
   claim if result is some(viewer) {
-    viewer.room == room and viewer.is_in(layout) and identical(viewer.position, position)
+    viewer.room == room
+      and layout.part_holds(room, viewer.part, position)
+      and identical(viewer.position, position)
   }
 
   Viewer { room, position, part: try layout.rooms[room].shape.part_at(position, layout.tolerance) }
-}
-
-internal spec fn Viewer.is_in(self, layout: Layout) -> Bool {
-  layout.holds(@room, @position) and layout.part_holds(@room, @part, @position)
 }
 
 // How a move ended.
@@ -41,7 +39,7 @@ pub type Move = arrived | stopped_by_wall | stopped_by_portal(PortalId)
 
 // Moves straight toward a position, as far as walls and shut portals allow.
 internal fn Viewer.move(edit self, layout: Layout, shut: Set<PortalId>, to: Point) -> Move {
-  claim identical(self, old self) or @is_in(layout)
+  claim identical(self, old self) or layout.part_holds(@room, @part, @position)
   claim if result is :arrived { identical(@position, to) }
   claim if layout.is_convex(old @room) and layout.part_holds(old @room, old @part, to) {
     result is :arrived

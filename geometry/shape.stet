@@ -20,12 +20,12 @@ pub fn Shape.body_of(self, part: Part) -> read Body {
 }
 
 pub fn Shape.holds(self, point: Point, tolerance: Tolerance) -> Bool {
-  @body.holds(point, tolerance) or @recesses.any(recess => recess.body.holds(point, tolerance))
+  claim result == any part: Part { @part_holds(part, point, tolerance) }
+
+  @part_at(point, tolerance) is not none
 }
 
 pub fn Shape.part_holds(self, part: Part, point: Point, tolerance: Tolerance) -> Bool {
-  claim if result { @holds(point, tolerance) }
-
   match part {
     :body => @body.holds(point, tolerance)
     :recess(number) => number < @recesses.size and @recesses[number].body.holds(point, tolerance)
@@ -37,11 +37,18 @@ pub fn Shape.part_at(self, point: Point, tolerance: Tolerance) -> Part? {
   claim if result is some(part) {
     @part_holds(part, point, tolerance)
   } else {
-    not @holds(point, tolerance)
+    every part: Part { not @part_holds(part, point, tolerance) }
   }
 
   var best: Part? = if @body.holds(point, tolerance) { some(Part.body) } else { none }
   for number, recess in @recesses {
+    invariant if best is some(part) {
+      @part_holds(part, point, tolerance)
+    } else {
+      not @body.holds(point, tolerance)
+        and every i in 0..number { not @recesses[i].body.holds(point, tolerance) }
+    }
+
     if recess.body.holds(point, tolerance)
         and not (best is some(part) and @body_of(part).depth(point) >= recess.body.depth(point)) {
       best = Part.recess(number)
