@@ -20,13 +20,18 @@ pub spec fn Camera.looks_out_of_doorway(self, layout: Layout, room: RoomId, id: 
 
 // The plane through the eye and one edge. It's named, and not stored as numbers, so that rounding
 // doesn't build up from room to room, and two beams that are the same compare equal.
+// A large look is limited by memory, so each case is kept to two numbers.
 pub type Side =
-  // An edge of a portal, by its number.
+  // An edge of a portal, or of the mouth of its recess, by its number.
   | frame(PortalId, Size)
-  // An edge of a recess's mouth, by the numbers of the recess and the edge.
-  | mouth(RoomId, Size, Size)
-  // A corner of a floor plan.
-  | flank(RoomId, Flank)
+  | mouth(PortalId, Size)
+  // The corner of a floor plan that's on the lines' left, or their right.
+  | left(RoomId, Size)
+  | right(RoomId, Size)
+
+pub fn Side.of_flank(room: RoomId, flank: Flank) -> Side {
+  if flank.is_left { :left(room, flank.corner) } else { :right(room, flank.corner) }
+}
 
 // The sight lines that reach a room by one route: those in the view that are inside all these
 // sides.
@@ -47,13 +52,13 @@ pub fn Beam.normals(self, layout: Layout, eye: Point) -> List<Point> {
       outline = layout.portals[portal].outline
       side_through(eye, outline.plane, outline.edges[edge])
     }
-    :mouth(room, recess, edge) => {
-      outline = layout.rooms[room].shape.recesses[recess].mouth
+    :mouth(portal, edge) => {
+      outline = layout.recess_of(portal).mouth
       side_through(eye, outline.plane, outline.edges[edge])
     }
-    :flank(room, flank) => {
+    :left(room, corner) | :right(room, corner) => {
       :plan(shape) = layout.rooms[room].shape.body else panic("only a floor plan has flanks")
-      flank.normal(shape, eye)
+      Flank { corner, is_left: side is :left(_, _) }.normal(shape, eye)
     }
   })
 }

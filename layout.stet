@@ -1,8 +1,8 @@
 // Where the rooms and portals are. It doesn't know which portals are shut, so nothing that's worked
 // out from it alone can depend on that.
 
-import ./geometry/basics { Plane, Point, Tolerance }
-import ./geometry/body { Body, least_fit }
+import ./geometry/basics { Bounds, Plane, Point, Tolerance }
+import ./geometry/body { Body, is_around, least_fit }
 import ./geometry/polygon { Polygon }
 import ./geometry/polyhedron { Polyhedron }
 import ./geometry/recess { Recess }
@@ -17,7 +17,12 @@ pub type Layout {
   pub readonly rooms: List<Room>,
   pub readonly portals: List<Portal>,
   is_all_convex: Bool,
+
+  // Each room's, with its recesses. They're kept together since `room_at` goes through them all.
+  pub readonly bounds: List<Bounds>,
 }
+  claim @bounds.size == @rooms.size
+
   claim if @is_all_convex {
     every room in @rooms { room.shape.is_convex() }
   }
@@ -57,11 +62,12 @@ pub fn Portal.room_beyond(self, room: RoomId) -> RoomId {
 }
 
 pub fn Layout.new(tolerance: Tolerance) -> Layout {
-  Layout { tolerance, rooms: [], portals: [], is_all_convex: true }
+  Layout { tolerance, rooms: [], portals: [], is_all_convex: true, bounds: [] }
 }
 
 pub fn Layout.add_room(edit self, take body: Body) -> RoomId {
   if body is :plan(_) { @is_all_convex = false }
+  @bounds.push(body.bounds())
   @rooms.push(Room { shape: Shape { body }, portals: [] })
   RoomId(@rooms.size - 1)
 }
@@ -119,6 +125,7 @@ pub fn Layout.add_doorway(
 
   back_part = Part.recess(@rooms[other].shape.recesses.size)
   @is_all_convex = false
+  @bounds[Int(other)] = @bounds[Int(other)].union(recess.body.bounds())
   @rooms[other].shape.recesses.push(recess)
   @join(Portal { outline: opening.turned_toward(inward), front: one, back: other, back_part })
 }
@@ -148,6 +155,7 @@ fn Layout.join(edit self, take portal: Portal) -> PortalId {
 
   claim Int(result) == old @portals.size and identical(@portals, old @portals + [old portal])
   claim @rooms.size == old @rooms.size and identical(@tolerance, old @tolerance)
+  claim identical(@bounds, old @bounds)
   claim every i, room in @rooms { identical(room.shape, (old @rooms)[i].shape) }
 
   id = PortalId(@portals.size)
@@ -176,8 +184,24 @@ pub fn Layout.walls_around(self, portal: PortalId, room: RoomId) -> List<Plane> 
   body.walls_around(@portals[portal].outline.corners, inward, @tolerance)
 }
 
+// The same as `walls_around(…).any(test)`. A move asks at every portal, so this makes no list.
+pub fn Layout.any_wall_around(self, id: PortalId, room: RoomId, test: fn(Plane) -> Bool) -> Bool {
+  portal = @portals[id]
+  :convex(shape) =
+    @body_of(room, portal.part_in(room)) else return @walls_around(id, room).any(test)
+  inward = portal.plane_facing(room).normal
+  shape.walls.any(
+    wall => is_around(wall, portal.outline.corners, inward, @tolerance) and test(wall)
+  )
+}
+
 pub fn Layout.body_of(self, room: RoomId, part: Part) -> read Body {
   @rooms[room].shape.body_of(part)
+}
+
+pub fn Layout.recess_of(self, id: PortalId) -> read Recess {
+  :recess(number) = @portals[id].back_part else panic("the portal has a recess")
+  @rooms[@portals[id].back].shape.recesses[number]
 }
 
 pub fn Layout.is_convex(self, room: RoomId) -> Bool { @rooms[room].shape.is_convex() }
@@ -195,10 +219,10 @@ pub fn Layout.longest_route(self) -> Int {
   if @is_all_convex { @rooms.size } else { max(@rooms.size, @portals.size) }
 }
 
-pub fn Layout.holds(self, room: RoomId, point: Point) -> Bool {
+pub inline fn Layout.holds(self, room: RoomId, point: Point) -> Bool {
   claim result == any part: Part { @part_holds(room, part, point) }
 
-  @rooms[room].shape.holds(point, @tolerance)
+  @bounds[Int(room)].holds(point) and @rooms[room].shape.holds(point, @tolerance)
 }
 
 pub fn Layout.part_holds(self, room: RoomId, part: Part, point: Point) -> Bool {
@@ -206,7 +230,7 @@ pub fn Layout.part_holds(self, room: RoomId, part: Part, point: Point) -> Bool {
     every wall in shape.walls { wall.depth(point) >= -@tolerance }
   }
 
-  @rooms[room].shape.part_holds(part, point, @tolerance)
+  @bounds[Int(room)].holds(point) and @rooms[room].shape.part_holds(part, point, @tolerance)
 }
 
 pub fn Layout.depth(self, room: RoomId, point: Point) -> F64 {
@@ -239,16 +263,29 @@ pub fn Layout.room_at(self, point: Point) -> RoomId? {
     }
   }
 
-  holders = @room_ids().filter(room => @holds(room, point))
+  holders = @holders_of(point)
   with_doorway = holders.filter(room => @has_doorway_at(room, point))
   @best_room(if with_doorway.is_empty() { holders } else { with_doorway }, point)
+}
+
+fn Layout.holders_of(self, point: Point) -> List<RoomId> {
+  claim every room: RoomId {
+    result.has(room) == (Int(room) < @rooms.size and @holds(room, point))
+  }
+
+  var holders = List<RoomId>()
+  for i in 0..@rooms.size {
+    invariant every room: RoomId { holders.has(room) == (Int(room) < i and @holds(room, point)) }
+
+    if @holds(RoomId(i), point) { holders.push(RoomId(i)) }
+  }
+
+  holders
 }
 
 fn Layout.has_doorway_at(self, room: RoomId, point: Point) -> Bool {
   @rooms[room].portals.any(id => @is_in_doorway(id, point))
 }
-
-fn Layout.room_ids(self) -> List<RoomId> { List.filled_by(@rooms.size, i => RoomId(i)) }
 
 // Whether a portal is one of a room's own.
 pub spec fn lists(rooms: [Room], room: RoomId, id: PortalId) -> Bool {
@@ -269,6 +306,9 @@ pub spec fn Layout.has_parts_of(self, earlier: Layout) -> Bool {
     and every i, room in earlier.rooms {
       shape = @rooms[i].shape
       identical(shape.body, room.shape.body)
+        and every point: Point {
+          if earlier.bounds[i].holds(point) { @bounds[i].holds(point) }
+        }
         and shape.recesses.size >= room.shape.recesses.size
         and every number, recess in room.shape.recesses {
           identical(shape.recesses[number], recess)

@@ -12,6 +12,7 @@ pub type Sight { camera: Camera, tolerance: Tolerance, glimpses: Map<RoomId, Gli
 
 // What's seen of one room.
 type Glimpse {
+  bounds: Bounds,
   openings: List<Opening> = [],
 
   // A convex room's shape, and the normals of each beam that reaches it.
@@ -45,8 +46,11 @@ internal fn Sight.new(layout: Layout, camera: Camera, take found: Found) -> Sigh
 
   var glimpses = Map<RoomId, Glimpse>()
   for beam in found.beams {
-    edit glimpse =
-      glimpses.get_or_insert_by(beam.room, () => Glimpse { shape: layout.convex_shape(beam.room) })
+    edit glimpse = glimpses.get_or_insert_by(beam.room, () => Glimpse {
+      bounds: layout.bounds[Int(beam.room)],
+      shape: layout.convex_shape(beam.room),
+    })
+
     if layout.is_convex(beam.room) {
       glimpse.pyramids.push(beam.normals(layout, camera.eye))
     } else {
@@ -113,8 +117,8 @@ pub fn Sight.might_show_in(self, room: RoomId, corner: Point, opposite: Point) -
 // A box is hidden if it's all behind a wall of the room, a side of the view, or a side of every
 // beam.
 fn Sight.might_show_through(self, glimpse: Glimpse, box: Bounds) -> Bool {
-  shape = glimpse.shape else return glimpse.patches.any(patch => @might_show_on(patch, box))
-  part = shape.bounds.overlap(box) else return false
+  part = glimpse.bounds.overlap(box) else return false
+  shape = glimpse.shape else return glimpse.patches.any(patch => @might_show_on(patch, part))
   not shape.walls.any(wall => @is_behind(part, wall))
     and @might_meet(part, @camera.view.sides)
     and glimpse.pyramids.any(normals => @might_meet(part, normals))

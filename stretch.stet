@@ -35,14 +35,17 @@ pub fn stretches(layout: Layout, camera: Camera, beam: Beam) -> List<Stretch> {
   }
 
   var all: List<Stretch> = [first]
-  if beam.part is :recess(number) { all += first.past_mouth(layout, camera, number) }
+  for id in layout.rooms[beam.room].portals {
+    if beam.part is not :body and layout.portals[id].part_in(beam.room) == beam.part {
+      all += first.past_mouth(layout, camera, id)
+    }
+  }
 
   var ends = List<Stretch>()
-  for body in all {
-    for number in 0..layout.rooms[beam.room].shape.recesses.size {
-      if body.part is :body and beam.part != :recess(number) {
-        ends += body.past_mouth(layout, camera, number)
-      }
+  for id in layout.rooms[beam.room].portals {
+    part = layout.portals[id].part_in(beam.room)
+    if part is not :body and part != beam.part and all.last() is some(body) and body.part is :body {
+      ends += body.past_mouth(layout, camera, id)
     }
   }
 
@@ -104,11 +107,11 @@ fn open_walls_at(layout: Layout, room: RoomId, shape: Extrusion, eye: Point) -> 
   walls
 }
 
-// What goes on through a recess's mouth, either into the recess or out of it.
-fn Stretch.past_mouth(self, layout: Layout, camera: Camera, number: Size) -> List<Stretch> {
-  recess = layout.rooms[@room].shape.recesses[number]
+// What goes on through the mouth of a portal's recess, either into the recess or out of it.
+fn Stretch.past_mouth(self, layout: Layout, camera: Camera, id: PortalId) -> List<Stretch> {
+  recess = layout.recess_of(id)
   (part, plane) = if @part is :body {
-    (Part.recess(number), recess.landing)
+    (layout.portals[id].back_part, recess.landing)
   } else {
     (Part.body, recess.landing.flipped())
   }
@@ -118,11 +121,10 @@ fn Stretch.past_mouth(self, layout: Layout, camera: Camera, number: Size) -> Lis
     return [Stretch.from_eye(layout, camera.eye, Beam { room: @room, part, sides: @sides })]
   }
 
-  @parts_of(layout, camera, recess.mouth, plane, edge => :mouth(@room, number, edge))
-    .map(corners => {
-      beam = Beam { room: @room, part, sides: corners.filter_map(corner => corner.side) }
-      Stretch.through(layout, camera.eye, beam, recess.mouth, plane.flipped())
-    })
+  @parts_of(layout, camera, recess.mouth, plane, edge => :mouth(id, edge)).map(corners => {
+    beam = Beam { room: @room, part, sides: corners.filter_map(corner => corner.side) }
+    Stretch.through(layout, camera.eye, beam, recess.mouth, plane.flipped())
+  })
 }
 
 // Returns the convex parts of an opening that the stretch leaves by. `plane` is the opening's own,
@@ -143,7 +145,7 @@ pub fn Stretch.parts_of(
   if @near is some(near) and near.depth(camera.eye + middle(whole)) < -margin { return [] }
 
   :plan(shape) = layout.body_of(@room, @part) else return [whole]
-  unhidden(shape, camera.eye, @wedges, whole, margin, flank => some(Side.flank(@room, flank)))
+  unhidden(shape, camera.eye, @wedges, whole, margin, flank => some(Side.of_flank(@room, flank)))
 }
 
 // A convex piece of what's seen of a room: all that's in the bounds, and in front of the planes.

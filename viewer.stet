@@ -31,6 +31,8 @@ internal fn Viewer.place(layout: Layout, room: RoomId, position: Point) -> Viewe
       and identical(viewer.position, position)
   }
 
+  if not layout.bounds[Int(room)].holds(position) { return none }
+
   Viewer { room, position, part: try layout.rooms[room].shape.part_at(position, layout.tolerance) }
 }
 
@@ -84,7 +86,7 @@ internal fn Viewer.move(edit self, layout: Layout, shut: Set<PortalId>, to: Poin
 // path crosses the portal's plane says little, since they may be sliding along it.
 fn Viewer.is_up_against(self, layout: Layout, portal: PortalId, to: Point) -> Bool {
   layout.is_in_doorway(portal, @position)
-    and layout.walls_around(portal, @room).any(wall => wall.depth(to) < -layout.tolerance)
+    and layout.any_wall_around(portal, @room, wall => wall.depth(to) < -layout.tolerance)
 }
 
 // One stay of a segment in one part of a room.
@@ -134,7 +136,8 @@ fn legs_along(
   }
 
   var legs: List<Leg> = [Leg(layout, segment, start, start_part, 0.0)]
-  var visits = Set.of([Visit { room: start, part: start_part, by: none }])
+  first = Visit { room: start, part: start_part, by: none }
+  var visits = Set<Visit>()  // The first is left out, since most moves have no other.
 
   // A portal adds at most a visit to each room, one to its recess and one from that to the body.
   for at in 0..layout.rooms.size + 4 * layout.portals.size {
@@ -151,7 +154,8 @@ fn legs_along(
       if leg.may_use(layout, shut, id) and leg.exit_by(layout, segment, id) is some(exit) {
         room = layout.portals[id].room_beyond(leg.room)
         part = layout.portals[id].part_in(room)
-        if visits.put(Visit(layout, room, part, :portal(id))) {
+        visit = Visit(layout, room, part, :portal(id))
+        if visit != first and visits.put(visit) {
           legs.push(Leg(layout, segment, room, part, exit))
         }
       }
@@ -160,7 +164,8 @@ fn legs_along(
     for number in 0..layout.rooms[leg.room].shape.recesses.size {
       if leg.meets_mouth(layout, segment, number) is some(exit) {
         part = if leg.part is :body { Part.recess(number) } else { Part.body }
-        if visits.put(Visit(layout, leg.room, part, :mouth(number))) {
+        visit = Visit(layout, leg.room, part, :mouth(number))
+        if visit != first and visits.put(visit) {
           legs.push(Leg(layout, segment, leg.room, part, exit))
         }
       }
@@ -194,7 +199,7 @@ fn Leg.exit_by(self, layout: Layout, segment: Segment, portal: PortalId) -> F64?
     return none
   }
 
-  is_through = layout.walls_around(portal, @room).any(wall => {
+  is_through = layout.any_wall_around(portal, @room, wall => {
     is_crossing = crossing is not none or wall.depth(spot) <= 0.0
     wall.depth(spot) < -layout.tolerance
       or (is_crossing and ends_behind(segment, wall, layout.tolerance))

@@ -65,16 +65,30 @@ pub fn Bounds.holds(self, point: Point) -> Bool {
   @low.x <= point.x <= @high.x and @low.y <= point.y <= @high.y and @low.z <= point.z <= @high.z
 }
 
+pub fn Bounds.union(self, other: Bounds) -> Bounds {
+  claim every point: Point {
+    if @holds(point) { result.holds(point) }
+  }
+
+  Bounds { low: @low.min(other.low), high: @high.max(other.high) }
+}
+
 pub fn Bounds.overlap(self, other: Bounds) -> Bounds? {
   (low, high) = (@low.max(other.low), @high.min(other.high))
   if low.x <= high.x and low.y <= high.y and low.z <= high.z { Bounds { low, high } } else { none }
 }
 
 // They face inward.
-pub fn Bounds.sides(self) -> List<Plane> {
-  axes = [vec3(1.0, 0.0, 0.0), vec3(0.0, 1.0, 0.0), vec3(0.0, 0.0, 1.0)]
-  axes.map(axis => Plane { point: @low, normal: axis })
-    + axes.map(axis => Plane { point: @high, normal: -axis })
+pub fn Bounds.sides(self) -> [Plane; 6] {
+  (x, y, z) = (vec3(1.0, 0.0, 0.0), vec3(0.0, 1.0, 0.0), vec3(0.0, 0.0, 1.0))
+  [
+    Plane { point: @low, normal: x },
+    Plane { point: @low, normal: y },
+    Plane { point: @low, normal: z },
+    Plane { point: @high, normal: -x },
+    Plane { point: @high, normal: -y },
+    Plane { point: @high, normal: -z },
+  ]
 }
 
 // The corner that's farthest in a direction.

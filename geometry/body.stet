@@ -1,6 +1,6 @@
 // The shape that a room was added with, of either kind.
 
-import ./basics { Plane, Point, Tolerance }
+import ./basics { Bounds, Plane, Point, Tolerance }
 import ./extrusion { Extrusion }
 import ./floor { Floor }
 import ./passage { exit_from }
@@ -18,6 +18,13 @@ pub fn Body.raised(base: Floor, rise: Point, tolerance: Tolerance) -> Body {
   }
 
   :plan(Frozen.of(Extrusion(base, rise, tolerance)))
+}
+
+pub fn Body.bounds(self) -> Bounds {
+  match self {
+    :convex(shape) => shape.bounds
+    :plan(shape) => shape.bounds
+  }
 }
 
 // They face inward. The floor and the ceiling count as walls.
@@ -147,7 +154,7 @@ pub fn pierced_walls(
 }
 
 // A corner may have been off the wall by the tolerance, and been moved as far again.
-fn is_around(wall: Plane, corners: [Point], inward: Point, tolerance: Tolerance) -> Bool {
+pub fn is_around(wall: Plane, corners: [Point], inward: Point, tolerance: Tolerance) -> Bool {
   wall.normal.dot(inward) > least_fit
     and corners.all(corner => wall.depth(corner) <= 2.0 * tolerance)
 }

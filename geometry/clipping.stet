@@ -27,7 +27,7 @@ pub fn side_through(eye: Point, plane: Plane, edge: Plane) -> Point {
 
 // Keeps the part of a convex polygon that's inside one side of a pyramid, and gives any new edge
 // that side's name. It leaves no corners if the polygon is outside, or only grazes the side.
-pub fn clip<Name: Plain>(edit corners: List<Corner<Name>>, normal: Point, name: Name) {
+pub inline fn clip<Name: Plain>(edit corners: List<Corner<Name>>, normal: Point, name: Name) {
   if corners.all(corner => normal.dot(corner.at) <= grazing * corner.at.max_abs_component()) {
     corners.clear()
   }
@@ -35,6 +35,7 @@ pub fn clip<Name: Plain>(edit corners: List<Corner<Name>>, normal: Point, name: 
   if corners.all(corner => depth(corner.at, normal) >= 0.0) { return }
 
   var kept = List<Corner<Name>>()
+  kept.reserve(corners.size + 1)
   for i, corner in corners {
     next = corners[(i + 1) % corners.size].at
     (here, there) = (depth(corner.at, normal), depth(next, normal))

@@ -99,6 +99,7 @@ fn convex_hull(points: [Point], plane: Plane) -> Polygon {
 // Returns half of the outline: the first point, and those where a path to the last one turns left.
 fn left_turns(points: [Plotted]) -> List<Plotted> {
   var kept = List<Plotted>()
+  kept.reserve(points.size)
   for point in points {
     while kept.size >= 2 {
       turn = kept[kept.size - 1].at

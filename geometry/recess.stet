@@ -1,6 +1,6 @@
 // The space in a thick wall, between an opening and the room that's behind it.
 
-import ./basics { Bounds, Plane, Point, Tolerance }
+import ./basics { Plane, Point, Tolerance }
 import ./body { Body }
 import ./polygon { Polygon }
 import ./polyhedron { Polyhedron, sides_of }
@@ -9,7 +9,6 @@ import ./segment { Segment, edges_of }
 pub type Recess {
   // It's convex.
   pub readonly body: Body,
-  bounds: Bounds,
 
   // Its sides, and the end that has the opening. They face inward.
   walls: List<Plane>,
@@ -46,7 +45,6 @@ pub fn Recess.toward(
   })
 
   Recess {
-    bounds: shape.bounds,
     threshold: [landing] + shape.walls + shape.bounds.sides(),
     body: Body.convex_of(shape),
     walls,
@@ -133,7 +131,7 @@ pub fn Recess.has_in_mouth(self, eye: Point, tolerance: Tolerance) -> Bool {
 
 // Whether two recesses overlap, or come within the tolerance of each other.
 pub fn Recess.touches(self, other: Recess, tolerance: Tolerance) -> Bool {
-  @bounds.overlap(other.bounds) is not none
+  @body.bounds().overlap(other.body.bounds()) is not none
     and (@is_met_by(other.edges, tolerance) or other.is_met_by(@edges, tolerance))
 }
 

@@ -40,12 +40,12 @@ pub fn Shape.part_at(self, point: Point, tolerance: Tolerance) -> Part? {
     every part: Part { not @part_holds(part, point, tolerance) }
   }
 
-  var best: Part? = if @body.holds(point, tolerance) { some(Part.body) } else { none }
+  var best: Part? = if @part_holds(:body, point, tolerance) { some(Part.body) } else { none }
   for number, recess in @recesses {
     invariant if best is some(part) {
       @part_holds(part, point, tolerance)
     } else {
-      not @body.holds(point, tolerance)
+      not @part_holds(:body, point, tolerance)
         and every i in 0..number { not @recesses[i].body.holds(point, tolerance) }
     }
 
