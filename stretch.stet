@@ -29,7 +29,14 @@ pub fn stretches(layout: Layout, camera: Camera, beam: Beam) -> List<Stretch> {
   first = match beam.entry {
     some(id) => {
       portal = layout.portals[id]
-      Stretch.through(layout, camera.eye, beam, portal.outline, portal.plane_facing(beam.room))
+      Stretch.through(
+        layout,
+        camera,
+        beam,
+        portal.outline,
+        portal.plane_facing(beam.room),
+        edge => :frame(id, edge),
+      )
     }
     none => Stretch.from_eye(layout, camera.eye, beam)
   }
@@ -52,16 +59,33 @@ pub fn stretches(layout: Layout, camera: Camera, beam: Beam) -> List<Stretch> {
   all + ends
 }
 
-fn Stretch.through(layout: Layout, eye: Point, beam: Beam, inlet: Polygon, near: Plane) -> Stretch {
+// `near` is the inlet's plane, facing the room, and `name` names its edges.
+fn Stretch.through(
+  layout: Layout,
+  camera: Camera,
+  beam: Beam,
+  inlet: Polygon,
+  near: Plane,
+  name: fn(Size) -> Side,
+) -> Stretch {
+  normals = beam.normals(layout, camera.eye)
   found = match layout.body_of(beam.room, beam.part) {
     :convex(_) => List<Wedge>()
     :plan(shape) => {
+      // Many thin beams may come in by one wide portal, and each needs only its own few wedges.
+      // Rounding may leave nothing of the very thinnest.
+      lit = camera.clipped(inlet, near.flipped(), beam.sides, normals, name)
+      entry = if lit.is_empty() {
+        inlet.corners.map(corner => corner - camera.eye)
+      } else {
+        lit.map(corner => corner.at)
+      }
+
       pierced = pierced_walls(shape, inlet.corners, near.normal, layout.tolerance)
-      wedges(shape, eye, inlet.corners, pierced, layout.tolerance)
+      wedges(shape, camera.eye, entry, pierced, layout.tolerance)
     }
   }
 
-  normals = beam.normals(layout, eye)
   Stretch { room: beam.room, part: beam.part, sides: beam.sides, normals, near, wedges: found }
 }
 
@@ -123,7 +147,7 @@ fn Stretch.past_mouth(self, layout: Layout, camera: Camera, id: PortalId) -> Lis
 
   @parts_of(layout, camera, recess.mouth, plane, edge => :mouth(id, edge)).map(corners => {
     beam = Beam { room: @room, part, sides: corners.filter_map(corner => corner.side) }
-    Stretch.through(layout, camera.eye, beam, recess.mouth, plane.flipped())
+    Stretch.through(layout, camera, beam, recess.mouth, plane.flipped(), edge => :mouth(id, edge))
   })
 }
 

@@ -25,8 +25,8 @@ pub fn Flank.normal(self, room: Extrusion, eye: Point) -> Point {
 const blur = 1e-14
 
 // Returns the wedges in counterclockwise order. The sight lines come into the room by the polygon
-// that has the corners `entry`, or start at the eye if that's empty. They may come in from behind
-// the walls in `pierced`.
+// that has the corners `entry`, relative to the eye, or start at the eye if that's empty. They may
+// come in from behind the walls in `pierced`.
 pub fn wedges(
   room: Extrusion,
   eye: Point,
@@ -34,7 +34,7 @@ pub fn wedges(
   pierced: [Size],
   tolerance: Tolerance,
 ) -> List<Wedge> {
-  window = Window(entry.map(corner => room.axes.plot(corner - eye)))
+  window = Window(entry.map(corner => room.axes.plot(corner)))
   fan = Fan(room, eye, window)
   touched = if window.corners.is_empty() { walls_at(room, eye) } else { List<Size>() }
   ends = fan.ends(room, window, touched, pierced)

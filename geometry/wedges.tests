@@ -4,7 +4,7 @@ import ./plans { flat, garage, hall, pillar, raised, slit, square, tolerance }
 // Whether a point is in one of the wedges, and before its wall.
 fn is_lit(room: Extrusion, eye: Point, entry: [Point], x: F64, y: F64) -> Bool {
   spot = vec3(x, y, 1.0)
-  wedges(room, eye, entry, [], tolerance).any(wedge => {
+  wedges(room, eye, entry.map(corner => corner - eye), [], tolerance).any(wedge => {
     wedge.bounds.holds(spot)
       and room.walls[wedge.wall].plane.depth(spot) >= 0.0
       and [wedge.right, wedge.left].all(flank => flank.normal(room, eye).dot(spot - eye) >= 0.0)
