@@ -63,7 +63,8 @@ fn expect_seen(sight: Sight, block: Block, built: Built, eye: Point, line: Point
   }
 }
 
-// Expects a speck that's well behind the wall where a line ends to be hidden.
+// Expects a speck that's well behind the wall where a line ends to be hidden. The box test has the
+// tolerance as a margin, so it may show if the line all but meets a frame on some other route.
 fn expect_hidden_past(
   edit rng: Rng,
   sight: Sight,
@@ -76,10 +77,19 @@ fn expect_hidden_past(
   speck = eye + line * (last.end + 6.0 * rng.float().powi(3))
   if faces.all(face => normal_of(face).dot(speck - face[0]).abs() > 0.01) {
     expect not sight.might_show(speck, speck)
+      or block.cells.doors.any(door => hit(door.corners, eye, line).clearance.abs() < 1e-3)
   }
 }
 
 test "nothing on a clear sight line is left out, and what's behind its end is hidden" (seed: u64) {
+  expect_sight_like_lines(seed)
+}
+
+test "a speck may show if it's within the tolerance of what's seen by another route" {
+  expect_sight_like_lines(3899982483179789081)
+}
+
+fn expect_sight_like_lines(seed: u64) {
   var rng = random.new(seed)
   block = any_block(edit rng)
   built = block.build()
