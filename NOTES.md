@@ -30,7 +30,7 @@ Rules 1 to 10 hold for floor plans and recesses too.
 ## Other rules
 - A line that only grazes a frame isn't a clear sight line. A line is clear if it misses every frame,
   and the sides of the view, by more than 1e-12 times the distance from the eye to the portals' corners.
-  That takes the portals as the space stores them, flat and rounded to F64.
+  That takes the portals and floor plans as the space stores them: flat, tidied and rounded to F64.
 - "When its view allows" means that the viewer's own room is always listed, and that the room across the
   doorway is listed if any part of the view points across, or the eye is already past the portal's plane.
 - A viewer moves in a straight line, and a wall or a shut portal stops them where they touch it. They're
@@ -74,13 +74,14 @@ Rules 1 to 10 hold for floor plans and recesses too.
   then one wall, and a portal may span it. Touching is judged after that, in the floor's plane.
 - A hole's corners have to be within the tolerance of the outline's plane. A hole that's too thin, or
   that crosses or touches itself, gets its room refused, and so does one inside another hole.
-- A convex outline with no holes gives the same room as `add_prism`. Any other reaches only about the
-  tolerance past the tip of a sharp corner.
+- A convex outline with no holes gives a room like one from `add_prism`. Any other reaches only about
+  the tolerance past the tip of a sharp corner.
 - A move may cut an inner corner, or slide along a pillar, so long as the room holds it all the way.
 - Where two walls that face opposite ways are under three tolerances apart, a viewer may be only a third
   of that gap behind either, all along it. Near the tip of a sharp inner corner, they may be a third of
   the way through it.
 - A portal in a floor or a ceiling is refused if a hole is inside it.
+- An eye within the tolerance of an inner corner sees round it.
 - An inner corner's edge counts as a frame, for what's a clear sight line.
 
 ### Doorways through thick walls
@@ -91,3 +92,5 @@ Rules 1 to 10 hold for floor plans and recesses too.
 - A recess may lie along another wall of its room, which stays solid.
 - A recess's open end isn't a wall, for how deep a position is, and the end that has the portal is.
 - Only recesses keep each other away. One may open where a portal already is, and the other way round.
+  One that's part of a third room doesn't count, even if its portal is in one of the two.
+- Two viewers are equal if their rooms and positions are.

@@ -1,9 +1,9 @@
 # doorways
 
 A Stet package that works out which rooms of a 3D space may be visible, so that a building viewer or
-an indoor game can skip the rest, and that follows a viewer from room to room. You describe convex
-rooms, joined by portals: flat convex openings that can be shut. From the eye, it clips each portal
-against the viewing pyramid, and goes on through whatever remains.
+an indoor game can skip the rest, and that follows a viewer from room to room. You describe rooms,
+either convex or from a floor plan, joined by portals: flat convex openings that can be shut. From the
+eye, it clips each portal against the viewing pyramid, and goes on through whatever remains.
 
 Add it to your project with `stet add PATH/TO/doorways local/doorways`.
 
@@ -45,6 +45,8 @@ demo/main.stet is a longer walk, which prints the openings too. `stet run demo/m
 | `space.add_box(corner, opposite)` | Adds a room that lines up with the axes. |
 | `space.add_prism(floor, rise)` | Adds a room with any convex floor. |
 | `space.add_room(faces)` | Adds any convex room, from the corners of its faces. |
+| `space.add_floor_plan(outline, holes, rise)` | Adds a room with any flat floor, and any pillars or shafts in it. |
+| `space.add_doorway(one, other, corners, thickest)` | Adds an open portal in a surface of `one`, and a recess from there through a thick wall to `other`. |
 | `space.add_portal(one, other, corners)` | Adds an open portal in the wall between two rooms. |
 | `space.set_open(portal, is_open)`, `is_open(portal)` | Opens or shuts a portal, and says which it is. |
 | `space.viewer_at(position)`, `room_at(position)` | Places a viewer, or finds a room, by trying every room. |
@@ -57,8 +59,9 @@ demo/main.stet is a longer walk, which prints the openings too. `stet run demo/m
 | `sight.might_show(corner, opposite)` | Tests an axis-aligned box. False means that it's hidden, and true that it may not be. |
 | `sight.might_show_in(room, corner, opposite)` | The same, and quicker, for the part of the box that's in one room. |
 
-Corners may come in any order, and any axis may be up. A bad shape, position or view fails with a
-`Problem` that says why. `Int(id)` numbers rooms, and portals, from 0 in the order they were added.
+Corners may come in any order, except in a floor plan, and any axis may be up. A bad shape, position or
+view fails with a `Problem` that says why, and changes nothing.
+`Int(id)` numbers rooms, and portals, from 0 in the order they were added.
 Use an id or a viewer only with its own space: with another it may panic, or name the wrong room.
 
 Several rooms may hold a position that's on a wall or a floor. If it's in the doorway of a portal of any
@@ -67,22 +70,82 @@ that are left, they choose the one that it's deepest inside, and then the first 
 can't settle a position on a plain floor between two storeys, or one where a doorway above meets a
 doorway below: either may be put in the storey that you didn't mean. Name the room with `viewer_in`.
 
-Walls have no thickness. For a thick wall, make the doorway a small room, with a portal at each end.
-Split a room that isn't convex into parts that are, and join them by portals that fill the cuts.
+## Floor plans and thick walls
+
+```text
+8 +-----+ +-----------+
+  |     | |  office   |
+  |  #  | +--| |------+    # is a pillar, and | | is the doorway's recess.
+4 |     +----| |------+
+  |       hall        |
+0 +-------------------+
+  0     4             12
+```
+
+```stet
+import local/doorways { Point, Space, point }
+
+fn on_floor(corners: [(F64, F64)]) -> List<Point> { corners.map(((x, y)) => point(x, y, 0.0)) }
+
+fn main() {
+  var space = Space()
+  outline = on_floor([(0.0, 0.0), (12.0, 0.0), (12.0, 4.0), (4.0, 4.0), (4.0, 8.0), (0.0, 8.0)])
+  pillar = on_floor([(1.7, 5.0), (2.3, 5.0), (2.3, 5.6), (1.7, 5.6)])
+  hall = space.add_floor_plan(outline, [pillar], point(0.0, 0.0, 3.0))
+  office = space.add_box(point(4.2, 4.2, 0.0), point(12.0, 8.0, 3.0))
+
+  // The door is in the office's wall, which may be up to 0.5 thick.
+  door = [point(7.0, 4.2, 0.0), point(8.0, 4.2, 0.0), point(8.0, 4.2, 2.1), point(7.0, 4.2, 2.1)]
+  _ = space.add_doorway(office, hall, door, 0.5)
+  Console.print("{space.room_at(point(7.5, 4.1, 1.0)) == hall}")  // true
+
+  var viewer = space.viewer_at(point(2.0, 1.0, 1.6)) else panic("that's in the hall")
+  Console.print("{space.move(edit viewer, point(2.0, 7.0, 1.6))}")  // stopped_by_wall
+}
+```
+
+A floor plan is one room in every answer. Its inner corners and pillars hide and stop as any wall does,
+so a move within it may not arrive. A hole isn't part of it, and another room may stand there. A sight
+line may leave it and come back, so even the viewer's own room may have openings. One portal may give
+several openings, which together cover what's seen of it.
+
+A doorway's portal stands, and shuts, at the corners that you gave. Its recess becomes part of the second
+room. Where the rooms touch, it's just a portal.
+
+**For a corridor's doors, name the office first, and the corridor second.** The recesses are then the
+corridor's, and a look along it ends on their sides. The other way round, that look lists every office
+whose recess it can see into, though it sees no more of them.
+
+The limits:
+- An outline's corners, and a hole's, come in order, either way round. They may repeat, or lie on a
+  straight run. No outline or hole may cross or touch itself or another, and each hole has to be inside
+  the floor. Touching means within the tolerance.
+- The floor is flat, and the ceiling is the floor moved by the rise. Holes go all the way up.
+- A portal is convex, and all of it has to be in one flat wall, the floor or the ceiling.
+- A recess runs square to the first room's surface. All of it has to land on one flat surface of the
+  second, within `thickest`. It mustn't touch another recess of either room, and its sides take no
+  portals.
+- There's no limit on corners, holes or recesses, but see Speed.
 
 ## Speed
 
 `look` and `move` only visit the rooms that they reach. `look` takes about 2 to 4 µs for each opening
 that it returns. In 100,000 rooms with doors, a view of 35 rooms took 0.07 ms. Open space that's cut
 into many small rooms is the worst case, since every cut splits the view: 100 by 100 rooms with no
-walls gave 490,000 openings in a second. So keep rooms as large as they can be. bench/main.stet
-measures these.
+walls gave 490,000 openings in a second. So keep rooms as large as they can be.
+
+A car park with 20 by 20 pillars is added in about 1 ms, and a look across it takes 0.3 ms, at any
+angle. With 100 by 100 pillars, those are 0.12 s and 14 ms. Placing or moving in a floor plan tries each
+of its walls, and so does each beam that comes into it. Adding or looking can take the square of the
+number of walls, if most are long and lie behind each other, like a comb's. bench/main.stet measures the
+grids and the car parks.
 
 ## What's proved
 
 The proofs cover how the view and the viewer are followed from room to room, in a space of any size.
-They stop at the geometry: what clipping leaves of a portal, where a room's walls are, which way a portal
-faces, and whether a position is in a doorway are only tested.
+They stop at the geometry: what clipping leaves of a portal, where a room's walls are, what a floor
+plan's walls or a recess's sides hide and stop, which way a portal faces, and whether a position is in a
+doorway are only tested.
 
 Looking:
 - Shutting a portal never adds a room.
@@ -90,21 +153,26 @@ Looking:
 - The viewer's own room is always listed. Every other room that's listed has an opening into it.
 - An opening's portal is open, and joins its `from` to its `into`. Both of those rooms are listed.
 - The search skips nothing. It tries every portal of a room with every pyramid that gets there, through
-  as many portals in a row as there are rooms, and lists just the rooms that those reach. The `Sight`
-  keeps each pyramid for its box test.
+  as many portals in a row as there are rooms, or as there are portals if that's more and some room isn't
+  convex. It lists just the rooms that those reach. The `Sight` keeps what's worked out from each pyramid
+  for its box test.
 - An eye in an open doorway of the viewer's room sees both rooms, if the picture's center, a corner or
   the middle of a side points across it by more than 1e-12 radians.
 - If every portal out of a group of rooms is shut, a viewer inside it neither sees another room nor
   moves into one.
 
 Building, placing and moving:
-- A new portal is open, joins the two rooms that you named, and leaves the other portals as they were.
-  One that's refused changes nothing.
-- A viewer is always in the room that they're said to be in: no more than the tolerance behind any of
-  its walls. This holds because it's checked at run time, whenever a viewer is placed or moved.
-- A position that passes that check always gets a viewer. A move to one in the viewer's own room always
-  arrives, unless it's out of range, which is the only reason that a move fails. That a move gets into
-  another room is only tested.
+- A new portal or doorway is open, joins the two rooms that you named, and leaves the other portals as
+  they were. One that's refused changes nothing.
+- A floor plan adds just one room, with the next number, and no portal. One that's refused changes
+  nothing. A doorway adds just one portal, with the next number, and no room.
+- A viewer is always in the room that they're said to be in. In a convex room or a recess, that's no more
+  than the tolerance behind any of its walls. This holds because it's checked at run time, whenever a
+  viewer is placed or moved. That the check is right for a floor plan is only tested.
+- A viewer who passes that check still does after a doorway is added.
+- A position that passes it always gets a viewer. A move to one in the viewer's own room always arrives,
+  if that's convex and has no recess. A move only fails if it's out of range. Any other move's arrival is
+  only tested.
 - `viewer_at` puts a viewer in the room that `room_at` gives. If the position is in just one doorway, and
   either of that portal's rooms holds it, the room is one of those two.
 - Opening or shutting a portal never changes which room a position is in.
@@ -115,7 +183,7 @@ Apart from ending, these are about calls that return. That nothing panics is onl
 
 ## What's only tested
 
-- Good rooms and portals are accepted, and bad ones are refused.
+- Good rooms, portals and doorways are accepted, and bad ones are refused.
 - A room with a clear sight line into it is never omitted, and one of its openings surrounds the line.
 - That holds for an eye in an open doorway, even on its edge or corner.
 - Of the rooms that are left to choose from, a position is in the deepest, and then the first.
@@ -126,15 +194,21 @@ Apart from ending, these are about calls that return. That nothing panics is onl
   a wall or a shut portal that stopped them.
 - A viewer who slides along a wall, past an open door, stays on their own side.
 - A viewer who moves up against a wall or a ceiling doesn't come out in a doorway on its far side.
+- Inner corners, pillars and the sides of recesses hide and stop what's behind them, however thin they are.
+- No answer depends on where an outline starts, or which way it runs.
 - Each margin in NOTES.md follows the space's tolerance.
 
 | In tests/ | What it tries |
 |-|-|
 | sight_lines.tests | Compares with a plain model that follows single sight lines through random buildings. Those are grids of cubes or tetrahedra, and houses of boxes or prisms with thick walls, round windows and walls that several rooms share. They may be sheared, far from the origin or rounded to F32. |
 | far_and_shallow.tests | Portals at the far end of the range, at 1e-11 radians to the line of sight, and 5,000 in a row. Gaps down to the limit in NOTES.md. Views of any shape, from a doorway. |
+| cut_up.tests | Random buildings with floor plans, holes, hatches and thick walls. Each is also cut into convex cells, and compared with the model's lines through those, and with what the package sees of them. Eyes are on walls, corners and doorways too. |
+| sharp_and_thin.tests | Star-shaped floors, the car park, walls that are barely thicker than the tolerance, and recesses at any angle. |
 | faces.tests | Rooms whose walls are cut into strips and triangles. The faces may overlap or be rounded to F32, and a wall may be missing or dented. |
 | rough.tests | Portals and rooms that are barely wider than the tolerance, bent portals, and open halls whose cuts don't line up. |
 | placing.tests | Eyes on the corners and edges of doors, in random buildings whose rooms are added in any order, and moves up to those doors from behind. |
 | round.tests | Windows with up to 300 sides, and a room with 65. |
 | tolerance.tests | Each margin from both sides, at four tolerances. Scaling a building and its tolerance together, from about 1e-30 to 1e30, changes no answer. |
 | The others | Examples, including a view with thousands of openings and a room with 300 doors. |
+
+test/car_park.stet checks the car park's times.

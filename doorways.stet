@@ -37,7 +37,7 @@ pub type Viewer = viewers.Viewer
 
 pub fn point(x: F64, y: F64, z: F64) -> Point { vec3(x, y, z) }
 
-// Rooms, and the portals that join them. Walls have no thickness, and any axis may be up.
+// Rooms, and the portals that join them. Any axis may be up.
 pub type Space { layout: Layout, shut: Set<PortalId> }
   claim every portal in @shut { Int(portal) < @layout.portals.size }
 
