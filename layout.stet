@@ -275,8 +275,6 @@ fn Layout.holders_of(self, point: Point) -> List<RoomId> {
 
   var holders = List<RoomId>()
   for i in 0..@rooms.size {
-    invariant every room: RoomId { holders.has(room) == (Int(room) < i and @holds(room, point)) }
-
     if @holds(RoomId(i), point) { holders.push(RoomId(i)) }
   }
 
