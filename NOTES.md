@@ -1,11 +1,9 @@
 # Notes
 
 ## Open questions
-- Should a doorway be refused if its recess runs through a third room, or through another wing of the
-  first? It's accepted, since rooms may overlap, and only the second room ends it.
-- A floor plan may have a solid part that's only just thicker than the tolerance. A viewer who could be
-  the whole tolerance behind each side of it could creep through. Rule 6 wins, so the margin is less
-  there (see "Floor plans"). Should such a plan be refused instead?
+- Where should a move end if there's no room to back away by the whole clearance? The ticket's end would
+  be through a wall or a shut portal behind the viewer. Rules 6 and 7 win, so they back up until they
+  touch it, and have less than the clearance ahead. Should they keep off that one too?
 
 ## Rules that must always hold
 1. A room that I have a clear sight line into is never left out.
@@ -24,8 +22,10 @@
 12. Beyond the tolerance, which rooms are listed and where a move ends don't depend on where an outline
     starts or which way it runs.
 13. A space that has no floor plan and no recess is no slower for them, and its answers are the same.
+14. A move with no clearance, or with 0, is a plain move. Its answer is the same, and it's no slower.
+15. A move that says it arrived ends exactly at my target.
 
-Rules 1 to 10 hold for floor plans and recesses too.
+Rules 1 to 10 hold for floor plans and recesses too, and with any clearance.
 
 ## Other rules
 - A line that only grazes a frame isn't a clear sight line. A line is clear if it misses every frame,
@@ -33,8 +33,8 @@ Rules 1 to 10 hold for floor plans and recesses too.
   That takes the portals and floor plans as the space stores them: flat, tidied and rounded to F64.
 - "When its view allows" means that the viewer's own room is always listed, and that the room across the
   doorway is listed if any part of the view points across, or the eye is already past the portal's plane.
-- A viewer moves in a straight line, and a wall or a shut portal stops them where they touch it. They're
-  a point, and don't slide.
+- A viewer moves in a straight line. In a plain move, a wall or a shut portal stops them where they
+  touch it. They're a point, and don't slide.
 - A room that's behind a solid wall may be listed, in one case. A doorway that the eye is in doesn't
   narrow the view. So if it's just behind a wall, and the room before it is seen by some other way, the
   room beyond it may be listed too. Clipping it could hide a room that's in sight, in a rough building.
@@ -49,8 +49,8 @@ Rules 1 to 10 hold for floor plans and recesses too.
 - A viewer who stops in a doorway stays in the room that they came from, unless they're past its wall
   by a twentieth of the tolerance. One who slides along the wall, at a slope under 1 in 100, has to be
   past it by the whole tolerance.
-- A move is stopped by a shut portal if it ends in that doorway, and its target is behind the wall
-  that the portal is in. Any other stop is by a wall, even if they slid past a shut portal on the way.
+- A plain move is stopped by a shut portal if it ends in that doorway, and its target is behind the
+  wall that the portal is in. Any other stop is by a wall, even if they slid past a shut portal.
 - A doorway's margin is wider than a room's. A position in it that neither of the portal's rooms holds
   isn't placed in that doorway, so one that's 1.5 tolerances under a threshold is in the room below.
 - A move that ends where several of the rooms on its way hold the viewer leaves them in the one that
@@ -69,6 +69,18 @@ Rules 1 to 10 hold for floor plans and recesses too.
 - A box that's outside every room is hidden. One with a NaN has no bounds along that axis.
 - A `Sight` doesn't change when its space does.
 
+### Clearance
+- The farther point is the clearance past the target, along the line. If a plain move to it would arrive,
+  the viewer goes to the target. If not, they're told what would stop that move, and end the clearance
+  back from where it would end.
+- They go straight to that end, and not up to the wall and back. So one who ends in a doorway stays in
+  the room that they came from.
+- Backing away is a move like any other, so it may take them through an open portal into another room.
+  Whatever it meets, they're told what was ahead.
+- A clearance that's negative, infinite or NaN is refused, even for a move to where the viewer already
+  is. That move has no farther point, so no other clearance is too large for it.
+- A target that differs from the position at all gives a line, even if it's within the tolerance.
+
 ### Floor plans
 - A corner that's within the tolerance of the one before, or of a straight run, is dropped. The run is
   then one wall, and a portal may span it. Touching is judged after that, in the floor's plane.
@@ -77,9 +89,9 @@ Rules 1 to 10 hold for floor plans and recesses too.
 - A convex outline with no holes gives a room like one from `add_prism`. Any other reaches only about
   the tolerance past the tip of a sharp corner.
 - A move may cut an inner corner, or slide along a pillar, so long as the room holds it all the way.
-- Where two walls that face opposite ways are under three tolerances apart, a viewer may be only a third
-  of that gap behind either, all along it. Near the tip of a sharp inner corner, they may be a third of
-  the way through it.
+- A plan with a very thin solid part is accepted. Where two walls that face opposite ways are under three
+  tolerances apart, a viewer may be only a third of that gap behind either, all along it. Near the tip of
+  a sharp inner corner, they may be a third of the way through it.
 - A portal in a floor or a ceiling is refused if a hole is inside it.
 - An eye within the tolerance of an inner corner sees round it.
 - An inner corner's edge counts as a frame, for what's a clear sight line.
