@@ -125,6 +125,8 @@ The limits:
 - A recess runs square to the first room's surface. All of it has to land on one flat surface of the
   second, within `thickest`. It mustn't touch another recess of either room, and its sides take no
   portals.
+- A recess may run through a third room, or through another wing of the first. That isn't refused, since
+  rooms may overlap, and only the second room ends it.
 - There's no limit on corners, holes or recesses, but see Speed.
 
 ## Speed

@@ -91,6 +91,21 @@ test "a recess mustn't touch another of either room" {
   expect Int(scene.add(y_door(2.2, 2.0, 2.9, high: 2.1))) == 1
 }
 
+test "a recess may run through a third room, or through another wing of the first" {
+  var space = Space()
+  wings = [(0.0, 0.0), (6.0, 0.0), (6.0, 4.0), (4.0, 4.0), (4.0, 1.0), (2.0, 1.0), (2.0, 4.0)]
+  first = space.add_floor_plan(flat(wings + [(0.0, 4.0)]), [], rise)
+  second = space.add_box(point(7.0, 0.0, 0.0), point(9.0, 4.0, 3.0))
+  _ = space.add_box(point(2.5, 1.5, 0.0), point(3.5, 4.0, 3.0))
+  _ = space.add_doorway(first, second, x_door(2.0, 2.0, 3.0), 5.0)
+
+  // Halfway along, they're in the recess, and not in what it runs through.
+  var viewer = space.viewer_at(point(1.0, 2.5, 1.0)) else panic("it's in the first room")
+  for x in [3.0, 5.0, 8.0] {
+    expect space.move(edit viewer, point(x, 2.5, 1.0)) == :arrived and viewer.room == second
+  }
+}
+
 test "the second room's wall needn't be parallel" {
   var scene = offices(flat([(0.0, 0.0), (4.0, 0.0), (4.0, 2.0), (0.0, 1.6)]))
   expect scene.add(opening, 0.45) fails :misses_room
