@@ -9,6 +9,7 @@ import ./geometry/basics { check_range }
 import ./geometry/body { Body }
 import ./geometry/floor as floors { Floor }
 import ./geometry/polyhedron { Polyhedron }
+import ./geometry/segment { Segment }
 import ./layout { Layout }
 import ./problem
 import ./search as searches { Search }
@@ -166,8 +167,10 @@ pub fn Space.viewer_in(self, room: RoomId, position: Point) -> Viewer? {
 }
 
 // Moves a viewer straight toward a position, through any open portals on the way. A wall or a shut
-// portal stops them where they touch it.
-pub fn Space.move(self, edit viewer: Viewer, to: Point) -> Move fails Problem {
+// portal stops them the clearance short of it, along the line of the move, even if it's past the
+// target. If they began nearer than that, they back away, as far as there's room behind them.
+pub fn Space.move(self, edit viewer: Viewer, to: Point, clearance: F64 = 0.0) -> Move
+    fails Problem {
   claim terminates
   claim if @holds(old viewer) { @holds(viewer) }
   claim succeeds == (to.is_finite() and not (to.max_abs_component() > @layout.tolerance * 1e12))
@@ -189,7 +192,12 @@ pub fn Space.move(self, edit viewer: Viewer, to: Point) -> Move fails Problem {
   }
 
   check_range(to, @layout.tolerance)
-  viewer.move(@layout, @shut, to)
+  if not (clearance.is_finite() and clearance >= 0.0) { fail :bad_clearance }
+  if clearance == 0.0 or to == viewer.position { return viewer.move(@layout, @shut, to) }
+
+  ahead = Segment { from: viewer.position, to }.direction() * clearance
+  check_range(to + ahead, @layout.tolerance)
+  viewer.move_keeping_clear(@layout, @shut, to, ahead)
 }
 
 // Works out what the viewer may see.

@@ -16,6 +16,7 @@ pub type Problem =
   | touches_recess
   | bad_direction
   | bad_field_of_view
+  | bad_clearance
 
 pub Problem is Shown {
   fn text(self) -> Text {
@@ -37,6 +38,7 @@ pub Problem is Shown {
       :bad_direction => "forward and up have to be finite, and neither zero nor parallel"
       :bad_field_of_view =>
         "the angle has to be between 0 and pi, and the aspect positive and finite"
+      :bad_clearance => "a move's clearance has to be finite, and 0 or more"
     }
   }
 }

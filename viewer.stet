@@ -82,6 +82,23 @@ internal fn Viewer.move(edit self, layout: Layout, shut: Set<PortalId>, to: Poin
   }
 }
 
+// Moves toward a position, and keeps `ahead` free, which is a step along the line of the move.
+internal fn Viewer.move_keeping_clear(
+  edit self,
+  layout: Layout,
+  shut: Set<PortalId>,
+  to: Point,
+  ahead: Point,
+) -> Move {
+  var scout = copy self
+  scouted = scout.move(layout, shut, to + ahead)
+  if scouted is :arrived { return @move(layout, shut, to) }
+
+  // This may back them away, through a portal or up against whatever is behind them.
+  _ = @move(layout, shut, scout.position - ahead)
+  scouted
+}
+
 // Whether the viewer touches a portal, and the target is behind the wall that it's in. Where their
 // path crosses the portal's plane says little, since they may be sliding along it.
 fn Viewer.is_up_against(self, layout: Layout, portal: PortalId, to: Point) -> Bool {

@@ -1,6 +1,6 @@
 // Straight lines between two points: the edges of shapes, and the paths of moves.
 
-import ./basics { Bounds, Plane, Point }
+import ./basics { Bounds, Plane, Point, unit }
 
 pub data Segment { from: Point, to: Point }
 
@@ -12,6 +12,12 @@ pub fn edges_of(corners: [Point]) -> List<Segment> {
 }
 
 pub fn Segment.at(self, fraction: F64) -> Point { @from + (@to - @from) * fraction }
+
+// The ends have to differ. The step is scaled first, since the square of a tiny one would vanish.
+pub fn Segment.direction(self) -> Point {
+  step = @to - @from
+  unit(step / step.max_abs_component())
+}
 
 // How much of the segment comes before it passes behind a plane, if it does. One that starts behind
 // the plane, and goes farther, passes it at once.
