@@ -75,6 +75,10 @@ Rules 1 to 10 hold for floor plans and recesses too, and with any clearance.
   back from where it would end.
 - They go straight to that end, and not up to the wall and back. So one who ends in a doorway stays in
   the room that they came from.
+- A line that slides through a doorway counts as through if the plain move to the farther point does. So
+  a move may arrive where a plain one to its target would have been stopped on the near side.
+- A line may run through a doorway's margin, where no room on its way holds the end. The viewer then
+  stops where a plain move to that end would, and isn't said to have arrived.
 - Backing away is a move like any other, so it may take them through an open portal into another room.
   Whatever it meets, they're told what was ahead.
 - A clearance that's negative, infinite or NaN is refused, even for a move to where the viewer already

@@ -92,11 +92,21 @@ internal fn Viewer.move_keeping_clear(
 ) -> Move {
   var scout = copy self
   scouted = scout.move(layout, shut, to + ahead)
-  if scouted is :arrived { return @move(layout, shut, to) }
+  end = if scouted is :arrived { to } else { scout.position - ahead }
+  way = end - @position
 
   // This may back them away, through a portal or up against whatever is behind them.
-  _ = @move(layout, shut, scout.position - ahead)
-  scouted
+  moved = @move(layout, shut, end)
+  if moved is :arrived { return scouted }
+
+  // A line that slides through a doorway may not be far enough past the wall, by the end, to count
+  // as through. The scout's was, so it can come back to the end from the other side.
+  if way.dot(ahead) > 0.0 and scout.move(layout, shut, end) is :arrived {
+    self = scout
+    return scouted
+  }
+
+  if scouted is :arrived { moved } else { scouted }
 }
 
 // Whether the viewer touches a portal, and the target is behind the wall that it's in. Where their

@@ -153,3 +153,29 @@ test "a viewer backs out of a recess from its shut door, and no farther than its
     .stopped(at(4.5, 2.0), 1, :stopped_by_portal(door))
   expect tried(scene, at(4.1, 2.0), at(4.1, 2.1)).stopped(at(4.1, 1.8), 1)
 }
+
+test "a line that slides through a door is followed, though the end is too near the wall to tell" {
+  var space = Space()
+  west = space.add_box(point(0.0, 0.0, 0.0), point(4.0, 4.0, 3.0))
+  east = space.add_box(point(4.0, 0.0, 0.0), point(8.0, 12.0, 3.0))
+  door = space.add_portal(west, east, x_door(4.0, 1.5, 2.5))
+  scene = Scene { space, rooms: [west, east], doors: [door] }
+
+  // A plain move there stays on its own side of the wall, as far as that goes.
+  (from, end) = (at(4.0, 2.0), at(4.00005, 6.0))
+  expect tried(scene, from, end, 0.0).stopped(at(4.000025, 4.0), 0)
+  expect tried(scene, from, end, 5.0).arrived(end, 1)
+  expect tried(scene, from, at(4.0002, 18.0), 6.0).stopped(end, 1)
+}
+
+test "a viewer doesn't back through their own wall by way of a room that overlaps theirs" {
+  var space = Space()
+  closet = space.add_box(point(3.0, 0.0, 0.0), point(4.0, 4.0, 3.0))
+  around = space.add_box(point(0.0, 0.0, 0.0), point(4.0, 4.0, 3.0))
+  east = space.add_box(point(4.0, 0.0, 0.0), point(5.0, 4.0, 3.0))
+  for room in [closet, around] { _ = space.add_portal(room, east, x_door(4.0, 1.5, 2.5)) }
+
+  var viewer = space.viewer_in(closet, at(3.5, 2.0)) else panic("it's in the closet")
+  expect space.move(edit viewer, at(3.6, 2.0), 3.0) == :stopped_by_wall
+  expect viewer.room == closet and viewer.position == at(3.0, 2.0)
+}
