@@ -79,6 +79,7 @@ Rules 1 to 10 hold for floor plans and recesses too, and with any clearance.
   a move may arrive where a plain one to its target would have been stopped on the near side.
 - A line may run through a doorway's margin, where no room on its way holds the end. The viewer then
   stops where a plain move to that end would, and isn't said to have arrived.
+- A stopped viewer stays just where they are if their end is within a tenth of the tolerance of that.
 - Backing away is a move like any other, so it may take them through an open portal into another room.
   Whatever it meets, they're told what was ahead.
 - A clearance that's negative, infinite or NaN is refused, even for a move to where the viewer already

@@ -95,6 +95,10 @@ internal fn Viewer.move_keeping_clear(
   end = if scouted is :arrived { to } else { scout.position - ahead }
   way = end - @position
 
+  // One who keeps pushing at a wall stays still. Rounding could point so short a step any way, and
+  // take them through a doorway that's beside them.
+  if scouted is not :arrived and way.length() < layout.tolerance / 10.0 { return scouted }
+
   // This may back them away, through a portal or up against whatever is behind them.
   moved = @move(layout, shut, end)
   if moved is :arrived { return scouted }
