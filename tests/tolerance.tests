@@ -128,6 +128,26 @@ test "a target is out of range beyond 1e12 times the tolerance" {
   expect (viewer.position - point(8.0, 2.0, 1.0)).length() < 1e-14
 }
 
+test "the point that's a clearance past the target has the same range" {
+  tolerance = each(tolerances)
+  scene = two_rooms(tolerance)
+  (to, range) = (point(3.0, 2.0, 1.0), 1e12 * tolerance)
+  var viewer = scene.viewer(point(2.0, 2.0, 1.0))
+  expect scene.space.move(edit viewer, to, range - 2.0) fails :out_of_range
+  expect scene.space.move(edit viewer, to, range - 4.0) == :stopped_by_wall
+  expect viewer.position.x.abs() < 1e-14
+}
+
+test "a stopped viewer stays still if their end is within a tenth of the tolerance" {
+  tolerance = each(tolerances)
+  (share, is_within) = each(margins)
+  scene = two_rooms(tolerance)
+  from = point(3.5 + each(1.0, -1.0) * tolerance / 10.0 * share, 0.5, 1.0)
+  var viewer = scene.viewer(from)
+  expect scene.space.move(edit viewer, point(5.0, 0.5, 1.0), 0.5) == :stopped_by_wall
+  expect (viewer.position.x - if is_within { from.x } else { 3.5 }).abs() < 1e-14
+}
+
 // All that a viewer is told after one move. Its lengths are in the plan's own units.
 data Report {
   moved: Move,

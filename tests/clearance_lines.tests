@@ -1,0 +1,101 @@
+// Compares moves that have a clearance with the model, in random buildings.
+
+import doorways { Point, RoomId, Space, Viewer }
+import random { Rng }
+import ./blocks { any_block }
+import ./houses { Style, any_plan }
+import ./model { Leg, Plan, any_direction, any_point_within, middle, normal_of }
+
+// A space, the convex cells that the model sees it as, and the room that each cell is part of.
+data Building { space: Space, cells: Plan, owners: List<RoomId> }
+
+// Half have floor plans and recesses.
+fn any_building(edit rng: Rng) -> Building {
+  if rng.chance(0.5) {
+    block = any_block(edit rng)
+    built = block.build()
+    owners = block.owners.map(owner => built.rooms[owner])
+    return Building { space: built.space, cells: block.cells, owners }
+  }
+
+  cells = any_plan(edit rng, if rng.chance(0.5) { Style.grid } else { Style.house })
+  built = cells.build()
+  Building { space: built.space, cells, owners: built.rooms }
+}
+
+fn Building.placed(self, cell: Int, position: Point) -> Viewer {
+  @space.viewer_in(@owners[cell], position) else panic("it's in the room")
+}
+
+// How far the model gets along a line, and the cell that it's then in.
+data Reach { distance: F64, cell: Int }
+
+// It's none if the line passes near an edge, or its length ends near a face.
+fn Building.reach(self, cell: Int, from: Point, line: Point, length: F64) -> Reach? {
+  legs: List<Leg> = @cells.follow(cell, from, line, 1e-3)
+  if legs != @cells.follow(cell, from, line, -1e-3) { return none }
+
+  last = legs.first_where(leg => leg.end >= length) else legs[legs.size - 1]
+  faces = @cells.rooms[last.room].faces
+  if faces.any(face => normal_of(face).dot(from + line * length - face[0]).abs() <= 2e-4) {
+    return none
+  }
+
+  Reach { distance: min(last.end, length), cell: last.room }
+}
+
+test "a move ends the clearance before its line does, or as far back as there's room" (seed: u64) {
+  var rng = random.new(seed)
+  building = any_building(edit rng)
+  for _ in 0..40 {
+    cell = rng.below(building.owners.size)
+    corners = building.cells.corners_of(cell)
+    from = middle(corners).mix(any_point_within(edit rng, corners), 0.98)
+    line = any_direction(edit rng)
+    (length, clearance) = (0.1 + 6.0 * rng.float().powi(2), 6.0 * rng.float().powi(2))
+    ahead = building.reach(cell, from, line, length + clearance) else continue
+    gain = ahead.distance - clearance
+    way = if gain < 0.0 { -line } else { line }
+    end = building.reach(cell, from, way, gain.abs()) else continue
+    if gain.abs() < 1e-4 { continue }
+
+    var viewer = building.placed(cell, from), plain = copy viewer
+    moved = building.space.move(edit viewer, from + line * length, clearance)
+    expect moved == building.space.move(edit plain, from + line * (length + clearance))
+    expect (moved is :arrived) == (ahead.distance == length + clearance)
+    expect viewer.room == building.owners[end.cell]
+    expect (viewer.position - from - way * end.distance).length() < 1e-6
+  }
+}
+
+// A point that's on a face, or one of its edges or corners, or a few tolerances from there.
+fn any_spot_near(edit rng: Rng, face: [Point]) -> Point {
+  at = rng.below(face.size)
+  on_edge = face[at].mix(face[(at + 1) % face.size], rng.float())
+  spots = [face[at], on_edge, any_point_within(edit rng, face)]
+  spots[rng.below(3)] + any_direction(edit rng) * (2e-4 * F64(rng.below(3)) * rng.float())
+}
+
+// The model can't judge these, since the tolerance decides what stops them.
+test "a move that hugs a wall keeps to its line and its room, and never passes its target" (
+  seed: u64,
+) {
+  var rng = random.new(seed)
+  building = any_building(edit rng)
+  for _ in 0..40 {
+    faces = building.cells.rooms[rng.below(building.owners.size)].faces
+    face = faces[rng.below(faces.size)]
+    from = any_spot_near(edit rng, face)
+    to = from.mix(any_spot_near(edit rng, face), 3.0 * rng.float())
+    var viewer = building.space.viewer_at(from) else continue
+    line = (to - from).normalize() else continue
+    clearance = 2.0 * rng.float()
+
+    moved = building.space.move(edit viewer, to, clearance)
+    gain = line.dot(viewer.position - from)
+    expect building.space.viewer_in(viewer.room, viewer.position) is not none
+    expect (viewer.position - from - line * gain).length() < 1e-6
+    expect -clearance - 1e-6 < gain < (to - from).length() + 1e-6
+    expect moved is not :arrived or viewer.position == to
+  }
+}
