@@ -171,20 +171,26 @@ pub fn Space.viewer_in(self, room: RoomId, position: Point) -> Viewer? {
 // target. If they began nearer than that, they back away, as far as there's room behind them.
 pub fn Space.move(self, edit viewer: Viewer, to: Point, clearance: F64 = 0.0) -> Move
     fails Problem {
+  spec is_plain = clearance == 0.0 or to == old viewer.position
+  spec farther = if is_plain { to } else { to + step_along(old viewer.position, to, clearance) }
+
   claim terminates
   claim if @holds(old viewer) { @holds(viewer) }
-  claim succeeds == (to.is_finite() and not (to.max_abs_component() > @layout.tolerance * 1e12))
+  claim succeeds
+    == (@is_in_range(to) and clearance.is_finite() and clearance >= 0.0 and @is_in_range(farther))
+
   claim if fails { identical(viewer, old viewer) }
   claim if succeeds and result is :arrived { identical(viewer.position, to) }
   claim if succeeds
       and @holds(old viewer)
       and @room_holds(old viewer.room, to)
+      and @room_holds(old viewer.room, farther)
       and @layout.is_convex(old viewer.room) {
     result is :arrived
   }
 
   claim if succeeds and result is :stopped_by_portal(portal) {
-    not @is_open(portal) and @has_in_doorway(viewer, portal)
+    not @is_open(portal) and (not is_plain or @has_in_doorway(viewer, portal))
   }
 
   claim every group: Set<RoomId> {
@@ -239,6 +245,19 @@ internal fn Space.search(self, viewer: Viewer, view: View) -> Search {
 spec fn Space.holds(self, viewer: Viewer) -> Bool {
   Int(viewer.room) < @layout.rooms.size
     and @layout.part_holds(viewer.room, viewer.part, viewer.position)
+}
+
+spec fn Space.is_in_range(self, position: Point) -> Bool {
+  position.is_finite() and not (position.max_abs_component() > @layout.tolerance * 1e12)
+}
+
+spec fn step_along(from: Point, to: Point, length: F64) -> Point {
+  Segment { from, to }.direction() * length
+}
+
+// Whether a position is under a tenth of the tolerance from a viewer.
+internal spec fn Space.is_next_to(self, viewer: Viewer, position: Point) -> Bool {
+  (position - viewer.position).length() < @layout.tolerance / 10.0
 }
 
 internal spec fn Space.room_holds(self, room: RoomId, position: Point) -> Bool {

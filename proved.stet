@@ -2,6 +2,7 @@
 
 import ./beam { Beam, crossings }
 import ./doorways { Point, PortalId, RoomId, Space, View, Viewer }
+import ./geometry/segment { Segment }
 import ./search { Search }
 
 // Shutting a portal never adds a room.
@@ -94,6 +95,46 @@ pub fn doors_change_no_room(
   var changed = copy space
   changed.set_open(portal, is_open)
   changed.room_at(position) == space.room_at(position)
+}
+
+// If a plain move to the point that's a clearance past the target is stopped, a move with that
+// clearance is told the same. It ends the clearance back from there, if a plain move can get there.
+pub fn clearance_stops_short(
+  space: Space,
+  viewer: Viewer,
+  to: Point,
+  clearance: F64,
+) -> ProofOnly<Bool> {
+  claim if succeeds and clearance > 0.0 and to != viewer.position { result }
+
+  ahead = Segment { from: viewer.position, to }.direction() * clearance
+  var cleared = copy viewer, farther = copy viewer, short = copy viewer
+  moved = space.move(edit cleared, to, clearance)
+  stop = space.move(edit farther, to + ahead)
+  if stop is :arrived { return proof_only(true) }
+  if moved != stop { return proof_only(false) }
+
+  end = farther.position - ahead
+  is_reached = space.move(edit short, end) is :arrived
+  proof_only(
+    if space.is_next_to(viewer, end) {
+      identical(cleared, viewer)
+    } else {
+      not is_reached or identical(cleared, short)
+    }
+  )
+}
+
+// If plain moves to the target and to that farther point both arrive, the clearance changes
+// nothing.
+pub fn clearance_lets_pass(space: Space, viewer: Viewer, to: Point, clearance: F64) -> Bool {
+  claim if succeeds and clearance > 0.0 and to != viewer.position { result }
+
+  ahead = Segment { from: viewer.position, to }.direction() * clearance
+  var cleared = copy viewer, farther = copy viewer, plain = copy viewer
+  moved = space.move(edit cleared, to, clearance)
+  if space.move(edit farther, to + ahead) is not :arrived { return true }
+  space.move(edit plain, to) is not :arrived or (moved is :arrived and cleared == plain)
 }
 
 // From inside a group of rooms whose every way out is shut, no other room is seen.
