@@ -51,7 +51,7 @@ demo/main.stet is a longer walk, which prints the openings too. `stet run demo/m
 | `space.set_open(portal, is_open)`, `is_open(portal)` | Opens or shuts a portal, and says which it is. |
 | `space.viewer_at(position)`, `room_at(position)` | Places a viewer, or finds a room, by trying every room. |
 | `space.viewer_in(room, position)` | Places a viewer in a room that you name. Use this for a position that's on a wall or a floor between two rooms. |
-| `space.move(edit viewer, to)` | Moves in a straight line. It returns `:arrived`, `:stopped_by_wall` or `:stopped_by_portal(id)`. |
+| `space.move(edit viewer, to, clearance: 0.0)` | Moves in a straight line, and keeps the clearance free ahead. It returns `:arrived`, `:stopped_by_wall` or `:stopped_by_portal(id)`. |
 | `View(forward, up, angle, aspect)` | Makes a pyramid. The angle is vertical and in radians, and the aspect is width over height. |
 | `space.look(viewer, view)` | Returns a `Sight`. |
 | `sight.rooms()`, `reaches(room)` | The rooms that may be visible, starting with the viewer's own. |
@@ -59,8 +59,8 @@ demo/main.stet is a longer walk, which prints the openings too. `stet run demo/m
 | `sight.might_show(corner, opposite)` | Tests an axis-aligned box. False means that it's hidden, and true that it may not be. |
 | `sight.might_show_in(room, corner, opposite)` | The same, and quicker, for the part of the box that's in one room. |
 
-Corners may come in any order, except in a floor plan, and any axis may be up. A bad shape, position or
-view fails with a `Problem` that says why, and changes nothing.
+Corners may come in any order, except in a floor plan, and any axis may be up. A bad shape, position,
+clearance or view fails with a `Problem` that says why, and changes nothing.
 `Int(id)` numbers rooms, and portals, from 0 in the order they were added.
 Use an id or a viewer only with its own space: with another it may panic, or name the wrong room.
 
@@ -69,6 +69,35 @@ of them, open or shut, `room_at` and `viewer_at` keep only the rooms that have s
 that are left, they choose the one that it's deepest inside, and then the first that was added. That
 can't settle a position on a plain floor between two storeys, or one where a doorway above meets a
 doorway below: either may be put in the storey that you didn't mean. Name the room with `viewer_in`.
+
+## Stopping short of a wall
+
+A plain move that's stopped leaves the eye on the wall, where a near plane would cut the wall away. Give
+it a clearance, which is a distance to keep free ahead, along the line of the move.
+
+```stet
+import local/doorways { Space, point }
+
+fn main() {
+  var space = Space()
+  _ = space.add_box(point(0.0, 0.0, 0.0), point(4.0, 4.0, 3.0))
+  var viewer = space.viewer_at(point(1.0, 1.0, 1.6)) else panic("that's in the room")
+
+  moved = space.move(edit viewer, point(3.8, 1.0, 1.6), clearance: 0.5)
+  Console.print("{moved} at x = {viewer.position.x}")  // stopped_by_wall at x = 3.5
+}
+```
+
+The line is carried on past the target by the clearance. If a plain move to that farther point would
+arrive, you go to your target. Otherwise you're told what would stop that move, and end the clearance back
+from there. If you began nearer than that, this backs you away, perhaps into another room.
+
+- A wall or a shut portal behind you ends the backing, so in a tight spot you get less than the clearance.
+- A wall beside you doesn't count. If you come up to one at a shallow angle, you end much nearer to it than
+  the clearance.
+- A move to where you already are arrives.
+- A clearance that's negative, infinite or NaN fails with `:bad_clearance`, and one that puts the farther
+  point out of range with `:out_of_range`.
 
 ## Floor plans and thick walls
 
@@ -134,7 +163,8 @@ The limits:
 `look` and `move` only visit the rooms that they reach. `look` takes about 2 to 4 µs for each opening
 that it returns. In 100,000 rooms with doors, a view of 35 rooms took 0.07 ms. Open space that's cut
 into many small rooms is the worst case, since every cut splits the view: 100 by 100 rooms with no
-walls gave 490,000 openings in a second. So keep rooms as large as they can be.
+walls gave 490,000 openings in a second. So keep rooms as large as they can be. A move with a
+clearance does the work of two plain moves, or rarely three.
 
 A car park with 20 by 20 pillars is added in about 1 ms, and a look across it takes 0.3 ms, at any
 angle. With 100 by 100 pillars, those are 0.12 s and 14 ms. Placing or moving in a floor plan tries each
@@ -173,13 +203,20 @@ Building, placing and moving:
   viewer is placed or moved. That the check is right for a floor plan is only tested.
 - A viewer who passes that check still does after a doorway is added.
 - A position that passes it always gets a viewer. A move to one in the viewer's own room always arrives,
-  if that's convex and has no recess. A move only fails if it's out of range. Any other move's arrival is
-  only tested.
+  if that's convex and has no recess, and any farther point is in it too. Any other move's arrival is only
+  tested.
+- A move fails just if its target or its farther point is out of range, or its clearance is negative,
+  infinite or NaN. It then changes nothing.
 - `viewer_at` puts a viewer in the room that `room_at` gives. If the position is in just one doorway, and
   either of that portal's rooms holds it, the room is one of those two.
 - Opening or shutting a portal never changes which room a position is in.
 - A move that says `:arrived` ends exactly where it was asked to.
-- A move only blames a portal that's shut, is one of the viewer's room's, and has them in its doorway.
+- A move only blames a portal that's shut. After a plain move, that's one of the viewer's room's, and has
+  them in its doorway.
+- If plain moves to the target and to the farther point would both arrive, a clearance changes nothing.
+- If a plain move to the farther point would be stopped, a move with the clearance is told the same. It
+  ends the clearance back from that stop, if a plain move there would arrive, or stays still if that's
+  within a tenth of the tolerance. Working out the line's direction is only tested.
 
 Apart from ending, these are about calls that return. That nothing panics is only tested.
 
@@ -195,6 +232,7 @@ Apart from ending, these are about calls that return. That nothing panics is onl
 - A viewer passes through open portals, is stopped by the wall around them, and is told whether it was
   a wall or a shut portal that stopped them.
 - A viewer who slides along a wall, past an open door, stays on their own side.
+- A viewer who backs away passes through open portals, and stops at a wall or a shut portal behind them.
 - A viewer who moves up against a wall or a ceiling doesn't come out in a doorway on its far side.
 - Inner corners, pillars and the sides of recesses hide and stop what's behind them, however thin they are.
 - No answer depends on where an outline starts, or which way it runs.
@@ -205,6 +243,7 @@ Apart from ending, these are about calls that return. That nothing panics is onl
 | sight_lines.tests | Compares with a plain model that follows single sight lines through random buildings. Those are grids of cubes or tetrahedra, and houses of boxes or prisms with thick walls, round windows and walls that several rooms share. They may be sheared, far from the origin or rounded to F32. |
 | far_and_shallow.tests | Portals at the far end of the range, at 1e-11 radians to the line of sight, and 5,000 in a row. Gaps down to the limit in NOTES.md. Views of any shape, from a doorway. |
 | cut_up.tests | Random buildings with floor plans, holes, hatches and thick walls. Each is also cut into convex cells, and compared with the model's lines through those, and with what the package sees of them. Eyes are on walls, corners and doorways too. |
+| clearance_lines.tests | Moves with a clearance in those buildings, compared with the model's lines ahead and behind, and moves that hug their walls. |
 | sharp_and_thin.tests | Star-shaped floors, the car park, walls that are barely thicker than the tolerance, and recesses at any angle. |
 | faces.tests | Rooms whose walls are cut into strips and triangles. The faces may overlap or be rounded to F32, and a wall may be missing or dented. |
 | rough.tests | Portals and rooms that are barely wider than the tolerance, bent portals, and open halls whose cuts don't line up. |
