@@ -70,18 +70,14 @@ Rules 1 to 10 hold for floor plans and recesses too, and with any clearance.
 - A `Sight` doesn't change when its space does.
 
 ### Clearance
-- The farther point is the clearance past the target, along the line. If a plain move to it would arrive,
-  the viewer goes to the target. If not, they're told what would stop that move, and end the clearance
-  back from where it would end.
-- They go straight to that end, and not up to the wall and back. So one who ends in a doorway stays in
-  the room that they came from.
+- A viewer goes straight to their end, and not up to the wall and back. So one who ends in a doorway
+  stays in the room that they came from.
 - A line that slides through a doorway counts as through if the plain move to the farther point does. So
   a move may arrive where a plain one to its target would have been stopped on the near side.
-- A line may run through a doorway's margin, where no room on its way holds the end. The viewer then
-  stops where a plain move to that end would, and isn't said to have arrived.
+- A line may run through a doorway's margin, where no room on its way holds the end. Rule 7 wins, so the
+  viewer stops where a plain move to that end would, and isn't said to have arrived.
 - A stopped viewer stays just where they are if their end is within a tenth of the tolerance of that.
-- Backing away is a move like any other, so it may take them through an open portal into another room.
-  Whatever it meets, they're told what was ahead.
+- Whatever a viewer backs into, they're told what was ahead.
 - A clearance that's negative, infinite or NaN is refused, even for a move to where the viewer already
   is. That move has no farther point, so no other clearance is too large for it.
 - A target that differs from the position at all gives a line, even if it's within the tolerance.
