@@ -174,49 +174,54 @@ grids and the car parks.
 
 ## What's proved
 
-The proofs cover how the view and the viewer are followed from room to room, in a space of any size.
-They stop at the geometry: what clipping leaves of a portal, where a room's walls are, what a floor
-plan's walls or a recess's sides hide and stop, which way a portal faces, and whether a position is in a
-doorway are only tested.
+These rules hold in a space of any size. The proofs stop at the geometry, so these are only tested: the
+view's shape, what clipping leaves of a portal, where a room's walls are and what they hide, which way a
+portal faces, whether a position is in a doorway, and the direction of a move's line.
+
+So two rules that you'll rely on are only tested: that a room in clear sight is never left out, and that you
+can't see or walk through a wall.
 
 Looking:
 - Shutting a portal never adds a room.
-- `look` and `move` always end, whatever rings the rooms form.
+- `look` and `move` always end, whatever rings the rooms form. That puts no limit on their time or memory.
 - The viewer's own room is always listed. Every other room that's listed has an opening into it.
 - An opening's portal is open, and joins its `from` to its `into`. Both of those rooms are listed.
-- The search skips nothing. It tries every portal of a room with every pyramid that gets there, through
-  as many portals in a row as there are rooms, or as there are portals if that's more and some room isn't
-  convex. It lists just the rooms that those reach. The `Sight` keeps what's worked out from each pyramid
-  for its box test.
+- The search skips nothing. Each part of the view that reaches a room is tried against all of that room's
+  portals, and just the rooms that it reaches are listed. It follows as many portals in a row as there are
+  rooms, or as there are portals if that's more and some room isn't convex.
+- The box test is given every part of the view that the search found. Its answer is only tested.
 - An eye in an open doorway of the viewer's room sees both rooms, if the picture's center, a corner or
   the middle of a side points across it by more than 1e-12 radians.
 - If every portal out of a group of rooms is shut, a viewer inside it neither sees another room nor
   moves into one.
 
-Building, placing and moving:
+Building and placing:
 - A new portal or doorway is open, joins the two rooms that you named, and leaves the other portals as
-  they were. One that's refused changes nothing.
-- A floor plan adds just one room, with the next number, and no portal. One that's refused changes
-  nothing. A doorway adds just one portal, with the next number, and no room.
-- A viewer is always in the room that they're said to be in. In a convex room or a recess, that's no more
-  than the tolerance behind any of its walls. This holds because it's checked at run time, whenever a
-  viewer is placed or moved. That the check is right for a floor plan is only tested.
-- A viewer who passes that check still does after a doorway is added.
-- A position that passes it always gets a viewer. A move to one in the viewer's own room always arrives,
-  if that's convex and has no recess, and any farther point is in it too. Any other move's arrival is only
-  tested.
-- A move fails just if its target or its farther point is out of range, or its clearance is negative,
-  infinite or NaN. It then changes nothing.
+  they were.
+- A floor plan adds just one room, with the next number, and no portal. A doorway adds just one portal,
+  with the next number, and no room.
+- A portal, a doorway or a floor plan that's refused changes nothing.
+- Placing or moving a viewer leaves them in the room that they're said to be in, because that's checked on
+  every call. In a convex room or a recess, they're at most the tolerance behind any wall. That the check is
+  right for a floor plan is only tested.
+- Adding a doorway never leaves a viewer outside their room.
+- A position that's in a room always gets a viewer.
 - `viewer_at` puts a viewer in the room that `room_at` gives. If the position is in just one doorway, and
   either of that portal's rooms holds it, the room is one of those two.
 - Opening or shutting a portal never changes which room a position is in.
-- A move that says `:arrived` ends exactly where it was asked to.
-- A move only blames a portal that's shut. After a plain move, that's one of the viewer's room's, and has
-  them in its doorway.
+
+Moving, where the farther point is the one that's the clearance past the target:
+- A move that says `:arrived` ends exactly at its target.
+- In a convex room with no recess, a move arrives if its target and its farther point are in that room.
+  Whether any other move arrives, where a plain one stops and which room it ends in are only tested.
+- A move fails if its target or its farther point is out of range, or its clearance is negative, infinite
+  or NaN, and for no other reason. It then changes nothing.
+- A move only blames a portal that's shut. After a plain move, the portal is one of the viewer's room's,
+  and they're in its doorway.
 - If plain moves to the target and to the farther point would both arrive, a clearance changes nothing.
-- If a plain move to the farther point would be stopped, a move with the clearance is told the same. It
-  ends the clearance back from that stop, if a plain move there would arrive, or stays still if that's
-  within a tenth of the tolerance. Working out the line's direction is only tested.
+- If a plain move to the farther point would be stopped, a move with the clearance gives the same
+  answer. It ends the clearance back from that stop, so long as a plain move can get there. A viewer who's
+  already within a tenth of the tolerance of that end stays still.
 
 Apart from ending, these are about calls that return. That nothing panics is only tested.
 
