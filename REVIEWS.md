@@ -75,3 +75,57 @@ README.md or NOTES.md allows each of these, or says nothing. I saw each.
   which is the open question in NOTES.md.
 - **A generous `thickest` is slow in a large floor plan,** and README.md doesn't say so. Among 100 by 100
   pillars, a doorway takes 3 ms with 0.5, and 1.1 s with 1000. Among 20 by 20 it takes 2 ms at worst.
+
+## 2027-01-09, a second look, at 37faf1c
+
+The code hasn't changed, so the bugs above stand. I looked where that review didn't, at tolerances from 1e-9
+to 0.03. I compared looks and moves with a tracer of my own in about 7,000 buildings, most with every corner
+moved by a fraction of the tolerance, and slid along the walls of 18,000 curved or rough floor plans. I also
+tried domes of up to 16,000 faces, outlines of 100,000 corners, towers with 6,400 windows, doors with
+portholes, empty and extreme arguments, the demo and README.md's examples. I saw no panic. The tracer
+disagreed with the package in under 1 in 500 of the moves that it judged. I only examined a sample of those,
+which ran along a frame's edge or through its corner, where either answer is allowed.
+
+### Bugs
+
+Each view has z up, an angle of 1.2 and an aspect of 1.5. The tolerance is the default unless it's given.
+
+**5. From an open doorway, `look` can take minutes and gigabytes, in convex rooms that were saved as F32s.**
+It resembles bug 1, but needs no floor plan, no map coordinates and no stopped move, so try both after a fix.
+- Input: turn each position and direction by 30 degrees about the z axis, and then round each corner of the
+  prisms and the portals to F32.
+  - Add two prisms, on the rectangles from (0, 0) to (4, 164) and from (4, 0) to (8, 164), that rise by (0, 0, 3).
+  - Join them by a door at x = 4, with y from 0.5 to 1.5 and z from 0 to 2, and then by 80 of bug 1's round windows.
+  - Add 20 boxes that aren't turned and have no portals, from (i, 0, 10) to (i + 1, 1, 11), for i from 0.
+  - Place a viewer in the door, at (4, 1, 1.6), and look along (1, 1, 0).
+- Right: an answer at once, since only 2 rooms and 81 portals can be reached. README.md says that "`look` and
+  `move` only visit the rooms that they reach", so the boxes should make no difference. Without them it takes
+  2 ms. From (3.99, 1, 1.6) it takes 0.1 ms, and with corners that aren't rounded, 0.01 ms.
+- Seen: 3,473,767 openings, in 142 s and 3.1 GB. With 40 windows, in rooms 84 long, eight angles took from 0.6
+  to 9 s. It also happens after a move is stopped by that wall, and with corners rounded to millimeters and a
+  tolerance of 0.005. Forty square windows gave up to 18,000 openings, in 0.14 s.
+
+**6. In a floor plan, a viewer who's up against a wall, near a corner, can lose a room that's in plain view.**
+Boxes are wrongly hidden too.
+- Input: a hall has the outline (0, 0), (4, 0), (8, 1), (8, 8), (0, 8) and a pillar from (1, 6) to (2, 7), and
+  rises by (0, 0, 3). A study is a box from (8, 1, 0) to (12, 8, 3). Their door is at x = 8, with y from 1.3 to
+  2.2 and z from 0 to 2. Move from (2, 2, 1.6) to (3.99985, -0.00009, 1.6), which arrives, and look along x.
+- Right: both rooms are listed, and the box from (6.9, 1.2, 1) to (7.1, 1.4, 1.2) might show, by rules 1 and 5.
+  The eye is within the tolerance of the wall, which counts as touching it, and no inner corner is in view.
+  Those are the answers from y = 0. They're also the answers from this very spot if the pillar, which is
+  behind the viewer, is left out.
+- Seen: only the hall is listed, and the box is hidden. Yet a move straight to (10, 2.5, 1.6) arrives in the study.
+- It happens beside a pillar's corner too, and the wider the tolerance, the more often. I walked 1,000 times into a
+  16-sided pillar of radius 0.5, in plain steps of 0.02 until one was stopped, and looked past it. With a
+  tolerance of 0.01, 333 of the walks ended with open space wrongly hidden, as much as 44 degrees out from the
+  pillar's face, which is as far as I tried. With 0.001 it was 6, and with the default, none.
+
+### For the owner to decide
+- **Should a thick doorway's whole threshold count as its doorway?** Take a lounge from (0, 0, 0) to (8.3, 4, 3),
+  and above it a landing from (0, 0, 3) to (4, 4, 6) and a bedroom from (4.3, 0, 3) to (8.3, 4, 6). Add a doorway
+  from the landing at x = 4, with y from 1.5 to 2.5 and z from 3 to 5. `viewer_at` (4.15, 2, 3) is in the lounge,
+  sees only that, and can't step up. Rule 8 was written against that fault, but NOTES.md's doorway is only what's
+  within twice the tolerance of the portal.
+- **An opening can cost far more than README.md's 2 to 4 µs,** if a room has thousands of recesses. I made the
+  outdoors a floor plan, with a 40-storey tower as its hole and 6,400 windows as doorways. A look at the tower
+  gave 2,296 openings in 0.3 s, which is 140 µs each.
