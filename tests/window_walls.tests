@@ -1,0 +1,134 @@
+// Random long walls that have many windows, and eyes that are up against them.
+
+import doorways { Point, RoomId, Space, Tolerance, View, Viewer, point }
+import math { pi }
+import random { Rng }
+import ./houses { circle, prism }
+import ./model { any_direction }
+import ./scenes { rectangle, x_door, y_door }
+
+// The building's own axes, and how far each corner may slip from where they put it.
+data Site { origin: Point, x: Point, y: Point, z: Point, slack: F64 }
+
+// It may be turned any way, lean, and be at map coordinates.
+fn any_site(edit rng: Rng, slack: F64) -> Site {
+  up = if rng.chance(0.5) { point(0.0, 0.0, 1.0) } else { any_direction(edit rng) }
+  x = up.cross(any_direction(edit rng)).normalize() else panic("they're almost never parallel")
+  Site {
+    origin: any_direction(edit rng) * if rng.chance(0.6) { 5e6 } else { 0.0 },
+    x,
+    y: up.cross(x),
+    z: up + x * if rng.chance(0.5) { 0.25 } else { 0.0 },
+    slack,
+  }
+}
+
+fn Site.turn(self, way: Point) -> Point { @x * way.x + @y * way.y + @z * way.z }
+
+fn Site.place(self, at: Point) -> Point { @origin + @turn(at) }
+
+fn Site.place_all(self, edit rng: Rng, corners: [Point]) -> List<Point> {
+  corners.map(corner => @place(corner) + @x * (@slack * (2.0 * rng.float() - 1.0)))
+}
+
+// A convex room may be given by faces, with each long wall cut into strips.
+type Kind = prism | strips | floor_plan
+
+// Adds a room that's 4 wide and 3 high.
+fn Site.add_room(
+  self,
+  edit rng: Rng,
+  edit space: Space,
+  kind: Kind,
+  x: F64,
+  from_y: F64,
+  to_y: F64,
+) -> RoomId {
+  (floor, rise) = (rectangle(x, from_y, x + 4.0, to_y), point(0.0, 0.0, 3.0))
+  match kind {
+    :prism => space.add_prism(@place_all(edit rng, floor), @turn(rise))
+    :floor_plan => {
+      pillar = rectangle(x + 1.0, to_y - 1.5, x + 2.0, to_y - 1.0).map(corner => @place(corner))
+      space.add_floor_plan(@place_all(edit rng, floor), [pillar], @turn(rise))
+    }
+    :strips => {
+      cuts = List.filled_by(5, i => from_y + (to_y - from_y) * F64(i) / 4.0)
+      outline = cuts.map(y => point(x + 4.0, y, 0.0)) + cuts.reversed().map(y => point(x, y, 0.0))
+      space.add_room(prism(@place_all(edit rng, outline), @turn(rise)).faces)
+    }
+  }
+}
+
+// The wall is where x is 4. The hall is before it, and one or more offices are behind it, with an
+// arch from each to the next. The store is behind the first office, and well away from the wall.
+data Gallery { space: Space, site: Site, hall: RoomId, store: RoomId, windows: Size }
+
+// Window i is around y = 1 + 2i, and the first is a door.
+fn any_gallery(edit rng: Rng, tolerance: Tolerance) -> Gallery {
+  var space = Space(tolerance)
+  slack = if rng.chance(0.5) { 0.0 } else { 0.2 * tolerance * 1e-4.pow(rng.float().powi(2)) }
+  site = any_site(edit rng, slack)
+  (count, windows_each) = if rng.chance(0.5) { (1, rng.between(4, 30)) } else { (8, 3) }
+  length = 2.0 * F64(windows_each)
+  hall = site.add_room(edit rng, edit space, any_kind(edit rng), 0.0, 0.0, length * F64(count))
+  offices = List.filled_by(count, i => {
+    start = length * F64(i)
+    site.add_room(edit rng, edit space, any_kind(edit rng), 4.0, start, start + length)
+  })
+
+  for i in 1..count {
+    arch = y_door(length * F64(i), 4.0, 8.0, high: 3.0)
+    _ = space.add_portal(offices[i - 1], offices[i], site.place_all(edit rng, arch))
+  }
+
+  (windows, sides) = (count * windows_each, rng.between(3, 12))
+  for i in 0..windows {
+    center = point(4.0, 1.0 + 2.0 * F64(i), 1.5)
+    corners = if i == 0 {
+      x_door(4.0, 0.5, 1.5)
+    } else {
+      circle(center, point(1.0, 0.0, 0.0), 0.7, sides, 0.0)
+    }
+
+    _ = space.add_portal(hall, offices[i / windows_each], site.place_all(edit rng, corners))
+  }
+
+  store = site.add_room(edit rng, edit space, :prism, 8.0, 0.0, length)
+  arch = x_door(8.0, 0.0, length, high: 3.0)
+  _ = space.add_portal(offices[0], store, site.place_all(edit rng, arch))
+  Gallery { space, site, hall, store, windows }
+}
+
+fn any_kind(edit rng: Rng) -> Kind { Kind.all[rng.below(Kind.all.size)] }
+
+// A viewer who has walked across the hall, and been stopped by the wall between two windows.
+fn Gallery.stopped(self, edit rng: Rng) -> Viewer {
+  (y, z) = (2.0 * F64(rng.between(1, @windows - 2)), 0.5 + 2.0 * rng.float())
+  var viewer = @space.viewer_in(@hall, @site.place(point(3.0, y, z))) else panic("it's in the hall")
+  expect @space.move(edit viewer, @site.place(point(6.0, y, z))) == :stopped_by_wall
+  viewer
+}
+
+// It takes in the wall's windows on one side, or has its very edge along them.
+fn Gallery.any_view(self, edit rng: Rng) -> View {
+  along = @site.y * if rng.chance(0.7) { 1.0 } else { -1.0 }
+  outward = @site.y.cross(@site.z).normalize() else panic("the axes are apart")
+  View(along + outward, @site.z, pi / 2.0, if rng.chance(0.5) { 1.0 } else { 1.0 + rng.float() })
+}
+
+test "a wall hides what's behind it from a viewer who's up against it, between windows" (
+  seed: u64,
+) {
+  var rng = random.new(seed)
+  gallery = any_gallery(edit rng, 1e-4)
+  for _ in 0..20 {
+    viewer = gallery.stopped(edit rng)
+    sight = gallery.space.look(viewer, gallery.any_view(edit rng))
+    expect not sight.reaches(gallery.store)
+    for _ in 0..10 {
+      way = point(0.2 + 3.0 * rng.float(), 8.0 * rng.float() - 4.0, rng.float() - 0.5)
+      speck = viewer.position + gallery.site.turn(way)
+      expect not sight.might_show(speck, speck)
+    }
+  }
+}
