@@ -223,8 +223,11 @@ pub fn Camera.clipped(
   depth = plane.depth(@eye)
   if depth <= 0.0 or depth <= grazing * outline.distance_outside(@eye) { return [] }
 
+  // Rounding may have left a corner farther from the plane than the eye is. It's put back, or it
+  // wouldn't be on the sides that are named for its edges, and clipping would keep the wrong ones.
   var corners = List.filled_by(outline.corners.size, i => {
-    Corner { at: outline.corners[i] - @eye, side: some(name(i)) }
+    corner = outline.corners[i]
+    Corner { at: corner - @eye + plane.way_from(corner), side: some(name(i)) }
   })
 
   for i, normal in normals { clip(edit corners, normal, some(sides[i])) }
