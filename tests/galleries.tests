@@ -1,7 +1,7 @@
 // Looks from a long wall that has many windows. They're edge-on, so rounding decides which way each
 // one faces.
 
-import doorways { Point, Sight, Space, View, Viewer, point }
+import doorways { Point, Sight, Space, Tolerance, View, Viewer, point }
 import math { tau }
 import ./scenes { Scene, numbers, rectangle, x_door }
 
@@ -42,6 +42,38 @@ fn round_window(number: Int) -> List<Point> {
   })
 }
 
+table Rounding   | tolerance: Tolerance {
+  to_f32         | 1e-4
+  to_millimeters | 0.005
+}
+
+fn Rounding.of(self, corner: Point) -> Point {
+  match self {
+    :to_f32 => corner.to_f32().to_f64()
+    :to_millimeters => corner.map(x => (x * 1000.0).round() / 1000.0)
+  }
+}
+
+// Two prisms with a door and 80 windows between them, and boxes that nothing leads to.
+fn rounded_gallery(site: Site, rounding: Rounding, boxes: Int) -> Scene {
+  var space = Space(rounding.tolerance)
+  rooms = [0.0, 4.0].map(x => {
+    floor = rectangle(x, 0.0, x + 4.0, 164.0).map(corner => rounding.of(site.place(corner)))
+    space.add_prism(floor, point(0.0, 0.0, 3.0))
+  })
+
+  doors = List.filled_by(81, i => {
+    corners = if i == 0 { x_door(4.0, 0.5, 1.5) } else { round_window(i - 1) }
+    space.add_portal(rooms[0], rooms[1], corners.map(corner => rounding.of(site.place(corner))))
+  })
+
+  for i in 0..boxes {
+    _ = space.add_box(point(F64(i), 0.0, 10.0), point(F64(i + 1), 1.0, 11.0))
+  }
+
+  Scene { space, rooms, doors }
+}
+
 // Three floor plans in a row. Windows join the first two, and a door joins the last two.
 fn mapped_gallery(site: Site, windows: Size, door: [Point]) -> Scene {
   var space = Space()
@@ -68,4 +100,39 @@ test "a viewer who's stopped between two windows sees no room through the wall" 
       expect not site.look(scene, site.stopped(scene, y, z)).reaches(scene.rooms[2])
     }
   }
+}
+
+// Whether no room but the first two is listed, and no portal is seen twice over.
+fn is_seen_once(sight: Sight) -> Bool {
+  sight.rooms().all(room => {
+    portals = sight.openings_into(room).map(opening => opening.portal)
+    Int(room) < 2 and Set.of(portals).size == portals.size
+  })
+}
+
+test "a look from a doorway is the same, however many rooms it can't reach" {
+  site = Site { degrees: 30 }
+  counts = [0, each(3, 20, 1000)].map(boxes => {
+    scene = rounded_gallery(site, :to_f32, boxes)
+    sight = site.look(scene, scene.viewer(site.place(point(4.0, 1.0, 1.6))))
+    expect numbers(sight).sorted() == [0, 1] and is_seen_once(sight)
+    scene.rooms.map(room => sight.openings_into(room).size)
+  })
+
+  expect counts[0] == counts[1]
+}
+
+test "a look from a rounded wall, or its doorway, passes each window once" {
+  site = Site { degrees: each(1..=89) }
+  scene = rounded_gallery(site, each(Rounding.all), 20)
+  from_door = site.look(scene, scene.viewer(site.place(point(4.0, 1.0, 1.6))))
+  expect numbers(from_door).sorted() == [0, 1] and is_seen_once(from_door)
+  expect is_seen_once(site.look(scene, site.stopped(scene, 2.0, 1.6)))
+}
+
+test "a look from a floor plan's wall, at map coordinates, doesn't come back by its windows" {
+  site = Site { degrees: each(1..=89), origin: on_map }
+  scene = mapped_gallery(site, 40, x_door(8.0, 3.0, 4.0))
+  sight = site.look(scene, site.stopped(scene, 1.0, 1.6))
+  expect sight.openings_into(scene.rooms[0]).is_empty() and not sight.reaches(scene.rooms[2])
 }
