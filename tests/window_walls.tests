@@ -1,6 +1,6 @@
 // Random long walls that have many windows, and eyes that are up against them.
 
-import doorways { Point, RoomId, Space, Tolerance, View, Viewer, point }
+import doorways { Point, RoomId, Sight, Space, Tolerance, View, Viewer, point }
 import math { pi }
 import random { Rng }
 import ./houses { circle, prism }
@@ -31,8 +31,9 @@ fn Site.place_all(self, edit rng: Rng, corners: [Point]) -> List<Point> {
   corners.map(corner => @place(corner) + @x * (@slack * (2.0 * rng.float() - 1.0)))
 }
 
-// A convex room may be given by faces, with each long wall cut into strips.
-type Kind = prism | strips | floor_plan
+// A convex room may be given by faces, with each long wall cut into strips. A floor plan has a
+// pillar, or else an alcove between every two windows.
+type Kind = prism | strips | floor_plan | alcoves
 
 // Adds a room that's 4 wide and 3 high.
 fn Site.add_room(
@@ -51,6 +52,15 @@ fn Site.add_room(
       pillar = rectangle(x + 1.0, to_y - 1.5, x + 2.0, to_y - 1.0).map(corner => @place(corner))
       space.add_floor_plan(@place_all(edit rng, floor), [pillar], @turn(rise))
     }
+    :alcoves => {
+      var outline = copy floor[..2], y = from_y + 2.0
+      while y < to_y {
+        outline += rectangle(x + 4.0, y + 0.15, x + 4.1, y + 0.25)
+        y += 2.0
+      }
+
+      space.add_floor_plan(@place_all(edit rng, outline + floor[2..]), [], @turn(rise))
+    }
     :strips => {
       cuts = List.filled_by(5, i => from_y + (to_y - from_y) * F64(i) / 4.0)
       outline = cuts.map(y => point(x + 4.0, y, 0.0)) + cuts.reversed().map(y => point(x, y, 0.0))
@@ -61,7 +71,7 @@ fn Site.add_room(
 
 // The wall is where x is 4. The hall is before it, and one or more offices are behind it, with an
 // arch from each to the next. The store is behind the first office, and well away from the wall.
-data Gallery { space: Space, site: Site, hall: RoomId, store: RoomId, windows: Size }
+data Gallery { space: Space, site: Site, hall: RoomId, kind: Kind, store: RoomId, windows: Size }
 
 // Window i is around y = 1 + 2i, and the first is a door.
 fn any_gallery(edit rng: Rng, tolerance: Tolerance) -> Gallery {
@@ -70,10 +80,11 @@ fn any_gallery(edit rng: Rng, tolerance: Tolerance) -> Gallery {
   site = any_site(edit rng, slack)
   (count, windows_each) = if rng.chance(0.5) { (1, rng.between(4, 30)) } else { (8, 3) }
   length = 2.0 * F64(windows_each)
-  hall = site.add_room(edit rng, edit space, any_kind(edit rng), 0.0, 0.0, length * F64(count))
+  kind = Kind.all[rng.below(4)]
+  hall = site.add_room(edit rng, edit space, kind, 0.0, 0.0, length * F64(count))
   offices = List.filled_by(count, i => {
     start = length * F64(i)
-    site.add_room(edit rng, edit space, any_kind(edit rng), 4.0, start, start + length)
+    site.add_room(edit rng, edit space, Kind.all[rng.below(3)], 4.0, start, start + length)
   })
 
   for i in 1..count {
@@ -96,10 +107,8 @@ fn any_gallery(edit rng: Rng, tolerance: Tolerance) -> Gallery {
   store = site.add_room(edit rng, edit space, :prism, 8.0, 0.0, length)
   arch = x_door(8.0, 0.0, length, high: 3.0)
   _ = space.add_portal(offices[0], store, site.place_all(edit rng, arch))
-  Gallery { space, site, hall, store, windows }
+  Gallery { space, site, hall, kind, store, windows }
 }
-
-fn any_kind(edit rng: Rng) -> Kind { Kind.all[rng.below(Kind.all.size)] }
 
 // A viewer who has walked across the hall, and been stopped by the wall between two windows.
 fn Gallery.stopped(self, edit rng: Rng) -> Viewer {
@@ -130,5 +139,47 @@ test "a wall hides what's behind it from a viewer who's up against it, between w
       speck = viewer.position + gallery.site.turn(way)
       expect not sight.might_show(speck, speck)
     }
+  }
+}
+
+// A viewer who's in the door, or on the wall, or some tolerances from there.
+fn Gallery.any_viewer(self, edit rng: Rng, tolerance: Tolerance) -> Viewer {
+  var viewer = @stopped(edit rng)
+  start = if rng.chance(0.5) { @site.place(point(4.0, 1.0, 1.6)) } else { viewer.position }
+  away = if rng.chance(0.5) { 0.0 } else { 30.0 * rng.float().powi(4) - 0.5 }
+  expect @space.move(edit viewer, start - @site.x * (away * tolerance)) == :arrived
+  viewer
+}
+
+fn opening_counts(sight: Sight) -> List<(RoomId, Int)> {
+  sight.rooms().map(room => (room, sight.openings_into(room).size))
+}
+
+test "a look along a wall doesn't go round among its windows, whatever other rooms there are" (
+  seed: u64,
+) {
+  var rng = random.new(seed)
+  tolerance: Tolerance = each(1e-4, 0.005)
+  gallery = any_gallery(edit rng, tolerance)
+  var larger = copy gallery.space
+  for i in 0..100 {
+    _ = larger.add_box(point(F64(i), 0.0, 900.0), point(F64(i + 1), 1.0, 901.0))
+  }
+
+  for _ in 0..10 {
+    (viewer, view) = (gallery.any_viewer(edit rng, tolerance), gallery.any_view(edit rng))
+    sight = larger.look(viewer, view)
+
+    // A room may be seen by each window, and inner corners may split that in a few.
+    expect opening_counts(sight).all(((_, count)) => count <= 4 * gallery.windows)
+
+    // Strips, and the lengths between alcoves, needn't be in one plane, so a line may cross
+    // several.
+    if gallery.kind is :strips | :alcoves { continue }
+
+    // Lines from the door start on both sides of the wall, and the others start in the hall.
+    is_in_door = (viewer.position - gallery.site.place(point(4.0, 1.0, 1.6))).length() < 0.2
+    expect is_in_door or sight.openings_into(gallery.hall).is_empty()
+    expect opening_counts(gallery.space.look(viewer, view)) == opening_counts(sight)
   }
 }
