@@ -32,13 +32,16 @@ pub inline fn clip<Name: Plain>(edit corners: List<Corner<Name>>, normal: Point,
     corners.clear()
   }
 
-  if corners.all(corner => depth(corner.at, normal) >= 0.0) { return }
+  if corners.all(corner => normal.dot(corner.at) >= 0.0 or depth(corner.at, normal) == 0.0) {
+    return
+  }
 
   var kept = List<Corner<Name>>()
   kept.reserve(corners.size + 1)
+  var there = depth(corners[0].at, normal)
   for i, corner in corners {
-    next = corners[(i + 1) % corners.size].at
-    (here, there) = (depth(corner.at, normal), depth(next, normal))
+    next = corners[if i + 1 < corners.size { i + 1 } else { 0 }].at
+    here = replace(edit there, depth(next, normal))
     if here > 0.0 {
       kept.push(corner)
       if there < 0.0 {
