@@ -24,6 +24,8 @@
 13. A space that has no floor plan and no recess is no slower for them, and its answers are the same.
 14. A move with no clearance, or with 0, is a plain move. Its answer is the same, and it's no slower.
 15. A move that says it arrived ends exactly at my target.
+16. A look from a wall or a doorway isn't slowed by rooms that it can't reach, and doesn't go round and
+    round among that wall's windows.
 
 Rules 1 to 10 hold for floor plans and recesses too, and with any clearance.
 
@@ -31,6 +33,8 @@ Rules 1 to 10 hold for floor plans and recesses too, and with any clearance.
 - A line that only grazes a frame isn't a clear sight line. A line is clear if it misses every frame,
   and the sides of the view, by more than 1e-12 times the distance from the eye to the portals' corners.
   That takes the portals and floor plans as the space stores them: flat, tidied and rounded to F64.
+- A line that crosses one flat wall twice isn't a clear sight line, even if two rough portals in it are
+  tilted so as to let it.
 - "When its view allows" means that the viewer's own room is always listed, and that the room across the
   doorway is listed if any part of the view points across, or the eye is already past the portal's plane.
 - A viewer moves in a straight line. In a plain move, a wall or a shut portal stops them where they

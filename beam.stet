@@ -5,7 +5,7 @@ import ./geometry/clipping { Corner, clip, grazing, positions, side_through }
 import ./geometry/polygon { Polygon }
 import ./geometry/shape { Part }
 import ./geometry/wedges { Flank }
-import ./layout { Layout, PortalId, RoomId }
+import ./layout { Layout, PortalId, RoomId, WallId }
 import ./stretch { Stretch, stretches }
 import ./view { View }
 
@@ -43,7 +43,35 @@ pub data Beam {
   // The portal that they come in by. It's none if they start at the eye, and in a convex room,
   // where it makes no difference.
   entry: PortalId? = none,
+
+  // Both sides of each wall that they've passed edge-on. Rough portals in such a wall may face
+  // either way, and would let them go back and forth. Any other wall is left out, so that routes
+  // which end in the same lines are still one beam.
+  grazed: List<WallId> = [],
 }
+
+// Whether lines that have grazed a wall would have to turn back, to leave by a portal.
+fn Beam.turns_back_at(self, layout: Layout, eye: Point, id: PortalId) -> Bool {
+  if @grazed.is_empty() { return false }
+
+  // A straight line crosses a flat wall once.
+  portal = layout.portals[id]
+  beyond = portal.wall_in(portal.room_beyond(@room))
+  if @grazed.has(portal.wall_in(@room)) or @grazed.has(beyond) { return true }
+
+  // One wall may have several numbers, if it's made of faces or has alcoves. But a line never comes
+  // back into a convex part, and never leaves a room before it has come in.
+  if layout.body_of(beyond.room, beyond.part) is :convex(_)
+      and @grazed.any(wall => wall.room == beyond.room and wall.part == beyond.part) {
+    return true
+  }
+
+  entry = @entry else return false
+  start = layout.portals[entry].outline.distance_outside(eye) - 2.0 * layout.tolerance
+  portal.outline.corners.all(corner => (corner - eye).length() < start)
+}
+
+spec fn Beam.is_from_eye(self) -> Bool { @entry is none and @grazed.is_empty() }
 
 // The sides' unit normals, which face inward.
 pub fn Beam.normals(self, layout: Layout, eye: Point) -> List<Point> {
@@ -109,7 +137,7 @@ pub fn crossings(layout: Layout, camera: Camera, beam: Beam) -> List<Crossing> {
   }
 
   claim every id in layout.rooms[beam.room].portals {
-    if beam.entry is none and camera.looks_out_of_doorway(layout, beam.room, id) {
+    if beam.is_from_eye() and camera.looks_out_of_doorway(layout, beam.room, id) {
       any crossing in result { crossing.opening.portal == id }
     }
   }
@@ -134,8 +162,11 @@ spec fn Crossing.leaves(self, layout: Layout, room: RoomId, id: PortalId) -> Boo
 
 fn cross(layout: Layout, camera: Camera, beam: Beam, normals: [Point], id: PortalId) -> Crossing? {
   claim if result is some(crossing) { crossing.leaves(layout, beam.room, id) }
-  claim if camera.looks_out_of_doorway(layout, beam.room, id) { result is not none }
+  claim if beam.is_from_eye() and camera.looks_out_of_doorway(layout, beam.room, id) {
+    result is not none
+  }
 
+  if beam.turns_back_at(layout, camera.eye, id) { return none }
   if layout.is_in_doorway(id, camera.eye) { return cross_at_eye(layout, camera, beam, id) }
 
   portal = layout.portals[id]
@@ -143,7 +174,7 @@ fn cross(layout: Layout, camera: Camera, beam: Beam, normals: [Point], id: Porta
   corners = camera.clipped(portal.outline, plane, beam.sides, normals, edge => :frame(id, edge))
   if corners.is_empty() { return none }
 
-  cross_through(layout, camera, beam.room, id, corners)
+  cross_through(layout, camera, beam, id, corners)
 }
 
 // In a room that isn't convex, walls may cut what's seen of a portal into several parts.
@@ -155,9 +186,11 @@ fn cross_in_parts(
   id: PortalId,
 ) -> List<Crossing> {
   claim every crossing in result { crossing.leaves(layout, beam.room, id) }
-  claim if beam.entry is none and camera.looks_out_of_doorway(layout, beam.room, id) {
+  claim if beam.is_from_eye() and camera.looks_out_of_doorway(layout, beam.room, id) {
     result.size > 0
   }
+
+  if beam.turns_back_at(layout, camera.eye, id) { return [] }
 
   // Lines that have come in by a portal have left the eye's doorway behind.
   if beam.entry is none and layout.is_in_doorway(id, camera.eye) {
@@ -172,7 +205,7 @@ fn cross_in_parts(
     stretch.parts_of(layout, camera, portal.outline, plane, edge => :frame(id, edge))
   })
 
-  parts.map(corners => cross_through(layout, camera, beam.room, id, corners))
+  parts.map(corners => cross_through(layout, camera, beam, id, corners))
 }
 
 // From inside a doorway, its frame is edge-on, so clipping would leave nothing.
@@ -184,27 +217,39 @@ fn cross_at_eye(layout: Layout, camera: Camera, beam: Beam, id: PortalId) -> Cro
   into = layout.portals[id].room_beyond(beam.room)
   Crossing {
     opening: Opening { portal: id, from: beam.room, into, outline: :around_eye },
-    beam: Beam { room: into, part: layout.portals[id].part_in(into), sides: beam.sides },
+    beam: Beam {
+      room: into,
+      part: layout.portals[id].part_in(into),
+      sides: beam.sides,
+      grazed: beam.grazed,
+    },
   }
 }
 
 fn cross_through(
   layout: Layout,
   camera: Camera,
-  from: RoomId,
+  beam: Beam,
   id: PortalId,
   corners: Outlined,
 ) -> Crossing {
-  into = layout.portals[id].room_beyond(from)
+  (portal, from) = (layout.portals[id], beam.room)
+  into = portal.room_beyond(from)
+  var grazed = copy beam.grazed
+  if layout.is_edge_on(id, camera.eye) {
+    grazed.extend([portal.wall_in(from), portal.wall_in(into)])
+  }
+
   outline = Outline.clipped(positions(corners, camera.eye))
   entry = if layout.is_convex(into) { none } else { some(id) }
   Crossing {
     opening: Opening { portal: id, from, into, outline },
     beam: Beam {
       room: into,
-      part: layout.portals[id].part_in(into),
+      part: portal.part_in(into),
       sides: corners.filter_map(corner => corner.side),
       entry,
+      grazed,
     },
   }
 }

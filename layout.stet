@@ -45,7 +45,28 @@ pub type Layout {
 pub data Room { shape: Shape, portals: List<PortalId> }
 
 // The outline's plane faces the front room. A recess is always part of the back room.
-pub data Portal { outline: Polygon, front: RoomId, back: RoomId, back_part: Part = :body }
+pub data Portal {
+  outline: Polygon,
+  front: RoomId,
+  back: RoomId,
+  back_part: Part = :body,
+
+  // The number of the wall that it fits best, in each room. A recess has only one that takes a
+  // portal.
+  front_wall: Size,
+  back_wall: Size = 0,
+}
+
+// One flat wall of one part of a room. The floor and the ceiling count as walls.
+pub data WallId { room: RoomId, part: Part, number: Size }
+
+pub fn Portal.wall_in(self, room: RoomId) -> WallId {
+  WallId {
+    room,
+    part: @part_in(room),
+    number: if room == @front { @front_wall } else { @back_wall },
+  }
+}
 
 // The part of one of its two rooms that the portal is in.
 pub fn Portal.part_in(self, room: RoomId) -> Part {
@@ -90,7 +111,9 @@ pub fn Layout.add_portal(edit self, one: RoomId, other: RoomId, corners: [Point]
   if one == other or max(as_given, swapped) <= least_fit { fail Problem.not_between_rooms }
 
   (front, back) = if as_given >= swapped { (one, other) } else { (other, one) }
-  @join(Portal { outline, front, back })
+  (fronts, backs) = if as_given >= swapped { (ones, others) } else { (others, ones) }
+  (front_wall, back_wall) = (@best_wall(front, fronts, normal), @best_wall(back, backs, -normal))
+  @join(Portal { outline, front, back, front_wall, back_wall })
 }
 
 pub fn Layout.add_doorway(
@@ -123,11 +146,12 @@ pub fn Layout.add_doorway(
     }
   }
 
+  (outline, front_wall) = (opening.turned_toward(inward), @best_wall(one, walls, inward))
   back_part = Part.recess(@rooms[other].shape.recesses.size)
   @is_all_convex = false
   @bounds[Int(other)] = @bounds[Int(other)].union(recess.body.bounds())
   @rooms[other].shape.recesses.push(recess)
-  @join(Portal { outline: opening.turned_toward(inward), front: one, back: other, back_part })
+  @join(Portal { outline, front: one, back: other, back_part, front_wall })
 }
 
 // Tries each wall that an opening is in, the best fit first. Returns that wall's normal too.
@@ -175,6 +199,12 @@ fn Layout.walls_under(self, room: RoomId, corners: [Point], outline: Polygon) ->
 
 fn best_fit(walls: [Plane], normal: Point) -> F64 {
   walls.map(wall => wall.normal.dot(normal)).max() else panic("a portal is on some wall")
+}
+
+// The number of whichever of these walls of a room faces most nearly along a normal.
+fn Layout.best_wall(self, room: RoomId, walls: [Plane], normal: Point) -> Size {
+  best = walls.max_by(wall => wall.normal.dot(normal)) else panic("a portal is on some wall")
+  @rooms[room].shape.body.walls().find(best) else panic("it's one of the room's walls")
 }
 
 // The walls of one of its rooms that a portal is in. There are several if a wall has several faces.
@@ -242,6 +272,12 @@ pub fn Layout.depth(self, room: RoomId, point: Point) -> F64 {
 pub fn Layout.is_in_doorway(self, portal: PortalId, point: Point) -> Bool {
   outline = @portals[portal].outline
   outline.is_near(point, 2.0 * @tolerance + outline.warp)
+}
+
+// Whether a portal is so nearly edge-on to an eye that its wall might face the other way.
+pub fn Layout.is_edge_on(self, portal: PortalId, eye: Point) -> Bool {
+  outline = @portals[portal].outline
+  outline.could_tilt_to(eye, 2.0 * @tolerance + outline.warp)
 }
 
 // Of the rooms that hold the point, returns the one that it's deepest inside, or the first of

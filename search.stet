@@ -47,7 +47,11 @@ pub spec fn Search.has_openings(self, found: Found) -> Bool {
 }
 
 spec fn Search.is_first(self, beam: Beam) -> Bool {
-  beam.room == @start and beam.part == @part and beam.sides.size == 0 and beam.entry is none
+  beam.room == @start
+    and beam.part == @part
+    and beam.sides.size == 0
+    and beam.entry is none
+    and beam.grazed.size == 0
 }
 
 // Whether the view gives rise to a beam, by passing at most this many open portals.

@@ -61,6 +61,13 @@ pub fn Polygon.distance_outside(self, point: Point) -> F64 {
   distance
 }
 
+// Whether the plane might pass through a point, if no corner were moved by more than the margin. A
+// point that's so many times as far from the middle as an edge is has as many times the leverage.
+pub fn Polygon.could_tilt_to(self, point: Point, margin: F64) -> Bool {
+  (center, depth) = (@middle(), @plane.depth(point).abs())
+  @edges.any(edge => depth * edge.depth(center) <= 2.0 * margin * edge.normal.dot(center - point))
+}
+
 // Turns the plane to face a direction. The corners stay in the same order.
 pub fn Polygon.turned_toward(take self, direction: Point) -> Polygon {
   Polygon { ..self, plane: @plane.turned_toward(direction) }

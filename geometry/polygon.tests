@@ -61,3 +61,10 @@ test "a tilted polygon's edges hold its corners tightly, even if some nearly coi
     expect not polygon.is_near(corner * 1.000001, 1e-14)
   }
 }
+
+test "the farther off a point is, the farther from the plane a tilt can reach it" {
+  // It's 10 times as far from the middle as the edge is.
+  polygon = Polygon(square, tolerance)
+  (height, is_reached) = each((0.019, true), (-0.019, true), (0.021, false))
+  expect polygon.could_tilt_to(vec3(11.0, 1.0, height), 0.001) == is_reached
+}

@@ -3,7 +3,7 @@
 
 import doorways { Point, Sight, Space, Tolerance, View, Viewer, point }
 import math { tau }
-import ./scenes { Scene, numbers, rectangle, x_door }
+import ./scenes { Scene, facing, flat, numbers, rectangle, x_door, y_door }
 
 // A building is leaned, turned about the z axis, and then moved.
 data Site { degrees: Int, lean: F64 = 0.0, origin: Point = point(0.0, 0.0, 0.0) }
@@ -135,4 +135,31 @@ test "a look from a floor plan's wall, at map coordinates, doesn't come back by 
   scene = mapped_gallery(site, 40, x_door(8.0, 3.0, 4.0))
   sight = site.look(scene, site.stopped(scene, 1.0, 1.6))
   expect sight.openings_into(scene.rooms[0]).is_empty() and not sight.reaches(scene.rooms[2])
+}
+
+test "a line that grazes its way into a room still leaves by a wall that's barely bent from that one" {
+  // Each window is within the tolerance of the other's wall.
+  var space = Space(0.05)
+  rooms = [
+    flat([(0.0, -4.0), (4.0, -4.0), (4.0, 0.0), (0.0, 0.0)]),
+    flat([(0.0, 0.0), (4.0, 0.0), (8.0, 0.08), (8.0, 4.0), (0.0, 4.0)]),
+    flat([(4.0, -4.0), (8.0, -4.0), (8.0, 0.08), (4.0, 0.0)]),
+  ].map(floor => space.add_prism(floor, point(0.0, 0.0, 3.0)))
+
+  _ = space.add_portal(rooms[0], rooms[1], y_door(0.0, 2.5, 3.5))
+  _ = space.add_portal(rooms[1], rooms[2], y_door(0.01, 4.5, 4.5) + y_door(0.04, 6.0, 6.0))
+  viewer = space.viewer_in(rooms[0], point(0.0, -0.03, 1.0)) else panic("it's in the room")
+  expect space.look(viewer, facing(1.0, 0.0)).rooms() == rooms
+}
+
+test "a line may graze a wall, and then the floor" {
+  var space = Space()
+  rooms = [(0.0, 0.0), (4.0, 0.0), (4.0, -3.0)].map(((x, z)) => {
+    space.add_box(point(x, 0.0, z), point(x + 4.0, 20.0, z + 3.0))
+  })
+
+  _ = space.add_portal(rooms[0], rooms[1], x_door(4.0, 4.0, 6.0))
+  _ = space.add_portal(rooms[1], rooms[2], rectangle(4.0, 9.0, 5.0, 11.0))
+  viewer = space.viewer_in(rooms[0], point(3.99995, 0.0, 5e-5)) else panic("it's in the room")
+  expect space.look(viewer, facing(0.0, 1.0)).rooms() == rooms
 }
