@@ -18,7 +18,7 @@ pub spec fn Camera.looks_out_of_doorway(self, layout: Layout, room: RoomId, id: 
   layout.is_in_doorway(id, @eye) and any ray in @view.rays { inward.dot(ray) < -1e-12 }
 }
 
-// The plane through the eye and one edge. It's named, and not stored as numbers, so that rounding
+// A plane through the eye. It's named, and not stored as numbers, so that rounding
 // doesn't build up from room to room, and two beams that are the same compare equal.
 // A large look is limited by memory, so each case is kept to two numbers.
 pub type Side =
@@ -28,9 +28,17 @@ pub type Side =
   // The corner of a floor plan that's on the lines' left, or their right.
   | left(RoomId, Size)
   | right(RoomId, Size)
+  // A wall of a floor plan, whose parallel through the eye the lines are in front of, or behind.
+  | before(RoomId, Size)
+  | behind(RoomId, Size)
 
+// A room is on the left of each of its walls.
 pub fn Side.of_flank(room: RoomId, flank: Flank) -> Side {
-  if flank.is_left { :left(room, flank.corner) } else { :right(room, flank.corner) }
+  match flank.bearing {
+    :corner(wall) => if flank.is_left { :left(room, wall) } else { :right(room, wall) }
+    :along(wall) => if flank.is_left { :behind(room, wall) } else { :before(room, wall) }
+    :against(wall) => if flank.is_left { :before(room, wall) } else { :behind(room, wall) }
+  }
 }
 
 // The sight lines that reach a room by one route: those in the view that are inside all these
@@ -84,11 +92,24 @@ pub fn Beam.normals(self, layout: Layout, eye: Point) -> List<Point> {
       outline = layout.recess_of(portal).mouth
       side_through(eye, outline.plane, outline.edges[edge])
     }
-    :left(room, corner) | :right(room, corner) => {
-      :plan(shape) = layout.rooms[room].shape.body else panic("only a floor plan has flanks")
-      Flank { corner, is_left: side is :left(_, _) }.normal(shape, eye)
-    }
+    :left(room, wall) | :right(room, wall) => flank_normal(
+      layout,
+      room,
+      Flank { bearing: :corner(wall), is_left: side is :left(_, _) },
+      eye,
+    )
+    :before(room, wall) | :behind(room, wall) => flank_normal(
+      layout,
+      room,
+      Flank { bearing: :along(wall), is_left: side is :behind(_, _) },
+      eye,
+    )
   })
+}
+
+fn flank_normal(layout: Layout, room: RoomId, flank: Flank, eye: Point) -> Point {
+  :plan(shape) = layout.rooms[room].shape.body else panic("only a floor plan has flanks")
+  flank.normal(shape, eye)
 }
 
 // A convex polygon whose corners are relative to the eye. The view's own sides have no names.

@@ -31,8 +31,9 @@ pub data Wall {
   along: Point,
   length: F64,
 
-  // The wall that starts where this one ends.
+  // The wall that starts where this one ends, and the one that ends where it starts.
   next: Size,
+  previous: Size,
 
   // The wall's skin is all that's no more than the margin behind any of these planes. It's where a
   // position counts as in the room, whichever side of the wall it's really on.
@@ -60,6 +61,7 @@ pub fn Extrusion.new(base: Floor, rise: Point, tolerance: Tolerance) -> Extrusio
         along,
         length: along.dot(edge.to - edge.from),
         next: first + (i + 1) % ring.size,
+        previous: first + (i + ring.size - 1) % ring.size,
         margin: tolerance,
       })
     }

@@ -10,12 +10,24 @@ import ./extrusion { Extrusion }
 // The sight lines that end on one wall, or on the floor or the ceiling before it.
 pub data Wedge { right: Flank, left: Flank, angle: F64, wall: Size, bounds: Bounds }
 
-// A side of a wedge: the plane through the eye and the edge where a wall starts.
-pub data Flank { corner: Size, is_left: Bool }
+// A direction from the eye, in the plan: toward the corner where a wall starts, or parallel to a
+// wall, the way that it runs or the other way.
+pub type Bearing = corner(Size) | along(Size) | against(Size)
+
+fn Bearing.spot(self, room: Extrusion, eye: Point) -> Vec2<F64> {
+  room.axes.plot(match self {
+    :corner(wall) => room.walls[wall].plane.point - eye
+    :along(wall) => room.walls[wall].along
+    :against(wall) => -room.walls[wall].along
+  })
+}
+
+// A side of a wedge: the plane through the eye that runs along a bearing and the rise.
+pub data Flank { bearing: Bearing, is_left: Bool }
 
 // The unit normal, which faces into the wedge.
 pub fn Flank.normal(self, room: Extrusion, eye: Point) -> Point {
-  spot = room.axes.plot(room.walls[@corner].plane.point - eye)
+  spot = @bearing.spot(room, eye)
   scaled = spot / spot.max_abs_component()  // A tiny offset's length would round to 0.
   leftward = unit(room.axes.y * scaled.x - room.axes.x * scaled.y)
   if @is_left { -leftward } else { leftward }
@@ -35,9 +47,12 @@ pub fn wedges(
   tolerance: Tolerance,
 ) -> List<Wedge> {
   window = Window(entry.map(corner => room.axes.plot(corner)))
-  fan = Fan(room, eye, window)
   touched = if window.corners.is_empty() { walls_at(room, eye) } else { List<Size>() }
-  ends = fan.ends(room, window, touched, pierced)
+  outlets = touched.flat_map(
+    wall => outlets_from(room, eye, wall, true) + outlets_from(room, eye, wall, false)
+  )
+  fan = Fan(room, eye, window, outlets.map(outlet => outlet.limit))
+  ends = fan.ends(room, window, touched, pierced, outlets)
 
   // Begin where the wall changes, so that no wedge is cut in two.
   count = ends.size
@@ -52,8 +67,8 @@ pub fn wedges(
     if ends[at] is some(wall) {
       (right, left) = (fan.corners[first], fan.corners[next])
       found.push(Wedge {
-        right: Flank { corner: right, is_left: false },
-        left: Flank { corner: left, is_left: true },
+        right: Flank { bearing: fan.bearing(right), is_left: false },
+        left: Flank { bearing: fan.bearing(left), is_left: true },
         angle,
         wall,
         bounds: fan.bounds(room, eye, wall, [right, left], tolerance),
@@ -74,6 +89,33 @@ fn walls_at(room: Extrusion, eye: Point) -> List<Size> {
   }
 
   room.wall_numbers().filter(i => room.walls[i].skin_holds(eye))
+}
+
+// A wall that lines may come out by, from an eye that's in the solid behind it. They're those that
+// head into the room, by this unit normal. The rest go deeper, and the limit is between the two.
+data Outlet { wall: Size, inward: Vec2<F64>, limit: Bearing }
+
+// An eye that's behind a wall sees what it would from the wall's face, but a line at a shallow
+// angle may pass a corner before it's out. This follows the walls one way, for as long as one could
+// come out by them without having gone any deeper.
+fn outlets_from(room: Extrusion, eye: Point, touched: Size, is_forward: Bool) -> List<Outlet> {
+  var found = List<Outlet>(), at = touched, steepest = touched
+  for _ in 1..room.walls.size {
+    at = if is_forward { room.walls[at].next } else { room.walls[at].previous }
+    wall = room.walls[at]
+    if wall.plane.depth(eye) >= 0.0 { break }
+
+    // Where the wall turns into the room, a line has to climb faster than it does.
+    (way, end) = if is_forward { (wall.along, wall.next) } else { (-wall.along, at) }
+    if room.walls[steepest].plane.normal.dot(way) > 0.0 { steepest = at }
+
+    inward = room.walls[steepest].plane.normal
+    limit = if is_forward { Bearing.along(steepest) } else { Bearing.against(steepest) }
+    found.push(Outlet { wall: at, inward: room.axes.plot(inward), limit })
+    if inward.dot(room.walls[end].plane.point - eye) <= 0.0 { break }
+  }
+
+  found
 }
 
 // The polygon that the sight lines come in by, in the plan. It has no corners if they start at the
@@ -116,10 +158,18 @@ fn Window.start(self, ray: Vec2<F64>) -> F64 {
 // The corners of the walls that may be in a window, in order of their angles. Between one and the
 // next is a slice, in which no wall starts or ends. A corner has just one angle, so no line can
 // slip between two walls that share it.
-data Fan { spots: List<Vec2<F64>>, walls: List<Size>, corners: List<Size>, angles: List<F64> }
+data Fan {
+  spots: List<Vec2<F64>>,
+  walls: List<Size>,
+  corners: List<Size>,
+  angles: List<F64>,
 
-fn Fan.new(room: Extrusion, eye: Point, window: Window) -> Fan {
-  spots = room.walls.map(wall => room.axes.plot(wall.plane.point - eye))
+  // These end slices too, so they count as corners, and are numbered after the room's own.
+  limits: List<Bearing>,
+}
+
+fn Fan.new(room: Extrusion, eye: Point, window: Window, take limits: List<Bearing>) -> Fan {
+  var spots = room.walls.map(wall => room.axes.plot(wall.plane.point - eye))
   (right, left) = (window.ray(window.low), window.ray(window.high))
   walls = room.wall_numbers().filter(i => {
     (from, to) = (spots[i], spots[room.walls[i].next])
@@ -131,9 +181,24 @@ fn Fan.new(room: Extrusion, eye: Point, window: Window) -> Fan {
 
   var corners = Set.of(walls)
   for wall in walls { corners.add(room.walls[wall].next) }
+  for limit in limits {
+    corners.add(spots.size)
+    spots.push(limit.spot(room, eye))
+  }
 
   sorted = corners.map(i => (angle_from(window.ahead, spots[i]), i)).sorted_by(each => each.0)
-  Fan { spots, walls, corners: sorted.map(each => each.1), angles: sorted.map(each => each.0) }
+  Fan {
+    spots,
+    walls,
+    corners: sorted.map(each => each.1),
+    angles: sorted.map(each => each.0),
+    limits,
+  }
+}
+
+fn Fan.bearing(self, corner: Size) -> Bearing {
+  first_limit = @spots.size - @limits.size
+  if corner < first_limit { :corner(corner) } else { @limits[corner - first_limit] }
 }
 
 fn Fan.angle_after(self, slice: Size) -> F64 { @angles.get(slice + 1) else (@angles[0] + tau) }
@@ -149,16 +214,17 @@ fn Fan.ray(self, window: Window, slice: Size) -> Vec2<F64>? {
   none
 }
 
-// The wall that each slice ends on. A slice has none if it first meets a wall from behind, or meets
-// no wall, since it isn't in the room then. A wall that the eye touches only ends the slices that
-// would otherwise have none, so that an eye on an inner corner sees round it, whichever side it's
-// on.
+// The wall that each slice ends on. A slice has none if it first meets a wall from behind, other
+// than by an outlet, or meets no wall, since it isn't in the room then. A wall that the eye touches
+// only ends the slices that would otherwise have none, so that an eye on an inner corner sees round
+// it, whichever side it's on.
 fn Fan.ends(
   self,
   room: Extrusion,
   window: Window,
   touched: [Size],
   pierced: [Size],
+  outlets: [Outlet],
 ) -> List<Size?> {
   count = @corners.size
   var ranks = List.filled(@spots.size, 0)
@@ -188,7 +254,8 @@ fn Fan.ends(
         at_eye[slice] = wall
       } else if rays[slice] is some(ray) and starts[slice] is some(start) {
         distance = distance_along(ray, from, to)
-        if start < distance < nearest[slice] {
+        if start < distance < nearest[slice]
+            and not outlets.any(outlet => outlet.wall == wall and outlet.inward.dot(ray) > 0.0) {
           nearest[slice] = distance
           ends[slice] = if faces_eye { wall } else { none }
         }
@@ -264,7 +331,7 @@ pub fn unhidden<Name: Plain>(
     }
 
     if edit runs.last() is some(run)
-        and run.left.corner == wedge.right.corner
+        and run.left.bearing == wedge.right.bearing
         and run.angle + wedge.angle < 3.0 {
       run.left = wedge.left
       run.angle += wedge.angle
