@@ -26,6 +26,8 @@
 15. A move that says it arrived ends exactly at my target.
 16. A look from a wall or a doorway isn't slowed by rooms that it can't reach, and doesn't go round and
     round among that wall's windows.
+17. Wherever my room holds me, even up against a wall, I'm shown all that's in clear sight, and no room
+    behind solid wall, apart from the one case below.
 
 Rules 1 to 10 hold for floor plans and recesses too, and with any clearance.
 
@@ -35,6 +37,9 @@ Rules 1 to 10 hold for floor plans and recesses too, and with any clearance.
   That takes the portals and floor plans as the space stores them: flat, tidied and rounded to F64.
 - A line that crosses one flat wall twice isn't a clear sight line, even if two rough portals in it are
   tilted so as to let it.
+- An eye that's behind a wall, within the tolerance, touches it. A line is still clear if it comes out of
+  that wall without going deeper, even past a corner or a recess's rim. It has to go through each portal
+  as from any other eye.
 - "When its view allows" means that the viewer's own room is always listed, and that the room across the
   doorway is listed if any part of the view points across, or the eye is already past the portal's plane.
 - A viewer moves in a straight line. In a plain move, a wall or a shut portal stops them where they

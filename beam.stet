@@ -25,6 +25,7 @@ pub type Side =
   // An edge of a portal, or of the mouth of its recess, by its number.
   | frame(PortalId, Size)
   | mouth(PortalId, Size)
+  | widened_mouth(PortalId, Size)
   // The corner of a floor plan that's on the lines' left, or their right.
   | left(RoomId, Size)
   | right(RoomId, Size)
@@ -90,6 +91,11 @@ pub fn Beam.normals(self, layout: Layout, eye: Point) -> List<Point> {
     }
     :mouth(portal, edge) => {
       outline = layout.recess_of(portal).mouth
+      side_through(eye, outline.plane, outline.edges[edge])
+    }
+    :widened_mouth(portal, edge) => {
+      outline = layout.recess_of(portal).widened_mouth(eye, layout.tolerance)
+        else panic("it was widened for this eye")
       side_through(eye, outline.plane, outline.edges[edge])
     }
     :left(room, wall) | :right(room, wall) => flank_normal(

@@ -145,9 +145,30 @@ fn Stretch.past_mouth(self, layout: Layout, camera: Camera, id: PortalId) -> Lis
     return [Stretch.from_eye(layout, camera.eye, Beam { room: @room, part, sides: @sides })]
   }
 
-  @parts_of(layout, camera, recess.mouth, plane, edge => :mouth(id, edge)).map(corners => {
+  if @near is none
+      and part is :body
+      and recess.widened_mouth(camera.eye, layout.tolerance) is some(mouth) {
+    facing = mouth.plane.turned_toward(plane.normal)
+    return @past(layout, camera, mouth, facing, part, edge => :widened_mouth(id, edge))
+  }
+
+  @past(layout, camera, recess.mouth, plane, part, edge => :mouth(id, edge))
+}
+
+// What goes on into another part of the room. `plane` is the mouth's own, facing this part, and
+// `name` names its edges.
+fn Stretch.past(
+  self,
+  layout: Layout,
+  camera: Camera,
+  mouth: Polygon,
+  plane: Plane,
+  part: Part,
+  name: fn(Size) -> Side,
+) -> List<Stretch> {
+  @parts_of(layout, camera, mouth, plane, name).map(corners => {
     beam = Beam { room: @room, part, sides: corners.filter_map(corner => corner.side) }
-    Stretch.through(layout, camera, beam, recess.mouth, plane.flipped(), edge => :mouth(id, edge))
+    Stretch.through(layout, camera, beam, mouth, plane.flipped(), name)
   })
 }
 

@@ -10,9 +10,12 @@ pub type Recess {
   // It's convex.
   pub readonly body: Body,
 
-  // Its sides, and the end that has the opening. They face inward.
+  // Its sides, and then the end that has the opening. They face inward.
   walls: List<Plane>,
   edges: List<Segment>,
+
+  // The unit direction from the opening to the mouth.
+  direction: Point,
 
   // The end that's open to the room, and that end's plane, which faces the room.
   pub readonly mouth: Polygon,
@@ -49,6 +52,7 @@ pub fn Recess.toward(
     body: Body.convex_of(shape),
     walls,
     edges: edges_of(opening.corners) + edges_of(mouth.corners) + lengthwise,
+    direction,
     mouth: mouth.outline,
     landing,
   }
@@ -127,6 +131,23 @@ pub fn Recess.surrounds(self, point: Point, tolerance: Tolerance) -> Bool {
 // Whether an eye is in the mouth. It has a doorway's margin, and more where the mouth is slanted.
 pub fn Recess.has_in_mouth(self, eye: Point, tolerance: Tolerance) -> Bool {
   @mouth.is_near(eye, 2.0 * tolerance) or @threshold.all(plane => plane.depth(eye) >= -tolerance)
+}
+
+// An eye in the recess may be behind a side, and its lines may pass the rim before they're out of
+// that. This is the mouth as it would be if its sides were moved back to the eye, if any has to be.
+pub fn Recess.widened_mouth(self, eye: Point, tolerance: Tolerance) -> Polygon? {
+  var foot = eye
+  for side in @walls[..@walls.size - 1] {
+    if side.depth(foot) < 0.0 { foot += side.way_from(foot) }
+  }
+
+  if foot == eye { return none }
+
+  aside = eye - foot
+  shift = aside - @direction * (@landing.normal.dot(aside) / @landing.normal.dot(@direction))
+
+  // At the very end of the range, it can't be widened.
+  Polygon(@mouth.corners + @mouth.corners.map(corner => corner + shift), tolerance) catch _ { none }
 }
 
 // Whether two recesses overlap, or come within the tolerance of each other.
