@@ -1,4 +1,4 @@
-// Compares moves that have a clearance with the model, in random buildings.
+// Compares moves with the model, in random buildings. Most have a clearance.
 
 import doorways { Point, RoomId, Space, Viewer }
 import random { Rng }
@@ -97,5 +97,42 @@ test "a move that hugs a wall keeps to its line and its room, and never passes i
     expect (viewer.position - from - line * gain).length() < 1e-6
     expect -clearance - 1e-6 < gain < (to - from).length() + 1e-6
     expect moved is not :arrived or viewer.position == to
+  }
+}
+
+test "a viewer who's stopped before they're past any wall is in the room that they came from" (
+  seed: u64,
+) {
+  expect_stops_on_own_side(seed)
+}
+
+test "a room that's farther along a line doesn't take a viewer who stops beside its wall" {
+  expect_stops_on_own_side(58)
+}
+
+fn expect_stops_on_own_side(seed: u64) {
+  var rng = random.new(seed)
+  building = any_building(edit rng)
+  for _ in 0..60 {
+    door = building.cells.doors[rng.below(building.cells.doors.size)]
+    cell = if rng.chance(0.5) { door.rooms.0 } else { door.rooms.1 }
+    corners = building.cells.corners_of(cell)
+    from = middle(corners).mix(any_point_within(edit rng, corners), 0.9)
+    way = any_spot_near(edit rng, door.corners) - from
+
+    // A clearance may back them through the doorway that's behind them.
+    var viewer = building.placed(cell, from)
+    _ = if rng.chance(0.8) {
+      building.space.move(edit viewer, from + way * (1.0 + 2.0 * rng.float()))
+    } else {
+      building.space.move(edit viewer, from - way, 100.0 * way.length())
+    }
+
+    is_inside = building.cells.rooms[cell].faces.all(face => {
+      inward = normal_of(face) * normal_of(face).dot(from - face[0]).sign()
+      inward.dot(viewer.position - face[0]) > -0.049e-4
+    })
+
+    expect not is_inside or viewer.room == building.owners[cell]
   }
 }

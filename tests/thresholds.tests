@@ -1,7 +1,7 @@
 // Moves that are stopped in a doorway, by a floor, a ceiling or a wall that's flush with it.
 
-import doorways { Space, point }
-import ./scenes { Scene, add_cell, corridor, x_door }
+import doorways { Space, Tolerance, point }
+import ./scenes { Scene, add_cell, corridor, open_grid, x_door }
 
 const start = point(3.0, 2.0, 1.0)
 
@@ -29,4 +29,39 @@ test "so does one who's stopped on the threshold, the jamb or the head of a thic
   )
 
   expect Scene { space, rooms, doors: [door] }.moves(start, to, :stopped_by_wall, end, 0)
+}
+
+test "a stop is in the far room once it's past the wall by a twentieth of the tolerance, or all of it in a slide" {
+  tolerance: Tolerance = each(1e-7, 1e-4, 0.001)
+  (share, room) = each((0.99, 0), (1.01, 1))
+  (from, margin) = each((start, tolerance / 20.0), (point(3.995, 0.5, 1.0), tolerance))
+  end = point(4.0 + margin * share, 2.0, 0.0)
+  scene = corridor([(1.5, 2.5)], tolerance)
+  expect scene.moves(from, from.mix(end, 2.0), :stopped_by_wall, end, room)
+}
+
+test "a line that only meets a doorway's margin is stopped by the floor of the room that it's in" {
+  // The study's floor is too low for the hall to hold a viewer who's on it.
+  var space = Space()
+  rooms = [
+    add_cell(edit space, 0, 0),
+    space.add_box(point(4.0, 0.0, -1.5e-4), point(8.0, 4.0, 3.0)),
+  ]
+  door = space.add_portal(rooms[0], rooms[1], x_door(4.0, 1.5, 2.5))
+  (to, end) = (point(4.99985, 2.0, -1.0), point(3.99985, 2.0, 0.0))
+  expect Scene { space, rooms, doors: [door] }.moves(
+    point(2.99985, 2.0, 1.0),
+    to,
+    :stopped_by_wall,
+    end,
+    0,
+  )
+}
+
+test "a viewer who's stopped where four rooms meet is in the one that they came from" {
+  scene = open_grid(2)
+  (from, room) =
+    each((point(3.0, 3.0, 1.0), 0), (point(5.0, 3.0, 1.0), 1), (point(5.0, 5.0, 1.0), 3))
+  end = point(4.0, 4.0, 0.0)
+  expect scene.moves(from, from.mix(end, 2.0), :stopped_by_wall, end, room)
 }
