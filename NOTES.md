@@ -28,6 +28,7 @@
     round among that wall's windows.
 17. Wherever my room holds me, even up against a wall, I'm shown all that's in clear sight, and no room
     behind solid wall, apart from the one case below.
+18. If I stop in a doorway and am not past its wall, I'm in the room that I came from.
 
 Rules 1 to 10 hold for floor plans and recesses too, and with any clearance.
 
@@ -58,8 +59,9 @@ Rules 1 to 10 hold for floor plans and recesses too, and with any clearance.
 - A viewer who stops in a doorway stays in the room that they came from, unless they're past its wall
   by a twentieth of the tolerance. One who slides along the wall, at a slope under 1 in 100, has to be
   past it by the whole tolerance.
-- A plain move is stopped by a shut portal if it ends in that doorway, and its target is behind the
-  wall that the portal is in. Any other stop is by a wall, even if they slid past a shut portal.
+- A plain move is stopped by a shut portal of the room that it ends in, if it ends in that doorway, and its
+  target is behind the wall that the portal is in. Any other stop is by a wall, even if they slid past a
+  shut portal.
 - A doorway's margin is wider than a room's. A position in it that neither of the portal's rooms holds
   isn't placed in that doorway, so one that's 1.5 tolerances under a threshold is in the room below.
 - A move that ends where several of the rooms on its way hold the viewer leaves them in the one that

@@ -65,11 +65,14 @@ internal fn Viewer.move(edit self, layout: Layout, shut: Set<PortalId>, to: Poin
 
   // The move ends at the farthest wall that it reaches.
   var farthest = 0.0
-  for leg in legs {
+  for at, leg in legs {
     for fraction in leg.stops(layout, shut, segment) {
+      if fraction < farthest { continue }
+
       position = segment.at(fraction)
-      if fraction >= farthest and layout.part_holds(leg.room, leg.part, position) {
-        self = Viewer { room: leg.room, position, part: leg.part }
+      last = legs[leg_ending_at(layout, segment, legs, at, fraction)]
+      if layout.part_holds(last.room, last.part, position) {
+        self = Viewer { room: last.room, position, part: last.part }
         farthest = fraction
       }
     }
@@ -130,15 +133,54 @@ data Leg {
 
   // Where the walls of a floor plan end it. A convex room's can't come between two of its points.
   exit: Exit?,
+
+  // How the segment came into the room, unless it started there.
+  entrance: Entrance?,
 }
 
-fn Leg.new(layout: Layout, segment: Segment, room: RoomId, part: Part, entry: F64) -> Leg {
+// A portal, and the number of the leg that leaves by it.
+data Entrance { portal: PortalId, leg: Size }
+
+fn Leg.new(
+  layout: Layout,
+  segment: Segment,
+  room: RoomId,
+  part: Part,
+  entry: F64,
+  entrance: Entrance?,
+) -> Leg {
   exit = match layout.body_of(room, part) {
     :convex(_) => none
     :plan(shape) => exit_from(shape, segment, entry, layout.tolerance)
   }
 
-  Leg { room, part, entry, exit }
+  Leg { room, part, entry, exit, entrance }
+}
+
+// The number of the leg that a viewer is in, if this one stops them at a fraction. A leg is there
+// because the target is past a portal, but they may be stopped in its doorway, or just short.
+fn leg_ending_at(
+  layout: Layout,
+  segment: Segment,
+  legs: [Leg],
+  stopper: Size,
+  fraction: F64,
+) -> Size {
+  position = segment.at(fraction)
+  var last = stopper, at = stopper
+  for _ in legs {
+    entrance = legs[at].entrance else break
+    if fraction >= legs[at].entry and not layout.is_in_doorway(entrance.portal, position) { break }
+
+    at = entrance.leg
+    is_through = layout.any_wall_around(entrance.portal, legs[at].room, wall => {
+      is_past(segment, wall, position, layout.tolerance)
+    })
+
+    if not is_through { last = at }
+  }
+
+  last
 }
 
 // What tells two legs apart. A segment can come back to a floor plan, so there the way in counts.
@@ -166,7 +208,7 @@ fn legs_along(
     }
   }
 
-  var legs: List<Leg> = [Leg(layout, segment, start, start_part, 0.0)]
+  var legs: List<Leg> = [Leg(layout, segment, start, start_part, 0.0, none)]
   first = Visit { room: start, part: start_part, by: none }
   var visits = Set<Visit>()  // The first is left out, since most moves have no other.
 
@@ -187,7 +229,7 @@ fn legs_along(
         part = layout.portals[id].part_in(room)
         visit = Visit(layout, room, part, :portal(id))
         if visit != first and visits.put(visit) {
-          legs.push(Leg(layout, segment, room, part, exit))
+          legs.push(Leg(layout, segment, room, part, exit, Entrance { portal: id, leg: at }))
         }
       }
     }
@@ -197,7 +239,7 @@ fn legs_along(
         part = if leg.part is :body { Part.recess(number) } else { Part.body }
         visit = Visit(layout, leg.room, part, :mouth(number))
         if visit != first and visits.put(visit) {
-          legs.push(Leg(layout, segment, leg.room, part, exit))
+          legs.push(Leg(layout, segment, leg.room, part, exit, leg.entrance))
         }
       }
     }
@@ -233,7 +275,7 @@ fn Leg.exit_by(self, layout: Layout, segment: Segment, portal: PortalId) -> F64?
   is_through = layout.any_wall_around(portal, @room, wall => {
     is_crossing = crossing is not none or wall.depth(spot) <= 0.0
     wall.depth(spot) < -layout.tolerance
-      or (is_crossing and ends_behind(segment, wall, layout.tolerance))
+      or (is_crossing and is_past(segment, wall, segment.to, layout.tolerance))
   })
 
   if is_through { exit } else { none }
@@ -252,12 +294,12 @@ fn Leg.ends_before(self, layout: Layout, segment: Segment, id: PortalId, fractio
     .all(wall => { shape.walls[wall].distance(end) > 2.0 * layout.tolerance })
 }
 
-// Whether the segment ends behind a wall by more than rounding would explain. One that slides along
-// the wall is allowed the whole tolerance, since its error grows with its length.
-fn ends_behind(segment: Segment, wall: Plane, tolerance: Tolerance) -> Bool {
+// Whether a point of the segment is behind a wall by more than rounding would explain. A segment
+// that slides along the wall is allowed the whole tolerance, since its error grows with its length.
+fn is_past(segment: Segment, wall: Plane, point: Point, tolerance: Tolerance) -> Bool {
   (start, end) = (wall.depth(segment.from), wall.depth(segment.to))
   is_sliding = start - end <= (segment.to - segment.from).length() / 100.0
-  end < if is_sliding { -tolerance } else { -tolerance / 20.0 }
+  wall.depth(point) < if is_sliding { -tolerance } else { -tolerance / 20.0 }
 }
 
 // The fractions at which a room might stop the segment. At a shallow angle, it can come into an
