@@ -1,9 +1,9 @@
 # Notes
 
 ## Open questions
-- Where should a move end if there's no room to back away by the whole clearance? The ticket's end would
-  be through a wall or a shut portal behind the viewer. Rules 6 and 7 win, so they back up until they
-  touch it, and have less than the clearance ahead. Should they keep off that one too?
+- Should a portal's frame give way to an eye that's behind the wall beside it, as an inner corner does? It
+  doesn't today, since an opening is part of its portal. So from just behind a side wall, a few tolerances
+  before an arch that's flush with it, the lines that are still in that wall at the arch are hidden.
 
 ## Rules that must always hold
 1. A room that I have a clear sight line into is never left out.
@@ -30,14 +30,14 @@
     behind solid wall, apart from the one case below.
 18. If I stop in a doorway and am not past its wall, I'm in the room that I came from.
 
-Rules 1 to 10 hold for floor plans and recesses too, and with any clearance.
+Rules 1 to 10, and 16 to 18, hold for floor plans and recesses too, and with any clearance.
 
 ## Other rules
 - A line that only grazes a frame isn't a clear sight line. A line is clear if it misses every frame,
   and the sides of the view, by more than 1e-12 times the distance from the eye to the portals' corners.
   That takes the portals and floor plans as the space stores them: flat, tidied and rounded to F64.
 - A line that crosses one flat wall twice isn't a clear sight line, even if two rough portals in it are
-  tilted so as to let it.
+  tilted so as to let it. Each face of a room, and each length between alcoves, is a wall for this.
 - An eye that's behind a wall, within the tolerance, touches it. A line is still clear if it comes out of
   that wall without going deeper, even past a corner or a recess's rim. It has to go through each portal
   as from any other eye.
@@ -75,7 +75,7 @@ Rules 1 to 10 hold for floor plans and recesses too, and with any clearance.
 - A face or a portal is too thin if its corners are all within the tolerance of the line between two
   that are far apart. One such face gets its whole room refused.
 - Rooms may overlap, and so may portals. An open portal lets the view through even where a shut one
-  covers it. Routes that reach a room with the very same pyramid give only one opening.
+  covers it.
 - The pyramid has no near or far plane.
 - A box that's outside every room is hidden. One with a NaN has no bounds along that axis.
 - A `Sight` doesn't change when its space does.

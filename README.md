@@ -63,6 +63,7 @@ Corners may come in any order, except in a floor plan, and any axis may be up. A
 clearance or view fails with a `Problem` that says why, and changes nothing.
 `Int(id)` numbers rooms, and portals, from 0 in the order they were added.
 Use an id or a viewer only with its own space: with another it may panic, or name the wrong room.
+Add each door once. One that's added twice is two portals: each gives its own openings, and has to be shut.
 
 Several rooms may hold a position that's on a wall or a floor. If it's in the doorway of a portal of any
 of them, open or shut, `room_at` and `viewer_at` keep only the rooms that have such a portal. Of those
@@ -92,7 +93,8 @@ The line is carried on past the target by the clearance. If a plain move to that
 arrive, you go to your target. Otherwise you're told what would stop that move, and end the clearance back
 from there. If you began nearer than that, this backs you away, perhaps into another room.
 
-- A wall or a shut portal behind you ends the backing, so in a tight spot you get less than the clearance.
+- A wall or a shut portal behind you ends the backing, so in a tight spot you touch it, and get less than
+  the clearance.
 - A wall beside you doesn't count. If you come up to one at a shallow angle, you end much nearer to it than
   the clearance.
 - A move to where you already are arrives.
@@ -156,6 +158,9 @@ The limits:
   portals.
 - A recess may run through a third room, or through another wing of the first. That isn't refused, since
   rooms may overlap, and only the second room ends it.
+- A recess's floor, away from its portal, is like any floor between storeys, so name the room there.
+- Where a recess lies along another wall of its room, a position on that wall may be placed on either
+  side. To restore a viewer there, keep the viewer itself.
 - There's no limit on corners, holes or recesses, but see Speed.
 
 ## Speed
@@ -172,11 +177,15 @@ of its walls, and so does each beam that comes into it. Adding or looking can ta
 number of walls, if most are long and lie behind each other, like a comb's. bench/main.stet measures the
 grids and the car parks.
 
+In a large floor plan, a generous `thickest` makes a doorway slow to add, and thousands of recesses make
+each opening cost more.
+
 ## What's proved
 
 These rules hold in a space of any size. The proofs stop at the geometry, so these are only tested: the
 view's shape, what clipping leaves of a portal, where a room's walls are and what they hide, which way a
-portal faces, whether a position is in a doorway, and the direction of a move's line.
+portal faces, whether a line would have to turn back to take it, whether a position is in a doorway, and
+the direction of a move's line.
 
 So two rules that you'll rely on are only tested: that a room in clear sight is never left out, and that you
 can't see or walk through a wall.
@@ -230,12 +239,15 @@ Apart from ending, these are about calls that return. That nothing panics is onl
 - Good rooms, portals and doorways are accepted, and bad ones are refused.
 - A room with a clear sight line into it is never omitted, and one of its openings surrounds the line.
 - That holds for an eye in an open doorway, even on its edge or corner.
+- An eye that's just behind a wall, within the tolerance, still sees past the next corner.
+- A look along a wall doesn't go round and round among its windows, and sees nothing through the wall.
 - Of the rooms that are left to choose from, a position is in the deepest, and then the first.
 - Every opening is in view, and a sight line leads through it, or all but does. So walls hide rooms,
   apart from the one case in NOTES.md.
 - A box with a visible point is never called hidden.
 - A viewer passes through open portals, is stopped by the wall around them, and is told whether it was
   a wall or a shut portal that stopped them.
+- A viewer who's stopped in a doorway, and isn't past its wall, is in the room that they came from.
 - A viewer who slides along a wall, past an open door, stays on their own side.
 - A viewer who backs away passes through open portals, and stops at a wall or a shut portal behind them.
 - A viewer who moves up against a wall or a ceiling doesn't come out in a doorway on its far side.
@@ -248,7 +260,9 @@ Apart from ending, these are about calls that return. That nothing panics is onl
 | sight_lines.tests | Compares with a plain model that follows single sight lines through random buildings. Those are grids of cubes or tetrahedra, and houses of boxes or prisms with thick walls, round windows and walls that several rooms share. They may be sheared, far from the origin or rounded to F32. |
 | far_and_shallow.tests | Portals at the far end of the range, at 1e-11 radians to the line of sight, and 5,000 in a row. Gaps down to the limit in NOTES.md. Views of any shape, from a doorway. |
 | cut_up.tests | Random buildings with floor plans, holes, hatches and thick walls. Each is also cut into convex cells, and compared with the model's lines through those, and with what the package sees of them. Eyes are on walls, corners and doorways too. |
-| clearance_lines.tests | Moves with a clearance in those buildings, compared with the model's lines ahead and behind, and moves that hug their walls. |
+| clearance_lines.tests | Moves with a clearance in those buildings, compared with the model's lines ahead and behind, moves that hug their walls, and stops on the edges of doors. |
+| window_walls.tests | Eyes on long walls with many windows, in buildings that may be rough, lean or be at map coordinates. |
+| corners.tests | Eyes within the tolerance of the walls of round, rough or jagged floors, and of recesses, compared with a plain model. |
 | sharp_and_thin.tests | Star-shaped floors, the car park, walls that are barely thicker than the tolerance, and recesses at any angle. |
 | faces.tests | Rooms whose walls are cut into strips and triangles. The faces may overlap or be rounded to F32, and a wall may be missing or dented. |
 | rough.tests | Portals and rooms that are barely wider than the tolerance, bent portals, and open halls whose cuts don't line up. |
@@ -257,4 +271,4 @@ Apart from ending, these are about calls that return. That nothing panics is onl
 | tolerance.tests | Each margin from both sides, at four tolerances. Scaling a building and its tolerance together, from about 1e-30 to 1e30, changes no answer. |
 | The others | Examples, including a view with thousands of openings and a room with 300 doors. |
 
-test/car_park.stet checks the car park's times.
+test/car_park.stet checks the car park's times, and test/galleries.stet those of looks along 80 windows.

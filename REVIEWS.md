@@ -1,5 +1,8 @@
 # Reviews
 
+Bugs 1, 2 and 4 to 6 below have been fixed. Bug 3 and the owner's questions were settled as the package
+behaves, and README.md gives those limits.
+
 ## 2027-01-09, at 05011ed
 
 I compared the package with a ray tracer of my own, in over 30,000 random buildings: floor plans that
