@@ -67,12 +67,13 @@ internal fn Viewer.move(edit self, layout: Layout, shut: Set<PortalId>, to: Poin
   var farthest = 0.0
   for at, leg in legs {
     for fraction in leg.stops(layout, shut, segment) {
-      if fraction < farthest { continue }
-
       position = segment.at(fraction)
-      last = legs[leg_ending_at(layout, segment, legs, at, fraction)]
-      if layout.part_holds(last.room, last.part, position) {
-        self = Viewer { room: last.room, position, part: last.part }
+      if fraction < farthest or not layout.part_holds(leg.room, leg.part, position) { continue }
+
+      last = leg_ending_at(layout, segment, legs, at, fraction)
+      (room, part) = (legs[last].room, legs[last].part)
+      if last == at or layout.part_holds(room, part, position) {
+        self = Viewer { room, position, part }
         farthest = fraction
       }
     }

@@ -65,3 +65,18 @@ test "a viewer who's stopped where four rooms meet is in the one that they came 
   end = point(4.0, 4.0, 0.0)
   expect scene.moves(from, from.mix(end, 2.0), :stopped_by_wall, end, room)
 }
+
+test "a viewer who sinks into the floor stops where they touch it, whatever is beyond the door" {
+  // They'd pass the plane of the study's side wall later, and then just make the doorway's margin.
+  var space = Space()
+  rooms = [add_cell(edit space, 0, 0), space.add_box(point(4.0, 1.5, -1.0), point(8.0, 4.0, 3.0))]
+  door = space.add_portal(rooms[0], rooms[1], x_door(4.0, 1.5, 2.5))
+  (from, to) = (point(0.0, 1.50015, 5e-5), point(8.0, 1.49955, -3.5e-4))
+  expect Scene { space, rooms, doors: [door] }.moves(
+    from,
+    to,
+    :stopped_by_wall,
+    from.mix(to, 0.125),
+    0,
+  )
+}
