@@ -18,13 +18,14 @@ pub spec fn Camera.looks_out_of_doorway(self, layout: Layout, room: RoomId, id: 
   layout.is_in_doorway(id, @eye) and any ray in @view.rays { inward.dot(ray) < -1e-12 }
 }
 
-// A plane through the eye. It's named, and not stored as numbers, so that rounding
-// doesn't build up from room to room, and two beams that are the same compare equal.
+// A plane through the eye. It's named, and not stored as numbers, so that rounding doesn't build up
+// from room to room, and two beams that are the same compare equal.
 // A large look is limited by memory, so each case is kept to two numbers.
 pub type Side =
   // An edge of a portal, or of the mouth of its recess, by its number.
   | frame(PortalId, Size)
   | mouth(PortalId, Size)
+  // An edge of that mouth, as it's widened for an eye that's behind a side of the recess.
   | widened_mouth(PortalId, Size)
   // The corner of a floor plan that's on the lines' left, or their right.
   | left(RoomId, Size)
@@ -84,6 +85,7 @@ spec fn Beam.is_from_eye(self) -> Bool { @entry is none and @grazed.is_empty() }
 
 // The sides' unit normals, which face inward.
 pub fn Beam.normals(self, layout: Layout, eye: Point) -> List<Point> {
+  var widened = Map<PortalId, Polygon>()
   @sides.map(side => match side {
     :frame(portal, edge) => {
       outline = layout.portals[portal].outline
@@ -94,8 +96,10 @@ pub fn Beam.normals(self, layout: Layout, eye: Point) -> List<Point> {
       side_through(eye, outline.plane, outline.edges[edge])
     }
     :widened_mouth(portal, edge) => {
-      outline = layout.recess_of(portal).widened_mouth(eye, layout.tolerance)
-        else panic("it was widened for this eye")
+      outline = widened.get_or_insert_by(portal, () => {
+        layout.recess_of(portal).widened_mouth(eye, layout.tolerance) else panic("it was widened")
+      })
+
       side_through(eye, outline.plane, outline.edges[edge])
     }
     :left(room, wall) | :right(room, wall) => flank_normal(
