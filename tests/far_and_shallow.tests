@@ -1,5 +1,5 @@
-// Rule 1 at the limits that NOTES.md gives: as far away as a space allows, and with lines that miss
-// a frame by little more than 1e-12 times its distance.
+// A room in clear sight is never left out, even at the limits that NOTES.md gives: as far away as a
+// space allows, and with lines that miss a frame by little more than 1e-12 times its distance.
 
 import doorways { Point, RoomId, Space, View, point }
 import math { pi }
