@@ -1,5 +1,5 @@
 import doorways { Space, point }
-import ./scenes { add_cell, corridor, x_door, y_door }
+import ./scenes { add_cell, corridor, toward, x_door, y_door }
 
 test "a position is in the room that it's deepest inside" {
   scene = corridor([(1.0, 3.0)])
@@ -17,6 +17,23 @@ test "a portal starts open, and can be shut and opened again" {
   expect not scene.space.is_open(scene.doors[0]) and scene.space.is_open(scene.doors[1])
   scene.space.set_open(scene.doors[0], true)
   expect scene.space.is_open(scene.doors[0])
+}
+
+test "a door that's added twice is two portals" {
+  var scene = corridor([(1.5, 2.5)])
+  (hall, study, first) = (scene.rooms[0], scene.rooms[1], scene.doors[0])
+  second = scene.space.add_portal(study, hall, x_door(4.0, 1.5, 2.5))
+  (start, view) = (point(1.0, 2.0, 1.6), toward(1.0, 0.0))
+  expect scene.look(start, view).openings_into(study).map(each => each.portal) == [first, second]
+
+  scene.space.set_open(first, false)
+  expect scene.look(start, view).openings_into(study).map(each => each.portal) == [second]
+  var viewer = scene.viewer(start)
+  expect scene.space.move(edit viewer, point(6.0, 2.0, 1.6)) == :arrived and viewer.room == study
+
+  scene.space.set_open(second, false)
+  expect scene.space.move(edit viewer, start) == :stopped_by_portal(first)
+  expect viewer.position == point(4.0, 2.0, 1.6) and viewer.room == study
 }
 
 test "a portal has to be in the wall between its rooms" {

@@ -74,6 +74,10 @@ test "the clearance is only measured along the line" {
   expect tried(scene, at(1.0, 0.1), at(3.0, 0.1)).arrived(at(3.0, 0.1), hall)
 }
 
+test "a shallow approach ends nearer to the wall than the clearance" {
+  expect tried(corridor([]), at(3.9, 1.0), at(4.18, 1.96)).stopped(at(3.86, 151.0 / 175.0), hall)
+}
+
 test "a viewer who begins too near a wall backs away, but only if they move toward it" {
   scene = hall_and_study()
   expect tried(scene, at(3.8, 1.0), at(3.9, 1.0)).stopped(at(3.5, 1.0), hall)

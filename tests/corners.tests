@@ -3,7 +3,7 @@
 import doorways { Point, RoomId, Space, Tolerance, View, point }
 import math { tau }
 import random { Rng }
-import ./scenes { Scene, flat, numbers, rectangle, toward, x_door }
+import ./scenes { Scene, add_cell, flat, numbers, rectangle, toward, x_door }
 
 const rise = point(0.0, 0.0, 3.0)
 
@@ -52,6 +52,19 @@ test "an eye that's just inside a pillar sees the next room up to the line of th
       (point(x, face + 0.001 * outward, 1.0), point(x, face - 0.001 * outward, 1.0))
     expect sight.might_show(before, before) and not sight.might_show(behind, behind)
   }
+}
+
+test "a portal's frame doesn't give way to an eye that's behind the wall beside it" {
+  var space = Space()
+  (hall, study) = (add_cell(edit space, 0, 0), add_cell(edit space, 1, 0))
+  _ = space.add_portal(hall, study, x_door(4.0, 0.0, 4.0, high: 3.0))
+
+  (y, sees_along_wall) = each((-0.00009, false), (0.0, true))
+  viewer = space.viewer_in(hall, point(3.9995, y, 1.6)) else panic("the hall holds it")
+  sight = space.look(viewer, toward(1.0, 0.0))
+  (in_open, along_wall) = (point(7.0, 1.0, 1.6), point(7.0, 0.3, 1.6))
+  expect sight.rooms() == [hall, study] and sight.might_show(in_open, in_open)
+  expect sight.might_show(along_wall, along_wall) == sees_along_wall
 }
 
 // The walls of a floor plan, as a plain model sees them.

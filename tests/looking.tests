@@ -1,7 +1,7 @@
 import doorways { Space, point }
 import random
 import ./model { hit }
-import ./scenes { corridor, facing, has_corners, numbers, open_grid, x_door }
+import ./scenes { corridor, facing, has_corners, numbers, open_grid, toward, x_door }
 
 const eye = point(0.0, 2.0, 1.0)
 
@@ -19,6 +19,17 @@ test "a shut door hides all that's behind it" {
   expect numbers(sight) == [0, 1]
   expect sight.reaches(scene.rooms[1]) and not sight.reaches(scene.rooms[2])
   expect sight.openings_into(scene.rooms[2]).is_empty()
+}
+
+test "a sight doesn't change when a door is shut afterward" {
+  var scene = corridor([(1.5, 2.5)])
+  (from, view) = (point(1.0, 2.0, 1.6), toward(1.0, 0.0))
+  (corner, opposite) = (point(5.9, 1.9, 1.0), point(6.1, 2.1, 1.2))
+  earlier = scene.look(from, view)
+  scene.space.set_open(scene.doors[0], false)
+  later = scene.look(from, view)
+  expect numbers(earlier) == [0, 1] and earlier.might_show(corner, opposite)
+  expect numbers(later) == [0] and not later.might_show(corner, opposite)
 }
 
 test "an opening is the part of a portal that shows through the ones before it" {

@@ -69,6 +69,23 @@ test "where a doorway above meets one below, a position is in the first room tha
   expect space.room_at(threshold) == rooms[0]
 }
 
+test "on a recess's floor, a viewer is in the room below unless their room is named" {
+  var space = Space()
+  lounge = space.add_box(point(0.0, 0.0, 0.0), point(8.3, 4.0, 3.0))
+  landing = space.add_box(point(0.0, 0.0, 3.0), point(4.0, 4.0, 6.0))
+  bedroom = space.add_box(point(4.3, 0.0, 3.0), point(8.3, 4.0, 6.0))
+  _ = space.add_doorway(landing, bedroom, x_door(4.0, 1.5, 2.5, 3.0, 5.0), 0.5)
+  (on_floor, above) = (point(4.15, 2.0, 3.0), point(4.15, 2.0, 4.0))
+
+  var placed = space.viewer_at(on_floor) else panic("two rooms hold it")
+  expect placed.room == lounge
+  expect space.move(edit placed, above) == :stopped_by_wall
+  expect placed.position == on_floor and placed.room == lounge
+
+  var named = space.viewer_in(bedroom, on_floor) else panic("it's in the recess")
+  expect space.move(edit named, above) == :arrived and named.room == bedroom
+}
+
 test "a viewer who rises to the ceiling under a threshold stays below it" {
   scene = house()
   lounge = scene.rooms[0]

@@ -77,6 +77,21 @@ test "a doorway has to land on the second room, within the thickness" {
   expect scene.space.room_at(point(1.5, 2.1, 1.0)) is none and Int(scene.add(opening, 0.2)) == 0
 }
 
+test "a wall may be of any thickness" {
+  var space = Space()
+  hall = space.add_box(point(0.0, 0.0, 0.0), point(4.0, 4.0, 3.0))
+  shed = space.add_box(point(50.0, 0.0, 0.0), point(54.0, 4.0, 3.0))
+  expect space.add_doorway(hall, shed, x_door(4.0, 1.5, 2.5), 45.0) fails :misses_room
+
+  door = space.add_doorway(hall, shed, x_door(4.0, 1.5, 2.5), F64.infinity())
+  expect Int(door) == 0
+  expect space.room_at(point(25.0, 2.0, 1.0)) == shed
+  expect space.room_at(point(25.0, 3.0, 1.0)) is none
+
+  scene = Scene { space, rooms: [hall, shed], doors: [door] }
+  expect scene.arrives(point(1.0, 2.0, 1.6), point(52.0, 2.0, 1.6), 1)
+}
+
 test "a recess mustn't touch another of either room" {
   var scene = offices()
   _ = scene.add(opening)
