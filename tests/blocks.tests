@@ -6,7 +6,8 @@ import doorways { Point, Space, Tolerance }
 import random { Rng }
 import vectors { vec3 }
 import ./houses { cut, prism }
-import ./model { Built, Door, Plan, any_direction, hit, middle, normal_of }
+import ./model { Door, Plan, any_direction, hit, middle, normal_of }
+import ./scenes { Scene }
 
 // The outline comes first, and then the holes.
 pub data Outline { rings: List<List<Point>>, rise: Point }
@@ -22,7 +23,7 @@ pub data Block {
   door_ways: List<Int?> = [],
 }
 
-pub fn Block.build(self, tolerance: Tolerance = 1e-4) -> Built {
+pub fn Block.build(self, tolerance: Tolerance = 1e-4) -> Scene {
   var space = Space(tolerance)
   rooms = @rooms.map(room => space.add_floor_plan(room.rings[0], room.rings[1..], room.rise))
   doors = @ways.map(way => {
@@ -35,7 +36,7 @@ pub fn Block.build(self, tolerance: Tolerance = 1e-4) -> Built {
   })
 
   for i, way in @ways { space.set_open(doors[i], way.is_open) }
-  Built { space, rooms, doors }
+  Scene { space, rooms, doors }
 }
 
 // Moves every corner, and turns every rise.

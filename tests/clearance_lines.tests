@@ -13,14 +13,14 @@ data Building { space: Space, cells: Plan, owners: List<RoomId> }
 fn any_building(edit rng: Rng) -> Building {
   if rng.chance(0.5) {
     block = any_block(edit rng)
-    built = block.build()
-    owners = block.owners.map(owner => built.rooms[owner])
-    return Building { space: built.space, cells: block.cells, owners }
+    scene = block.build()
+    owners = block.owners.map(owner => scene.rooms[owner])
+    return Building { space: scene.space, cells: block.cells, owners }
   }
 
   cells = any_plan(edit rng, if rng.chance(0.5) { Style.grid } else { Style.house })
-  built = cells.build()
-  Building { space: built.space, cells, owners: built.rooms }
+  scene = cells.build()
+  Building { space: scene.space, cells, owners: scene.rooms }
 }
 
 fn Building.placed(self, cell: Int, position: Point) -> Viewer {

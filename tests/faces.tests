@@ -61,14 +61,14 @@ test "a face that's tilted by almost the tolerance leaves room for a door" {
 fn expect_rounded_meshes_kept(seed: u64, style: Style) {
   var rng = random.new(seed)
   exact = any_pair(edit rng, style)
-  built =
+  scene =
     Plan { ..exact, rooms: exact.rooms.map(room => any_mesh(edit rng, room)) }.map(rounded).build()
   for i, room in exact.rooms {
     for wall in room.faces {
       spot = any_point_within(edit rng, wall)
       outward = normal_of(wall) * normal_of(wall).dot(spot - middle(exact.corners_of(i))).sign()
-      expect built.space.viewer_in(built.rooms[i], spot) is not none
-      expect built.space.viewer_in(built.rooms[i], spot + outward * 2e-4) is none
+      expect scene.space.viewer_in(scene.rooms[i], spot) is not none
+      expect scene.space.viewer_in(scene.rooms[i], spot + outward * 2e-4) is none
     }
   }
 }

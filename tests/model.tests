@@ -4,6 +4,7 @@
 import doorways { Point, Space, Tolerance }
 import random { Rng }
 import vectors { vec3 }
+import ./scenes { Scene }
 
 pub data Door { rooms: (Int, Int), corners: List<Point>, is_open: Bool }
 
@@ -107,9 +108,7 @@ pub fn any_doors(edit rng: Rng, rooms: (Int, Int), face: [Point]) -> List<Door> 
   })
 }
 
-pub data Built { space: Space, rooms: List<doorways.RoomId>, doors: List<doorways.PortalId> }
-
-pub fn Plan.build(self, tolerance: Tolerance = 1e-4) -> Built {
+pub fn Plan.build(self, tolerance: Tolerance = 1e-4) -> Scene {
   var space = Space(tolerance)
   rooms = @rooms.map(room => {
     (floor, ceiling) = (room.faces[0], room.faces[1])
@@ -123,7 +122,7 @@ pub fn Plan.build(self, tolerance: Tolerance = 1e-4) -> Built {
   doors =
     @doors.map(door => space.add_portal(rooms[door.rooms.0], rooms[door.rooms.1], door.corners))
   for i, door in @doors { space.set_open(doors[i], door.is_open) }
-  Built { space, rooms, doors }
+  Scene { space, rooms, doors }
 }
 
 pub fn Plan.corners_of(self, room: Int) -> List<Point> { @rooms[room].faces.flat_map(face => face) }

@@ -141,16 +141,16 @@ fn gap_to(door: Door, position: Point) -> F64 {
 test "a viewer who's placed in just one open doorway sees both of its rooms" (seed: u64) {
   var rng = random.new(seed)
   plan = any_shuffled_plan(edit rng, each(Style.all))
-  built = plan.build()
+  scene = plan.build()
   for door in rng.sample(plan.doors.filter(door => door.is_open), 12) {
     for eye in any_spots(edit rng, door) {
       if plan.doors.count(near => gap_to(near, eye) < 2.01e-4) > 1 { continue }
 
       // A view along the door's plane points into both rooms.
       view = View(middle(door.corners) - eye, normal_of(door.corners), 1.2, 1.5)
-      viewer = built.space.viewer_at(eye) else panic("the door's rooms hold it")
-      sight = built.space.look(viewer, view)
-      expect sight.reaches(built.rooms[door.rooms.0]) and sight.reaches(built.rooms[door.rooms.1])
+      viewer = scene.space.viewer_at(eye) else panic("the door's rooms hold it")
+      sight = scene.space.look(viewer, view)
+      expect sight.reaches(scene.rooms[door.rooms.0]) and sight.reaches(scene.rooms[door.rooms.1])
     }
   }
 }
@@ -158,19 +158,19 @@ test "a viewer who's placed in just one open doorway sees both of its rooms" (se
 test "a viewer who walks up to another room's doorway from behind stays in their own" (seed: u64) {
   var rng = random.new(seed)
   plan = any_shuffled_plan(edit rng, each(Style.all))
-  built = plan.build()
+  scene = plan.build()
   for door in rng.sample(plan.doors, 12) {
     for spot in any_spots(edit rng, door) {
-      for own, room in built.rooms {
-        if built.space.viewer_in(room, spot) is none { continue }
+      for own, room in scene.rooms {
+        if scene.space.viewer_in(room, spot) is none { continue }
 
         own_doors = plan.doors.filter(near => near.rooms.0 == own or near.rooms.1 == own)
         if own_doors.any(near => gap_to(near, spot) < 1e-3) { continue }
 
         start = middle(plan.corners_of(own))
-        var viewer = built.space.viewer_in(room, start) else panic("it's in the room")
-        expect built.space.move(edit viewer, spot) == :arrived and viewer.room == room
-        expect built.space.move(edit viewer, start.mix(spot, 2.0)) == :stopped_by_wall
+        var viewer = scene.space.viewer_in(room, start) else panic("it's in the room")
+        expect scene.space.move(edit viewer, spot) == :arrived and viewer.room == room
+        expect scene.space.move(edit viewer, start.mix(spot, 2.0)) == :stopped_by_wall
         expect viewer.room == room
       }
     }

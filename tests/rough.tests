@@ -3,8 +3,8 @@
 import doorways { Point, RoomId, Space, View, point }
 import random { Rng }
 import ./houses { Style, any_pair, inner_radius }
-import ./model { Built, any_direction, any_point_within, middle, normal_of }
-import ./scenes { add_cell, facing, x_door, y_door }
+import ./model { any_direction, any_point_within, middle, normal_of }
+import ./scenes { Scene, add_cell, facing, x_door, y_door }
 
 const tolerance = 0.05
 
@@ -49,14 +49,14 @@ test "a narrow shut portal isn't blamed for the wall beside it" {
 
 // Expects a viewer in each of the first two rooms to see the other through a spot, and walk into
 // it.
-fn expect_open_both_ways(built: Built, positions: [Point], spot: Point) {
+fn expect_open_both_ways(scene: Scene, positions: [Point], spot: Point) {
   for own, position in positions {
-    var viewer = built.space.viewer_in(built.rooms[own], position) else panic("it's in the room")
+    var viewer = scene.space.viewer_in(scene.rooms[own], position) else panic("it's in the room")
     ahead = spot - position
     view = View(ahead, ahead.unit_perpendicular() else panic("it has a length"), 1.0, 1.0)
-    expect built.space.look(viewer, view).rooms() == [built.rooms[own], built.rooms[1 - own]]
-    expect built.space.move(edit viewer, spot) == :arrived
-    expect built.space.move(edit viewer, positions[1 - own]) == :arrived
+    expect scene.space.look(viewer, view).rooms() == [scene.rooms[own], scene.rooms[1 - own]]
+    expect scene.space.move(edit viewer, spot) == :arrived
+    expect scene.space.move(edit viewer, positions[1 - own]) == :arrived
   }
 }
 
@@ -74,12 +74,12 @@ test "a portal leads from each of its rooms to the other, however small and wher
   plan.doors = [model.Door { rooms: (0, 1), corners: small, is_open: true }]
 
   positions = [0, 1].map(room => middle(plan.corners_of(room)))
-  built = plan.build() catch problem {
+  scene = plan.build() catch problem {
     expect problem is :too_thin and inner_radius(small) <= 1e-4
     return
   }
 
-  expect_open_both_ways(built, positions, middle(small))
+  expect_open_both_ways(scene, positions, middle(small))
 }
 
 test "a portal leads into a room however thin that is, wherever in the tolerance it is" (
@@ -131,17 +131,17 @@ test "wherever a room can hold a viewer in its doorway, they see and walk into t
   slack = normal_of(exact) * 0.99e-4
   corners = exact.map(corner => corner + slack * rng.normal().clamp(-1.0, 1.0))
   plan.doors = [model.Door { rooms: (0, 1), corners, is_open: true }]
-  built = plan.build() catch :not_flat { return }
+  scene = plan.build() catch :not_flat { return }
 
   for _ in 0..20 {
     own = rng.below(2)
     eye = any_point_within(edit rng, exact) + slack * rng.normal().clamp(-1.0, 1.0)
-    var viewer = built.space.viewer_in(built.rooms[own], eye) else panic("both rooms hold it")
+    var viewer = scene.space.viewer_in(scene.rooms[own], eye) else panic("both rooms hold it")
     ahead = slack * slack.dot(middle(plan.corners_of(1 - own)) - eye).sign()
     view = View(ahead, exact[1] - exact[0], 1.0, 1.0)
-    expect built.space.look(viewer, view).reaches(built.rooms[1 - own])
-    expect built.space.move(edit viewer, eye + ahead * 5.0) == :arrived
-    expect viewer.room == built.rooms[1 - own]
+    expect scene.space.look(viewer, view).reaches(scene.rooms[1 - own])
+    expect scene.space.move(edit viewer, eye + ahead * 5.0) == :arrived
+    expect viewer.room == scene.rooms[1 - own]
   }
 }
 

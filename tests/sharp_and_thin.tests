@@ -129,8 +129,8 @@ test "a recess of any outline, between rooms at any angle, is like a small room"
     model.Room { ..prism(landing, slant * 3.0), kind: :faces },
   ]
 
-  var built = Plan { rooms, doors: [] }.build()
-  _ = built.space.add_doorway(built.rooms[0], built.rooms[1], opening, 9.0)
+  var scene = Plan { rooms, doors: [] }.build()
+  _ = scene.space.add_doorway(scene.rooms[0], scene.rooms[1], opening, 9.0)
   for _ in 0..40 {
     // The line goes through the first room's wall, and ends a little way into the second room.
     from = center.mix(any_point_within(edit rng, rooms[0].faces[1]), 0.1 + 0.8 * rng.float())
@@ -145,10 +145,10 @@ test "a recess of any outline, between rooms at any angle, is like a small room"
 
     is_clear = min(near.clearance, far.clearance) > 0.0
     for own, (start, end) in [(from, to), (to, from)] {
-      var viewer = built.space.viewer_in(built.rooms[own], start) else panic("it's in the room")
-      sight = built.space.look(viewer, View(end - start, any_direction(edit rng), 1.0, 1.0))
-      expect sight.might_show_in(built.rooms[1 - own], end, end) == is_clear
-      expect (built.space.move(edit viewer, end) is :arrived and viewer.room != built.rooms[own])
+      var viewer = scene.space.viewer_in(scene.rooms[own], start) else panic("it's in the room")
+      sight = scene.space.look(viewer, View(end - start, any_direction(edit rng), 1.0, 1.0))
+      expect sight.might_show_in(scene.rooms[1 - own], end, end) == is_clear
+      expect (scene.space.move(edit viewer, end) is :arrived and viewer.room != scene.rooms[own])
         == is_clear
     }
   }

@@ -3,7 +3,8 @@
 import doorways { Point, Sight, View }
 import random { Rng }
 import ./houses { Style, any_pair, any_plan }
-import ./model { Built, Plan, any_direction, any_point_within, hit, middle, normal_of }
+import ./model { Plan, any_direction, any_point_within, hit, middle, normal_of }
+import ./scenes { Scene }
 
 // Rounding moves a building that's far from the origin by about 1e-11.
 const margin = 1e-7
@@ -25,9 +26,9 @@ fn aimed_from(edit rng: Rng, room: Int, eye: Point) -> Shot {
   Shot { room, eye, forward, up, angle: 0.1 + 2.9 * rng.float(), aspect: 0.5 + 2.0 * rng.float() }
 }
 
-fn Shot.look(self, built: Built) -> Sight {
-  viewer = built.space.viewer_in(built.rooms[@room], @eye) else panic("the eye is in its room")
-  built.space.look(viewer, View(@forward, @up, @angle, @aspect))
+fn Shot.look(self, scene: Scene) -> Sight {
+  viewer = scene.space.viewer_in(scene.rooms[@room], @eye) else panic("the eye is in its room")
+  scene.space.look(viewer, View(@forward, @up, @angle, @aspect))
 }
 
 // How far a direction is from the middle of the picture, where its edge is 1.
@@ -48,9 +49,9 @@ fn any_line(edit rng: Rng, plan: Plan, eye: Point) -> Point {
 
 // Expects the sight to have each room that a line passes, an opening around the line where it
 // enters, and a point on the line inside.
-fn expect_seen(sight: Sight, built: Built, eye: Point, line: Point, legs: [model.Leg]) {
+fn expect_seen(sight: Sight, scene: Scene, eye: Point, line: Point, legs: [model.Leg]) {
   for leg in legs {
-    room = built.rooms[leg.room]
+    room = scene.rooms[leg.room]
     expect sight.reaches(room)
     expect leg.door is none or sight.openings_into(room).any(opening => match opening.outline {
       :clipped(corners) => hit(corners, eye, line).clearance > -margin
@@ -67,14 +68,14 @@ fn expect_seen(sight: Sight, built: Built, eye: Point, line: Point, legs: [model
 test "nothing on a clear sight line is left out" (seed: u64) {
   var rng = random.new(seed)
   plan = any_plan(edit rng, each(Style.all))
-  built = plan.build()
+  scene = plan.build()
   for _ in 0..4 {
     shot = any_shot(edit rng, plan)
-    sight = shot.look(built)
+    sight = shot.look(scene)
     for _ in 0..100 {
       line = any_line(edit rng, plan, shot.eye)
       if shot.offset(line) < 1.0 {
-        expect_seen(sight, built, shot.eye, line, plan.follow(shot.room, shot.eye, line, margin))
+        expect_seen(sight, scene, shot.eye, line, plan.follow(shot.room, shot.eye, line, margin))
       }
     }
   }
@@ -89,18 +90,18 @@ test "an opening doesn't repeat a corner" { expect_seen_from_doorways(1134720060
 fn expect_seen_from_doorways(seed: u64, style: Style) {
   var rng = random.new(seed)
   plan = any_plan(edit rng, style)
-  built = plan.build()
+  scene = plan.build()
   for door in rng.sample(plan.doors.filter(door => door.is_open), 4) {
     eye = any_point_within(edit rng, door.corners)
     (own, other) = if rng.chance(0.5) { door.rooms } else { (door.rooms.1, door.rooms.0) }
     shot = aimed_from(edit rng, own, eye)
-    sight = shot.look(built)
+    sight = shot.look(scene)
     for _ in 0..100 {
       line = any_direction(edit rng)
       leaves_own_room = hit(door.corners, middle(plan.corners_of(own)), line).distance > 0.0
       if shot.offset(line) < 1.0 {
         legs = plan.follow(if leaves_own_room { other } else { own }, eye, line, margin)
-        expect_seen(sight, built, eye, line, legs)
+        expect_seen(sight, scene, eye, line, legs)
       }
     }
   }
@@ -117,10 +118,10 @@ test "a sliver between two portals doesn't slide out of view, or past a frame" {
 fn expect_tight_openings(seed: u64, style: Style) {
   var rng = random.new(seed)
   plan = any_plan(edit rng, style)
-  built = plan.build()
+  scene = plan.build()
   for _ in 0..4 {
     shot = any_shot(edit rng, plan)
-    sight = shot.look(built)
+    sight = shot.look(scene)
     for room in sight.rooms() {
       openings = sight.openings_into(room)
       expect openings.is_empty() == (Int(room) == shot.room)
@@ -139,17 +140,17 @@ fn expect_tight_openings(seed: u64, style: Style) {
 test "shutting doors one at a time never adds a room" (seed: u64) {
   var rng = random.new(seed)
   plan = any_plan(edit rng, each(Style.all))
-  var built = plan.build()
+  var scene = plan.build()
   shot = any_shot(edit rng, plan)
-  var before = shot.look(built)
+  var before = shot.look(scene)
   while rng.choice(before.rooms()[1..]) is some(room) {
-    built.space.set_open(before.openings_into(room)[0].portal, false)
-    after = shot.look(built)
+    scene.space.set_open(before.openings_into(room)[0].portal, false)
+    after = shot.look(scene)
     expect after.rooms().all(seen => before.reaches(seen))
     before = after
   }
 
-  expect before.rooms() == [built.rooms[shot.room]]
+  expect before.rooms() == [scene.rooms[shot.room]]
 }
 
 test "a viewer gets as far as a sight line would, and is told what stopped them" (seed: u64) {
@@ -163,7 +164,7 @@ test "a viewer who's stopped in a corner may be in a shut doorway there" {
 fn expect_moves_like_lines(seed: u64, style: Style) {
   var rng = random.new(seed)
   plan = any_plan(edit rng, style)
-  built = plan.build()
+  scene = plan.build()
   for _ in 0..40 {
     shot = any_shot(edit rng, plan)
     line = shot.forward * (8.0 * rng.float())
@@ -172,8 +173,8 @@ fn expect_moves_like_lines(seed: u64, style: Style) {
     legs = plan.follow(shot.room, shot.eye, line, 1e-3)
     if legs != plan.follow(shot.room, shot.eye, line, -1e-3) { continue }
 
-    var viewer = built.space.viewer_in(built.rooms[shot.room], shot.eye) else panic("it's inside")
-    moved = built.space.move(edit viewer, shot.eye + line)
+    var viewer = scene.space.viewer_in(scene.rooms[shot.room], shot.eye) else panic("it's inside")
+    moved = scene.space.move(edit viewer, shot.eye + line)
     last = legs.first_where(leg => leg.end >= 1.0) else legs[legs.size - 1]
 
     // They may also end up as far past a wall as the tolerance.
@@ -199,13 +200,13 @@ fn expect_moves_like_lines(seed: u64, style: Style) {
 }
 
 // Expects the lines that lead into a room from an eye that may be on its boundary to be seen.
-fn expect_seen_inward(edit rng: Rng, plan: Plan, built: Built, shot: Shot, room: Int) {
-  sight = shot.look(built)
+fn expect_seen_inward(edit rng: Rng, plan: Plan, scene: Scene, shot: Shot, room: Int) {
+  sight = shot.look(scene)
   corners = plan.corners_of(room)
   for _ in 0..20 {
     line = any_point_within(edit rng, corners) - shot.eye
     if shot.offset(line) < 1.0 {
-      expect_seen(sight, built, shot.eye, line, plan.follow(room, shot.eye, line, margin))
+      expect_seen(sight, scene, shot.eye, line, plan.follow(room, shot.eye, line, margin))
     }
   }
 }
@@ -213,13 +214,13 @@ fn expect_seen_inward(edit rng: Rng, plan: Plan, built: Built, shot: Shot, room:
 test "an eye on a doorway's edge or corner sees into both rooms" (seed: u64) {
   var rng = random.new(seed)
   plan = any_plan(edit rng, each(Style.all))
-  built = plan.build()
+  scene = plan.build()
   for door in rng.sample(plan.doors.filter(door => door.is_open), 4) {
     for eye in [door.corners[0], door.corners[0].mix(door.corners[1], rng.float())] {
       for own in [door.rooms.0, door.rooms.1] {
         shot = aimed_from(edit rng, own, eye)
-        expect_seen_inward(edit rng, plan, built, shot, door.rooms.0)
-        expect_seen_inward(edit rng, plan, built, shot, door.rooms.1)
+        expect_seen_inward(edit rng, plan, scene, shot, door.rooms.0)
+        expect_seen_inward(edit rng, plan, scene, shot, door.rooms.1)
       }
     }
   }
@@ -228,16 +229,16 @@ test "an eye on a doorway's edge or corner sees into both rooms" (seed: u64) {
 test "a viewer who keeps bumping into walls still sees, and can step back" (seed: u64) {
   var rng = random.new(seed)
   plan = any_plan(edit rng, each(Style.all))
-  built = plan.build()
-  var viewer = built.space.viewer_at(middle(plan.corners_of(0))) else panic("it's in room 0")
+  scene = plan.build()
+  var viewer = scene.space.viewer_at(middle(plan.corners_of(0))) else panic("it's in room 0")
   for _ in 0..20 {
-    _ = built.space.move(edit viewer, viewer.position + any_direction(edit rng) * 6.0)
+    _ = scene.space.move(edit viewer, viewer.position + any_direction(edit rng) * 6.0)
     room = Int(viewer.room)
     shot = aimed_from(edit rng, room, viewer.position)
-    expect_seen_inward(edit rng, plan, built, shot, room)
+    expect_seen_inward(edit rng, plan, scene, shot, room)
 
     var back = copy viewer
-    expect built.space.move(edit back, middle(plan.corners_of(room))) == :arrived
+    expect scene.space.move(edit back, middle(plan.corners_of(room))) == :arrived
     expect back.room == viewer.room
   }
 }
@@ -245,20 +246,20 @@ test "a viewer who keeps bumping into walls still sees, and can step back" (seed
 test "a viewer who stops in a doorway stays in their room, whichever way it's turned" (seed: u64) {
   var rng = random.new(seed)
   plan = any_pair(edit rng, each(Style.all))
-  built = plan.build()
+  scene = plan.build()
   own = rng.below(2)
   var viewer =
-    built.space.viewer_in(built.rooms[own], middle(plan.corners_of(own))) else panic("it's inside")
-  expect built.space.move(edit viewer, any_point_within(edit rng, plan.doors[0].corners))
+    scene.space.viewer_in(scene.rooms[own], middle(plan.corners_of(own))) else panic("it's inside")
+  expect scene.space.move(edit viewer, any_point_within(edit rng, plan.doors[0].corners))
     == :arrived
-  expect viewer.room == built.rooms[own]
+  expect viewer.room == scene.rooms[own]
 }
 
 test "however a viewer slides about on a wall, they stay on their own side of it" (seed: u64) {
   var rng = random.new(seed), exact = any_pair(edit rng, each(Style.all))
   exact.doors[0].is_open = true
   is_rounded = each(false, true)
-  built = exact.map(corner => if is_rounded { corner.to_f32().to_f64() } else { corner }).build()
+  scene = exact.map(corner => if is_rounded { corner.to_f32().to_f64() } else { corner }).build()
 
   own = rng.below(2)
   door = exact.doors[0].corners
@@ -266,15 +267,15 @@ test "however a viewer slides about on a wall, they stay on their own side of it
     door.all(corner => normal_of(face).dot(corner - face[0]).abs() < margin)
   }) else panic("a door is in a wall")
 
-  var viewer = built.space.viewer_in(built.rooms[own], middle(wall)) else panic("it's on the wall")
+  var viewer = scene.space.viewer_in(scene.rooms[own], middle(wall)) else panic("it's on the wall")
   for _ in 0..20 {
     // Some slides run on past the end of the wall.
     from = viewer.position
     way = any_point_within(edit rng, if rng.chance(0.5) { door } else { wall }) - from
     (reach, steps) = (if rng.chance(0.3) { 3.0 } else { 1.0 }, rng.between(1, 5))
     for step in 1..=steps {
-      moved = built.space.move(edit viewer, from + way * (reach * F64(step) / F64(steps)))
-      expect viewer.room == built.rooms[own] and (moved is :arrived or reach > 1.0)
+      moved = scene.space.move(edit viewer, from + way * (reach * F64(step) / F64(steps)))
+      expect viewer.room == scene.rooms[own] and (moved is :arrived or reach > 1.0)
     }
   }
 }
@@ -294,18 +295,18 @@ fn expect_rounded_plan_works(seed: u64, style: Style) {
   exact = any_plan(edit rng, style)
   shift = any_direction(edit rng) * 50.0 - exact.corners_of(0)[0]
   plan = exact.map(corner => (corner + shift).to_f32().to_f64())
-  built = plan.build()
+  scene = plan.build()
   shot = any_shot(edit rng, plan)
-  sight = shot.look(built)
+  sight = shot.look(scene)
   for _ in 0..100 {
     line = any_direction(edit rng)
     legs = plan.follow(shot.room, shot.eye, line, 1e-3)
-    if shot.offset(line) < 1.0 { expect legs.all(leg => sight.reaches(built.rooms[leg.room])) }
+    if shot.offset(line) < 1.0 { expect legs.all(leg => sight.reaches(scene.rooms[leg.room])) }
 
     last = legs[legs.size - 1]
-    var viewer = built.space.viewer_in(built.rooms[shot.room], shot.eye) else panic("it's inside")
+    var viewer = scene.space.viewer_in(scene.rooms[shot.room], shot.eye) else panic("it's inside")
     to = shot.eye + line * ((last.start + last.end) / 2.0)
-    expect built.space.move(edit viewer, to) == :arrived
+    expect scene.space.move(edit viewer, to) == :arrived
 
     // They may have stayed in an earlier room, if they're barely through its door.
     if legs.find_where(leg => leg.room == Int(viewer.room)) is some(at) and at < legs.size - 1 {
