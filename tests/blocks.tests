@@ -6,19 +6,19 @@ import doorways { Point, Space, Tolerance }
 import random { Rng }
 import vectors { vec3 }
 import ./houses { cut, prism }
-import ./model { Door, Plan, any_direction, hit, middle, normal_of }
+import ./model { Cells, Door, any_direction, hit, middle, normal_of }
 import ./scenes { Scene }
 
 // The outline comes first, and then the holes.
-pub data Outline { rings: List<List<Point>>, rise: Point }
+pub data FloorPlan { rings: List<List<Point>>, rise: Point }
 pub data Way { rooms: (Int, Int), corners: List<Point>, is_thick: Bool, is_open: Bool }
 
 pub data Block {
-  rooms: List<Outline> = [],
+  rooms: List<FloorPlan> = [],
   ways: List<Way> = [],
 
   // The room that each cell is part of, and the way that each door is. A cut is no way.
-  cells: Plan = Plan { rooms: [], doors: [] },
+  cells: Cells = Cells { rooms: [], doors: [] },
   owners: List<Int> = [],
   door_ways: List<Int?> = [],
 }
@@ -43,7 +43,7 @@ pub fn Block.build(self, tolerance: Tolerance = 1e-4) -> Scene {
 pub fn Block.map(self, moved: fn(Point) -> Point, turned: fn(Point) -> Point) -> Block {
   Block {
     ..self,
-    rooms: @rooms.map(room => Outline {
+    rooms: @rooms.map(room => FloorPlan {
       rings: room.rings.map(ring => ring.map(moved)),
       rise: turned(room.rise),
     }),
@@ -213,7 +213,7 @@ fn Block.add_story(edit self, edit rng: Rng, nodes: Map<Spot, Point>, z: F64) ->
 
     // A room may be given by its ceiling.
     (base, way) = if rng.chance(0.2) { (lift + rise, -rise) } else { (lift, rise) }
-    @rooms.push(Outline {
+    @rooms.push(FloorPlan {
       rings: rings_of(group).map(ring => ring.map(node => nodes[node] + base)),
       rise: way,
     })

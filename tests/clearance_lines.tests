@@ -3,11 +3,11 @@
 import doorways { Point, RoomId, Space, Viewer }
 import random { Rng }
 import ./blocks { any_block }
-import ./houses { Style, any_plan }
-import ./model { Leg, Plan, any_direction, any_point_within, middle, normal_of }
+import ./houses { Style, any_cells }
+import ./model { Cells, Leg, any_direction, any_point_within, middle, normal_of }
 
 // A space, the convex cells that the model sees it as, and the room that each cell is part of.
-data Building { space: Space, cells: Plan, owners: List<RoomId> }
+data Building { space: Space, cells: Cells, owners: List<RoomId> }
 
 // Half have floor plans and recesses.
 fn any_building(edit rng: Rng) -> Building {
@@ -18,7 +18,7 @@ fn any_building(edit rng: Rng) -> Building {
     return Building { space: scene.space, cells: block.cells, owners }
   }
 
-  cells = any_plan(edit rng, if rng.chance(0.5) { Style.grid } else { Style.house })
+  cells = any_cells(edit rng, if rng.chance(0.5) { Style.grid } else { Style.house })
   scene = cells.build()
   Building { space: scene.space, cells, owners: scene.rooms }
 }

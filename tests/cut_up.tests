@@ -3,7 +3,7 @@
 
 import doorways { Move, Point, RoomId, Sight, View, Viewer }
 import random { Rng }
-import ./blocks { Block, Outline, any_block }
+import ./blocks { Block, FloorPlan, any_block }
 import ./model { Leg, any_direction, any_point_within, hit, middle, normal_of }
 import ./scenes { Scene, area_into, area_of }
 
@@ -347,7 +347,7 @@ test "no answer depends on where an outline starts, or which way it runs" (seed:
       if rng.chance(0.5) { closed.reversed() } else { closed }
     })
 
-    Outline { ..room, rings }
+    FloorPlan { ..room, rings }
   })
 
   expect walk(Block { ..block, rooms }, 1.0, seed) == walk(block, 1.0, seed)

@@ -2,8 +2,8 @@
 
 import doorways { Point, Space }
 import random { Rng }
-import ./houses { Style, any_pair, any_plan, cut, inner_radius }
-import ./model { Plan, Room, any_point_within, middle, normal_of }
+import ./houses { Style, any_cells, any_pair, cut, inner_radius }
+import ./model { Cells, Room, any_point_within, middle, normal_of }
 
 // Cuts a wall into strips, which may be as narrow as a door's frame, and may cut those into
 // triangles.
@@ -32,8 +32,8 @@ fn is_wide(face: [Point]) -> Bool { face.size >= 3 and inner_radius(face) > 0.00
 
 test "a room is closed just if it has every wall, however often each is covered" (seed: u64) {
   var rng = random.new(seed), space = Space()
-  plan = any_plan(edit rng, each(Style.all))
-  room = plan.rooms[rng.below(plan.rooms.size)]
+  cells = any_cells(edit rng, each(Style.all))
+  room = cells.rooms[rng.below(cells.rooms.size)]
   layers = rng.between(1, 3)
   var walls = room.faces.map(wall => {
     List.filled_by(layers, _ => any_faces(edit rng, wall)).flat_map(faces => faces)
@@ -62,7 +62,7 @@ fn expect_rounded_meshes_kept(seed: u64, style: Style) {
   var rng = random.new(seed)
   exact = any_pair(edit rng, style)
   scene =
-    Plan { ..exact, rooms: exact.rooms.map(room => any_mesh(edit rng, room)) }.map(rounded).build()
+    Cells { ..exact, rooms: exact.rooms.map(room => any_mesh(edit rng, room)) }.map(rounded).build()
   for i, room in exact.rooms {
     for wall in room.faces {
       spot = any_point_within(edit rng, wall)
@@ -77,11 +77,11 @@ test "a room of many faces is refused if a wall is dented by a few times the tol
   seed: u64,
 ) {
   var rng = random.new(seed), space = Space()
-  plan = any_pair(edit rng, each(Style.all))
-  walls = plan.rooms[0].faces
+  cells = any_pair(edit rng, each(Style.all))
+  walls = cells.rooms[0].faces
   dent = middle(walls[0])
     + normal_of(walls[0]) * 5e-4
-      * normal_of(walls[0]).dot(middle(plan.corners_of(0)) - walls[0][0]).sign()
+      * normal_of(walls[0]).dot(middle(cells.corners_of(0)) - walls[0][0]).sign()
   dented = List.filled_by(walls[0].size, i => {
     face: List<Point> = [walls[0][i], walls[0][(i + 1) % walls[0].size], dent]
     face

@@ -6,11 +6,11 @@ import doorways { Point }
 import math { tau }
 import random { Rng }
 import vectors { vec3 }
-import ./model { Door, Plan, Room, any_direction, any_doors, any_grid, hit, middle, normal_of }
+import ./model { Cells, Door, Room, any_direction, any_doors, any_grid, hit, middle, normal_of }
 
 pub type Style = grid | house
 
-pub fn any_plan(edit rng: Rng, style: Style) -> Plan {
+pub fn any_cells(edit rng: Rng, style: Style) -> Cells {
   match style {
     :grid => any_grid(edit rng)
     :house => any_house(edit rng)
@@ -18,12 +18,12 @@ pub fn any_plan(edit rng: Rng, style: Style) -> Plan {
 }
 
 // One of a building's doors, and the two rooms that it joins, about 50 m from the origin.
-pub fn any_pair(edit rng: Rng, style: Style) -> Plan {
-  plan = any_plan(edit rng, style)
-  door = plan.doors[rng.below(plan.doors.size)]
+pub fn any_pair(edit rng: Rng, style: Style) -> Cells {
+  cells = any_cells(edit rng, style)
+  door = cells.doors[rng.below(cells.doors.size)]
   shift = any_direction(edit rng) * 50.0 - door.corners[0]
-  Plan {
-    rooms: [plan.rooms[door.rooms.0], plan.rooms[door.rooms.1]],
+  Cells {
+    rooms: [cells.rooms[door.rooms.0], cells.rooms[door.rooms.1]],
     doors: [Door { ..door, rooms: (0, 1) }],
   }.map(corner => corner + shift)
 }
@@ -32,33 +32,35 @@ const height = 3.0
 const thick = 0.3
 
 // One or two stories, each cut up in its own way. It may be sheared, and far from the origin.
-fn any_house(edit rng: Rng) -> Plan {
+fn any_house(edit rng: Rng) -> Cells {
   is_square = rng.chance(0.5)
-  var plan = Plan { rooms: [], doors: [] }, z = 0.0
+  var cells = Cells { rooms: [], doors: [] }, z = 0.0
   for _ in 0..rng.between(1, 2) {
     for floor in any_floors(edit rng, z, is_square) {
       room = prism(floor, vec3(0.0, 0.0, height))
-      plan.rooms.push(if is_square { Room { ..room, kind: :box } } else { room })
+      cells.rooms.push(if is_square { Room { ..room, kind: :box } } else { room })
     }
 
     z += height + any_thickness(edit rng)
   }
 
-  rooms = copy plan.rooms
+  rooms = copy cells.rooms
   for one, room in rooms {
     for other in 0..one {
       for face in room.faces {
-        for facing in rooms[other].faces { pierce(edit rng, edit plan, (one, other), face, facing) }
+        for facing in rooms[other].faces {
+          pierce(edit rng, edit cells, (one, other), face, facing)
+        }
       }
     }
   }
 
-  if plan.doors.is_empty() { return any_house(edit rng) }
+  if cells.doors.is_empty() { return any_house(edit rng) }
 
   origin = any_direction(edit rng) * if rng.chance(0.3) { 1e5 } else { 0.0 }
   lean = if is_square { 0.0 } else { 0.3 }
   (x, y) = (any_direction(edit rng) * lean, any_direction(edit rng) * lean)
-  plan.map(corner => origin + corner + x * corner.x + y * corner.z)
+  cells.map(corner => origin + corner + x * corner.x + y * corner.z)
 }
 
 // A regular polygon, in the plane that has this unit normal.
@@ -114,7 +116,7 @@ pub fn prism(floor: [Point], rise: Point) -> Room {
 
 // May put doors between two faces, if they're the two sides of one wall. In a thick wall, the
 // doorway is a room, with a door at each end.
-fn pierce(edit rng: Rng, edit plan: Plan, rooms: (Int, Int), face: [Point], facing: [Point]) {
+fn pierce(edit rng: Rng, edit cells: Cells, rooms: (Int, Int), face: [Point], facing: [Point]) {
   normal = normal_of(face)
   gap = normal.dot(facing[0] - face[0])
   is_thick = (gap.abs() - thick).abs() < 1e-9
@@ -138,15 +140,15 @@ fn pierce(edit rng: Rng, edit plan: Plan, rooms: (Int, Int), face: [Point], faci
   }
 
   if not is_thick {
-    plan.doors.append(doors)
+    cells.doors.append(doors)
   } else if doors.first() is some(door) {
     doorway = prism(door.corners, normal * gap)
     for end, room in [rooms.0, rooms.1] {
       corners = doorway.faces[end]
-      plan.doors.push(Door { rooms: (room, plan.rooms.size), corners, is_open: rng.chance(0.95) })
+      cells.doors.push(Door { rooms: (room, cells.rooms.size), corners, is_open: rng.chance(0.95) })
     }
 
-    plan.rooms.push(doorway)
+    cells.rooms.push(doorway)
   }
 }
 
@@ -181,14 +183,14 @@ pub fn inner_radius(corners: [Point]) -> F64 {
 
 test "houses have boxes, prisms, thick walls, round windows and walls onto several rooms" {
   var rng = random.new(1)
-  plans = List.filled_by(20, _ => any_house(edit rng))
-  rooms = plans.flat_map(plan => plan.rooms)
+  houses = List.filled_by(20, _ => any_house(edit rng))
+  rooms = houses.flat_map(cells => cells.rooms)
   expect rooms.any(room => room.kind is :box) and rooms.any(room => room.kind is :prism)
   expect rooms.any(room => ((room.faces[1][0] - room.faces[0][0]).length() - thick).abs() < 1e-9)
-  expect plans.any(plan => plan.doors.any(door => door.corners.size > 30))
-  expect plans.any(plan => {
-    plan.rooms[0].faces.any(face => {
-      on_face = plan.doors.filter(door => {
+  expect houses.any(cells => cells.doors.any(door => door.corners.size > 30))
+  expect houses.any(cells => {
+    cells.rooms[0].faces.any(face => {
+      on_face = cells.doors.filter(door => {
         door.rooms.1 == 0
           and door.corners.all(corner => normal_of(face).dot(corner - face[0]).abs() < 1e-9)
       })

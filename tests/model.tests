@@ -13,12 +13,12 @@ pub data Door { rooms: (Int, Int), corners: List<Point>, is_open: Bool }
 pub data Room { faces: List<List<Point>>, kind: Kind }
 pub type Kind = box | prism | faces
 
-// Rooms and doors are numbered as they are in the space that's built.
-pub data Plan { rooms: List<Room>, doors: List<Door> }
+// A building of convex rooms. Rooms and doors are numbered as they are in the space that's built.
+pub data Cells { rooms: List<Room>, doors: List<Door> }
 
 // Moves every corner.
-pub fn Plan.map(self, moved: fn(Point) -> Point) -> Plan {
-  Plan {
+pub fn Cells.map(self, moved: fn(Point) -> Point) -> Cells {
+  Cells {
     rooms: @rooms.map(room => Room { ..room, faces: room.faces.map(face => face.map(moved)) }),
     doors: @doors.map(door => Door { ..door, corners: door.corners.map(moved) }),
   }
@@ -63,7 +63,7 @@ const tetrahedra = [(1, 3), (1, 5), (2, 3), (2, 6), (4, 5), (4, 6)].map(((a, b))
 
 // A block of cubes or tetrahedra, which may be turned, sheared and far from the origin. Between two
 // rooms there's a solid wall, an opening that fills it, or smaller ones that may overlap.
-pub fn any_grid(edit rng: Rng) -> Plan {
+pub fn any_grid(edit rng: Rng) -> Cells {
   shapes = if rng.chance(0.5) { List.filled(1, cube) } else { tetrahedra }
   size = if shapes.size == 1 { 3 } else { 2 }
   origin = any_direction(edit rng) * if rng.chance(0.3) { 1e5 } else { 0.0 }
@@ -72,7 +72,7 @@ pub fn any_grid(edit rng: Rng) -> Plan {
     for edit axis in axes { axis += any_direction(edit rng) * 2.0 }
   }
 
-  var plan = Plan { rooms: [], doors: [] }, owners = Map<List<(Int, Int, Int)>, Int>()
+  var cells = Cells { rooms: [], doors: [] }, owners = Map<List<(Int, Int, Int)>, Int>()
   for cell in 0..size * size * size {
     (x, y, z) = (cell % size, cell / size % size, cell / size / size)
     for shape in shapes {
@@ -81,19 +81,19 @@ pub fn any_grid(edit rng: Rng) -> Plan {
         nodes = bits.map(bit => (x + bit % 2, y + bit / 2 % 2, z + bit / 4))
         face =
           nodes.map(((i, j, k)) => origin + axes[0] * F64(i) + axes[1] * F64(j) + axes[2] * F64(k))
-        neighbor = owners.get_or_insert(nodes.sorted(), plan.rooms.size)
-        if neighbor != plan.rooms.size {
-          plan.doors.append(any_doors(edit rng, (neighbor, plan.rooms.size), face))
+        neighbor = owners.get_or_insert(nodes.sorted(), cells.rooms.size)
+        if neighbor != cells.rooms.size {
+          cells.doors.append(any_doors(edit rng, (neighbor, cells.rooms.size), face))
         }
 
         faces.push(face)
       }
 
-      plan.rooms.push(Room { faces, kind: :faces })
+      cells.rooms.push(Room { faces, kind: :faces })
     }
   }
 
-  plan
+  cells
 }
 
 pub fn any_doors(edit rng: Rng, rooms: (Int, Int), face: [Point]) -> List<Door> {
@@ -108,7 +108,7 @@ pub fn any_doors(edit rng: Rng, rooms: (Int, Int), face: [Point]) -> List<Door> 
   })
 }
 
-pub fn Plan.build(self, tolerance: Tolerance = 1e-4) -> Scene {
+pub fn Cells.build(self, tolerance: Tolerance = 1e-4) -> Scene {
   var space = Space(tolerance)
   rooms = @rooms.map(room => {
     (floor, ceiling) = (room.faces[0], room.faces[1])
@@ -125,7 +125,9 @@ pub fn Plan.build(self, tolerance: Tolerance = 1e-4) -> Scene {
   Scene { space, rooms, doors }
 }
 
-pub fn Plan.corners_of(self, room: Int) -> List<Point> { @rooms[room].faces.flat_map(face => face) }
+pub fn Cells.corners_of(self, room: Int) -> List<Point> {
+  @rooms[room].faces.flat_map(face => face)
+}
 
 // Where a line meets a polygon. `distance` is in units of the line's direction. `clearance` is how
 // far inside the outline that is, and is negative for a miss.
@@ -159,7 +161,7 @@ pub data Leg { room: Int, door: Int?, start: F64, end: F64 }
 
 // Follows a line from inside a room until a wall stops it. It passes each open door whose frame it
 // clears by more than the margin.
-pub fn Plan.follow(self, room: Int, from: Point, direction: Point, margin: F64) -> List<Leg> {
+pub fn Cells.follow(self, room: Int, from: Point, direction: Point, margin: F64) -> List<Leg> {
   var legs = List<Leg>(), leg = Leg { room, door: none, start: 0.0, end: 0.0 }
   loop {
     // A line leaves a convex room at the first face that it's heading out through.
@@ -177,7 +179,7 @@ pub fn Plan.follow(self, room: Int, from: Point, direction: Point, margin: F64) 
 
 // The rooms that a line leads to if it passes every open door that it comes within the margin of.
 // At a corner it may take several at once.
-pub fn Plan.grazed(self, room: Int, from: Point, direction: Point, margin: F64) -> List<Int> {
+pub fn Cells.grazed(self, room: Int, from: Point, direction: Point, margin: F64) -> List<Int> {
   var rooms: List<Int> = [room], at = 0
   while at < rooms.size {
     for door in @doors_ahead(rooms[at], from, direction, -margin) {
@@ -192,7 +194,7 @@ pub fn Plan.grazed(self, room: Int, from: Point, direction: Point, margin: F64) 
 
 // The doors, open or shut, that a line leaves a room by, clearing the frame by more than the
 // margin.
-pub fn Plan.doors_ahead(self, room: Int, from: Point, direction: Point, margin: F64) -> List<Int> {
+pub fn Cells.doors_ahead(self, room: Int, from: Point, direction: Point, margin: F64) -> List<Int> {
   center = middle(@corners_of(room))
   List.filled_by(@doors.size, i => i).filter(i => {
     door = @doors[i]

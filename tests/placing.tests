@@ -2,8 +2,8 @@
 
 import doorways { Point, Space, View, point }
 import random { Rng }
-import ./houses { Style, any_plan }
-import ./model { Door, Plan, any_point_within, hit, middle, normal_of }
+import ./houses { Style, any_cells }
+import ./model { Cells, Door, any_point_within, hit, middle, normal_of }
 import ./scenes { Scene, numbers, x_door, y_door }
 
 // A lounge, with a landing and a bedroom above it. The threshold of the door between those two is
@@ -113,13 +113,13 @@ test "a move doesn't prefer a doorway, even among the rooms on its way" {
 }
 
 // A building whose rooms are added in any order.
-fn any_shuffled_plan(edit rng: Rng, style: Style) -> Plan {
-  plan = any_plan(edit rng, style)
-  order = rng.sample(List.filled_by(plan.rooms.size, i => i), plan.rooms.size)
+fn any_shuffled_cells(edit rng: Rng, style: Style) -> Cells {
+  cells = any_cells(edit rng, style)
+  order = rng.sample(List.filled_by(cells.rooms.size, i => i), cells.rooms.size)
   renumbered = List.filled_by(order.size, room => order.find(room) else panic("none is left out"))
-  Plan {
-    rooms: order.map(room => plan.rooms[room]),
-    doors: plan.doors.map(door => {
+  Cells {
+    rooms: order.map(room => cells.rooms[room]),
+    doors: cells.doors.map(door => {
       Door { ..door, rooms: (renumbered[door.rooms.0], renumbered[door.rooms.1]) }
     }),
   }
@@ -140,11 +140,11 @@ fn gap_to(door: Door, position: Point) -> F64 {
 
 test "a viewer who's placed in just one open doorway sees both of its rooms" (seed: u64) {
   var rng = random.new(seed)
-  plan = any_shuffled_plan(edit rng, each(Style.all))
-  scene = plan.build()
-  for door in rng.sample(plan.doors.filter(door => door.is_open), 12) {
+  cells = any_shuffled_cells(edit rng, each(Style.all))
+  scene = cells.build()
+  for door in rng.sample(cells.doors.filter(door => door.is_open), 12) {
     for eye in any_spots(edit rng, door) {
-      if plan.doors.count(near => gap_to(near, eye) < 2.01e-4) > 1 { continue }
+      if cells.doors.count(near => gap_to(near, eye) < 2.01e-4) > 1 { continue }
 
       // A view along the door's plane points into both rooms.
       view = View(middle(door.corners) - eye, normal_of(door.corners), 1.2, 1.5)
@@ -157,17 +157,17 @@ test "a viewer who's placed in just one open doorway sees both of its rooms" (se
 
 test "a viewer who walks up to another room's doorway from behind stays in their own" (seed: u64) {
   var rng = random.new(seed)
-  plan = any_shuffled_plan(edit rng, each(Style.all))
-  scene = plan.build()
-  for door in rng.sample(plan.doors, 12) {
+  cells = any_shuffled_cells(edit rng, each(Style.all))
+  scene = cells.build()
+  for door in rng.sample(cells.doors, 12) {
     for spot in any_spots(edit rng, door) {
       for own, room in scene.rooms {
         if scene.space.viewer_in(room, spot) is none { continue }
 
-        own_doors = plan.doors.filter(near => near.rooms.0 == own or near.rooms.1 == own)
+        own_doors = cells.doors.filter(near => near.rooms.0 == own or near.rooms.1 == own)
         if own_doors.any(near => gap_to(near, spot) < 1e-3) { continue }
 
-        start = middle(plan.corners_of(own))
+        start = middle(cells.corners_of(own))
         var viewer = scene.space.viewer_in(room, start) else panic("it's in the room")
         expect scene.space.move(edit viewer, spot) == :arrived and viewer.room == room
         expect scene.space.move(edit viewer, start.mix(spot, 2.0)) == :stopped_by_wall

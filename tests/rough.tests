@@ -63,18 +63,18 @@ fn expect_open_both_ways(scene: Scene, positions: [Point], spot: Point) {
 test "a portal leads from each of its rooms to the other, however small and wherever it is" (
   seed: u64,
 ) {
-  var rng = random.new(seed), plan = any_pair(edit rng, each(Style.all))
+  var rng = random.new(seed), cells = any_pair(edit rng, each(Style.all))
 
   // It shrinks toward one of its corners, which is often a corner of the rooms.
-  corners = plan.doors[0].corners
+  corners = cells.doors[0].corners
   corner = corners[rng.below(corners.size)]
   share = 1e-4 * (0.6 + rng.float()) / inner_radius(corners)
   slip = (corner - middle(corners)).normalize() else panic("a door has a size")
   small = corners.map(other => corner.mix(other, share) + slip * 9e-5)
-  plan.doors = [model.Door { rooms: (0, 1), corners: small, is_open: true }]
+  cells.doors = [model.Door { rooms: (0, 1), corners: small, is_open: true }]
 
-  positions = [0, 1].map(room => middle(plan.corners_of(room)))
-  scene = plan.build() catch problem {
+  positions = [0, 1].map(room => middle(cells.corners_of(room)))
+  scene = cells.build() catch problem {
     expect problem is :too_thin and inner_radius(small) <= 1e-4
     return
   }
@@ -124,20 +124,20 @@ test "a portal that was flattened is open all over" {
 test "wherever a room can hold a viewer in its doorway, they see and walk into the other" (
   seed: u64,
 ) {
-  var rng = random.new(seed), plan = any_pair(edit rng, each(Style.all))
+  var rng = random.new(seed), cells = any_pair(edit rng, each(Style.all))
 
   // The door is well inside its wall, so that only the distance across the wall matters.
-  exact = plan.doors[0].corners.map(corner => corner.mix(middle(plan.doors[0].corners), 0.5))
+  exact = cells.doors[0].corners.map(corner => corner.mix(middle(cells.doors[0].corners), 0.5))
   slack = normal_of(exact) * 0.99e-4
   corners = exact.map(corner => corner + slack * rng.normal().clamp(-1.0, 1.0))
-  plan.doors = [model.Door { rooms: (0, 1), corners, is_open: true }]
-  scene = plan.build() catch :not_flat { return }
+  cells.doors = [model.Door { rooms: (0, 1), corners, is_open: true }]
+  scene = cells.build() catch :not_flat { return }
 
   for _ in 0..20 {
     own = rng.below(2)
     eye = any_point_within(edit rng, exact) + slack * rng.normal().clamp(-1.0, 1.0)
     var viewer = scene.space.viewer_in(scene.rooms[own], eye) else panic("both rooms hold it")
-    ahead = slack * slack.dot(middle(plan.corners_of(1 - own)) - eye).sign()
+    ahead = slack * slack.dot(middle(cells.corners_of(1 - own)) - eye).sign()
     view = View(ahead, exact[1] - exact[0], 1.0, 1.0)
     expect scene.space.look(viewer, view).reaches(scene.rooms[1 - own])
     expect scene.space.move(edit viewer, eye + ahead * 5.0) == :arrived

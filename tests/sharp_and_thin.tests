@@ -4,7 +4,7 @@ import doorways { Point, Space, View, point }
 import math { tau }
 import random { Rng }
 import ./houses { circle, prism }
-import ./model { Plan, any_direction, any_point_within, hit }
+import ./model { Cells, any_direction, any_point_within, hit }
 import ./scenes { add_cell, facing, rectangle, toward, x_door }
 
 const rise = point(0.0, 0.0, 3.0)
@@ -129,7 +129,7 @@ test "a recess of any outline, between rooms at any angle, is like a small room"
     model.Room { ..prism(landing, slant * 3.0), kind: :faces },
   ]
 
-  var scene = Plan { rooms, doors: [] }.build()
+  var scene = Cells { rooms, doors: [] }.build()
   _ = scene.space.add_doorway(scene.rooms[0], scene.rooms[1], opening, 9.0)
   for _ in 0..40 {
     // The line goes through the first room's wall, and ends a little way into the second room.

@@ -2,8 +2,8 @@
 
 import doorways { Point, Sight, View }
 import random { Rng }
-import ./houses { Style, any_pair, any_plan }
-import ./model { Plan, any_direction, any_point_within, hit, middle, normal_of }
+import ./houses { Style, any_cells, any_pair }
+import ./model { Cells, any_direction, any_point_within, hit, middle, normal_of }
 import ./scenes { Scene }
 
 // Rounding moves a building that's far from the origin by about 1e-11.
@@ -12,9 +12,9 @@ const margin = 1e-7
 data Shot { room: Int, eye: Point, forward: Point, up: Point, angle: F64, aspect: F64 }
 
 // The middle of a room lines up with many corners of the others, so the eye is often put there.
-fn any_shot(edit rng: Rng, plan: Plan) -> Shot {
-  room = rng.below(plan.rooms.size)
-  corners = plan.corners_of(room)
+fn any_shot(edit rng: Rng, cells: Cells) -> Shot {
+  room = rng.below(cells.rooms.size)
+  corners = cells.corners_of(room)
   eye = if rng.chance(0.3) { middle(corners) } else { any_point_within(edit rng, corners) }
   aimed_from(edit rng, room, eye)
 }
@@ -40,10 +40,10 @@ fn Shot.offset(self, direction: Point) -> F64 {
 }
 
 // Lines toward points that are just inside a door's corner find the narrowest gaps.
-fn any_line(edit rng: Rng, plan: Plan, eye: Point) -> Point {
+fn any_line(edit rng: Rng, cells: Cells, eye: Point) -> Point {
   if rng.chance(0.5) { return any_direction(edit rng) }
 
-  corners = plan.doors[rng.below(plan.doors.size)].corners
+  corners = cells.doors[rng.below(cells.doors.size)].corners
   corners[rng.below(corners.size)].mix(any_point_within(edit rng, corners), 1e-4) - eye
 }
 
@@ -67,15 +67,15 @@ fn expect_seen(sight: Sight, scene: Scene, eye: Point, line: Point, legs: [model
 
 test "nothing on a clear sight line is left out" (seed: u64) {
   var rng = random.new(seed)
-  plan = any_plan(edit rng, each(Style.all))
-  scene = plan.build()
+  cells = any_cells(edit rng, each(Style.all))
+  scene = cells.build()
   for _ in 0..4 {
-    shot = any_shot(edit rng, plan)
+    shot = any_shot(edit rng, cells)
     sight = shot.look(scene)
     for _ in 0..100 {
-      line = any_line(edit rng, plan, shot.eye)
+      line = any_line(edit rng, cells, shot.eye)
       if shot.offset(line) < 1.0 {
-        expect_seen(sight, scene, shot.eye, line, plan.follow(shot.room, shot.eye, line, margin))
+        expect_seen(sight, scene, shot.eye, line, cells.follow(shot.room, shot.eye, line, margin))
       }
     }
   }
@@ -89,18 +89,18 @@ test "an opening doesn't repeat a corner" { expect_seen_from_doorways(1134720060
 
 fn expect_seen_from_doorways(seed: u64, style: Style) {
   var rng = random.new(seed)
-  plan = any_plan(edit rng, style)
-  scene = plan.build()
-  for door in rng.sample(plan.doors.filter(door => door.is_open), 4) {
+  cells = any_cells(edit rng, style)
+  scene = cells.build()
+  for door in rng.sample(cells.doors.filter(door => door.is_open), 4) {
     eye = any_point_within(edit rng, door.corners)
     (own, other) = if rng.chance(0.5) { door.rooms } else { (door.rooms.1, door.rooms.0) }
     shot = aimed_from(edit rng, own, eye)
     sight = shot.look(scene)
     for _ in 0..100 {
       line = any_direction(edit rng)
-      leaves_own_room = hit(door.corners, middle(plan.corners_of(own)), line).distance > 0.0
+      leaves_own_room = hit(door.corners, middle(cells.corners_of(own)), line).distance > 0.0
       if shot.offset(line) < 1.0 {
-        legs = plan.follow(if leaves_own_room { other } else { own }, eye, line, margin)
+        legs = cells.follow(if leaves_own_room { other } else { own }, eye, line, margin)
         expect_seen(sight, scene, eye, line, legs)
       }
     }
@@ -117,21 +117,21 @@ test "a sliver between two portals doesn't slide out of view, or past a frame" {
 
 fn expect_tight_openings(seed: u64, style: Style) {
   var rng = random.new(seed)
-  plan = any_plan(edit rng, style)
-  scene = plan.build()
+  cells = any_cells(edit rng, style)
+  scene = cells.build()
   for _ in 0..4 {
-    shot = any_shot(edit rng, plan)
+    shot = any_shot(edit rng, cells)
     sight = shot.look(scene)
     for room in sight.rooms() {
       openings = sight.openings_into(room)
       expect openings.is_empty() == (Int(room) == shot.room)
       for opening in openings {
         :clipped(corners) = opening.outline else continue
-        door = plan.doors[Int(opening.portal)]
+        door = cells.doors[Int(opening.portal)]
         line = any_point_within(edit rng, corners) - shot.eye
         expect door.is_open and (hit(door.corners, shot.eye, line).distance - 1.0).abs() < margin
         expect shot.offset(line) < 1.0 + margin
-        expect plan.grazed(shot.room, shot.eye, line, margin).has(Int(room))
+        expect cells.grazed(shot.room, shot.eye, line, margin).has(Int(room))
       }
     }
   }
@@ -139,9 +139,9 @@ fn expect_tight_openings(seed: u64, style: Style) {
 
 test "shutting doors one at a time never adds a room" (seed: u64) {
   var rng = random.new(seed)
-  plan = any_plan(edit rng, each(Style.all))
-  var scene = plan.build()
-  shot = any_shot(edit rng, plan)
+  cells = any_cells(edit rng, each(Style.all))
+  var scene = cells.build()
+  shot = any_shot(edit rng, cells)
   var before = shot.look(scene)
   while rng.choice(before.rooms()[1..]) is some(room) {
     scene.space.set_open(before.openings_into(room)[0].portal, false)
@@ -163,15 +163,15 @@ test "a viewer who's stopped in a corner may be in a shut doorway there" {
 
 fn expect_moves_like_lines(seed: u64, style: Style) {
   var rng = random.new(seed)
-  plan = any_plan(edit rng, style)
-  scene = plan.build()
+  cells = any_cells(edit rng, style)
+  scene = cells.build()
   for _ in 0..40 {
-    shot = any_shot(edit rng, plan)
+    shot = any_shot(edit rng, cells)
     line = shot.forward * (8.0 * rng.float())
 
     // A viewer may or may not pass a frame that they come within the tolerance of.
-    legs = plan.follow(shot.room, shot.eye, line, 1e-3)
-    if legs != plan.follow(shot.room, shot.eye, line, -1e-3) { continue }
+    legs = cells.follow(shot.room, shot.eye, line, 1e-3)
+    if legs != cells.follow(shot.room, shot.eye, line, -1e-3) { continue }
 
     var viewer = scene.space.viewer_in(scene.rooms[shot.room], shot.eye) else panic("it's inside")
     moved = scene.space.move(edit viewer, shot.eye + line)
@@ -179,19 +179,19 @@ fn expect_moves_like_lines(seed: u64, style: Style) {
 
     // They may also end up as far past a wall as the tolerance.
     gaps =
-      plan.rooms[last.room].faces.map(face => normal_of(face).dot(shot.eye + line - face[0]).abs())
+      cells.rooms[last.room].faces.map(face => normal_of(face).dot(shot.eye + line - face[0]).abs())
     if gaps.any(gap => gap <= 1e-4 + margin) { continue }
 
     expect Int(viewer.room) == last.room and (moved is :arrived) == (last.end > 1.0)
     expect (viewer.position - shot.eye - line * min(last.end, 1.0)).length() < margin
     match moved {
       :arrived => {}
-      :stopped_by_wall => expect plan.doors_ahead(last.room, shot.eye, line, 1e-3).is_empty()
+      :stopped_by_wall => expect cells.doors_ahead(last.room, shot.eye, line, 1e-3).is_empty()
       :stopped_by_portal(door) => {
         // A line that would miss the door may still end in its doorway, if it's in a corner.
-        corners = plan.doors[Int(door)].corners
+        corners = cells.doors[Int(door)].corners
         beside = hit(corners, viewer.position, normal_of(corners))
-        expect plan.doors_ahead(last.room, shot.eye, line, -1e-3).has(Int(door))
+        expect cells.doors_ahead(last.room, shot.eye, line, -1e-3).has(Int(door))
           or (max(beside.distance.abs(), -beside.clearance) <= 2e-4 + margin
             and 0.0 < hit(corners, shot.eye, line).distance < 1.0)
       }
@@ -200,27 +200,27 @@ fn expect_moves_like_lines(seed: u64, style: Style) {
 }
 
 // Expects the lines that lead into a room from an eye that may be on its boundary to be seen.
-fn expect_seen_inward(edit rng: Rng, plan: Plan, scene: Scene, shot: Shot, room: Int) {
+fn expect_seen_inward(edit rng: Rng, cells: Cells, scene: Scene, shot: Shot, room: Int) {
   sight = shot.look(scene)
-  corners = plan.corners_of(room)
+  corners = cells.corners_of(room)
   for _ in 0..20 {
     line = any_point_within(edit rng, corners) - shot.eye
     if shot.offset(line) < 1.0 {
-      expect_seen(sight, scene, shot.eye, line, plan.follow(room, shot.eye, line, margin))
+      expect_seen(sight, scene, shot.eye, line, cells.follow(room, shot.eye, line, margin))
     }
   }
 }
 
 test "an eye on a doorway's edge or corner sees into both rooms" (seed: u64) {
   var rng = random.new(seed)
-  plan = any_plan(edit rng, each(Style.all))
-  scene = plan.build()
-  for door in rng.sample(plan.doors.filter(door => door.is_open), 4) {
+  cells = any_cells(edit rng, each(Style.all))
+  scene = cells.build()
+  for door in rng.sample(cells.doors.filter(door => door.is_open), 4) {
     for eye in [door.corners[0], door.corners[0].mix(door.corners[1], rng.float())] {
       for own in [door.rooms.0, door.rooms.1] {
         shot = aimed_from(edit rng, own, eye)
-        expect_seen_inward(edit rng, plan, scene, shot, door.rooms.0)
-        expect_seen_inward(edit rng, plan, scene, shot, door.rooms.1)
+        expect_seen_inward(edit rng, cells, scene, shot, door.rooms.0)
+        expect_seen_inward(edit rng, cells, scene, shot, door.rooms.1)
       }
     }
   }
@@ -228,29 +228,29 @@ test "an eye on a doorway's edge or corner sees into both rooms" (seed: u64) {
 
 test "a viewer who keeps bumping into walls still sees, and can step back" (seed: u64) {
   var rng = random.new(seed)
-  plan = any_plan(edit rng, each(Style.all))
-  scene = plan.build()
-  var viewer = scene.space.viewer_at(middle(plan.corners_of(0))) else panic("it's in room 0")
+  cells = any_cells(edit rng, each(Style.all))
+  scene = cells.build()
+  var viewer = scene.space.viewer_at(middle(cells.corners_of(0))) else panic("it's in room 0")
   for _ in 0..20 {
     _ = scene.space.move(edit viewer, viewer.position + any_direction(edit rng) * 6.0)
     room = Int(viewer.room)
     shot = aimed_from(edit rng, room, viewer.position)
-    expect_seen_inward(edit rng, plan, scene, shot, room)
+    expect_seen_inward(edit rng, cells, scene, shot, room)
 
     var back = copy viewer
-    expect scene.space.move(edit back, middle(plan.corners_of(room))) == :arrived
+    expect scene.space.move(edit back, middle(cells.corners_of(room))) == :arrived
     expect back.room == viewer.room
   }
 }
 
 test "a viewer who stops in a doorway stays in their room, whichever way it's turned" (seed: u64) {
   var rng = random.new(seed)
-  plan = any_pair(edit rng, each(Style.all))
-  scene = plan.build()
+  cells = any_pair(edit rng, each(Style.all))
+  scene = cells.build()
   own = rng.below(2)
   var viewer =
-    scene.space.viewer_in(scene.rooms[own], middle(plan.corners_of(own))) else panic("it's inside")
-  expect scene.space.move(edit viewer, any_point_within(edit rng, plan.doors[0].corners))
+    scene.space.viewer_in(scene.rooms[own], middle(cells.corners_of(own))) else panic("it's inside")
+  expect scene.space.move(edit viewer, any_point_within(edit rng, cells.doors[0].corners))
     == :arrived
   expect viewer.room == scene.rooms[own]
 }
@@ -283,24 +283,24 @@ test "however a viewer slides about on a wall, they stay on their own side of it
 test "a building that was saved as F32s is accepted, and can be seen and walked through" (
   seed: u64,
 ) {
-  expect_rounded_plan_works(seed, each(Style.all))
+  expect_rounded_cells_work(seed, each(Style.all))
 }
 
 test "a viewer who slides a little way through a portal stays in the room before it" {
-  expect_rounded_plan_works(1561527659239287821, :grid)
+  expect_rounded_cells_work(1561527659239287821, :grid)
 }
 
-fn expect_rounded_plan_works(seed: u64, style: Style) {
+fn expect_rounded_cells_work(seed: u64, style: Style) {
   var rng = random.new(seed)
-  exact = any_plan(edit rng, style)
+  exact = any_cells(edit rng, style)
   shift = any_direction(edit rng) * 50.0 - exact.corners_of(0)[0]
-  plan = exact.map(corner => (corner + shift).to_f32().to_f64())
-  scene = plan.build()
-  shot = any_shot(edit rng, plan)
+  cells = exact.map(corner => (corner + shift).to_f32().to_f64())
+  scene = cells.build()
+  shot = any_shot(edit rng, cells)
   sight = shot.look(scene)
   for _ in 0..100 {
     line = any_direction(edit rng)
-    legs = plan.follow(shot.room, shot.eye, line, 1e-3)
+    legs = cells.follow(shot.room, shot.eye, line, 1e-3)
     if shot.offset(line) < 1.0 { expect legs.all(leg => sight.reaches(scene.rooms[leg.room])) }
 
     last = legs[legs.size - 1]
@@ -310,7 +310,7 @@ fn expect_rounded_plan_works(seed: u64, style: Style) {
 
     // They may have stayed in an earlier room, if they're barely through its door.
     if legs.find_where(leg => leg.room == Int(viewer.room)) is some(at) and at < legs.size - 1 {
-      door = plan.doors[legs[at + 1].door else panic("it's not the first leg")].corners
+      door = cells.doors[legs[at + 1].door else panic("it's not the first leg")].corners
       is_sliding = normal_of(door).dot(line).abs() < 0.011
       expect normal_of(door).dot(to - door[0]).abs() < if is_sliding { 1.1e-4 } else { 1.5e-5 }
     } else {

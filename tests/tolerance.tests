@@ -2,8 +2,8 @@
 
 import doorways { Move, Point, Space, Tolerance, View, point }
 import random
-import ./houses { Style, any_plan }
-import ./model { Plan, any_direction, any_point_within, middle }
+import ./houses { Style, any_cells }
+import ./model { Cells, any_direction, any_point_within, middle }
 import ./scenes { Scene, add_cell, corridor, facing, numbers, x_door }
 
 const tolerances: List<Tolerance> = [1e-10, 1e-7, 1e-4, 0.05]
@@ -148,7 +148,7 @@ test "a stopped viewer stays still if their end is within a tenth of the toleran
   expect (viewer.position.x - if is_within { from.x } else { 3.5 }).abs() < 1e-14
 }
 
-// All that a viewer is told after one move. Its lengths are in the plan's own units.
+// All that a viewer is told after one move. Its lengths are in the building's own units.
 data Report {
   moved: Move,
   room: Int,
@@ -157,15 +157,15 @@ data Report {
   shown: List<Bool>,
 }
 
-// Builds the plan at another size, and walks from door to door. Each stop is a few tolerances from
+// Builds the cells at another size, and walks from door to door. Each stop is a few tolerances from
 // a corner of the door, or from its middle, since that's where a margin decides.
-fn walk(plan: Plan, scale: F64, seed: u64) -> List<Report> {
+fn walk(cells: Cells, scale: F64, seed: u64) -> List<Report> {
   var rng = random.new(seed)
-  space = plan.map(corner => corner * scale).build(1e-4 * scale).space
-  var viewer = space.viewer_at(middle(plan.corners_of(0)) * scale) else panic("it's in room 0")
+  space = cells.map(corner => corner * scale).build(1e-4 * scale).space
+  var viewer = space.viewer_at(middle(cells.corners_of(0)) * scale) else panic("it's in room 0")
   List.filled_by(12, _ => {
-    doors = plan.doors.filter(door => [door.rooms.0, door.rooms.1].has(Int(viewer.room)))
-    corners = if rng.choice(doors) is some(door) { door.corners } else { plan.corners_of(0) }
+    doors = cells.doors.filter(door => [door.rooms.0, door.rooms.1].has(Int(viewer.room)))
+    corners = if rng.choice(doors) is some(door) { door.corners } else { cells.corners_of(0) }
     near = if rng.chance(0.5) { corners[0] } else { any_point_within(edit rng, corners) }
     to = near + any_direction(edit rng) * if rng.chance(0.3) { 3.0 } else { 4e-4 * rng.float() }
     moved = space.move(edit viewer, to * scale)
@@ -190,7 +190,7 @@ fn walk(plan: Plan, scale: F64, seed: u64) -> List<Report> {
 // in the code. The first and last scales are near the ends of the tolerance's range.
 test "a building and its tolerance can be scaled together, and no answer changes" (seed: u64) {
   var rng = random.new(seed)
-  plan = any_plan(edit rng, each(Style.all))
-  expected = walk(plan, 1.0, seed)
-  for power in [-86, -10, 10, 112] { expect walk(plan, 2.0.powi(power), seed) == expected }
+  cells = any_cells(edit rng, each(Style.all))
+  expected = walk(cells, 1.0, seed)
+  for power in [-86, -10, 10, 112] { expect walk(cells, 2.0.powi(power), seed) == expected }
 }
