@@ -1,48 +1,9 @@
 // Compares moves with the model, in random buildings. Most have a clearance.
 
-import doorways { Point, RoomId, Space, Viewer }
+import doorways { Point }
 import random { Rng }
-import ./blocks { any_block }
-import ./houses { Style, any_cells }
-import ./model { Cells, Leg, any_direction, any_point_within, middle, normal_of }
-
-// A space, the convex cells that the model sees it as, and the room that each cell is part of.
-data Building { space: Space, cells: Cells, owners: List<RoomId> }
-
-// Half have floor plans and recesses.
-fn any_building(edit rng: Rng) -> Building {
-  if rng.chance(0.5) {
-    block = any_block(edit rng)
-    scene = block.build()
-    owners = block.owners.map(owner => scene.rooms[owner])
-    return Building { space: scene.space, cells: block.cells, owners }
-  }
-
-  cells = any_cells(edit rng, if rng.chance(0.5) { Style.grid } else { Style.house })
-  scene = cells.build()
-  Building { space: scene.space, cells, owners: scene.rooms }
-}
-
-fn Building.placed(self, cell: Int, position: Point) -> Viewer {
-  @space.viewer_in(@owners[cell], position) else panic("it's in the room")
-}
-
-// How far the model gets along a line, and the cell that it's then in.
-data Reach { distance: F64, cell: Int }
-
-// It's none if the line passes near an edge, or its length ends near a face.
-fn Building.reach(self, cell: Int, from: Point, line: Point, length: F64) -> Reach? {
-  legs: List<Leg> = @cells.follow(cell, from, line, 1e-3)
-  if legs != @cells.follow(cell, from, line, -1e-3) { return none }
-
-  last = legs.first_where(leg => leg.end >= length) else legs[legs.size - 1]
-  faces = @cells.rooms[last.room].faces
-  if faces.any(face => normal_of(face).dot(from + line * length - face[0]).abs() <= 2e-4) {
-    return none
-  }
-
-  Reach { distance: min(last.end, length), cell: last.room }
-}
+import ./comparing { any_building }
+import ./model { any_direction, any_point_within, middle, normal_of }
 
 test "a move ends the clearance before its line does, or as far back as there's room" (seed: u64) {
   var rng = random.new(seed)

@@ -4,11 +4,9 @@
 import doorways { Move, Point, RoomId, Sight, View, Viewer }
 import random { Rng }
 import ./blocks { Block, FloorPlan, any_block }
+import ./comparing { Building }
 import ./model { Leg, any_direction, any_point_within, hit, middle, normal_of }
-import ./scenes { Scene, area_into, area_of }
-
-// Rounding moves a building that's far from the origin by about 1e-11.
-const margin = 1e-7
+import ./scenes { area_into, area_of }
 
 fn any_view(edit rng: Rng) -> View {
   View(any_direction(edit rng), any_direction(edit rng), 0.5 + 2.5 * rng.float(), 1.5)
@@ -23,44 +21,6 @@ fn wide_view(forward: Point) -> View {
 fn any_eye(edit rng: Rng, block: Block, cell: Int) -> Point {
   corners = block.cells.corners_of(cell)
   middle(corners).mix(any_point_within(edit rng, corners), if rng.chance(0.3) { 0.0 } else { 0.98 })
-}
-
-fn placed(block: Block, scene: Scene, cell: Int, eye: Point) -> Viewer {
-  scene.space.viewer_in(scene.rooms[block.owners[cell]], eye) else panic("it's in the room")
-}
-
-// Lines toward points that are just inside a door's or a cut's corner find the narrowest gaps.
-fn any_line(edit rng: Rng, block: Block, eye: Point) -> Point {
-  if rng.chance(0.5) { return any_direction(edit rng) }
-
-  corners = block.cells.doors[rng.below(block.cells.doors.size)].corners
-  target = corners[rng.below(corners.size)].mix(any_point_within(edit rng, corners), 1e-4)
-  (target - eye) / (target - eye).length()
-}
-
-// The legs of a line, if it passes no edge within ten tolerances.
-fn sure_legs(block: Block, cell: Int, eye: Point, line: Point) -> List<Leg>? {
-  legs = block.cells.follow(cell, eye, line, 1e-3)
-  if legs == block.cells.follow(cell, eye, line, -1e-3) { legs } else { none }
-}
-
-fn expect_seen(sight: Sight, block: Block, scene: Scene, eye: Point, line: Point, legs: [Leg]) {
-  for leg in legs {
-    room = scene.rooms[block.owners[leg.room]]
-    expect sight.reaches(room)
-    if leg.door is some(door) and block.door_ways[door] is some(way) {
-      expect sight.openings_into(room).any(opening => match opening.outline {
-        :clipped(corners) =>
-          Int(opening.portal) == way and hit(corners, eye, line).clearance > -margin
-        :around_eye => true
-      })
-    }
-
-    for distance in [leg.start, (leg.start + leg.end) / 2.0, leg.end] {
-      speck = eye + line * distance
-      expect sight.might_show(speck, speck) and sight.might_show_in(room, speck, speck + 0.5)
-    }
-  }
 }
 
 // Expects a speck that's well behind the wall where a line ends to be hidden. The box test has the
@@ -92,17 +52,17 @@ test "a speck may show if it's within the tolerance of what's seen by another ro
 fn expect_sight_like_lines(seed: u64) {
   var rng = random.new(seed)
   block = any_block(edit rng)
-  scene = block.build()
+  building = Building.of_block(block)
   for _ in 0..4 {
     cell = rng.below(block.owners.size)
     (eye, forward) = (any_eye(edit rng, block, cell), any_direction(edit rng))
-    sight = scene.space.look(placed(block, scene, cell, eye), wide_view(forward))
+    sight = building.space.look(building.placed(cell, eye), wide_view(forward))
     for _ in 0..60 {
-      line = any_line(edit rng, block, eye)
+      line = building.any_line(edit rng, eye)
       if line.dot(forward) < 0.2 { continue }
 
-      expect_seen(sight, block, scene, eye, line, block.cells.follow(cell, eye, line, margin))
-      if sure_legs(block, cell, eye, line) is some(legs) {
+      building.expect_seen(sight, cell, eye, line)
+      if building.sure_legs(cell, eye, line) is some(legs) {
         expect_hidden_past(edit rng, sight, block, eye, line, legs[legs.size - 1])
       }
     }
@@ -112,11 +72,11 @@ fn expect_sight_like_lines(seed: u64) {
 test "a building shows the same rooms, and as much of each portal, as it does cut up" (seed: u64) {
   var rng = random.new(seed)
   block = any_block(edit rng)
-  (scene, cut_up) = (block.build(), block.cells.build())
+  (building, cut_up) = (Building.of_block(block), block.cells.build())
   for _ in 0..8 {
     cell = rng.below(block.owners.size)
     (eye, view) = (any_eye(edit rng, block, cell), any_view(edit rng))
-    sight = scene.space.look(placed(block, scene, cell, eye), view)
+    sight = building.space.look(building.placed(cell, eye), view)
     viewer = cut_up.space.viewer_in(cut_up.rooms[cell], eye) else panic("it's in the cell")
     cut_sight = cut_up.space.look(viewer, view)
 
@@ -145,49 +105,19 @@ test "a building shows the same rooms, and as much of each portal, as it does cu
   }
 }
 
-// Expects a move along a line that passes no edge closely to end where the model's does.
-fn expect_move(
-  block: Block,
-  scene: Scene,
-  edit viewer: Viewer,
-  line: Point,
-  legs: [Leg],
-  length: F64,
-) {
-  from = viewer.position
-  moved = scene.space.move(edit viewer, from + line * length)
-  last = legs.first_where(leg => leg.end >= length) else legs[legs.size - 1]
-  faces = block.cells.rooms[last.room].faces
-  if faces.any(face => normal_of(face).dot(from + line * length - face[0]).abs() <= 2e-4) { return }
-
-  expect Int(viewer.room) == block.owners[last.room] and (moved is :arrived) == (last.end > length)
-  expect (viewer.position - from - line * min(last.end, length)).length() < 1e-6
-  if moved is :stopped_by_wall {
-    expect block.cells.doors_ahead(last.room, from, line, 1e-3).is_empty()
-  } else if moved is :stopped_by_portal(way) {
-    corners = block.ways[Int(way)].corners
-    beside = hit(corners, viewer.position, normal_of(corners))
-    expect not block.ways[Int(way)].is_open
-      and max(beside.distance.abs(), -beside.clearance) <= 2e-4 + margin
-  }
-}
-
 test "a viewer gets as far as a sight line would, and is told what stopped them" (seed: u64) {
   var rng = random.new(seed)
   block = any_block(edit rng)
-  scene = block.build()
+  building = Building.of_block(block)
   for _ in 0..40 {
     cell = rng.below(block.owners.size)
     (eye, line) = (any_eye(edit rng, block, cell), any_direction(edit rng))
-    expect scene.space.room_at(eye) == scene.rooms[block.owners[cell]]
+    expect building.space.room_at(eye) == building.owners[cell]
 
     // Most go about level, and so get farther.
     up = block.rooms[0].rise / block.rooms[0].rise.length()
     level = line - up * (line.dot(up) * if rng.chance(0.7) { 0.95 } else { 0.0 })
-    var viewer = placed(block, scene, cell, eye)
-    if sure_legs(block, cell, eye, level) is some(legs) {
-      expect_move(block, scene, edit viewer, level, legs, 15.0 * rng.float())
-    }
+    building.expect_move(building.placed(cell, eye), cell, level, 15.0 * rng.float())
   }
 }
 
@@ -203,30 +133,28 @@ fn any_spot(edit rng: Rng, face: [Point]) -> Point {
 }
 
 // A viewer who has walked from the middle of a cell to a spot on its surface.
-fn walked(block: Block, scene: Scene, cell: Int, spot: Point) -> Viewer {
-  var viewer = placed(block, scene, cell, middle(block.cells.corners_of(cell)))
-  expect scene.space.move(edit viewer, spot) == :arrived and Int(viewer.room) == block.owners[cell]
+fn walked(building: Building, cell: Int, spot: Point) -> Viewer {
+  var viewer = building.placed(cell, middle(building.cells.corners_of(cell)))
+  expect building.space.move(edit viewer, spot) == :arrived
+  expect viewer.room == building.owners[cell]
   viewer
 }
 
 test "a viewer on a wall, an edge or a corner sees and walks into their room" (seed: u64) {
   var rng = random.new(seed)
   block = any_block(edit rng)
-  scene = block.build()
+  building = Building.of_block(block)
   for _ in 0..8 {
     cell = rng.below(block.owners.size)
     faces = block.cells.rooms[cell].faces
     eye = any_spot(edit rng, faces[rng.below(faces.size)])
-    viewer = walked(block, scene, cell, eye)
+    viewer = walked(building, cell, eye)
     for _ in 0..4 {
       way = any_eye(edit rng, block, cell) - eye
       line = way / way.length()
-      sight = scene.space.look(viewer, wide_view(line))
-      expect_seen(sight, block, scene, eye, line, block.cells.follow(cell, eye, line, margin))
-      if sure_legs(block, cell, eye, line) is some(legs) {
-        var walker = copy viewer
-        expect_move(block, scene, edit walker, line, legs, 15.0 * rng.float())
-      }
+      sight = building.space.look(viewer, wide_view(line))
+      building.expect_seen(sight, cell, eye, line)
+      building.expect_move(viewer, cell, line, 15.0 * rng.float())
     }
   }
 }
@@ -234,7 +162,7 @@ test "a viewer on a wall, an edge or a corner sees and walks into their room" (s
 test "a viewer who's up against a solid wall neither sees nor walks through it" (seed: u64) {
   var rng = random.new(seed)
   block = any_block(edit rng)
-  scene = block.build()
+  building = Building.of_block(block)
   for _ in 0..20 {
     cell = rng.below(block.owners.size)
     (from, line) = (any_eye(edit rng, block, cell), any_direction(edit rng))
@@ -248,14 +176,13 @@ test "a viewer who's up against a solid wall neither sees nor walks through it" 
 
     // They may be as far behind it as the tolerance.
     outward = normal_of(faces[0]) * normal_of(faces[0]).dot(line).sign()
-    var viewer = placed(block, scene, cell, from)
-    _ = scene.space.move(edit viewer, eye + line)
-    _ = scene.space.move(edit viewer, eye + outward * (9e-5 * rng.normal().clamp(-1.0, 1.0)))
-    sight = scene.space.look(viewer, View(outward, any_direction(edit rng), 2.0, 1.0))
+    var viewer = building.placed(cell, from)
+    _ = building.space.move(edit viewer, eye + line)
+    _ = building.space.move(edit viewer, eye + outward * (9e-5 * rng.normal().clamp(-1.0, 1.0)))
+    sight = building.space.look(viewer, View(outward, any_direction(edit rng), 2.0, 1.0))
     speck = eye + (outward + any_direction(edit rng) * 0.5) * (0.01 + 6.0 * rng.float())
-    expect sight.rooms() == [scene.rooms[block.owners[last.room]]]
-      and not sight.might_show(speck, speck)
-    expect scene.space.move(edit viewer, speck) != :arrived
+    expect sight.rooms() == [building.owners[last.room]] and not sight.might_show(speck, speck)
+    expect building.space.move(edit viewer, speck) != :arrived
       and (viewer.position - eye).length() < 2e-4
   }
 }
@@ -263,14 +190,14 @@ test "a viewer who's up against a solid wall neither sees nor walks through it" 
 test "an eye in an open doorway, even on its edge or corner, sees into both rooms" (seed: u64) {
   var rng = random.new(seed)
   block = any_block(edit rng)
-  scene = block.build()
+  building = Building.of_block(block)
   for door in rng.sample(block.cells.doors.filter(door => door.is_open), 12) {
     eye = any_spot(edit rng, door.corners)
     for (own, other) in [door.rooms, (door.rooms.1, door.rooms.0)] {
       way = any_eye(edit rng, block, other) - eye
       line = way / way.length()
-      sight = scene.space.look(walked(block, scene, own, eye), wide_view(line))
-      expect_seen(sight, block, scene, eye, line, block.cells.follow(other, eye, line, margin))
+      sight = building.space.look(walked(building, own, eye), wide_view(line))
+      building.expect_seen(sight, other, eye, line)
     }
   }
 }
@@ -282,20 +209,23 @@ test "a building that was saved as F32s is accepted, and can be seen and walked 
   exact = any_block(edit rng)
   shift = any_direction(edit rng) * 50.0 - exact.cells.corners_of(0)[0]
   block = exact.map(corner => corner + shift, rise => rise)
-  scene = block.map(corner => corner.to_f32().to_f64(), rise => rise.to_f32().to_f64()).build()
+  rounded = block.map(corner => corner.to_f32().to_f64(), rise => rise.to_f32().to_f64())
+
+  // The model's cells stay exact.
+  building = Building.of_block(Block { ..rounded, cells: block.cells })
   for _ in 0..4 {
     cell = rng.below(block.owners.size)
     (eye, forward) = (any_eye(edit rng, block, cell), any_direction(edit rng))
-    sight = scene.space.look(placed(block, scene, cell, eye), wide_view(forward))
+    sight = building.space.look(building.placed(cell, eye), wide_view(forward))
     for _ in 0..40 {
       line = any_direction(edit rng)
-      legs = sure_legs(block, cell, eye, line) else continue
+      legs = building.sure_legs(cell, eye, line) else continue
       last = legs[legs.size - 1]
       end = eye + line * ((last.start + last.end) / 2.0)
-      var viewer = placed(block, scene, cell, eye)
-      expect scene.space.move(edit viewer, end) == :arrived
+      var viewer = building.placed(cell, eye)
+      expect building.space.move(edit viewer, end) == :arrived
       if line.dot(forward) > 0.2 {
-        expect sight.might_show_in(scene.rooms[block.owners[last.room]], end, end)
+        expect sight.might_show_in(building.owners[last.room], end, end)
         expect_hidden_past(edit rng, sight, block, eye, line, last)
       }
     }

@@ -2,12 +2,9 @@
 
 import doorways { Point, Sight, View }
 import random { Rng }
+import ./comparing { Building, margin }
 import ./houses { Style, any_cells, any_pair }
 import ./model { Cells, any_direction, any_point_within, hit, middle, normal_of }
-import ./scenes { Scene }
-
-// Rounding moves a building that's far from the origin by about 1e-11.
-const margin = 1e-7
 
 data Shot { room: Int, eye: Point, forward: Point, up: Point, angle: F64, aspect: F64 }
 
@@ -26,9 +23,8 @@ fn aimed_from(edit rng: Rng, room: Int, eye: Point) -> Shot {
   Shot { room, eye, forward, up, angle: 0.1 + 2.9 * rng.float(), aspect: 0.5 + 2.0 * rng.float() }
 }
 
-fn Shot.look(self, scene: Scene) -> Sight {
-  viewer = scene.space.viewer_in(scene.rooms[@room], @eye) else panic("the eye is in its room")
-  scene.space.look(viewer, View(@forward, @up, @angle, @aspect))
+fn Shot.look(self, building: Building) -> Sight {
+  building.space.look(building.placed(@room, @eye), View(@forward, @up, @angle, @aspect))
 }
 
 // How far a direction is from the middle of the picture, where its edge is 1.
@@ -39,44 +35,16 @@ fn Shot.offset(self, direction: Point) -> F64 {
   max(direction.dot(@up).abs(), direction.dot(@forward.cross(@up)).abs() / @aspect) / height
 }
 
-// Lines toward points that are just inside a door's corner find the narrowest gaps.
-fn any_line(edit rng: Rng, cells: Cells, eye: Point) -> Point {
-  if rng.chance(0.5) { return any_direction(edit rng) }
-
-  corners = cells.doors[rng.below(cells.doors.size)].corners
-  corners[rng.below(corners.size)].mix(any_point_within(edit rng, corners), 1e-4) - eye
-}
-
-// Expects the sight to have each room that a line passes, an opening around the line where it
-// enters, and a point on the line inside.
-fn expect_seen(sight: Sight, scene: Scene, eye: Point, line: Point, legs: [model.Leg]) {
-  for leg in legs {
-    room = scene.rooms[leg.room]
-    expect sight.reaches(room)
-    expect leg.door is none or sight.openings_into(room).any(opening => match opening.outline {
-      :clipped(corners) => hit(corners, eye, line).clearance > -margin
-      :around_eye => true
-    })
-
-    for distance in [leg.start, (leg.start + leg.end) / 2.0, leg.end] {
-      speck = eye + line * distance
-      expect sight.might_show(speck, speck) and sight.might_show_in(room, speck, speck + 0.5)
-    }
-  }
-}
-
 test "nothing on a clear sight line is left out" (seed: u64) {
   var rng = random.new(seed)
   cells = any_cells(edit rng, each(Style.all))
-  scene = cells.build()
+  building = Building.of_cells(cells)
   for _ in 0..4 {
     shot = any_shot(edit rng, cells)
-    sight = shot.look(scene)
+    sight = shot.look(building)
     for _ in 0..100 {
-      line = any_line(edit rng, cells, shot.eye)
-      if shot.offset(line) < 1.0 {
-        expect_seen(sight, scene, shot.eye, line, cells.follow(shot.room, shot.eye, line, margin))
-      }
+      line = building.any_line(edit rng, shot.eye)
+      if shot.offset(line) < 1.0 { building.expect_seen(sight, shot.room, shot.eye, line) }
     }
   }
 }
@@ -90,18 +58,17 @@ test "an opening doesn't repeat a corner" { expect_seen_from_doorways(1134720060
 fn expect_seen_from_doorways(seed: u64, style: Style) {
   var rng = random.new(seed)
   cells = any_cells(edit rng, style)
-  scene = cells.build()
+  building = Building.of_cells(cells)
   for door in rng.sample(cells.doors.filter(door => door.is_open), 4) {
     eye = any_point_within(edit rng, door.corners)
     (own, other) = if rng.chance(0.5) { door.rooms } else { (door.rooms.1, door.rooms.0) }
     shot = aimed_from(edit rng, own, eye)
-    sight = shot.look(scene)
+    sight = shot.look(building)
     for _ in 0..100 {
       line = any_direction(edit rng)
       leaves_own_room = hit(door.corners, middle(cells.corners_of(own)), line).distance > 0.0
       if shot.offset(line) < 1.0 {
-        legs = cells.follow(if leaves_own_room { other } else { own }, eye, line, margin)
-        expect_seen(sight, scene, eye, line, legs)
+        building.expect_seen(sight, if leaves_own_room { other } else { own }, eye, line)
       }
     }
   }
@@ -118,10 +85,10 @@ test "a sliver between two portals doesn't slide out of view, or past a frame" {
 fn expect_tight_openings(seed: u64, style: Style) {
   var rng = random.new(seed)
   cells = any_cells(edit rng, style)
-  scene = cells.build()
+  building = Building.of_cells(cells)
   for _ in 0..4 {
     shot = any_shot(edit rng, cells)
-    sight = shot.look(scene)
+    sight = shot.look(building)
     for room in sight.rooms() {
       openings = sight.openings_into(room)
       expect openings.is_empty() == (Int(room) == shot.room)
@@ -140,17 +107,17 @@ fn expect_tight_openings(seed: u64, style: Style) {
 test "shutting doors one at a time never adds a room" (seed: u64) {
   var rng = random.new(seed)
   cells = any_cells(edit rng, each(Style.all))
-  var scene = cells.build()
+  var building = Building.of_cells(cells)
   shot = any_shot(edit rng, cells)
-  var before = shot.look(scene)
+  var before = shot.look(building)
   while rng.choice(before.rooms()[1..]) is some(room) {
-    scene.space.set_open(before.openings_into(room)[0].portal, false)
-    after = shot.look(scene)
+    building.space.set_open(before.openings_into(room)[0].portal, false)
+    after = shot.look(building)
     expect after.rooms().all(seen => before.reaches(seen))
     before = after
   }
 
-  expect before.rooms() == [scene.rooms[shot.room]]
+  expect before.rooms() == [building.owners[shot.room]]
 }
 
 test "a viewer gets as far as a sight line would, and is told what stopped them" (seed: u64) {
@@ -163,64 +130,34 @@ test "a viewer who's stopped in a corner may be in a shut doorway there" {
 
 fn expect_moves_like_lines(seed: u64, style: Style) {
   var rng = random.new(seed)
-  cells = any_cells(edit rng, style)
-  scene = cells.build()
+  building = Building.of_cells(any_cells(edit rng, style))
   for _ in 0..40 {
-    shot = any_shot(edit rng, cells)
-    line = shot.forward * (8.0 * rng.float())
-
-    // A viewer may or may not pass a frame that they come within the tolerance of.
-    legs = cells.follow(shot.room, shot.eye, line, 1e-3)
-    if legs != cells.follow(shot.room, shot.eye, line, -1e-3) { continue }
-
-    var viewer = scene.space.viewer_in(scene.rooms[shot.room], shot.eye) else panic("it's inside")
-    moved = scene.space.move(edit viewer, shot.eye + line)
-    last = legs.first_where(leg => leg.end >= 1.0) else legs[legs.size - 1]
-
-    // They may also end up as far past a wall as the tolerance.
-    gaps =
-      cells.rooms[last.room].faces.map(face => normal_of(face).dot(shot.eye + line - face[0]).abs())
-    if gaps.any(gap => gap <= 1e-4 + margin) { continue }
-
-    expect Int(viewer.room) == last.room and (moved is :arrived) == (last.end > 1.0)
-    expect (viewer.position - shot.eye - line * min(last.end, 1.0)).length() < margin
-    match moved {
-      :arrived => {}
-      :stopped_by_wall => expect cells.doors_ahead(last.room, shot.eye, line, 1e-3).is_empty()
-      :stopped_by_portal(door) => {
-        // A line that would miss the door may still end in its doorway, if it's in a corner.
-        corners = cells.doors[Int(door)].corners
-        beside = hit(corners, viewer.position, normal_of(corners))
-        expect cells.doors_ahead(last.room, shot.eye, line, -1e-3).has(Int(door))
-          or (max(beside.distance.abs(), -beside.clearance) <= 2e-4 + margin
-            and 0.0 < hit(corners, shot.eye, line).distance < 1.0)
-      }
-    }
+    shot = any_shot(edit rng, building.cells)
+    viewer = building.placed(shot.room, shot.eye)
+    building.expect_move(viewer, shot.room, shot.forward, 8.0 * rng.float())
   }
 }
 
 // Expects the lines that lead into a room from an eye that may be on its boundary to be seen.
-fn expect_seen_inward(edit rng: Rng, cells: Cells, scene: Scene, shot: Shot, room: Int) {
-  sight = shot.look(scene)
-  corners = cells.corners_of(room)
+fn expect_seen_inward(edit rng: Rng, building: Building, shot: Shot, room: Int) {
+  sight = shot.look(building)
+  corners = building.cells.corners_of(room)
   for _ in 0..20 {
     line = any_point_within(edit rng, corners) - shot.eye
-    if shot.offset(line) < 1.0 {
-      expect_seen(sight, scene, shot.eye, line, cells.follow(room, shot.eye, line, margin))
-    }
+    if shot.offset(line) < 1.0 { building.expect_seen(sight, room, shot.eye, line) }
   }
 }
 
 test "an eye on a doorway's edge or corner sees into both rooms" (seed: u64) {
   var rng = random.new(seed)
   cells = any_cells(edit rng, each(Style.all))
-  scene = cells.build()
+  building = Building.of_cells(cells)
   for door in rng.sample(cells.doors.filter(door => door.is_open), 4) {
     for eye in [door.corners[0], door.corners[0].mix(door.corners[1], rng.float())] {
       for own in [door.rooms.0, door.rooms.1] {
         shot = aimed_from(edit rng, own, eye)
-        expect_seen_inward(edit rng, cells, scene, shot, door.rooms.0)
-        expect_seen_inward(edit rng, cells, scene, shot, door.rooms.1)
+        expect_seen_inward(edit rng, building, shot, door.rooms.0)
+        expect_seen_inward(edit rng, building, shot, door.rooms.1)
       }
     }
   }
@@ -229,16 +166,16 @@ test "an eye on a doorway's edge or corner sees into both rooms" (seed: u64) {
 test "a viewer who keeps bumping into walls still sees, and can step back" (seed: u64) {
   var rng = random.new(seed)
   cells = any_cells(edit rng, each(Style.all))
-  scene = cells.build()
-  var viewer = scene.space.viewer_at(middle(cells.corners_of(0))) else panic("it's in room 0")
+  building = Building.of_cells(cells)
+  var viewer = building.space.viewer_at(middle(cells.corners_of(0))) else panic("it's in room 0")
   for _ in 0..20 {
-    _ = scene.space.move(edit viewer, viewer.position + any_direction(edit rng) * 6.0)
+    _ = building.space.move(edit viewer, viewer.position + any_direction(edit rng) * 6.0)
     room = Int(viewer.room)
     shot = aimed_from(edit rng, room, viewer.position)
-    expect_seen_inward(edit rng, cells, scene, shot, room)
+    expect_seen_inward(edit rng, building, shot, room)
 
     var back = copy viewer
-    expect scene.space.move(edit back, middle(cells.corners_of(room))) == :arrived
+    expect building.space.move(edit back, middle(cells.corners_of(room))) == :arrived
     expect back.room == viewer.room
   }
 }
@@ -295,18 +232,20 @@ fn expect_rounded_cells_work(seed: u64, style: Style) {
   exact = any_cells(edit rng, style)
   shift = any_direction(edit rng) * 50.0 - exact.corners_of(0)[0]
   cells = exact.map(corner => (corner + shift).to_f32().to_f64())
-  scene = cells.build()
+  building = Building.of_cells(cells)
   shot = any_shot(edit rng, cells)
-  sight = shot.look(scene)
+  sight = shot.look(building)
   for _ in 0..100 {
     line = any_direction(edit rng)
     legs = cells.follow(shot.room, shot.eye, line, 1e-3)
-    if shot.offset(line) < 1.0 { expect legs.all(leg => sight.reaches(scene.rooms[leg.room])) }
+    if shot.offset(line) < 1.0 {
+      expect legs.all(leg => sight.reaches(building.owners[leg.room]))
+    }
 
     last = legs[legs.size - 1]
-    var viewer = scene.space.viewer_in(scene.rooms[shot.room], shot.eye) else panic("it's inside")
+    var viewer = building.placed(shot.room, shot.eye)
     to = shot.eye + line * ((last.start + last.end) / 2.0)
-    expect scene.space.move(edit viewer, to) == :arrived
+    expect building.space.move(edit viewer, to) == :arrived
 
     // They may have stayed in an earlier room, if they're barely through its door.
     if legs.find_where(leg => leg.room == Int(viewer.room)) is some(at) and at < legs.size - 1 {
