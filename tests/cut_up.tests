@@ -1,12 +1,13 @@
 // Compares floor plans and recesses with the same building cut up into convex cells, both as the
 // model follows lines through it and as the package sees it.
 
-import doorways { Move, Point, RoomId, Sight, View, Viewer }
+import doorways { Point, Sight, View, Viewer }
 import random { Rng }
 import ./blocks { Block, FloorPlan, any_block }
 import ./comparing { Building }
 import ./model { Leg, any_direction, any_point_within, hit, middle, normal_of }
-import ./scenes { area_into, area_of }
+import ./scenes { area_of }
+import ./walks { walk }
 
 fn any_view(edit rng: Rng) -> View {
   View(any_direction(edit rng), any_direction(edit rng), 0.5 + 2.5 * rng.float(), 1.5)
@@ -232,41 +233,6 @@ test "a building that was saved as F32s is accepted, and can be seen and walked 
   }
 }
 
-// All that a viewer is told after one move. Its lengths are in the block's own units.
-data Report {
-  moved: Move,
-  position: Point,
-  placed: RoomId?,
-  rooms: List<RoomId>,
-  areas: List<F64>,
-  shown: List<Bool>,
-}
-
-// Builds the block at some scale, and walks to spots that are a few tolerances from its corners.
-fn walk(block: Block, scale: F64, seed: u64) -> List<Report> {
-  var rng = random.new(seed)
-  space = block.map(corner => corner * scale, rise => rise * scale).build(1e-4 * scale).space
-  List.filled_by(12, _ => {
-    corners = block.cells.corners_of(rng.below(block.owners.size))
-    var viewer = space.viewer_at(middle(corners) * scale) else panic("it's in a cell")
-    near = corners[rng.below(corners.size)]
-    to = near + any_direction(edit rng) * if rng.chance(0.3) { 3.0 } else { 4e-4 * rng.float() }
-    moved = space.move(edit viewer, to * scale)
-    sight = space.look(viewer, any_view(edit rng))
-    Report {
-      moved,
-      position: viewer.position / scale,
-      placed: space.room_at(to * scale),
-      rooms: sight.rooms(),
-      areas: sight.rooms().map(room => area_into(sight, room) / scale / scale),
-      shown: List.filled_by(20, i => {
-        speck = (near + any_direction(edit rng) * (1e-4 * 1.8.powi(i))) * scale
-        sight.might_show(speck, speck)
-      }),
-    }
-  })
-}
-
 test "no answer depends on where an outline starts, or which way it runs" (seed: u64) {
   var rng = random.new(seed)
   block = any_block(edit rng)
@@ -280,12 +246,6 @@ test "no answer depends on where an outline starts, or which way it runs" (seed:
     FloorPlan { ..room, rings }
   })
 
-  expect walk(Block { ..block, rooms }, 1.0, seed) == walk(block, 1.0, seed)
-}
-
-test "a building and its tolerance can be scaled together, and no answer changes" (seed: u64) {
-  var rng = random.new(seed)
-  block = any_block(edit rng)
-  expected = walk(block, 1.0, seed)
-  for power in [-86, 112] { expect walk(block, 2.0.powi(power), seed) == expected }
+  expect walk(Building.of_block(Block { ..block, rooms }), 1.0, seed)
+    == walk(Building.of_block(block), 1.0, seed)
 }

@@ -1,10 +1,12 @@
 // Looking and moving in spaces that don't have the default tolerance.
 
-import doorways { Move, Point, Space, Tolerance, View, point }
+import doorways { Move, Space, Tolerance, View, point }
 import random
+import ./blocks { any_block }
+import ./comparing { Building }
 import ./houses { Style, any_cells }
-import ./model { Cells, any_direction, any_point_within, middle }
 import ./scenes { Scene, add_cell, corridor, facing, numbers, x_door }
+import ./walks { walk }
 
 const tolerances: List<Tolerance> = [1e-10, 1e-7, 1e-4, 0.05]
 
@@ -148,49 +150,27 @@ test "a stopped viewer stays still if their end is within a tenth of the toleran
   expect (viewer.position.x - if is_within { from.x } else { 3.5 }).abs() < 1e-14
 }
 
-// All that a viewer is told after one move. Its lengths are in the building's own units.
-data Report {
-  moved: Move,
-  room: Int,
-  position: Point,
-  openings: List<(Int, Int, List<Point>)>,
-  shown: List<Bool>,
-}
-
-// Builds the cells at another size, and walks from door to door. Each stop is a few tolerances from
-// a corner of the door, or from its middle, since that's where a margin decides.
-fn walk(cells: Cells, scale: F64, seed: u64) -> List<Report> {
-  var rng = random.new(seed)
-  space = cells.map(corner => corner * scale).build(1e-4 * scale).space
-  var viewer = space.viewer_at(middle(cells.corners_of(0)) * scale) else panic("it's in room 0")
-  List.filled_by(12, _ => {
-    doors = cells.doors.filter(door => [door.rooms.0, door.rooms.1].has(Int(viewer.room)))
-    corners = if rng.choice(doors) is some(door) { door.corners } else { cells.corners_of(0) }
-    near = if rng.chance(0.5) { corners[0] } else { any_point_within(edit rng, corners) }
-    to = near + any_direction(edit rng) * if rng.chance(0.3) { 3.0 } else { 4e-4 * rng.float() }
-    moved = space.move(edit viewer, to * scale)
-    sight = space.look(viewer, View(any_direction(edit rng), any_direction(edit rng), 2.0, 1.0))
-    openings = sight.rooms().flat_map(room => {
-      sight.openings_into(room).map(opening => {
-        outline = if opening.outline is :clipped(found) { found } else { List<Point>() }
-        (Int(room), Int(opening.portal), outline.map(corner => corner / scale))
-      })
-    })
-
-    shown = List.filled_by(20, i => {
-      speck = (near + any_direction(edit rng) * (1e-4 * 1.8.powi(i))) * scale
-      sight.might_show(speck, speck)
-    })
-
-    Report { moved, room: Int(viewer.room), position: viewer.position / scale, openings, shown }
-  })
-}
-
 // Multiplying by a power of two doesn't round, so any difference comes from a length that's fixed
 // in the code. The first and last scales are near the ends of the tolerance's range.
+fn expect_same_at_any_scale(seed: u64, built_at: fn(F64) -> Building) {
+  expected = walk(built_at(1.0), 1.0, seed)
+  for scale in [-86, -10, 10, 112].map(power => 2.0.powi(power)) {
+    expect walk(built_at(scale), scale, seed) == expected
+  }
+}
+
 test "a building and its tolerance can be scaled together, and no answer changes" (seed: u64) {
   var rng = random.new(seed)
   cells = any_cells(edit rng, each(Style.all))
-  expected = walk(cells, 1.0, seed)
-  for power in [-86, -10, 10, 112] { expect walk(cells, 2.0.powi(power), seed) == expected }
+  expect_same_at_any_scale(seed, scale => {
+    Building.of_cells(cells.map(corner => corner * scale), 1e-4 * scale)
+  })
+}
+
+test "so can one that has floor plans and recesses" (seed: u64) {
+  var rng = random.new(seed)
+  block = any_block(edit rng)
+  expect_same_at_any_scale(seed, scale => {
+    Building.of_block(block.map(corner => corner * scale, rise => rise * scale), 1e-4 * scale)
+  })
 }
