@@ -5,6 +5,7 @@
 import doorways { Point, Space, Tolerance }
 import random { Rng }
 import vectors { vec3 }
+import /samples/site { Site }
 import ./houses { cut, prism }
 import ./model { Cells, Door, any_direction, hit, middle, normal_of }
 import ./scenes { Scene }
@@ -83,7 +84,8 @@ pub fn any_block(edit rng: Rng) -> Block {
   z = if has_thick_walls { up } else { up + any_direction(edit rng) * 0.7 }
   y = up.cross(x) * if rng.chance(0.5) { 1.0 } else { -1.0 }
   origin = any_direction(edit rng) * if rng.chance(0.3) { 1e5 } else { 0.0 }
-  block.map(at => origin + x * at.x + y * at.y + z * at.z, at => z * at.z)
+  site = Site { origin, x, y, z }
+  block.map(corner => site.place(corner), rise => site.turn(rise))
 }
 
 // A wall that bends by less than the tolerance would be straightened, and the model would be off by

@@ -1,6 +1,7 @@
 // Moves that keep a distance free ahead of them.
 
 import doorways { Move, Point, Problem, Space, point }
+import /samples/site { Site }
 import ./scenes { Scene, corridor, rectangle, x_door }
 
 const hall = 0
@@ -184,23 +185,19 @@ test "a viewer doesn't back through their own wall by way of a room that overlap
   expect viewer.room == closet and viewer.position == at(3.0, 2.0)
 }
 
-fn turned(corner: Point, angle: F64) -> Point {
-  Point.of(corner.xy().rotate(point(angle.cos(), angle.sin(), 0.0).xy()), corner.z)
-}
-
 test "a viewer who slides along a wall, and is held up in an open doorway, stays on their side" {
   var space = Space()
-  angle = 0.1 * F64(each(0..63))
+  site = Site.turned(0.1 * F64(each(0..63)))
   rooms = [0.0, 4.0].map(x => {
-    space.add_prism(rectangle(x, 0.0, x + 4.0, 4.0).map(corner => turned(corner, angle)), rise)
+    space.add_prism(site.place_all(rectangle(x, 0.0, x + 4.0, 4.0)), rise)
   })
 
-  _ = space.add_portal(rooms[0], rooms[1], x_door(4.0, 3.0, 3.9).map(each => turned(each, angle)))
-  var viewer = space.viewer_in(rooms[0], turned(at(4.00005, 1.0), angle)) else panic("it's in both")
+  _ = space.add_portal(rooms[0], rooms[1], site.place_all(x_door(4.0, 3.0, 3.9)))
+  var viewer = space.viewer_in(rooms[0], site.place(at(4.00005, 1.0))) else panic("it's in both")
   for _ in 0..40 {
-    _ = space.move(edit viewer, viewer.position + turned(point(0.0, 0.2, 0.0), angle), 0.5)
+    _ = space.move(edit viewer, viewer.position + site.y * 0.2, 0.5)
   }
 
   expect viewer.room == rooms[0]
-  expect (viewer.position - turned(at(4.00005, 3.5), angle)).length() < 1e-9
+  expect (viewer.position - site.place(at(4.00005, 3.5))).length() < 1e-9
 }

@@ -3,6 +3,7 @@
 import doorways { Point, RoomId, Space, Tolerance, View, point }
 import math { tau }
 import random { Rng }
+import /samples/site { Site }
 import ./scenes { Scene, add_cell, flat, numbers, rectangle, toward, x_door }
 
 const rise = point(0.0, 0.0, 3.0)
@@ -196,7 +197,7 @@ test "wherever a floor plan holds an eye, it sees just what's in clear sight" (s
 test "wherever a room with a recess holds an eye, it sees just what's in clear sight" (seed: u64) {
   var rng = random.new(seed)
   tolerance: Tolerance = each(1e-4, 0.01)
-  (scale, turn) = (any_scale(edit rng, tolerance), any_level(edit rng).xy())
+  (scale, site) = (any_scale(edit rng, tolerance), Site.turned(tau * rng.float()))
 
   // The recess runs from a shut door, where x is -2, to a wall that may be slanted.
   slant = if rng.chance(0.5) { 0.0 } else { 2.0 * rng.float() - 1.0 }
@@ -205,7 +206,7 @@ test "wherever a room with a recess holds an eye, it sees just what's in clear s
     rectangle(6.0, 1.0, 7.0, 2.0),
     rectangle(-4.0, -1.0, -2.0, 1.0),
     flat([(slant, 1.0), (-2.0, 1.0), (-2.0, -1.0), (-slant, -1.0)]),
-  ].map(ring => ring.map(at => Point.of(at.xy().rotate(turn) * scale, 0.0))) else panic("it's four")
+  ].map(ring => ring.map(at => site.place(at) * scale)) else panic("it's four")
 
   var space = Space(tolerance)
   holes = List.filled(rng.below(2), pillar)

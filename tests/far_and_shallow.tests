@@ -4,6 +4,7 @@
 import doorways { Point, RoomId, Space, View, point }
 import math { pi }
 import random { Rng }
+import /samples/site { Site }
 import ./model { any_direction }
 import ./scenes { corridor, facing, numbers, x_door, y_door }
 
@@ -74,22 +75,16 @@ fn any_size(edit rng: Rng, low: F64, high: F64) -> F64 {
   10.0.pow(low + (high - low) * rng.float())
 }
 
-// Three directions at right angles.
-data Frame { x: Point, y: Point, z: Point }
-
-fn any_frame(edit rng: Rng) -> Frame {
+// Its axes are at right angles.
+fn any_site(edit rng: Rng) -> Site {
   x = any_direction(edit rng)
   y = x.unit_perpendicular() else panic("it has length 1")
-  Frame { x, y, z: x.cross(y) }
+  Site { x, y, z: x.cross(y) }
 }
 
-fn Frame.turn(self, local: Point) -> Point { @x * local.x + @y * local.y + @z * local.z }
-
-fn Frame.turn_all(self, corners: [Point]) -> List<Point> { corners.map(corner => @turn(corner)) }
-
-fn Frame.add_box(self, edit space: Space, low: Point, high: Point) -> RoomId {
+fn add_box(edit space: Space, site: Site, low: Point, high: Point) -> RoomId {
   floor = x_door(low.x, low.y, high.y, low.z, high.z)
-  space.add_prism(@turn_all(floor), @x * (high.x - low.x))
+  space.add_prism(site.place_all(floor), site.x * (high.x - low.x))
 }
 
 // The model can't judge gaps this thin, so here the line comes first, and rooms are built around
@@ -97,7 +92,7 @@ fn Frame.add_box(self, edit space: Space, low: Point, high: Point) -> RoomId {
 // staircase.
 test "a line that's threaded through thin gaps and edge-on portals shows every room" (seed: u64) {
   var rng = random.new(seed)
-  frame = any_frame(edit rng)
+  site = any_site(edit rng)
   (length, slope) = (any_size(edit rng, 0.0, 6.0), any_size(edit rng, -9.0, -1.0))
   line = point(1.0, slope, 0.0) * length
 
@@ -110,9 +105,9 @@ test "a line that's threaded through thin gaps and edge-on portals shows every r
     (along, across) = (point(length, 0.0, 0.0), point(0.0, length, 0.0))
     depth = point(0.0, 0.0, length)
     if i % 2 == 0 {
-      frame.add_box(edit space, start - across - depth, end + along + depth)
+      add_box(edit space, site, start - across - depth, end + along + depth)
     } else {
-      frame.add_box(edit space, start - along - depth, end + across + depth)
+      add_box(edit space, site, start - along - depth, end + across + depth)
     }
   })
 
@@ -128,15 +123,15 @@ test "a line that's threaded through thin gaps and edge-on portals shows every r
       y_door(spot.y, spot.x - before, spot.x + after, low, high)
     }
 
-    _ = space.add_portal(rooms[i - 1], rooms[i], frame.turn_all(corners))
+    _ = space.add_portal(rooms[i - 1], rooms[i], site.place_all(corners))
   }
 
   viewer = space.viewer_in(rooms[0], point(0.0, 0.0, 0.0)) else panic("it's on the room's wall")
-  view = View(frame.turn(line), any_direction(edit rng), any_size(edit rng, -11.0, 0.4), 1.0)
+  view = View(site.turn(line), any_direction(edit rng), any_size(edit rng, -11.0, 0.4), 1.0)
   sight = space.look(viewer, view)
   expect sight.rooms() == rooms
   for i, room in rooms {
-    speck = frame.turn(line * (F64(i) + rng.float()))
+    speck = site.place(line * (F64(i) + rng.float()))
     expect sight.might_show_in(room, speck, speck)
   }
 }
@@ -147,23 +142,23 @@ test "from a doorway, a view of any shape shows the room that a line in it leads
   scene = corridor([(1.0, 3.0)])
   for _ in 0..50 {
     // Only a view that's square to the wall can have all of its edges in the wall's plane.
-    frame = if rng.chance(0.5) {
-      any_frame(edit rng)
+    site = if rng.chance(0.5) {
+      any_site(edit rng)
     } else {
       (x, y) = (point(1.0, 0.0, 0.0), point(0.0, 1.0, 0.0))
       ahead = rng.choice([x, -x, y, x + y, y - x])?.normalize() else panic("each has a length")
-      Frame { x: ahead, y: point(-ahead.y, ahead.x, 0.0), z: point(0.0, 0.0, 1.0) }
+      Site { x: ahead, y: point(-ahead.y, ahead.x, 0.0), z: point(0.0, 0.0, 1.0) }
     }
 
     (y, z) = (any_size(edit rng, -9.0, 2.0), any_size(edit rng, -9.0, 2.0))
-    line = frame.turn(point(1.0, y * rng.normal().sign(), z * rng.normal().sign()))
+    line = site.turn(point(1.0, y * rng.normal().sign(), z * rng.normal().sign()))
     angle = min(2.0 * (z * any_size(edit rng, 0.1, 20.0)).atan(), pi - 1e-15)
     aspect = y * any_size(edit rng, 0.1, 30.0) / (angle / 2.0).tan()
 
     (own, other) = if line.x > 0.0 { (0, 1) } else { (1, 0) }
     viewer =
       scene.space.viewer_in(scene.rooms[own], point(4.0, 2.0, 1.0)) else panic("it's in both")
-    sight = scene.space.look(viewer, View(frame.x, frame.z, angle, aspect))
+    sight = scene.space.look(viewer, View(site.x, site.z, angle, aspect))
     expect line.x.abs() < 2e-12 * line.length() or numbers(sight) == [own, other]
   }
 }

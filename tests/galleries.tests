@@ -3,25 +3,13 @@
 
 import doorways { Point, Sight, Space, Tolerance, View, Viewer, point }
 import math { tau }
+import /samples/site { Site }
 import ./scenes { Scene, facing, flat, numbers, rectangle, x_door, y_door }
-
-// A building is leaned, turned about the z axis, and then moved.
-data Site { degrees: Int, lean: F64 = 0.0, origin: Point = point(0.0, 0.0, 0.0) }
 
 const on_map = point(500000.0, 5000000.0, 0.0)
 
-// The last digits matter, and so does the order of these sums.
-fn Site.place(self, at: Point) -> Point {
-  (x, turn) = (at.x + at.z * @lean, F64(@degrees).to_radians())
-  point(
-    @origin.x + x * turn.cos() - at.y * turn.sin(),
-    @origin.y + x * turn.sin() + at.y * turn.cos(),
-    at.z,
-  )
-}
-
-fn Site.turn(self, direction: Point) -> Point {
-  Site { ..self, origin: Point.zero() }.place(direction)
+fn site_at(degrees: Int, origin: Point = Point.zero(), lean: F64 = 0.0) -> Site {
+  Site.turned(F64(degrees).to_radians(), origin, lean)
 }
 
 fn Site.look(self, scene: Scene, viewer: Viewer) -> Sight {
@@ -93,7 +81,7 @@ fn mapped_gallery(site: Site, windows: Size, door: [Point]) -> Scene {
 }
 
 test "a viewer who's stopped between two windows sees no room through the wall" {
-  site = Site { degrees: each(1..=89), lean: 0.25, origin: on_map }
+  site = site_at(each(1..=89), on_map, lean: 0.25)
   scene = mapped_gallery(site, 4, x_door(8.0, 2.0, 12.0, high: 3.0))
   for y in [2.0, 4.0, 6.0, 8.0] {
     for z in [1.0, 1.6, 2.0] {
@@ -111,7 +99,7 @@ fn is_seen_once(sight: Sight) -> Bool {
 }
 
 test "a look from a doorway is the same, however many rooms it can't reach" {
-  site = Site { degrees: 30 }
+  site = site_at(30)
   counts = [0, each(3, 20, 1000)].map(boxes => {
     scene = rounded_gallery(site, :to_f32, boxes)
     sight = site.look(scene, scene.viewer(site.place(point(4.0, 1.0, 1.6))))
@@ -123,7 +111,7 @@ test "a look from a doorway is the same, however many rooms it can't reach" {
 }
 
 test "a look from a rounded wall, or its doorway, passes each window once" {
-  site = Site { degrees: each(1..=89) }
+  site = site_at(each(1..=89))
   scene = rounded_gallery(site, each(Rounding.all), 20)
   from_door = site.look(scene, scene.viewer(site.place(point(4.0, 1.0, 1.6))))
   expect numbers(from_door).sorted() == [0, 1] and is_seen_once(from_door)
@@ -131,7 +119,7 @@ test "a look from a rounded wall, or its doorway, passes each window once" {
 }
 
 test "a look from a floor plan's wall, at map coordinates, doesn't come back by its windows" {
-  site = Site { degrees: each(1..=89), origin: on_map }
+  site = site_at(each(1..=89), on_map)
   scene = mapped_gallery(site, 40, x_door(8.0, 3.0, 4.0))
   sight = site.look(scene, site.stopped(scene, 1.0, 1.6))
   expect sight.openings_into(scene.rooms[0]).is_empty() and not sight.reaches(scene.rooms[2])

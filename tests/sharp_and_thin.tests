@@ -3,6 +3,7 @@
 import doorways { Point, Space, View, point }
 import math { tau }
 import random { Rng }
+import /samples/site { Site }
 import ./houses { circle, prism }
 import ./model { Cells, any_direction, any_point_within, hit }
 import ./scenes { add_cell, facing, rectangle, toward, x_door }
@@ -82,11 +83,9 @@ test "a car park's 400 pillars hide and stop just the lines that meet them" {
     rings.push(rectangle(x, y, x + 0.6, y + 0.6))
   }
 
-  turn = each(0.0, 0.5)
-  along = point(turn.cos(), turn.sin(), 0.0).xy()
-  from = Point.of(each(point(2.3, 1.1, 0.0), point(3.7, 3.7, 0.0)).xy().rotate(along), 1.6)
-  turned = rings.map(ring => ring.map(corner => Point.of(corner.xy().rotate(along), 0.0)))
-  expect_like_lines(edit rng, turned, from, 170.0, 1000)
+  site = Site.turned(each(0.0, 0.5))
+  from = site.place(each(point(2.3, 1.1, 1.6), point(3.7, 3.7, 1.6)))
+  expect_like_lines(edit rng, rings.map(ring => site.place_all(ring)), from, 170.0, 1000)
 }
 
 test "a wall that's barely thicker than the tolerance is seen and walked through, in small steps" {

@@ -3,15 +3,16 @@
 import doorways { Point, RoomId, Sight, Space, Tolerance, View, Viewer, point }
 import math { pi }
 import random { Rng }
+import /samples/site { Site }
 import ./houses { circle, prism }
 import ./model { any_direction }
 import ./scenes { rectangle, x_door, y_door }
 
-// The building's own axes, and how far each corner may slip from where they put it.
-data Site { origin: Point, x: Point, y: Point, z: Point, slack: F64 }
+// Where a building stands, and how far each corner may slip from where that puts it.
+data Builder { site: Site, slack: F64 }
 
 // It may be turned any way, lean, and be at map coordinates.
-fn any_site(edit rng: Rng, slack: F64) -> Site {
+fn any_site(edit rng: Rng) -> Site {
   up = if rng.chance(0.5) { point(0.0, 0.0, 1.0) } else { any_direction(edit rng) }
   x = up.cross(any_direction(edit rng)).normalize() else panic("they're almost never parallel")
   Site {
@@ -19,16 +20,11 @@ fn any_site(edit rng: Rng, slack: F64) -> Site {
     x,
     y: up.cross(x),
     z: up + x * if rng.chance(0.5) { 0.25 } else { 0.0 },
-    slack,
   }
 }
 
-fn Site.turn(self, way: Point) -> Point { @x * way.x + @y * way.y + @z * way.z }
-
-fn Site.place(self, at: Point) -> Point { @origin + @turn(at) }
-
-fn Site.place_all(self, edit rng: Rng, corners: [Point]) -> List<Point> {
-  corners.map(corner => @place(corner) + @x * (@slack * (2.0 * rng.float() - 1.0)))
+fn Builder.slipped(self, edit rng: Rng, corners: [Point]) -> List<Point> {
+  corners.map(corner => @site.place(corner) + @site.x * (@slack * (2.0 * rng.float() - 1.0)))
 }
 
 // A convex room may be given by faces, with each long wall cut into strips. A floor plan has a
@@ -36,7 +32,7 @@ fn Site.place_all(self, edit rng: Rng, corners: [Point]) -> List<Point> {
 type Kind = prism | strips | floor_plan | alcoves
 
 // Adds a room that's 4 wide and 3 high.
-fn Site.add_room(
+fn Builder.add_room(
   self,
   edit rng: Rng,
   edit space: Space,
@@ -45,12 +41,12 @@ fn Site.add_room(
   from_y: F64,
   to_y: F64,
 ) -> RoomId {
-  (floor, rise) = (rectangle(x, from_y, x + 4.0, to_y), point(0.0, 0.0, 3.0))
+  (floor, rise) = (rectangle(x, from_y, x + 4.0, to_y), @site.z * 3.0)
   match kind {
-    :prism => space.add_prism(@place_all(edit rng, floor), @turn(rise))
+    :prism => space.add_prism(@slipped(edit rng, floor), rise)
     :floor_plan => {
-      pillar = rectangle(x + 1.0, to_y - 1.5, x + 2.0, to_y - 1.0).map(corner => @place(corner))
-      space.add_floor_plan(@place_all(edit rng, floor), [pillar], @turn(rise))
+      pillar = @site.place_all(rectangle(x + 1.0, to_y - 1.5, x + 2.0, to_y - 1.0))
+      space.add_floor_plan(@slipped(edit rng, floor), [pillar], rise)
     }
     :alcoves => {
       var outline = copy floor[..2], y = from_y + 2.0
@@ -59,12 +55,12 @@ fn Site.add_room(
         y += 2.0
       }
 
-      space.add_floor_plan(@place_all(edit rng, outline + floor[2..]), [], @turn(rise))
+      space.add_floor_plan(@slipped(edit rng, outline + floor[2..]), [], rise)
     }
     :strips => {
       cuts = List.filled_by(5, i => from_y + (to_y - from_y) * F64(i) / 4.0)
       outline = cuts.map(y => point(x + 4.0, y, 0.0)) + cuts.reversed().map(y => point(x, y, 0.0))
-      space.add_room(prism(@place_all(edit rng, outline), @turn(rise)).faces)
+      space.add_room(prism(@slipped(edit rng, outline), rise).faces)
     }
   }
 }
@@ -77,19 +73,19 @@ data Gallery { space: Space, site: Site, hall: RoomId, kind: Kind, store: RoomId
 fn any_gallery(edit rng: Rng, tolerance: Tolerance) -> Gallery {
   var space = Space(tolerance)
   slack = if rng.chance(0.5) { 0.0 } else { 0.2 * tolerance * 1e-4.pow(rng.float().powi(2)) }
-  site = any_site(edit rng, slack)
+  builder = Builder { site: any_site(edit rng), slack }
   (count, windows_each) = if rng.chance(0.5) { (1, rng.between(4, 30)) } else { (8, 3) }
   length = 2.0 * F64(windows_each)
   kind = Kind.all[rng.below(4)]
-  hall = site.add_room(edit rng, edit space, kind, 0.0, 0.0, length * F64(count))
+  hall = builder.add_room(edit rng, edit space, kind, 0.0, 0.0, length * F64(count))
   offices = List.filled_by(count, i => {
     start = length * F64(i)
-    site.add_room(edit rng, edit space, Kind.all[rng.below(3)], 4.0, start, start + length)
+    builder.add_room(edit rng, edit space, Kind.all[rng.below(3)], 4.0, start, start + length)
   })
 
   for i in 1..count {
     arch = y_door(length * F64(i), 4.0, 8.0, high: 3.0)
-    _ = space.add_portal(offices[i - 1], offices[i], site.place_all(edit rng, arch))
+    _ = space.add_portal(offices[i - 1], offices[i], builder.slipped(edit rng, arch))
   }
 
   (windows, sides) = (count * windows_each, rng.between(3, 12))
@@ -101,13 +97,13 @@ fn any_gallery(edit rng: Rng, tolerance: Tolerance) -> Gallery {
       circle(center, point(1.0, 0.0, 0.0), 0.7, sides, 0.0)
     }
 
-    _ = space.add_portal(hall, offices[i / windows_each], site.place_all(edit rng, corners))
+    _ = space.add_portal(hall, offices[i / windows_each], builder.slipped(edit rng, corners))
   }
 
-  store = site.add_room(edit rng, edit space, :prism, 8.0, 0.0, length)
+  store = builder.add_room(edit rng, edit space, :prism, 8.0, 0.0, length)
   arch = x_door(8.0, 0.0, length, high: 3.0)
-  _ = space.add_portal(offices[0], store, site.place_all(edit rng, arch))
-  Gallery { space, site, hall, kind, store, windows }
+  _ = space.add_portal(offices[0], store, builder.slipped(edit rng, arch))
+  Gallery { space, site: builder.site, hall, kind, store, windows }
 }
 
 // A viewer who has walked across the hall, and been stopped by the wall between two windows.
