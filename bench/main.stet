@@ -2,6 +2,9 @@
 
 import doorways { Point, RoomId, Space, View, point }
 import random
+import /samples/car_park { car_park, car_park_width }
+import /samples/shapes { rectangle, x_door }
+import /samples/site { Site }
 
 // `door` is the part of a wall's width and height that its portal takes up, at a random place.
 fn grid(size: Int, floors: Int, door: F64) -> Space {
@@ -60,41 +63,24 @@ fn measure(name: Str, size: Int, floors: Int, door: F64, eye: Point, repeats: In
   )
 }
 
-// A place in a car park that's turned by an angle.
-fn turned(x: F64, y: F64, z: F64, angle: F64) -> Point {
-  point(x * angle.cos() - y * angle.sin(), x * angle.sin() + y * angle.cos(), z)
-}
-
-fn square(x: F64, y: F64, side: F64, angle: F64) -> List<Point> {
-  [(x, y), (x + side, y), (x + side, y + side), (x, y + side)].map(
-    ((u, v)) => turned(u, v, 0.0, angle)
-  )
-}
-
 // One room, with `size` by `size` pillars. Each store is behind a thick wall at its far end.
 fn measure_car_park(name: Str, size: Int, angle: F64, stores: Int) {
   started = Clock.monotonic()
-  (width, rise) = (8.0 * F64(size) + 7.4, point(0.0, 0.0, 3.0))
-  pillars = List.filled_by(
-    size * size,
-    i => square(7.4 + 8.0 * F64(i % size), 7.4 + 8.0 * F64(i / size), 0.6, angle),
-  )
+  (site, width, rise) = (Site.turned(angle), car_park_width(size), point(0.0, 0.0, 3.0))
+  rings = car_park(site, size)
   var space = Space()
-  park = space.add_floor_plan(square(0.0, 0.0, width, angle), pillars, rise)
+  park = space.add_floor_plan(rings[0], rings[1..], rise)
   for i in 0..stores {
     (x, y) = (width + 0.3, 2.0 * F64(i))
-    store = space.add_prism(square(x, y, 2.0, angle), rise)
-    corners = [(0.5, 0.0), (1.5, 0.0), (1.5, 2.0), (0.5, 2.0)].map(
-      ((along, z)) => turned(x, y + along, z, angle)
-    )
-    _ = space.add_doorway(store, park, corners, 0.5)
+    store = space.add_prism(site.place_all(rectangle(x, y, x + 2.0, y + 2.0)), rise)
+    _ = space.add_doorway(store, park, site.place_all(x_door(x, y + 0.5, y + 1.5)), 0.5)
   }
 
   Console.print("{name}: built in {Clock.monotonic() - started}")
 
   var viewer =
-    space.viewer_at(turned(2.3, 1.1, 1.6, angle)) else panic("the eye is in the car park")
-  view = View(turned(1.0, 0.9, 0.0, angle), rise, 1.2, 1.5)
+    space.viewer_at(site.place(point(2.3, 1.1, 1.6))) else panic("the eye is in the car park")
+  view = View(site.turn(point(1.0, 0.9, 0.0)), rise, 1.2, 1.5)
   var sight = space.look(viewer, view)
   looking = Clock.monotonic()
   for _ in 0..20 { sight = space.look(viewer, view) }
@@ -103,14 +89,14 @@ fn measure_car_park(name: Str, size: Int, angle: F64, stores: Int) {
   testing = Clock.monotonic()
   var rng = random.new(2), shown = 0
   for _ in 0..1000 {
-    center = turned(width * rng.float(), width * rng.float(), 1.0, angle)
+    center = site.place(point(width * rng.float(), width * rng.float(), 1.0))
     if sight.might_show(center - 0.3, center + 0.3) { shown += 1 }
   }
 
   Console.print("  might_show: {shown} of 1000 boxes in {Clock.monotonic() - testing}")
 
   moving = Clock.monotonic()
-  _ = space.move(edit viewer, turned(2.0 * width, 1.1, 1.6, angle))
+  _ = space.move(edit viewer, site.place(point(2.0 * width, 1.1, 1.6)))
   Console.print("  move: to room {Int(viewer.room)} in {Clock.monotonic() - moving}")
 }
 

@@ -1,5 +1,6 @@
 import doorways { Space, point }
-import ./scenes { add_cell, corridor, toward, x_door, y_door }
+import /samples/shapes { x_door, y_door }
+import ./scenes { add_cell, corridor, toward }
 
 test "a position is in the room that it's deepest inside" {
   scene = corridor([(1.0, 3.0)])

@@ -1,8 +1,9 @@
 // Moves that keep a distance free ahead of them.
 
 import doorways { Move, Point, Problem, Space, point }
+import /samples/shapes { rectangle, x_door }
 import /samples/site { Site }
-import ./scenes { Scene, corridor, rectangle, x_door }
+import ./scenes { Scene, corridor }
 
 const hall = 0
 const study = 1

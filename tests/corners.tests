@@ -3,8 +3,9 @@
 import doorways { Point, RoomId, Space, Tolerance, View, point }
 import math { tau }
 import random { Rng }
+import /samples/shapes { flat, rectangle, x_door }
 import /samples/site { Site }
-import ./scenes { Scene, add_cell, flat, numbers, rectangle, toward, x_door }
+import ./scenes { Scene, add_cell, numbers, toward }
 
 const rise = point(0.0, 0.0, 3.0)
 

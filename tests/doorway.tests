@@ -1,6 +1,7 @@
 import doorways { Space, View, point }
 import math { pi }
-import ./scenes { Scene, add_cell, corridor, facing, numbers, open_grid, x_door, y_door }
+import /samples/shapes { x_door, y_door }
+import ./scenes { Scene, add_cell, corridor, facing, numbers, open_grid }
 
 // Four rooms in a row. The door between rooms 1 and 2 is where x is 8.
 fn row() -> Scene { corridor([(1.0, 3.0), (1.0, 3.0), (1.0, 3.0)]) }

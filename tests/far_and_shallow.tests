@@ -4,9 +4,10 @@
 import doorways { Point, RoomId, Space, View, point }
 import math { pi }
 import random { Rng }
+import /samples/shapes { x_door, y_door }
 import /samples/site { Site }
 import ./model { any_direction }
-import ./scenes { corridor, facing, numbers, x_door, y_door }
+import ./scenes { corridor, facing, numbers }
 
 test "a door is seen, and walked through, from as far away as the space allows" {
   far = each(1e1, 1e3, 1e5, 1e7, 9.9e7)

@@ -1,7 +1,8 @@
 // Rooms with inner corners and holes.
 
 import doorways { Point, Space, View, point }
-import ./scenes { Scene, area_into, flat, numbers, rectangle, toward, x_door, y_door }
+import /samples/shapes { flat, rectangle, x_door, y_door }
+import ./scenes { Scene, area_into, numbers, toward }
 
 const rise = point(0.0, 0.0, 3.0)
 

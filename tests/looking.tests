@@ -1,7 +1,8 @@
 import doorways { Space, point }
 import random
+import /samples/shapes { x_door }
 import ./model { hit }
-import ./scenes { corridor, facing, has_corners, numbers, open_grid, toward, x_door }
+import ./scenes { corridor, facing, has_corners, numbers, open_grid, toward }
 
 const eye = point(0.0, 2.0, 1.0)
 

@@ -1,5 +1,6 @@
 import doorways { Move, Space, point }
-import ./scenes { Scene, add_cell, corridor, open_grid, x_door }
+import /samples/shapes { x_door }
+import ./scenes { Scene, add_cell, corridor, open_grid }
 
 const start = point(2.0, 2.0, 1.0)
 

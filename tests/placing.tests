@@ -2,9 +2,10 @@
 
 import doorways { Point, Space, View, point }
 import random { Rng }
+import /samples/shapes { x_door, y_door }
 import ./houses { Style, any_cells }
 import ./model { Cells, Door, any_point_within, hit, middle, normal_of }
-import ./scenes { Scene, numbers, x_door, y_door }
+import ./scenes { Scene, numbers }
 
 // A lounge, with a landing and a bedroom above it. The threshold of the door between those two is
 // on the lounge's ceiling.

@@ -2,9 +2,10 @@
 
 import doorways { Point, RoomId, Space, View, point }
 import random { Rng }
+import /samples/shapes { x_door, y_door }
 import ./houses { Style, any_pair, inner_radius }
 import ./model { any_direction, any_point_within, middle, normal_of }
-import ./scenes { Scene, add_cell, facing, x_door, y_door }
+import ./scenes { Scene, add_cell, facing }
 
 const tolerance = 0.05
 

@@ -2,8 +2,9 @@
 
 import doorways { Point, Space, View, point }
 import math { pi }
+import /samples/shapes { x_door }
 import ./houses { circle }
-import ./scenes { Scene, add_cell, facing, has_corners, x_door }
+import ./scenes { Scene, add_cell, facing, has_corners }
 
 const eye = point(0.0, 2.0, 1.5)
 const east = point(1.0, 0.0, 0.0)

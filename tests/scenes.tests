@@ -3,15 +3,7 @@
 import doorways {
   Move, Opening, Point, PortalId, RoomId, Sight, Space, Tolerance, View, Viewer, point,
 }
-
-// An opening in a wall that x is constant along.
-pub fn x_door(x: F64, from_y: F64, to_y: F64, low: F64 = 0.0, high: F64 = 2.0) -> List<Point> {
-  [point(x, from_y, low), point(x, to_y, low), point(x, to_y, high), point(x, from_y, high)]
-}
-
-pub fn y_door(y: F64, from_x: F64, to_x: F64, low: F64 = 0.0, high: F64 = 2.0) -> List<Point> {
-  x_door(y, from_x, to_x, low, high).map(corner => point(corner.y, corner.x, corner.z))
-}
+import /samples/shapes { x_door, y_door }
 
 // Adds a room that's 4 by 4 and 3 high, in a column and a row of a grid.
 pub fn add_cell(edit space: Space, column: Int, row: Int) -> RoomId {
@@ -72,14 +64,6 @@ pub fn numbers(sight: Sight) -> List<Int> { sight.rooms().map(room => Int(room))
 pub fn has_corners(opening: Opening, expected: [Point]) -> Bool {
   :clipped(found) = opening.outline else return false
   found.size == expected.size and expected.all(a => found.any(b => (a - b).length() < 1e-12))
-}
-
-pub fn flat(points: [(F64, F64)], z: F64 = 0.0) -> List<Point> {
-  points.map(((x, y)) => point(x, y, z))
-}
-
-pub fn rectangle(x: F64, y: F64, to_x: F64, to_y: F64, z: F64 = 0.0) -> List<Point> {
-  flat([(x, y), (to_x, y), (to_x, to_y), (x, to_y)], z)
 }
 
 // Looks level, toward this x and y, with a wide picture.

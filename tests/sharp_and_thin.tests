@@ -3,10 +3,12 @@
 import doorways { Point, Space, View, point }
 import math { tau }
 import random { Rng }
+import /samples/car_park { car_park }
+import /samples/shapes { rectangle, x_door }
 import /samples/site { Site }
 import ./houses { circle, prism }
 import ./model { Cells, any_direction, any_point_within, hit }
-import ./scenes { add_cell, facing, rectangle, toward, x_door }
+import ./scenes { add_cell, facing, toward }
 
 const rise = point(0.0, 0.0, 3.0)
 
@@ -77,15 +79,10 @@ test "sharp corners hide and stop just the lines that meet them" (seed: u64) {
 }
 
 test "a car park's 400 pillars hide and stop just the lines that meet them" {
-  var rng = random.new(1), rings: List<List<Point>> = [rectangle(0.0, 0.0, 167.4, 167.4)]
-  for i in 0..400 {
-    (x, y) = (7.4 + 8.0 * F64(i % 20), 7.4 + 8.0 * F64(i / 20))
-    rings.push(rectangle(x, y, x + 0.6, y + 0.6))
-  }
-
+  var rng = random.new(1)
   site = Site.turned(each(0.0, 0.5))
   from = site.place(each(point(2.3, 1.1, 1.6), point(3.7, 3.7, 1.6)))
-  expect_like_lines(edit rng, rings.map(ring => site.place_all(ring)), from, 170.0, 1000)
+  expect_like_lines(edit rng, car_park(site, 20), from, 170.0, 1000)
 }
 
 test "a wall that's barely thicker than the tolerance is seen and walked through, in small steps" {

@@ -1,7 +1,8 @@
 // Doorways through thick walls.
 
 import doorways { Point, PortalId, Space, point }
-import ./scenes { Scene, area_into, flat, numbers, rectangle, toward, x_door, y_door }
+import /samples/shapes { flat, rectangle, x_door, y_door }
+import ./scenes { Scene, area_into, numbers, toward }
 
 const rise = point(0.0, 0.0, 3.0)
 const corridor_floor = rectangle(0.0, 0.0, 20.0, 2.0)

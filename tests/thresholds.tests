@@ -1,7 +1,8 @@
 // Moves that are stopped in a doorway, by a floor, a ceiling or a wall that's flush with it.
 
 import doorways { Space, Tolerance, point }
-import ./scenes { Scene, add_cell, corridor, open_grid, x_door }
+import /samples/shapes { x_door }
+import ./scenes { Scene, add_cell, corridor, open_grid }
 
 const start = point(3.0, 2.0, 1.0)
 

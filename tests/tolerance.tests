@@ -2,10 +2,11 @@
 
 import doorways { Move, Space, Tolerance, View, point }
 import random
+import /samples/shapes { x_door }
 import ./blocks { any_block }
 import ./comparing { Building }
 import ./houses { Style, any_cells }
-import ./scenes { Scene, add_cell, corridor, facing, numbers, x_door }
+import ./scenes { Scene, add_cell, corridor, facing, numbers }
 import ./walks { walk }
 
 const tolerances: List<Tolerance> = [1e-10, 1e-7, 1e-4, 0.05]

@@ -3,10 +3,10 @@
 import doorways { Point, RoomId, Sight, Space, Tolerance, View, Viewer, point }
 import math { pi }
 import random { Rng }
+import /samples/shapes { rectangle, x_door, y_door }
 import /samples/site { Site }
 import ./houses { circle, prism }
 import ./model { any_direction }
-import ./scenes { rectangle, x_door, y_door }
 
 // Where a building stands, and how far each corner may slip from where that puts it.
 data Builder { site: Site, slack: F64 }
