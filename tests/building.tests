@@ -1,15 +1,8 @@
+// Adding portals, and opening and shutting them.
+
 import doorways { Space, point }
 import /samples/shapes { x_door, y_door }
 import ./scenes { add_cell, corridor, toward }
-
-test "a position is in the room that it's deepest inside" {
-  scene = corridor([(1.0, 3.0)])
-  expect scene.space.room_at(point(3.99999, 2.0, 1.0)) == scene.rooms[0]
-  expect scene.space.room_at(point(4.0, 2.0, 1.0)) == scene.rooms[0]
-  expect scene.space.room_at(point(4.00001, 2.0, 1.0)) == scene.rooms[1]
-  expect scene.space.room_at(point(each(-0.001, 8.001, F64.nan()), 2.0, 1.0)) is none
-  expect Space().room_at(point(0.0, 0.0, 0.0)) is none
-}
 
 test "a portal starts open, and can be shut and opened again" {
   var scene = corridor([(1.0, 3.0), (1.0, 3.0)])

@@ -1,8 +1,11 @@
 // Moves that keep a distance free ahead of them.
 
 import doorways { Move, Point, Problem, Space, point }
+import random
 import /samples/shapes { rectangle, x_door }
 import /samples/site { Site }
+import ./comparing { any_building, any_spot_near }
+import ./model { any_direction, any_point_within, middle }
 import ./scenes { Scene, corridor }
 
 const hall = 0
@@ -201,4 +204,52 @@ test "a viewer who slides along a wall, and is held up in an open doorway, stays
 
   expect viewer.room == rooms[0]
   expect (viewer.position - site.place(at(4.00005, 3.5))).length() < 1e-9
+}
+
+test "a move ends the clearance before its line does, or as far back as there's room" (seed: u64) {
+  var rng = random.new(seed)
+  building = any_building(edit rng)
+  for _ in 0..40 {
+    cell = rng.below(building.owners.size)
+    corners = building.cells.corners_of(cell)
+    from = middle(corners).mix(any_point_within(edit rng, corners), 0.98)
+    line = any_direction(edit rng)
+    (length, clearance) = (0.1 + 6.0 * rng.float().powi(2), 6.0 * rng.float().powi(2))
+    ahead = building.reach(cell, from, line, length + clearance) else continue
+    gain = ahead.distance - clearance
+    way = if gain < 0.0 { -line } else { line }
+    end = building.reach(cell, from, way, gain.abs()) else continue
+    if gain.abs() < 1e-4 { continue }
+
+    var viewer = building.placed(cell, from), plain = copy viewer
+    moved = building.space.move(edit viewer, from + line * length, clearance)
+    expect moved == building.space.move(edit plain, from + line * (length + clearance))
+    expect (moved is :arrived) == (ahead.distance == length + clearance)
+    expect viewer.room == building.owners[end.cell]
+    expect (viewer.position - from - way * end.distance).length() < 1e-6
+  }
+}
+
+// The model can't judge these, since the tolerance decides what stops them.
+test "a move that hugs a wall keeps to its line and its room, and never passes its target" (
+  seed: u64,
+) {
+  var rng = random.new(seed)
+  building = any_building(edit rng)
+  for _ in 0..40 {
+    faces = building.cells.rooms[rng.below(building.owners.size)].faces
+    face = faces[rng.below(faces.size)]
+    from = any_spot_near(edit rng, face)
+    to = from.mix(any_spot_near(edit rng, face), 3.0 * rng.float())
+    var viewer = building.space.viewer_at(from) else continue
+    line = (to - from).normalize() else continue
+    clearance = 2.0 * rng.float()
+
+    moved = building.space.move(edit viewer, to, clearance)
+    gain = line.dot(viewer.position - from)
+    expect building.space.viewer_in(viewer.room, viewer.position) is not none
+    expect (viewer.position - from - line * gain).length() < 1e-6
+    expect -clearance - 1e-6 < gain < (to - from).length() + 1e-6
+    expect moved is not :arrived or viewer.position == to
+  }
 }

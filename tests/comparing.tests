@@ -135,3 +135,11 @@ pub fn Building.expect_move(self, start: Viewer, cell: Int, line: Point, length:
     }
   }
 }
+
+// A point that's on a face, or one of its edges or corners, or a few tolerances from there.
+pub fn any_spot_near(edit rng: Rng, face: [Point]) -> Point {
+  at = rng.below(face.size)
+  on_edge = face[at].mix(face[(at + 1) % face.size], rng.float())
+  spots = [face[at], on_edge, any_point_within(edit rng, face)]
+  spots[rng.below(3)] + any_direction(edit rng) * (2e-4 * F64(rng.below(3)) * rng.float())
+}

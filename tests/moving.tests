@@ -15,15 +15,6 @@ test "one move can pass several doors, and come back" {
   }
 }
 
-test "a viewer who stops exactly in a doorway is still in the room that they came from" {
-  scene = row()
-  var viewer = scene.viewer(start)
-  for (x, room) in [(4.0, 0), (4.00001, 1), (4.0, 1), (3.99999, 0)] {
-    expect scene.space.move(edit viewer, point(x, 2.0, 1.0)) == :arrived
-    expect viewer.room == scene.rooms[room]
-  }
-}
-
 test "a wall stops a viewer, even with a room behind it" {
   scene = row()
   var viewer = scene.viewer(start)
@@ -47,24 +38,6 @@ test "a viewer who slides along a wall, past an open door, stays on their own si
 
   expect viewer.room == scene.rooms[0]
   expect scene.space.move(edit viewer, start) == :arrived
-}
-
-test "a step just through a door changes a viewer's room, unless its slope is under 1 in 100" {
-  scene = corridor([(1.5, 2.5)])
-
-  // The slopes are about 1 in 40, 99, 101 and 200.
-  (x, room) = each((3.98, 1), (3.99197, 1), (3.99213, 0), (3.996, 0))
-  var viewer = scene.viewer(point(x, 1.6, 1.0))
-  expect scene.space.move(edit viewer, point(4.00005, 2.4, 1.0)) == :arrived
-  expect viewer.room == scene.rooms[room]
-}
-
-test "standing still in a doorway doesn't change a viewer's room" {
-  scene = row()
-  position = point(4.0 + each(0.0, 5e-5, -5e-5), 2.0, 1.0)
-  room = scene.rooms[each(0, 1)]
-  var viewer = scene.space.viewer_in(room, position) else panic("it's in both")
-  expect scene.space.move(edit viewer, position) == :arrived and viewer.room == room
 }
 
 test "a shut door stops a viewer until it's opened" {

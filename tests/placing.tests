@@ -5,7 +5,16 @@ import random { Rng }
 import /samples/shapes { x_door, y_door }
 import ./houses { Style, any_cells }
 import ./model { Cells, Door, any_point_within, hit, middle, normal_of }
-import ./scenes { Scene, numbers }
+import ./scenes { Scene, corridor, numbers }
+
+test "a position is in the room that it's deepest inside" {
+  scene = corridor([(1.0, 3.0)])
+  expect scene.space.room_at(point(3.99999, 2.0, 1.0)) == scene.rooms[0]
+  expect scene.space.room_at(point(4.0, 2.0, 1.0)) == scene.rooms[0]
+  expect scene.space.room_at(point(4.00001, 2.0, 1.0)) == scene.rooms[1]
+  expect scene.space.room_at(point(each(-0.001, 8.001, F64.nan()), 2.0, 1.0)) is none
+  expect Space().room_at(point(0.0, 0.0, 0.0)) is none
+}
 
 // A lounge, with a landing and a bedroom above it. The threshold of the door between those two is
 // on the lounge's ceiling.

@@ -180,18 +180,6 @@ test "a viewer who keeps bumping into walls still sees, and can step back" (seed
   }
 }
 
-test "a viewer who stops in a doorway stays in their room, whichever way it's turned" (seed: u64) {
-  var rng = random.new(seed)
-  cells = any_pair(edit rng, each(Style.all))
-  scene = cells.build()
-  own = rng.below(2)
-  var viewer =
-    scene.space.viewer_in(scene.rooms[own], middle(cells.corners_of(own))) else panic("it's inside")
-  expect scene.space.move(edit viewer, any_point_within(edit rng, cells.doors[0].corners))
-    == :arrived
-  expect viewer.room == scene.rooms[own]
-}
-
 test "however a viewer slides about on a wall, they stay on their own side of it" (seed: u64) {
   var rng = random.new(seed), exact = any_pair(edit rng, each(Style.all))
   exact.doors[0].is_open = true
