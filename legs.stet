@@ -2,7 +2,7 @@
 
 import ./geometry/basics { Plane, Point, Tolerance }
 import ./geometry/body { pierced_walls }
-import ./geometry/passage { Exit, exit_from }
+import ./geometry/passage { DeadEnd, dead_end_in }
 import ./geometry/segment { Segment }
 import ./geometry/shape { Part }
 import ./layout { Layout, PortalId, RoomId }
@@ -13,10 +13,10 @@ pub data Leg {
   part: Part,
 
   // How much of the segment comes before it.
-  entry: F64,
+  start: F64,
 
   // Where the walls of a floor plan end it. A convex room's can't come between two of its points.
-  exit: Exit?,
+  dead_end: DeadEnd?,
 
   // How the segment came into the room, unless it started there.
   entrance: Entrance?,
@@ -30,15 +30,15 @@ fn Leg.new(
   segment: Segment,
   room: RoomId,
   part: Part,
-  entry: F64,
+  start: F64,
   entrance: Entrance?,
 ) -> Leg {
-  exit = match layout.body_of(room, part) {
+  dead_end = match layout.body_of(room, part) {
     :convex(_) => none
-    :plan(shape) => exit_from(shape, segment, entry, layout.tolerance)
+    :plan(shape) => dead_end_in(shape, segment, start, layout.tolerance)
   }
 
-  Leg { room, part, entry, exit, entrance }
+  Leg { room, part, start, dead_end, entrance }
 }
 
 // What tells two legs apart. A segment can come back to a floor plan, so there the way in counts.
@@ -54,26 +54,26 @@ fn Visit.new(layout: Layout, room: RoomId, part: Part, by: Gate) -> Visit {
 pub fn legs_along(
   layout: Layout,
   shut: Set<PortalId>,
-  start: RoomId,
-  start_part: Part,
+  first_room: RoomId,
+  first_part: Part,
   segment: Segment,
 ) -> List<Leg> {
-  claim result.size > 0 and result[0].room == start and result[0].part == start_part
-  claim if layout.body_of(start, start_part) is :convex(_) { result[0].exit is none }
+  claim result.size > 0 and result[0].room == first_room and result[0].part == first_part
+  claim if layout.body_of(first_room, first_part) is :convex(_) { result[0].dead_end is none }
   claim every group: Set<RoomId> {
-    if layout.is_sealed(shut, group) and group.has(start) {
+    if layout.is_sealed(shut, group) and group.has(first_room) {
       every leg in result { group.has(leg.room) }
     }
   }
 
-  var legs: List<Leg> = [Leg(layout, segment, start, start_part, 0.0, none)]
-  first = Visit { room: start, part: start_part, by: none }
+  var legs: List<Leg> = [Leg(layout, segment, first_room, first_part, 0.0, none)]
+  first = Visit { room: first_room, part: first_part, by: none }
   var visits = Set<Visit>()  // The first is left out, since most moves have no other.
 
   // A portal adds at most a visit to each room, one to its recess and one from that to the body.
   for at in 0..layout.rooms.size + 4 * layout.portals.size {
     invariant every group: Set<RoomId> {
-      if layout.is_sealed(shut, group) and group.has(start) {
+      if layout.is_sealed(shut, group) and group.has(first_room) {
         every each_leg in legs { group.has(each_leg.room) }
       }
     }
@@ -82,22 +82,22 @@ pub fn legs_along(
 
     leg = copy legs[at]
     for id in layout.rooms[leg.room].portals {
-      if leg.may_use(layout, shut, id) and leg.exit_by(layout, segment, id) is some(exit) {
+      if leg.may_use(layout, shut, id) and leg.passes_portal(layout, segment, id) is some(start) {
         room = layout.portals[id].room_beyond(leg.room)
         part = layout.portals[id].part_in(room)
         visit = Visit(layout, room, part, :portal(id))
         if visit != first and visits.put(visit) {
-          legs.push(Leg(layout, segment, room, part, exit, Entrance { portal: id, leg: at }))
+          legs.push(Leg(layout, segment, room, part, start, Entrance { portal: id, leg: at }))
         }
       }
     }
 
     for number in 0..layout.rooms[leg.room].shape.recesses.size {
-      if leg.meets_mouth(layout, segment, number) is some(exit) {
+      if leg.meets_mouth(layout, segment, number) is some(start) {
         part = if leg.part is :body { Part.recess(number) } else { Part.body }
         visit = Visit(layout, leg.room, part, :mouth(number))
         if visit != first and visits.put(visit) {
-          legs.push(Leg(layout, segment, leg.room, part, exit, leg.entrance))
+          legs.push(Leg(layout, segment, leg.room, part, start, leg.entrance))
         }
       }
     }
@@ -116,17 +116,17 @@ fn Leg.meets_mouth(self, layout: Layout, segment: Segment, recess: Size) -> F64?
   if @part != :body and @part != :recess(recess) { return none }
 
   threshold = layout.rooms[@room].shape.recesses[recess].threshold
-  span = try segment.span_within(threshold, layout.tolerance, @entry)
-  if @exit is some(exit) and exit.fraction < span.start { none } else { span.start }
+  span = try segment.span_within(threshold, layout.tolerance, @start)
+  if @dead_end is some(dead_end) and dead_end.fraction < span.start { none } else { span.start }
 }
 
 // How much of the segment comes before it leaves a room by a portal, if it does. Rough rooms don't
-// quite line up, so it may already be past the portal at `entry`, where it comes into the room.
-fn Leg.exit_by(self, layout: Layout, segment: Segment, portal: PortalId) -> F64? {
+// quite line up, so it may already be past the portal where the leg starts.
+fn Leg.passes_portal(self, layout: Layout, segment: Segment, portal: PortalId) -> F64? {
   crossing = segment.fraction_before(layout.portals[portal].plane_facing(@room))
-  exit = max(@entry, crossing else 0.0)
-  spot = segment.at(exit)
-  if not layout.is_in_doorway(portal, spot) or @ends_before(layout, segment, portal, exit) {
+  fraction = max(@start, crossing else 0.0)
+  spot = segment.at(fraction)
+  if not layout.is_in_doorway(portal, spot) or @ends_before(layout, segment, portal, fraction) {
     return none
   }
 
@@ -136,17 +136,17 @@ fn Leg.exit_by(self, layout: Layout, segment: Segment, portal: PortalId) -> F64?
       or (is_crossing and is_past(segment, wall, segment.to, layout.tolerance))
   })
 
-  if is_through { exit } else { none }
+  if is_through { fraction } else { none }
 }
 
 // Whether another wall ends the leg before it meets a portal. The portal's own doesn't count, since
 // the portal may be farther behind that than the room holds.
 fn Leg.ends_before(self, layout: Layout, segment: Segment, id: PortalId, fraction: F64) -> Bool {
-  exit = @exit else return false
-  :plan(shape) = layout.body_of(@room, @part) else panic("only a floor plan has an exit")
-  if fraction <= exit.fraction { return false }
+  dead_end = @dead_end else return false
+  :plan(shape) = layout.body_of(@room, @part) else panic("only a floor plan has a dead end")
+  if fraction <= dead_end.fraction { return false }
 
-  (portal, end) = (layout.portals[id], segment.at(exit.fraction))
+  (portal, end) = (layout.portals[id], segment.at(dead_end.fraction))
   inward = portal.plane_facing(@room).normal
   pierced_walls(shape, portal.outline.corners, inward, layout.tolerance)
     .all(wall => { shape.walls[wall].distance(end) > 2.0 * layout.tolerance })

@@ -20,7 +20,7 @@ pub fn leg_ending_at(
   var last = stopper, at = stopper
   for _ in legs {
     entrance = legs[at].entrance else break
-    if fraction >= legs[at].entry and not layout.is_in_doorway(entrance.portal, position) { break }
+    if fraction >= legs[at].start and not layout.is_in_doorway(entrance.portal, position) { break }
 
     at = entrance.leg
     is_through = layout.any_wall_around(entrance.portal, legs[at].room, wall => {
@@ -70,8 +70,8 @@ fn stops_in_plan(
   doors: [PortalId],
 ) -> List<F64> {
   within = fraction_within(segment, [shape.floor, shape.ceiling], shape.bounds, layout.tolerance)
-  exit = leg.exit else return [within]
-  stops = if within <= exit.fraction { exit.stops + [within] } else { copy exit.stops }
+  dead_end = leg.dead_end else return [within]
+  stops = if within <= dead_end.fraction { dead_end.stops + [within] } else { copy dead_end.stops }
   stops.filter(stop => {
     stop == stops.min() or doors.any(id => layout.is_in_doorway(id, segment.at(stop)))
   })

@@ -55,7 +55,7 @@ internal fn Viewer.move(edit self, layout: Layout, shut: Set<PortalId>, to: Poin
 
   segment = Segment { from: @position, to }
   legs = legs_along(layout, shut, @room, @part, segment)
-  arrivals = legs.filter(leg => leg.exit is none and layout.part_holds(leg.room, leg.part, to))
+  arrivals = legs.filter(leg => leg.dead_end is none and layout.part_holds(leg.room, leg.part, to))
   if arrivals.max_by(leg => layout.depth(leg.room, to)) is some(leg) {
     self = Viewer { room: leg.room, position: to, part: leg.part }
     return :arrived

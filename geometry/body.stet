@@ -3,7 +3,7 @@
 import ./basics { Bounds, Plane, Point, Tolerance }
 import ./extrusion { Extrusion }
 import ./floor { Floor }
-import ./passage { exit_from }
+import ./passage { dead_end_in }
 import ./polygon { Polygon }
 import ./polyhedron { Polyhedron }
 import ./segment { Segment, edges_of }
@@ -115,7 +115,7 @@ fn is_between_walls(room: Extrusion, polygon: Polygon, lift: Point, tolerance: T
 
   // With no wall inside it, it's either all in the room or all in a hole.
   not is_cut and room.plan_holds(polygon.middle()) and edges_of(polygon.corners).all(edge => {
-    room.plan_holds(edge.from) and exit_from(room, edge, 0.0, tolerance) is none
+    room.plan_holds(edge.from) and dead_end_in(room, edge, 0.0, tolerance) is none
   })
 }
 

@@ -6,7 +6,7 @@ import ./extrusion { Extrusion }
 import ./segment { Segment, Span }
 
 // Where the walls end a segment, as fractions of its length.
-pub data Exit {
+pub data DeadEnd {
   // Here it's as far behind a wall as the room holds.
   fraction: F64,
 
@@ -20,30 +20,35 @@ data Contact { wall: Size, span: Span }
 // A doorway's margin is up to three tolerances, and its portal may be two off the wall.
 const doorway_reach = 5.0
 
-// Returns where a segment first leaves the room after the fraction `entry`, if it does. Between two
+// Returns where a segment first leaves the room after the fraction `start`, if it does. Between two
 // skins it's well clear of every wall, so one point tells whether that stretch is in the room.
-pub fn exit_from(room: Extrusion, segment: Segment, entry: F64, tolerance: Tolerance) -> Exit? {
+pub fn dead_end_in(
+  room: Extrusion,
+  segment: Segment,
+  start: F64,
+  tolerance: Tolerance,
+) -> DeadEnd? {
   var contacts = List<Contact>()
   for i, wall in room.walls {
-    if segment.span_within(wall.skin, wall.margin, entry) is some(span) {
+    if segment.span_within(wall.skin, wall.margin, start) is some(span) {
       contacts.push(Contact { wall: i, span })
     }
   }
 
   contacts.sort_by(contact => contact.span.start)
-  var reached = entry
+  var reached = start
   for at, contact in contacts {
     is_coming_in =
-      at == 0 and room.walls[contact.wall].distance(segment.at(entry)) <= doorway_reach * tolerance
+      at == 0 and room.walls[contact.wall].distance(segment.at(start)) <= doorway_reach * tolerance
     if not is_coming_in and not is_clear(room, segment, reached, contact.span.start) {
-      return exit_at(room, segment, contacts[..at], reached, tolerance)
+      return dead_end_at(room, segment, contacts[..at], reached, tolerance)
     }
 
     reached = max(reached, contact.span.end)
   }
 
   if is_clear(room, segment, reached, 1.0) { return none }
-  exit_at(room, segment, contacts, reached, tolerance)
+  dead_end_at(room, segment, contacts, reached, tolerance)
 }
 
 fn is_clear(room: Extrusion, segment: Segment, from: F64, to: F64) -> Bool {
@@ -51,13 +56,13 @@ fn is_clear(room: Extrusion, segment: Segment, from: F64, to: F64) -> Bool {
 }
 
 // The segment may slide along a wall, so one that it stays within the margin of doesn't stop it.
-fn exit_at(
+fn dead_end_at(
   room: Extrusion,
   segment: Segment,
   contacts: [Contact],
   fraction: F64,
   tolerance: Tolerance,
-) -> Exit {
+) -> DeadEnd {
   short = fraction - tolerance / 2.0 / (segment.to - segment.from).length()
   last = contacts.filter(contact => contact.span.end >= short)
   var stops = last.filter_map(contact => {
@@ -71,5 +76,5 @@ fn exit_at(
     stops.push(max(short, last.map(contact => contact.span.start).min() else fraction))
   }
 
-  Exit { fraction, stops }
+  DeadEnd { fraction, stops }
 }

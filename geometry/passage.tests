@@ -2,10 +2,10 @@ import vectors { vec3 }
 import ./plans { flat, garage, hall, needle, pillar, raised, slit, tolerance }
 
 // Where a line is stopped, if it is.
-fn stop(room: Extrusion, from: (F64, F64), to: (F64, F64), entry: F64 = 0.0) -> (F64, F64)? {
+fn stop(room: Extrusion, from: (F64, F64), to: (F64, F64), start: F64 = 0.0) -> (F64, F64)? {
   segment = Segment { from: vec3(from.0, from.1, 1.0), to: vec3(to.0, to.1, 1.0) }
-  exit = try exit_from(room, segment, entry, tolerance)
-  spot = segment.at(exit.stops.min() else panic("there's at least one"))
+  dead_end = try dead_end_in(room, segment, start, tolerance)
+  spot = segment.at(dead_end.stops.min() else panic("there's at least one"))
   (spot.x, spot.y)
 }
 
@@ -43,6 +43,6 @@ test "a thin wall stops a line" {
 
 test "a line is followed from where it comes in, even if that's a little outside" {
   room = raised(garage, [pillar])
-  expect stop(room, (1.0, 5.0), (9.0, 5.0), entry: (5.0 - each(0.0, 3e-4)) / 8.0) is none
-  expect stop(room, (1.0, 5.0), (9.0, 5.0), entry: 0.5) == (5.0, 5.0)
+  expect stop(room, (1.0, 5.0), (9.0, 5.0), start: (5.0 - each(0.0, 3e-4)) / 8.0) is none
+  expect stop(room, (1.0, 5.0), (9.0, 5.0), start: 0.5) == (5.0, 5.0)
 }
