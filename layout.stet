@@ -2,7 +2,7 @@
 // out from it alone can depend on that.
 
 import ./geometry/basics { Bounds, Plane, Point, Tolerance }
-import ./geometry/body { Body, is_around, least_fit }
+import ./geometry/body { Body, is_around, least_fit, walls_around }
 import ./geometry/polygon { Polygon }
 import ./geometry/polyhedron { Polyhedron }
 import ./geometry/recess { Recess }
@@ -207,22 +207,22 @@ fn Layout.best_wall(self, room: RoomId, walls: [Plane], normal: Point) -> Size {
   @rooms[room].shape.body.walls().find(best) else panic("it's one of the room's walls")
 }
 
-// The walls of one of its rooms that a portal is in. There are several if a wall has several faces.
-pub fn Layout.walls_around(self, portal: PortalId, room: RoomId) -> List<Plane> {
-  inward = @portals[portal].plane_facing(room).normal
-  body = @body_of(room, @portals[portal].part_in(room))
-  body.walls_around(@portals[portal].outline.corners, inward, @tolerance)
-}
-
-// The same as `walls_around(…).any(test)`. A move asks at every portal, so this makes no list.
-pub fn Layout.any_wall_around(self, id: PortalId, room: RoomId, test: fn(Plane) -> Bool) -> Bool {
+// Tries the walls of one of its rooms that a portal is in. There are several if a wall has several
+// faces. A move asks at every portal, so in a convex room this makes no list.
+pub inline fn Layout.any_wall_around(
+  self,
+  id: PortalId,
+  room: RoomId,
+  test: fn(Plane) -> Bool,
+) -> Bool {
   portal = @portals[id]
-  :convex(shape) =
-    @body_of(room, portal.part_in(room)) else return @walls_around(id, room).any(test)
+  corners = portal.outline.corners
   inward = portal.plane_facing(room).normal
-  shape.walls.any(
-    wall => is_around(wall, portal.outline.corners, inward, @tolerance) and test(wall)
-  )
+  match @body_of(room, portal.part_in(room)) {
+    :convex(shape) =>
+      shape.walls.any(wall => is_around(wall, corners, inward, @tolerance) and test(wall))
+    :plan(shape) => walls_around(shape, corners, inward, @tolerance).any(test)
+  }
 }
 
 pub fn Layout.body_of(self, room: RoomId, part: Part) -> read Body {

@@ -106,6 +106,12 @@ pub fn legs_along(
   legs
 }
 
+// Of the legs that get to the segment's end, returns the one whose room it's deepest inside.
+pub fn arrival(layout: Layout, legs: [Leg], end: Point) -> Leg? {
+  arrivals = legs.filter(leg => leg.dead_end is none and layout.part_holds(leg.room, leg.part, end))
+  arrivals.max_by(leg => layout.depth(leg.room, end))
+}
+
 pub fn Leg.may_use(self, layout: Layout, shut: Set<PortalId>, portal: PortalId) -> Bool {
   not shut.has(portal) and layout.portals[portal].part_in(@room) == @part
 }
@@ -123,20 +129,38 @@ fn Leg.meets_mouth(self, layout: Layout, segment: Segment, recess: Size) -> F64?
 // How much of the segment comes before it leaves a room by a portal, if it does. Rough rooms don't
 // quite line up, so it may already be past the portal where the leg starts.
 fn Leg.passes_portal(self, layout: Layout, segment: Segment, portal: PortalId) -> F64? {
-  crossing = segment.fraction_before(layout.portals[portal].plane_facing(@room))
-  fraction = max(@start, crossing else 0.0)
+  fraction = max(@start, @crossing(layout, segment, portal) else 0.0)
   spot = segment.at(fraction)
   if not layout.is_in_doorway(portal, spot) or @ends_before(layout, segment, portal, fraction) {
     return none
   }
 
-  is_through = layout.any_wall_around(portal, @room, wall => {
-    is_crossing = crossing is not none or wall.depth(spot) <= 0.0
-    wall.depth(spot) < -layout.tolerance
-      or (is_crossing and is_past(segment, wall, segment.to, layout.tolerance))
-  })
+  if @is_through(layout, segment, portal, spot, segment.to) { fraction } else { none }
+}
 
-  if is_through { fraction } else { none }
+// Whether the segment gets through the wall that a portal is in, if it's at the portal at `spot`,
+// and goes no farther than `end`.
+pub inline fn Leg.is_through(
+  self,
+  layout: Layout,
+  segment: Segment,
+  portal: PortalId,
+  spot: Point,
+  end: Point,
+) -> Bool {
+  layout.any_wall_around(portal, @room, wall => {
+    depth = wall.depth(spot)
+    if depth < -layout.tolerance { return true }
+
+    // If it never crosses a crooked portal's plane, it may only meet the wall farther along.
+    is_past(segment, wall, end, layout.tolerance)
+      and (depth <= 0.0 or @crossing(layout, segment, portal) is not none)
+  })
+}
+
+// How much of the segment comes before it passes out through a portal's plane, if it does.
+fn Leg.crossing(self, layout: Layout, segment: Segment, portal: PortalId) -> F64? {
+  segment.fraction_before(layout.portals[portal].plane_facing(@room))
 }
 
 // Whether another wall ends the leg before it meets a portal. The portal's own doesn't count, since
@@ -154,7 +178,7 @@ fn Leg.ends_before(self, layout: Layout, segment: Segment, id: PortalId, fractio
 
 // Whether a point of the segment is behind a wall by more than rounding would explain. A segment
 // that slides along the wall is allowed the whole tolerance, since its error grows with its length.
-pub fn is_past(segment: Segment, wall: Plane, point: Point, tolerance: Tolerance) -> Bool {
+fn is_past(segment: Segment, wall: Plane, point: Point, tolerance: Tolerance) -> Bool {
   (start, end) = (wall.depth(segment.from), wall.depth(segment.to))
   is_sliding = start - end <= (segment.to - segment.from).length() / 100.0
   wall.depth(point) < if is_sliding { -tolerance } else { -tolerance / 20.0 }

@@ -4,8 +4,8 @@ import ./geometry/basics { Point }
 import ./geometry/segment { Segment }
 import ./geometry/shape { Part }
 import ./layout { Layout, PortalId, RoomId }
-import ./legs { legs_along }
-import ./stops { leg_ending_at, stops_of }
+import ./legs { arrival, legs_along }
+import ./stops { farthest_stop }
 
 // Use a viewer only with the space that it came from.
 pub type Viewer {
@@ -55,33 +55,16 @@ internal fn Viewer.move(edit self, layout: Layout, shut: Set<PortalId>, to: Poin
 
   segment = Segment { from: @position, to }
   legs = legs_along(layout, shut, @room, @part, segment)
-  arrivals = legs.filter(leg => leg.dead_end is none and layout.part_holds(leg.room, leg.part, to))
-  if arrivals.max_by(leg => layout.depth(leg.room, to)) is some(leg) {
+  if arrival(layout, legs, to) is some(leg) {
     self = Viewer { room: leg.room, position: to, part: leg.part }
     return :arrived
   }
 
-  // The move ends at the farthest wall that it reaches.
-  var farthest = 0.0
-  for at, leg in legs {
-    for fraction in stops_of(leg, layout, shut, segment) {
-      position = segment.at(fraction)
-      if fraction < farthest or not layout.part_holds(leg.room, leg.part, position) { continue }
-
-      last = leg_ending_at(layout, segment, legs, at, fraction)
-      (room, part) = (legs[last].room, legs[last].part)
-      if last == at or layout.part_holds(room, part, position) {
-        self = Viewer { room, position, part }
-        farthest = fraction
-      }
-    }
+  if farthest_stop(layout, shut, segment, legs) is some(stop) {
+    self = Viewer { room: stop.room, position: stop.position, part: stop.part }
   }
 
-  portals = layout.rooms[@room].portals
-  match portals.first_where(id => shut.has(id) and @is_up_against(layout, id, to)) {
-    some(id) => :stopped_by_portal(id)
-    none => :stopped_by_wall
-  }
+  @blame(layout, shut, to)
 }
 
 // Moves toward a position, and keeps `ahead` free, which is a step along the line of the move.
@@ -113,6 +96,15 @@ internal fn Viewer.move_keeping_clear(
   }
 
   if scouted is :arrived { moved } else { scouted }
+}
+
+// What keeps a viewer who's been stopped from their target.
+fn Viewer.blame(self, layout: Layout, shut: Set<PortalId>, to: Point) -> Move {
+  portals = layout.rooms[@room].portals
+  match portals.first_where(id => shut.has(id) and @is_up_against(layout, id, to)) {
+    some(id) => :stopped_by_portal(id)
+    none => :stopped_by_wall
+  }
 }
 
 // Whether the viewer touches a portal, and the target is behind the wall that it's in. Where their

@@ -123,24 +123,19 @@ fn is_between_walls(room: Extrusion, polygon: Polygon, lift: Point, tolerance: T
 // only stands beside the wall, and isn't in it.
 pub const least_fit = 0.5
 
-// The walls that a portal is in, given its normal that faces the room. There are several if a wall
-// has several faces.
-pub fn Body.walls_around(
-  self,
+// The walls of a floor plan that a portal is in, given its normal that faces the room. The floor
+// and the ceiling count as walls.
+pub fn walls_around(
+  room: Extrusion,
   corners: [Point],
   inward: Point,
   tolerance: Tolerance,
 ) -> List<Plane> {
-  match self {
-    :convex(shape) => shape.walls.filter(wall => is_around(wall, corners, inward, tolerance))
-    :plan(shape) => {
-      ends = [shape.floor, shape.ceiling].filter(end => is_around(end, corners, inward, tolerance))
-      ends + pierced_walls(shape, corners, inward, tolerance).map(i => shape.walls[i].plane)
-    }
-  }
+  ends = [room.floor, room.ceiling].filter(end => is_around(end, corners, inward, tolerance))
+  ends + pierced_walls(room, corners, inward, tolerance).map(i => room.walls[i].plane)
 }
 
-// The same, as the numbers of a floor plan's walls. A portal may be past a wall's end too.
+// The numbers of those that stand on the floor. A portal may be past a wall's end too.
 pub fn pierced_walls(
   room: Extrusion,
   corners: [Point],
