@@ -1,11 +1,11 @@
 // One step of looking: what's left of the view after it passes through a portal.
 
 import ./geometry/basics { Plane, Point }
-import ./geometry/clipping { Corner, clip, grazing, positions, side_through }
+import ./geometry/clipping { Corner, clip, grazing, positions }
 import ./geometry/polygon { Polygon }
 import ./geometry/shape { Part }
-import ./geometry/wedges { Flank }
 import ./layout { Layout, PortalId, RoomId, WallId }
+import ./side { Side, normals_of }
 import ./stretch { Stretch, stretches }
 import ./view { View }
 
@@ -16,31 +16,6 @@ pub data Camera { eye: Point, view: View }
 pub spec fn Camera.looks_out_of_doorway(self, layout: Layout, room: RoomId, id: PortalId) -> Bool {
   inward = layout.portals[id].plane_facing(room).normal
   layout.is_in_doorway(id, @eye) and any ray in @view.rays { inward.dot(ray) < -1e-12 }
-}
-
-// A plane through the eye. It's named, and not stored as numbers, so that rounding doesn't build up
-// from room to room, and two beams that are the same compare equal.
-// A large look is limited by memory, so each case is kept to two numbers.
-pub type Side =
-  // An edge of a portal, or of the mouth of its recess, by its number.
-  | frame(PortalId, Size)
-  | mouth(PortalId, Size)
-  // An edge of that mouth, as it's widened for an eye that's behind a side of the recess.
-  | widened_mouth(PortalId, Size)
-  // The corner of a floor plan that's on the lines' left, or their right.
-  | left(RoomId, Size)
-  | right(RoomId, Size)
-  // A wall of a floor plan, whose parallel through the eye the lines are in front of, or behind.
-  | before(RoomId, Size)
-  | behind(RoomId, Size)
-
-// A room is on the left of each of its walls.
-pub fn Side.of_flank(room: RoomId, flank: Flank) -> Side {
-  match flank.bearing {
-    :corner(wall) => if flank.is_left { :left(room, wall) } else { :right(room, wall) }
-    :along(wall) => if flank.is_left { :behind(room, wall) } else { :before(room, wall) }
-    :against(wall) => if flank.is_left { :before(room, wall) } else { :behind(room, wall) }
-  }
 }
 
 // The sight lines that reach a room by one route: those in the view that are inside all these
@@ -83,43 +58,8 @@ fn Beam.turns_back_at(self, layout: Layout, eye: Point, id: PortalId) -> Bool {
 
 spec fn Beam.is_from_eye(self) -> Bool { @entry is none and @grazed.is_empty() }
 
-// The sides' unit normals, which face inward.
 pub fn Beam.normals(self, layout: Layout, eye: Point) -> List<Point> {
-  var widened = Map<PortalId, Polygon>()
-  @sides.map(side => match side {
-    :frame(portal, edge) => {
-      outline = layout.portals[portal].outline
-      side_through(eye, outline.plane, outline.edges[edge])
-    }
-    :mouth(portal, edge) => {
-      outline = layout.recess_of(portal).mouth
-      side_through(eye, outline.plane, outline.edges[edge])
-    }
-    :widened_mouth(portal, edge) => {
-      outline = widened.get_or_insert_by(portal, () => {
-        layout.recess_of(portal).widened_mouth(eye, layout.tolerance) else panic("it was widened")
-      })
-
-      side_through(eye, outline.plane, outline.edges[edge])
-    }
-    :left(room, wall) | :right(room, wall) => flank_normal(
-      layout,
-      room,
-      Flank { bearing: :corner(wall), is_left: side is :left(_, _) },
-      eye,
-    )
-    :before(room, wall) | :behind(room, wall) => flank_normal(
-      layout,
-      room,
-      Flank { bearing: :along(wall), is_left: side is :behind(_, _) },
-      eye,
-    )
-  })
-}
-
-fn flank_normal(layout: Layout, room: RoomId, flank: Flank, eye: Point) -> Point {
-  :plan(shape) = layout.rooms[room].shape.body else panic("only a floor plan has flanks")
-  flank.normal(shape, eye)
+  normals_of(@sides, layout, eye)
 }
 
 // A convex polygon whose corners are relative to the eye. The view's own sides have no names.

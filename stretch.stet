@@ -1,6 +1,6 @@
 // How a beam gets across a room that isn't convex, since it has inner corners, holes or recesses.
 
-import ./beam { Beam, Camera, Outlined, Side }
+import ./beam { Beam, Camera, Outlined }
 import ./geometry/basics { Bounds, Plane, Point }
 import ./geometry/body { pierced_walls }
 import ./geometry/clipping { middle }
@@ -9,6 +9,7 @@ import ./geometry/polygon { Polygon }
 import ./geometry/shape { Part }
 import ./geometry/wedges { Wedge, unhidden, wedges }
 import ./layout { Layout, PortalId, RoomId }
+import ./side { Side }
 
 // The sight lines of a beam, while they're in one part of a room.
 pub data Stretch {
@@ -190,7 +191,7 @@ pub fn Stretch.parts_of(
   if @near is some(near) and near.depth(camera.eye + middle(whole)) < -margin { return [] }
 
   :plan(shape) = layout.body_of(@room, @part) else return [whole]
-  unhidden(shape, camera.eye, @wedges, whole, margin, flank => some(Side.of_flank(@room, flank)))
+  unhidden(shape, camera.eye, @wedges, whole, margin, flank => some(Side.flank(@room, flank)))
 }
 
 // A convex piece of what's seen of a room: all that's in the bounds, and in front of the planes.
@@ -208,10 +209,7 @@ fn Stretch.patches(self, layout: Layout, eye: Point) -> List<Patch> {
   match layout.body_of(@room, @part) {
     :convex(shape) => [Patch { bounds: shape.bounds, planes: shape.walls + planes }]
     :plan(shape) => @wedges.filter_map(wedge => {
-      flanks = [wedge.right, wedge.left].map(flank => Plane {
-        point: eye,
-        normal: flank.normal(shape, eye),
-      })
+      flanks = wedge.flanks().map(flank => Plane { point: eye, normal: flank.normal(shape, eye) })
 
       ends = [shape.walls[wedge.wall].plane, shape.floor, shape.ceiling]
       Patch { bounds: try wedge.bounds.overlap(shape.bounds), planes: flanks + ends + planes }

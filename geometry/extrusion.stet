@@ -23,6 +23,9 @@ pub type Extrusion {
   pub readonly bounds: Bounds,
 }
 
+// It's half as large as a Size, which matters where a look keeps millions of them.
+pub type WallNumber = index of Extrusion.walls
+
 pub data Wall {
   // It faces inward, and its point is the corner of the floor where the wall starts.
   plane: Plane,

@@ -3,35 +3,15 @@
 
 import math { pi, tau }
 import vectors { Vec2, vec2 }
-import ./basics { Bounds, Point, Tolerance, unit }
+import ./basics { Bounds, Point, Tolerance }
 import ./clipping { Corner, clip, middle }
 import ./extrusion { Extrusion }
+import ./flank { Bearing, Flank, flanks_between }
 
 // The sight lines that end on one wall, or on the floor or the ceiling before it.
-pub data Wedge { right: Flank, left: Flank, angle: F64, wall: Size, bounds: Bounds }
+pub data Wedge { right: Bearing, left: Bearing, angle: F64, wall: Size, bounds: Bounds }
 
-// A direction from the eye, in the plan: toward the corner where a wall starts, or parallel to a
-// wall, the way that it runs or the other way.
-pub type Bearing = corner(Size) | along(Size) | against(Size)
-
-fn Bearing.spot(self, room: Extrusion, eye: Point) -> Vec2<F64> {
-  room.axes.plot(match self {
-    :corner(wall) => room.walls[wall].plane.point - eye
-    :along(wall) => room.walls[wall].along
-    :against(wall) => -room.walls[wall].along
-  })
-}
-
-// A side of a wedge: the plane through the eye that runs along a bearing and the rise.
-pub data Flank { bearing: Bearing, is_left: Bool }
-
-// The unit normal, which faces into the wedge.
-pub fn Flank.normal(self, room: Extrusion, eye: Point) -> Point {
-  spot = @bearing.spot(room, eye)
-  scaled = spot / spot.max_abs_component()  // A tiny offset's length would round to 0.
-  leftward = unit(room.axes.y * scaled.x - room.axes.x * scaled.y)
-  if @is_left { -leftward } else { leftward }
-}
+pub fn Wedge.flanks(self) -> [Flank; 2] { flanks_between(@right, @left) }
 
 // Directions that are closer than this, in radians, can't be told apart.
 const blur = 1e-14
@@ -67,8 +47,8 @@ pub fn wedges(
     if ends[at] is some(wall) {
       (right, left) = (fan.corners[first], fan.corners[next])
       found.push(Wedge {
-        right: Flank { bearing: fan.bearing(right), is_left: false },
-        left: Flank { bearing: fan.bearing(left), is_left: true },
+        right: fan.bearing(right),
+        left: fan.bearing(left),
         angle,
         wall,
         bounds: fan.bounds(room, eye, wall, [right, left], tolerance),
@@ -330,9 +310,7 @@ pub fn unhidden<Name: Plain>(
       if wall.plane.depth(spot) < 0.0 and wall.distance(spot) > margin { continue }
     }
 
-    if edit runs.last() is some(run)
-        and run.left.bearing == wedge.right.bearing
-        and run.angle + wedge.angle < 3.0 {
+    if edit runs.last() is some(run) and run.left == wedge.right and run.angle + wedge.angle < 3.0 {
       run.left = wedge.left
       run.angle += wedge.angle
     } else if not part.is_empty() {
@@ -351,6 +329,6 @@ fn clip_to<Name: Plain>(
   name: fn(Flank) -> Name,
 ) -> List<Corner<Name>> {
   var part = copy corners
-  for flank in [wedge.right, wedge.left] { clip(edit part, flank.normal(room, eye), name(flank)) }
+  for flank in wedge.flanks() { clip(edit part, flank.normal(room, eye), name(flank)) }
   part
 }

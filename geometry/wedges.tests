@@ -7,7 +7,7 @@ fn is_lit(room: Extrusion, eye: Point, entry: [Point], x: F64, y: F64) -> Bool {
   wedges(room, eye, entry.map(corner => corner - eye), [], tolerance).any(wedge => {
     wedge.bounds.holds(spot)
       and room.walls[wedge.wall].plane.depth(spot) >= 0.0
-      and [wedge.right, wedge.left].all(flank => flank.normal(room, eye).dot(spot - eye) >= 0.0)
+      and wedge.flanks().all(flank => flank.normal(room, eye).dot(spot - eye) >= 0.0)
   })
 }
 
