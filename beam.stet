@@ -1,8 +1,8 @@
 // One step of looking: what's left of the view after it passes through a portal.
 
-import ./geometry/basics { Plane, Point }
+import ./aperture { Aperture }
+import ./geometry/basics { Point }
 import ./geometry/clipping { Corner, clip, grazing, positions }
-import ./geometry/polygon { Polygon }
 import ./geometry/shape { Part }
 import ./layout { Layout, PortalId, RoomId, WallId }
 import ./side { Side, normals_of }
@@ -140,9 +140,7 @@ fn cross(layout: Layout, camera: Camera, beam: Beam, normals: [Point], id: Porta
   if beam.turns_back_at(layout, camera.eye, id) { return none }
   if layout.is_in_doorway(id, camera.eye) { return cross_at_eye(layout, camera, beam, id) }
 
-  portal = layout.portals[id]
-  plane = portal.plane_facing(beam.room)
-  corners = camera.clipped(portal.outline, plane, beam.sides, normals, edge => :frame(id, edge))
+  corners = camera.clipped(Aperture.out_of(layout, beam.room, id), beam.sides, normals)
   if corners.is_empty() { return none }
 
   cross_through(layout, camera, beam, id, corners)
@@ -169,11 +167,10 @@ fn cross_in_parts(
     return [crossing]
   }
 
-  portal = layout.portals[id]
-  plane = portal.plane_facing(beam.room)
+  (aperture, part) = (Aperture.out_of(layout, beam.room, id), layout.portals[id].part_in(beam.room))
   parts = all.flat_map(stretch => {
-    if stretch.part != portal.part_in(beam.room) { return [] }
-    stretch.parts_of(layout, camera, portal.outline, plane, edge => :frame(id, edge))
+    if stretch.part != part { return [] }
+    stretch.parts_of(layout, camera, aperture)
   })
 
   parts.map(corners => cross_through(layout, camera, beam, id, corners))
@@ -225,25 +222,24 @@ fn cross_through(
   }
 }
 
-// Returns what's left of an opening inside the view and these sides, whose normals are given too.
-// `plane` is the opening's own, facing the room that's left by it, and `name` names its edges.
-pub fn Camera.clipped(
+// Returns what's left of an aperture inside the view and these sides, whose normals are given too.
+pub inline fn Camera.clipped(
   self,
-  outline: Polygon,
-  plane: Plane,
+  aperture: Aperture,
   sides: [Side],
   normals: [Point],
-  name: fn(Size) -> Side,
 ) -> Outlined {
+  outline = aperture.outline
+
   // A sight line can only leave by an opening that faces the eye, and isn't edge-on.
-  depth = plane.depth(@eye)
+  depth = aperture.front.depth(@eye)
   if depth <= 0.0 or depth <= grazing * outline.distance_outside(@eye) { return [] }
 
   // Rounding may have left a corner farther from the plane than the eye is. It's put back, or it
   // wouldn't be on the sides that are named for its edges, and clipping would keep the wrong ones.
   var corners = List.filled_by(outline.corners.size, i => {
     corner = outline.corners[i]
-    Corner { at: corner - @eye + plane.way_from(corner), side: some(name(i)) }
+    Corner { at: corner - @eye + aperture.front.way_from(corner), side: some(aperture.side(i)) }
   })
 
   for i, normal in normals { clip(edit corners, normal, some(sides[i])) }

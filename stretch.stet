@@ -1,15 +1,15 @@
 // How a beam gets across a room that isn't convex, since it has inner corners, holes or recesses.
 
+import ./aperture { Aperture }
 import ./beam { Beam, Camera, Outlined }
 import ./geometry/basics { Bounds, Plane, Point }
 import ./geometry/body { pierced_walls }
 import ./geometry/clipping { middle }
 import ./geometry/extrusion { Extrusion }
-import ./geometry/polygon { Polygon }
 import ./geometry/shape { Part }
 import ./geometry/wedges { Wedge, unhidden, wedges }
 import ./layout { Layout, PortalId, RoomId }
-import ./side { Side }
+import ./side { Side, normals_of }
 
 // The sight lines of a beam, while they're in one part of a room.
 pub data Stretch {
@@ -27,25 +27,11 @@ pub data Stretch {
 
 // A straight line may come out of a recess, cross the body and go into another recess, but no more.
 pub fn stretches(layout: Layout, camera: Camera, beam: Beam) -> List<Stretch> {
-  first = match beam.entry {
-    some(id) => {
-      portal = layout.portals[id]
-      Stretch.through(
-        layout,
-        camera,
-        beam,
-        portal.outline,
-        portal.plane_facing(beam.room),
-        edge => :frame(id, edge),
-      )
-    }
-    none => Stretch.from_eye(layout, camera.eye, beam)
-  }
-
-  var all: List<Stretch> = [first]
+  inlet = if beam.entry is some(id) { some(Aperture.into(layout, beam.room, id)) } else { none }
+  var all: List<Stretch> = [Stretch(layout, camera, beam.room, beam.part, beam.sides, inlet)]
   for id in layout.rooms[beam.room].portals {
     if beam.part is not :body and layout.portals[id].part_in(beam.room) == beam.part {
-      all += first.past_mouth(layout, camera, id)
+      all += all[0].past_mouth(layout, camera, id)
     }
   }
 
@@ -60,52 +46,44 @@ pub fn stretches(layout: Layout, camera: Camera, beam: Beam) -> List<Stretch> {
   all + ends
 }
 
-// `near` is the inlet's plane, facing the room, and `name` names its edges.
-fn Stretch.through(
+// The lines come in by the inlet, or start at the eye if there's none.
+fn Stretch.new(
   layout: Layout,
   camera: Camera,
-  beam: Beam,
-  inlet: Polygon,
-  near: Plane,
-  name: fn(Size) -> Side,
+  room: RoomId,
+  part: Part,
+  take sides: List<Side>,
+  inlet: Aperture?,
 ) -> Stretch {
-  normals = beam.normals(layout, camera.eye)
-  found = match layout.body_of(beam.room, beam.part) {
+  normals = normals_of(sides, layout, camera.eye)
+  found = match layout.body_of(room, part) {
     :convex(_) => List<Wedge>()
-    :plan(shape) => {
-      // Many thin beams may come in by one wide portal, and each needs only its own few wedges.
-      // Rounding may leave nothing of the very thinnest.
-      lit = camera.clipped(inlet, near.flipped(), beam.sides, normals, name)
-      entry = if lit.is_empty() {
-        inlet.corners.map(corner => corner - camera.eye)
-      } else {
-        lit.map(corner => corner.at)
+    :plan(shape) => match inlet {
+      some(aperture) => {
+        entry = lit_corners(camera, aperture, sides, normals)
+        pierced =
+          pierced_walls(shape, aperture.outline.corners, aperture.back().normal, layout.tolerance)
+        wedges(shape, camera.eye, entry, pierced, layout.tolerance)
       }
-
-      pierced = pierced_walls(shape, inlet.corners, near.normal, layout.tolerance)
-      wedges(shape, camera.eye, entry, pierced, layout.tolerance)
+      none => {
+        pierced = open_walls_at(layout, room, shape, camera.eye)
+        wedges(shape, camera.eye, [], pierced, layout.tolerance)
+      }
     }
   }
 
-  Stretch { room: beam.room, part: beam.part, sides: beam.sides, normals, near, wedges: found }
+  Stretch { room, part, sides, normals, near: inlet?.back(), wedges: found }
 }
 
-fn Stretch.from_eye(layout: Layout, eye: Point, beam: Beam) -> Stretch {
-  found = match layout.body_of(beam.room, beam.part) {
-    :convex(_) => List<Wedge>()
-    :plan(shape) =>
-      wedges(shape, eye, [], open_walls_at(layout, beam.room, shape, eye), layout.tolerance)
+// Where the lines come in, relative to the eye. Many thin beams may come in by one wide portal, and
+// each needs only its own few wedges. Rounding may leave nothing of the very thinnest.
+fn lit_corners(camera: Camera, inlet: Aperture, sides: [Side], normals: [Point]) -> List<Point> {
+  lit = camera.clipped(inlet, sides, normals)
+  if lit.is_empty() {
+    return inlet.outline.corners.map(corner => corner - camera.eye)
   }
 
-  normals = beam.normals(layout, eye)
-  Stretch {
-    room: beam.room,
-    part: beam.part,
-    sides: beam.sides,
-    normals,
-    near: none,
-    wedges: found,
-  }
+  lit.map(corner => corner.at)
 }
 
 // The walls of the doorways and the mouths that an eye is in. It may be behind them.
@@ -135,7 +113,7 @@ fn open_walls_at(layout: Layout, room: RoomId, shape: Extrusion, eye: Point) -> 
 // What goes on through the mouth of a portal's recess, either into the recess or out of it.
 fn Stretch.past_mouth(self, layout: Layout, camera: Camera, id: PortalId) -> List<Stretch> {
   recess = layout.recess_of(id)
-  (part, plane) = if @part is :body {
+  (part, front) = if @part is :body {
     (layout.portals[id].back_part, recess.landing)
   } else {
     (Part.body, recess.landing.flipped())
@@ -143,51 +121,45 @@ fn Stretch.past_mouth(self, layout: Layout, camera: Camera, id: PortalId) -> Lis
 
   // Like a doorway, a mouth that the eye is in narrows nothing.
   if @near is none and recess.has_in_mouth(camera.eye, layout.tolerance) {
-    return [Stretch.from_eye(layout, camera.eye, Beam { room: @room, part, sides: @sides })]
+    return [Stretch(layout, camera, @room, part, @sides, none)]
   }
 
   if @near is none
       and part is :body
-      and recess.widened_mouth(camera.eye, layout.tolerance) is some(mouth) {
-    facing = mouth.plane.turned_toward(plane.normal)
-    return @past(layout, camera, mouth, facing, part, edge => :widened_mouth(id, edge))
+      and recess.widened_mouth(camera.eye, layout.tolerance) is some(outline) {
+    facing = outline.plane.turned_toward(front.normal)
+    widened = Aperture { portal: id, kind: :widened_mouth, outline, front: facing }
+    return @past(layout, camera, widened, part)
   }
 
-  @past(layout, camera, recess.mouth, plane, part, edge => :mouth(id, edge))
+  @past(layout, camera, Aperture { portal: id, kind: :mouth, outline: recess.mouth, front }, part)
 }
 
-// What goes on into another part of the room. `plane` is the mouth's own, facing this part, and
-// `name` names its edges.
+// What goes on through a mouth, into another part of the room.
 fn Stretch.past(
   self,
   layout: Layout,
   camera: Camera,
-  mouth: Polygon,
-  plane: Plane,
+  mouth: Aperture,
   part: Part,
-  name: fn(Size) -> Side,
 ) -> List<Stretch> {
-  @parts_of(layout, camera, mouth, plane, name).map(corners => {
-    beam = Beam { room: @room, part, sides: corners.filter_map(corner => corner.side) }
-    Stretch.through(layout, camera, beam, mouth, plane.flipped(), name)
+  @parts_of(layout, camera, mouth).map(corners => {
+    Stretch(layout, camera, @room, part, corners.filter_map(corner => corner.side), mouth)
   })
 }
 
-// Returns the convex parts of an opening that the stretch leaves by. `plane` is the opening's own,
-// facing the room, and `name` names its edges.
+// Returns the convex parts of an aperture that the stretch leaves by.
 pub fn Stretch.parts_of(
   self,
   layout: Layout,
   camera: Camera,
-  outline: Polygon,
-  plane: Plane,
-  name: fn(Size) -> Side,
+  aperture: Aperture,
 ) -> List<Outlined> {
-  whole = camera.clipped(outline, plane, @sides, @normals, name)
+  whole = camera.clipped(aperture, @sides, @normals)
   if whole.is_empty() { return [] }
 
   // The lines may have passed it before they came in, in another wing of the room.
-  margin = 2.0 * layout.tolerance + outline.warp
+  margin = 2.0 * layout.tolerance + aperture.outline.warp
   if @near is some(near) and near.depth(camera.eye + middle(whole)) < -margin { return [] }
 
   :plan(shape) = layout.body_of(@room, @part) else return [whole]
