@@ -11,16 +11,29 @@ import ./stretch { Patch, patches }
 pub type Sight { camera: Camera, tolerance: Tolerance, glimpses: Map<RoomId, Glimpse> }
 
 // What's seen of one room.
-type Glimpse {
-  bounds: Bounds,
-  openings: List<Opening> = [],
+type Glimpse { bounds: Bounds, openings: List<Opening>, extent: Extent }
 
+type Extent =
   // A convex room's shape, and the normals of each beam that reaches it.
-  shape: Frozen<Polyhedron>?,
-  pyramids: List<List<Point>> = [],
-
+  | pyramids(Frozen<Polyhedron>, List<List<Point>>)
   // What those beams show of any other room.
-  patches: List<Patch> = [],
+  | patches(List<Patch>)
+
+// Nothing of the room is seen yet.
+fn Glimpse.new(layout: Layout, room: RoomId) -> Glimpse {
+  extent: Extent = match layout.convex_shape(room) {
+    some(shape) => :pyramids(shape, [])
+    none => :patches([])
+  }
+
+  Glimpse { bounds: layout.bounds[Int(room)], openings: [], extent }
+}
+
+fn Glimpse.add(edit self, layout: Layout, camera: Camera, beam: Beam) {
+  match edit @extent {
+    :pyramids(_, all) => all.push(beam.normals(layout, camera.eye))
+    :patches(all) => all.append(patches(layout, camera, beam))
+  }
 }
 
 internal fn Sight.new(layout: Layout, camera: Camera, take found: Found) -> Sight {
@@ -46,16 +59,8 @@ internal fn Sight.new(layout: Layout, camera: Camera, take found: Found) -> Sigh
 
   var glimpses = Map<RoomId, Glimpse>()
   for beam in found.beams {
-    edit glimpse = glimpses.get_or_insert_by(beam.room, () => Glimpse {
-      bounds: layout.bounds[Int(beam.room)],
-      shape: layout.convex_shape(beam.room),
-    })
-
-    if layout.is_convex(beam.room) {
-      glimpse.pyramids.push(beam.normals(layout, camera.eye))
-    } else {
-      glimpse.patches.append(patches(layout, camera, beam))
-    }
+    edit glimpse = glimpses.get_or_insert_by(beam.room, () => Glimpse(layout, beam.room))
+    glimpse.add(layout, camera, beam)
   }
 
   spec all = found.openings
@@ -75,11 +80,14 @@ internal fn Sight.new(layout: Layout, camera: Camera, take found: Found) -> Sigh
 
 spec fn Sight.has_pyramid(self, room: RoomId, normals: [Point]) -> Bool {
   @glimpses.get(room) is some(glimpse)
-    and any pyramid in glimpse.pyramids { identical(pyramid[..], normals) }
+    and glimpse.extent is :pyramids(_, all)
+    and any pyramid in all { identical(pyramid[..], normals) }
 }
 
 spec fn Sight.has_patch(self, room: RoomId, patch: Patch) -> Bool {
-  @glimpses.get(room) is some(glimpse) and any kept in glimpse.patches { identical(kept, patch) }
+  @glimpses.get(room) is some(glimpse)
+    and glimpse.extent is :patches(all)
+    and any kept in all { identical(kept, patch) }
 }
 
 // The rooms that may be visible. The viewer's own comes first, and the rest are in order of how few
@@ -114,14 +122,20 @@ pub fn Sight.might_show_in(self, room: RoomId, corner: Point, opposite: Point) -
     and @might_show_through(glimpse, box_between(corner, opposite))
 }
 
-// A box is hidden if it's all behind a wall of the room, a side of the view, or a side of every
-// beam.
 fn Sight.might_show_through(self, glimpse: Glimpse, box: Bounds) -> Bool {
   part = glimpse.bounds.overlap(box) else return false
-  shape = glimpse.shape else return glimpse.patches.any(patch => @might_show_on(patch, part))
-  not shape.walls.any(wall => @is_behind(part, wall))
-    and @might_meet(part, @camera.view.sides)
-    and glimpse.pyramids.any(normals => @might_meet(part, normals))
+  match glimpse.extent {
+    :pyramids(shape, all) => @might_show_within(shape, all, part)
+    :patches(all) => all.any(patch => @might_show_on(patch, part))
+  }
+}
+
+// A box is hidden if it's all behind a wall of the room, a side of the view, or a side of every
+// beam.
+fn Sight.might_show_within(self, shape: Polyhedron, pyramids: [List<Point>], box: Bounds) -> Bool {
+  not shape.walls.any(wall => @is_behind(box, wall))
+    and @might_meet(box, @camera.view.sides)
+    and pyramids.any(normals => @might_meet(box, normals))
 }
 
 fn Sight.might_show_on(self, patch: Patch, box: Bounds) -> Bool {
