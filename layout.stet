@@ -267,17 +267,15 @@ pub fn Layout.depth(self, room: RoomId, point: Point) -> F64 {
   @rooms[room].shape.depth(point, @tolerance)
 }
 
-// A position may be outside a room by the tolerance, and so may a portal, so the margin is twice
-// that. Flattening the portal may have moved it farther still.
 pub fn Layout.is_in_doorway(self, portal: PortalId, point: Point) -> Bool {
   outline = @portals[portal].outline
-  outline.is_near(point, 2.0 * @tolerance + outline.warp)
+  outline.is_near(point, outline.doorway_margin(@tolerance))
 }
 
 // Whether a portal is so nearly edge-on to an eye that its wall might face the other way.
 pub fn Layout.is_edge_on(self, portal: PortalId, eye: Point) -> Bool {
   outline = @portals[portal].outline
-  outline.could_tilt_to(eye, 2.0 * @tolerance + outline.warp)
+  outline.could_tilt_to(eye, outline.doorway_margin(@tolerance))
 }
 
 // Of the rooms that hold the point, returns the one that it's deepest inside, or the first of

@@ -159,7 +159,7 @@ pub fn Stretch.parts_of(
   if whole.is_empty() { return [] }
 
   // The lines may have passed it before they came in, in another wing of the room.
-  margin = 2.0 * layout.tolerance + aperture.outline.warp
+  margin = aperture.outline.doorway_margin(layout.tolerance)
   if @near is some(near) and near.depth(camera.eye + middle(whole)) < -margin { return [] }
 
   :plan(shape) = layout.body_of(@room, @part) else return [whole]

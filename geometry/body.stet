@@ -135,7 +135,11 @@ pub fn walls_around(
   ends + pierced_walls(room, corners, inward, tolerance).map(i => room.walls[i].plane)
 }
 
-// The numbers of those that stand on the floor. A portal may be past a wall's end too.
+// A portal's corner may be two tolerances off its wall's plane, as `is_around` says, and as far
+// past the wall's end. That's 2.83 tolerances from the wall, and this leaves a little for rounding.
+const portal_reach = 3.0
+
+// The numbers of the walls that a portal is in, apart from the floor and the ceiling.
 pub fn pierced_walls(
   room: Extrusion,
   corners: [Point],
@@ -144,7 +148,7 @@ pub fn pierced_walls(
 ) -> List<Size> {
   room.wall_numbers().filter(i => {
     is_around(room.walls[i].plane, corners, inward, tolerance)
-      and corners.all(corner => room.walls[i].distance(corner) <= 3.0 * tolerance)
+      and corners.all(corner => room.walls[i].distance(corner) <= portal_reach * tolerance)
   })
 }
 

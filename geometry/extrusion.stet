@@ -84,6 +84,10 @@ pub fn Extrusion.new(base: Floor, rise: Point, tolerance: Tolerance) -> Extrusio
   }
 }
 
+// Two walls can only be the sides of one thin wall if they face apart. This is the cosine of about
+// 96 degrees. It isn't 0, or rounding would decide for walls that are square to each other.
+const facing_apart = -0.1
+
 // If the skins on the two sides of a thin wall met, a viewer could walk through it. At a third of
 // the gap each, even their corners stay apart.
 fn narrow_margins(edit walls: [Wall], upright: Point, tolerance: Tolerance) {
@@ -94,7 +98,7 @@ fn narrow_margins(edit walls: [Wall], upright: Point, tolerance: Tolerance) {
 
   for_near_pairs(in_plan, 3.0 * tolerance, (one, other, gap) => {
     are_joined = walls[one].next == other or walls[other].next == one
-    if not are_joined and walls[one].plane.normal.dot(walls[other].plane.normal) < -0.1 {
+    if not are_joined and walls[one].plane.normal.dot(walls[other].plane.normal) < facing_apart {
       walls[one].margin = min(walls[one].margin, gap / 3.0)
       walls[other].margin = min(walls[other].margin, gap / 3.0)
     }

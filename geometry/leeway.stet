@@ -56,11 +56,16 @@ pub fn Leeway.lets_out(self, wall: Size, ray: Vec2<F64>) -> Bool {
 // The directions at which the answer of `lets_out` changes.
 pub fn Leeway.limits(self) -> List<Bearing> { @outlets.map(outlet => outlet.limit) }
 
+// An eye that's outside the room is on each wall that's within this many times its distance from
+// the nearest. It's a little over the square root of 2, so an eye that's no farther from the end of
+// a wall than it is behind it is on the next wall too.
+const nearly_as_near = 1.5
+
 // The walls that an eye is on. From a doorway, it may be outside the room and every skin.
 fn walls_at(room: Extrusion, eye: Point) -> List<Size> {
   if not room.plan_holds(eye) {
     nearest = room.walls.map(wall => wall.distance(eye)).min() else panic("a room has walls")
-    return room.wall_numbers().filter(i => room.walls[i].distance(eye) <= 1.5 * nearest)
+    return room.wall_numbers().filter(i => room.walls[i].distance(eye) <= nearly_as_near * nearest)
   }
 
   room.wall_numbers().filter(i => room.walls[i].skin_holds(eye))

@@ -46,6 +46,11 @@ pub fn plane_through(corners: [Point], tolerance: Tolerance) -> Plane fails Prob
   plane
 }
 
+// How far from this opening a position may be, and still be in its doorway. A position may be
+// outside a room by the tolerance, and so may an opening, which makes twice that. Flattening the
+// opening may have moved it farther still.
+pub fn Polygon.doorway_margin(self, tolerance: Tolerance) -> F64 { 2.0 * tolerance + @warp }
+
 // Whether the point is within the margin of the polygon's plane, and of its outline.
 pub fn Polygon.is_near(self, point: Point, margin: F64) -> Bool {
   @plane.depth(point).abs() <= margin

@@ -60,6 +60,10 @@ pub fn wedges(
   found
 }
 
+// Two flanks only bound a wedge that's under half a turn. This is in radians, and is far enough
+// under that for rounding not to matter.
+const widest_run = 3.0
+
 // Returns the convex parts of a polygon that no wall hides. The polygon is in the room's surface,
 // to within the margin, so in one wedge it's either all hidden or not at all. Its corners are
 // relative to the eye, and `name` names the edges that the walls give it.
@@ -84,7 +88,9 @@ pub fn unhidden<Name: Plain>(
       if wall.plane.depth(spot) < 0.0 and wall.distance(spot) > margin { continue }
     }
 
-    if edit runs.last() is some(run) and run.left == wedge.right and run.angle + wedge.angle < 3.0 {
+    if edit runs.last() is some(run)
+        and run.left == wedge.right
+        and run.angle + wedge.angle < widest_run {
       run.left = wedge.left
       run.angle += wedge.angle
     } else if not part.is_empty() {
