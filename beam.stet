@@ -46,8 +46,9 @@ fn Beam.turns_back_at(self, layout: Layout, eye: Point, id: PortalId) -> Bool {
 
   // One wall may have several numbers, if it's made of faces or has alcoves. But a line never comes
   // back into a convex part, and never leaves a room before it has come in.
-  if layout.body_of(beyond.room, beyond.part) is :convex(_)
-      and @grazed.any(wall => wall.room == beyond.room and wall.part == beyond.part) {
+  part = beyond.wall.part()
+  if layout.body_of(beyond.room, part) is :convex(_)
+      and @grazed.any(each => each.room == beyond.room and each.wall.part() == part) {
     return true
   }
 

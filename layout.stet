@@ -49,28 +49,34 @@ pub data Portal {
   outline: Polygon,
   front: RoomId,
   back: RoomId,
-  back_part: Part = :body,
 
-  // The number of the wall that it fits best, in each room. A recess has only one that takes a
-  // portal.
-  front_wall: Size,
-  back_wall: Size = 0,
+  // The wall that it fits best, in each room. A look needs one name for that, which other portals
+  // in the wall share, to tell that a line would cross it twice. A move needs every plane that the
+  // portal lies in, since any of them could stop it, and finds those by `Layout.any_wall_around`.
+  front_wall: RoomWall,
+  back_wall: RoomWall,
 }
 
-// One flat wall of one part of a room. The floor and the ceiling count as walls.
-pub data WallId { room: RoomId, part: Part, number: Size }
+// A wall that takes portals: one of the body's, by its number, or the far end of a recess. The
+// floor and the ceiling count as walls.
+pub type RoomWall = of_body(Size) | end_of_recess(Size)
+
+pub fn RoomWall.part(self) -> Part {
+  match self {
+    :of_body(_) => :body
+    :end_of_recess(number) => :recess(number)
+  }
+}
+
+pub data WallId { room: RoomId, wall: RoomWall }
 
 pub fn Portal.wall_in(self, room: RoomId) -> WallId {
-  WallId {
-    room,
-    part: @part_in(room),
-    number: if room == @front { @front_wall } else { @back_wall },
-  }
+  WallId { room, wall: if room == @front { @front_wall } else { @back_wall } }
 }
 
 // The part of one of its two rooms that the portal is in.
 pub fn Portal.part_in(self, room: RoomId) -> Part {
-  if room == @front { :body } else { @back_part }
+  if room == @front { :body } else { @back_wall.part() }
 }
 
 // The portal's plane, turned toward one of its two rooms.
@@ -147,11 +153,11 @@ pub fn Layout.add_doorway(
   }
 
   (outline, front_wall) = (opening.turned_toward(inward), @best_wall(one, walls, inward))
-  back_part = Part.recess(@rooms[other].shape.recesses.size)
+  back_wall = RoomWall.end_of_recess(@rooms[other].shape.recesses.size)
   @is_all_convex = false
   @bounds[Int(other)] = @bounds[Int(other)].union(recess.body.bounds())
   @rooms[other].shape.recesses.push(recess)
-  @join(Portal { outline, front: one, back: other, back_part, front_wall })
+  @join(Portal { outline, front: one, back: other, front_wall, back_wall })
 }
 
 // Tries each wall that an opening is in, the best fit first. Returns that wall's normal too.
@@ -201,10 +207,10 @@ fn best_fit(walls: [Plane], normal: Point) -> F64 {
   walls.map(wall => wall.normal.dot(normal)).max() else panic("a portal is on some wall")
 }
 
-// The number of whichever of these walls of a room faces most nearly along a normal.
-fn Layout.best_wall(self, room: RoomId, walls: [Plane], normal: Point) -> Size {
+// Whichever of these walls of a room faces most nearly along a normal.
+fn Layout.best_wall(self, room: RoomId, walls: [Plane], normal: Point) -> RoomWall {
   best = walls.max_by(wall => wall.normal.dot(normal)) else panic("a portal is on some wall")
-  @rooms[room].shape.body.walls().find(best) else panic("it's one of the room's walls")
+  :of_body(@rooms[room].shape.body.walls().find(best) else panic("it's one of the room's walls"))
 }
 
 // Tries the walls of one of its rooms that a portal is in. There are several if a wall has several
@@ -230,7 +236,7 @@ pub fn Layout.body_of(self, room: RoomId, part: Part) -> read Body {
 }
 
 pub fn Layout.recess_of(self, id: PortalId) -> read Recess {
-  :recess(number) = @portals[id].back_part else panic("the portal has a recess")
+  :end_of_recess(number) = @portals[id].back_wall else panic("the portal has a recess")
   @rooms[@portals[id].back].shape.recesses[number]
 }
 

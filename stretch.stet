@@ -114,7 +114,7 @@ fn open_walls_at(layout: Layout, room: RoomId, shape: Extrusion, eye: Point) -> 
 fn Stretch.past_mouth(self, layout: Layout, camera: Camera, id: PortalId) -> List<Stretch> {
   recess = layout.recess_of(id)
   (part, front) = if @part is :body {
-    (layout.portals[id].back_part, recess.landing)
+    (layout.portals[id].back_wall.part(), recess.landing)
   } else {
     (Part.body, recess.landing.flipped())
   }
