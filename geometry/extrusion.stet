@@ -23,7 +23,7 @@ pub type Extrusion {
   pub readonly bounds: Bounds,
 }
 
-// It's half as large as a Size, which matters where a look keeps millions of them.
+// It's half as large as a Size, which matters to a look, since that sorts and keeps very many.
 pub type WallNumber = index of Extrusion.walls
 
 pub data Wall {

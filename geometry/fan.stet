@@ -3,7 +3,7 @@
 import math { pi, tau }
 import vectors { Vec2, vec2 }
 import ./basics { Bounds, Point, Tolerance }
-import ./extrusion { Extrusion }
+import ./extrusion { Extrusion, WallNumber }
 import ./flank { Bearing }
 import ./leeway { Leeway }
 
@@ -67,7 +67,7 @@ pub data Fan {
 pub fn Fan.new(room: Extrusion, eye: Point, window: Window, limits: [Bearing]) -> Fan {
   spots = room.walls.map(wall => room.axes.plot(wall.plane.point - eye))
   (right, left) = (window.ray(window.low), window.ray(window.high))
-  walls = room.wall_numbers().filter(i => {
+  may_show = List.filled_by(room.walls.size, i => {
     (from, to) = (spots[i], spots[room.walls[i].next])
     is_beside =
       max(right.cross(from), right.cross(to)) < 0.0 or min(left.cross(from), left.cross(to)) > 0.0
@@ -75,10 +75,14 @@ pub fn Fan.new(room: Extrusion, eye: Point, window: Window, limits: [Bearing]) -
     not is_edge_on and (window.is_all_round() or not is_beside)
   })
 
-  var corners = Set.of(walls)
-  for wall in walls { corners.add(room.walls[wall].next) }
+  // A corner is numbered for the wall that starts there, and only one wall ends there.
+  walls = room.wall_numbers().filter(i => may_show[i])
+  var corners = copy walls
+  for wall in walls {
+    if not may_show[room.walls[wall].next] { corners.push(room.walls[wall].next) }
+  }
 
-  var spokes = corners.map(i => window.spoke(:corner(i), spots[i]))
+  var spokes = corners.map(i => window.spoke(:corner(WallNumber(i)), spots[i]))
   for limit in limits { spokes.push(window.spoke(limit, limit.spot(room, eye))) }
   spokes.sort_by(spoke => spoke.angle)
   Fan { spokes, walls, spots }
@@ -113,7 +117,7 @@ data Cover { first: Size, end: Size, faces_eye: Bool }
 fn Fan.spoke_numbers(self) -> List<Size> {
   var numbers = List<Size>.filled(@spots.size, 0)
   for number, spoke in @spokes {
-    if spoke.bearing is :corner(corner) { numbers[corner] = number }
+    if spoke.bearing is :corner(corner) { numbers[Int(corner)] = number }
   }
 
   numbers
@@ -185,7 +189,7 @@ pub fn Fan.bounds(
 ) -> Bounds {
   next = room.walls[wall].next
   var feet = bearings.map(bearing => {
-    if bearing is :corner(corner) and (corner == wall or corner == next) {
+    if bearing is :corner(corner) and (Int(corner) == wall or Int(corner) == next) {
       return room.walls[corner].plane.point
     }
 

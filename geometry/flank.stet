@@ -6,7 +6,7 @@ import ./extrusion { Extrusion, WallNumber }
 
 // A direction from the eye, in the plan: toward the corner where a wall starts, or parallel to a
 // wall, the way that it runs or the other way.
-pub type Bearing = corner(Size) | along(Size) | against(Size)
+pub type Bearing = corner(WallNumber) | along(WallNumber) | against(WallNumber)
 
 pub fn Bearing.spot(self, room: Extrusion, eye: Point) -> Vec2<F64> {
   room.axes.plot(match self {
@@ -29,14 +29,14 @@ pub type Flank =
 pub fn flanks_between(right: Bearing, left: Bearing) -> [Flank; 2] {
   [
     match right {
-      :corner(wall) => :right(WallNumber(wall))
-      :along(wall) => :before(WallNumber(wall))
-      :against(wall) => :behind(WallNumber(wall))
+      :corner(wall) => :right(wall)
+      :along(wall) => :before(wall)
+      :against(wall) => :behind(wall)
     },
     match left {
-      :corner(wall) => :left(WallNumber(wall))
-      :along(wall) => :behind(WallNumber(wall))
-      :against(wall) => :before(WallNumber(wall))
+      :corner(wall) => :left(wall)
+      :along(wall) => :behind(wall)
+      :against(wall) => :before(wall)
     },
   ]
 }

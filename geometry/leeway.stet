@@ -3,7 +3,7 @@
 
 import vectors { Vec2 }
 import ./basics { Point }
-import ./extrusion { Extrusion }
+import ./extrusion { Extrusion, WallNumber }
 import ./flank { Bearing }
 
 pub type Leeway {
@@ -93,7 +93,8 @@ fn outlets_from(room: Extrusion, eye: Point, touched: Size, way: Way) -> List<Ou
     if room.walls[steepest].plane.normal.dot(onward) > 0.0 { steepest = at }
 
     inward = room.walls[steepest].plane.normal
-    limit = if way is :forward { Bearing.along(steepest) } else { Bearing.against(steepest) }
+    number = WallNumber(steepest)
+    limit = if way is :forward { Bearing.along(number) } else { Bearing.against(number) }
     found.push(Outlet { wall: at, inward: room.axes.plot(inward), limit })
     if inward.dot(room.walls[end].plane.point - eye) <= 0.0 { break }
   }
