@@ -59,6 +59,11 @@ internal fn Sight.new(layout: Layout, camera: Camera, take found: Found) -> Sigh
 
   var glimpses = Map<RoomId, Glimpse>()
   for beam in found.beams {
+    // Each glimpse is of its room's kind.
+    invariant every room, glimpse in glimpses {
+      (glimpse.extent is :pyramids(_, _)) == layout.is_convex(room)
+    }
+
     edit glimpse = glimpses.get_or_insert_by(beam.room, () => Glimpse(layout, beam.room))
     glimpse.add(layout, camera, beam)
   }
