@@ -51,11 +51,7 @@ They hold in every kind of room, and with any clearance.
 - A room that's behind a solid wall may be listed, in one case. A doorway that the eye is in doesn't
   narrow the view. So if it's just behind a wall, and the room before it is seen by some other way, the
   room beyond it may be listed too. Clipping it could hide a room that's in sight, in a rough building.
-- `look` has no limit on its work, since it would have to give up exact openings. Open space that's cut
-  into 25 by 25 by 25 rooms gives 5 million openings, in 8 seconds.
-- The pyramid has no near or far plane.
 - A box that's outside every room is hidden. One with a NaN has no bounds along that axis.
-- A `Sight` doesn't change when its space does.
 
 ### Placing
 - A room holds a viewer who's as far behind each of its walls as the tolerance. So it reaches past a sharp
@@ -67,8 +63,6 @@ They hold in every kind of room, and with any clearance.
 - Two viewers are equal if their rooms and positions are.
 
 ### Moving
-- In a plain move, a wall or a shut portal stops a viewer where they touch it. They're a point, and don't
-  slide.
 - A viewer who aims past a sharp corner stops at its tip.
 - A plain move is stopped by a shut portal of the room that it ends in, if it ends in that doorway, and its
   target is behind the wall that the portal is in. Any other stop is by a wall, even if they slid past a
